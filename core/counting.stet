@@ -1,0 +1,31 @@
+// The counting conditions, which every perfectly balanced design meets.
+import ./shape { Shape }
+
+// A reason why no design of some shape is perfectly balanced.
+pub type Obstacle =
+  | uneven_appearances  // The seats can't be shared equally among the items.
+  | uneven_meetings  // An item's meetings can't be shared equally among the other items.
+  | too_few_panels  // Fisher's inequality: panels that omit items can't be fewer than the items.
+
+Obstacle is Shown {
+  fn text(self) -> Text {
+    match self {
+      :uneven_appearances => "the seats don't divide evenly among the items"
+      :uneven_meetings => "an item's meetings don't divide evenly among the other items"
+      :too_few_panels => "there are fewer panels than items"
+    }
+  }
+}
+
+// Returns the first condition that the shape breaks. Meeting them all doesn't mean that a perfect
+// design exists.
+pub fn find_obstacle(shape: Shape) -> Obstacle? {
+  if shape.seat_count() % shape.item_count != 0 { return :uneven_appearances }
+  appearances = shape.seat_count() / shape.item_count
+  if appearances * (shape.panel_size - 1) % (shape.item_count - 1) != 0 { return :uneven_meetings }
+  if shape.panel_size < shape.item_count and shape.panel_count < shape.item_count {
+    return :too_few_panels
+  }
+
+  none
+}

@@ -1,0 +1,38 @@
+// The three numbers of a request, checked once so that the other modules can rely on them.
+
+// The most items, and the most seats (panels times their size). Union-find numbers its members in
+// 32 bits, and a design of this size would already take hundreds of gigabytes.
+pub const max_count = 1 << 32
+
+pub type Count = Int where 1 <= it <= max_count
+
+pub data Shape { item_count: Count, panel_size: Count, panel_count: Count }
+  where 2 <= panel_size <= item_count and panel_size * panel_count <= max_count
+
+// Why a request was refused.
+pub type Problem =
+  | panel_too_small  // A panel of fewer than two items compares nothing.
+  | too_few_items    // There aren't enough items to fill one panel.
+  | no_panels
+  | too_large
+
+Problem is Shown {
+  fn text(self) -> Text {
+    match self {
+      :panel_too_small => "a panel needs at least two items"
+      :too_few_items => "there are too few items to fill a panel"
+      :no_panels => "there has to be at least one panel"
+      :too_large => "a design can have at most {max_count} items, and as many seats"
+    }
+  }
+}
+
+pub fn Shape.new(item_count: Int, panel_size: Int, panel_count: Int) -> Shape fails Problem {
+  if panel_size < 2 { fail :panel_too_small }
+  if item_count < panel_size { fail :too_few_items }
+  if panel_count < 1 { fail :no_panels }
+  if item_count > max_count or panel_count > max_count / panel_size { fail :too_large }
+  Shape { item_count, panel_size, panel_count }
+}
+
+pub fn Shape.seat_count(self) -> Int { @panel_size * @panel_count }
