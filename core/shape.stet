@@ -36,3 +36,10 @@ pub fn Shape.new(item_count: Int, panel_size: Int, panel_count: Int) -> Shape fa
 }
 
 pub fn Shape.seat_count(self) -> Int { @panel_size * @panel_count }
+
+pub fn Shape.pair_count(self) -> Int { pairs_among(@item_count) }
+
+// How many times two items sit in one panel, over all the panels.
+pub fn Shape.meeting_count(self) -> Int { @panel_count * pairs_among(@panel_size) }
+
+fn pairs_among(count: Count) -> Int { Int(i128(count) * i128(count - 1) / 2) }

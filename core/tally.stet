@@ -1,0 +1,65 @@
+// Counts the panels that each pair of items shares. Here, as in all of the private modules, an item
+// is its position in the caller's list.
+import ./shape { Shape }
+
+// A list of panels, each of which lists its items.
+pub type Layout = List<List<Size>>
+
+// A pair is in `rows` if its higher item has a row, and in `scattered` otherwise. Either every item
+// has a row or none has, so that a million items with few meetings each don't need a full table.
+pub type Tally { rows: List<List<Int>>, scattered: Map<(Size, Size), Int> }
+
+// A Map's entry takes about as much memory as this many cells of a row.
+const cells_per_entry = 8
+
+pub fn Tally.new(shape: Shape) -> Tally {
+  is_dense = shape.pair_count() / cells_per_entry <= shape.meeting_count()
+  row_count = if is_dense { shape.item_count } else { 0 }
+  Tally { rows: List.filled_by(row_count, high => List.filled(high, 0)), scattered: Map() }
+}
+
+pub fn Tally.of(shape: Shape, layout: Layout) -> Tally {
+  var tally = Tally(shape)
+  for panel in layout { tally.add_panel(panel) }
+  tally
+}
+
+pub inline fn Tally.get(self, a: Size, b: Size) -> Int {
+  require a != b
+
+  low = min(a, b)
+  high = max(a, b)
+  if high < @rows.size { @rows[high][low] } else { @scattered.get((low, high)) else 0 }
+}
+
+pub fn Tally.add(edit self, a: Size, b: Size, change: Int) {
+  require a != b
+
+  low = min(a, b)
+  high = max(a, b)
+  if high < @rows.size {
+    @rows[high][low] += change
+  } else {
+    count = (@scattered.get((low, high)) else 0) + change
+
+    // A search parts pairs as often as it joins them, so keeping zeros would grow the map.
+    if count == 0 { @scattered.swap_remove((low, high)) } else { @scattered[(low, high)] = count }
+  }
+}
+
+pub fn Tally.add_panel(edit self, panel: [Size]) {
+  for seat, item in panel {
+    for earlier in panel[..seat] { @add(earlier, item, 1) }
+  }
+}
+
+// Visits each pair that has met, with its lower item, its higher item and its count.
+pub fn Tally.each_met(self, visit: fn(Size, Size, Int)) {
+  for high, row in @rows {
+    for low, count in row {
+      if count != 0 { visit(low, high, count) }
+    }
+  }
+
+  for (low, high), count in @scattered { visit(low, high, count) }
+}
