@@ -43,3 +43,6 @@ pub fn Shape.pair_count(self) -> Int { pairs_among(@item_count) }
 pub fn Shape.meeting_count(self) -> Int { @panel_count * pairs_among(@panel_size) }
 
 fn pairs_among(count: Count) -> Int { Int(i128(count) * i128(count - 1) / 2) }
+
+// Every item, in order.
+pub fn Shape.items(self) -> List<Size> { List.filled_by(@item_count, item => Size(item)) }

@@ -1,0 +1,33 @@
+// Slow, obvious answers for the tests, written from the spec. They call none of the package's code.
+import ./shape { Shape }
+
+// Generates every kind of small shape, from panels of two to panels that hold every item.
+pub data Small { size: Int, spare_items: Int, count: Int }
+  where 2 <= size <= 7 and 0 <= spare_items <= 20 and 1 <= count <= 30
+
+pub fn Small.shape(self) -> Shape {
+  Shape { item_count: @size + @spare_items, panel_size: @size, panel_count: @count }
+}
+
+pub fn shared(panels: [List<Size>], a: Size, b: Size) -> Int {
+  panels.count(panel => panel.has(a) and panel.has(b))
+}
+
+// The count of each pair, whether or not it met.
+pub fn pair_counts(shape: Shape, panels: [List<Size>]) -> List<Int> {
+  var counts = List<Int>()
+  for a in 0..shape.item_count {
+    for b in a + 1..shape.item_count { counts.push(shared(panels, a, b)) }
+  }
+
+  counts
+}
+
+// Whether the panels have the right shape, repeat no item, and give the items nearly equal turns.
+pub fn is_fair(shape: Shape, panels: [List<Size>]) -> Bool {
+  turns = List.filled_by(shape.item_count, item => panels.count(panel => panel.has(item))).sorted()
+  panels.size == shape.panel_count
+    and panels.all(panel => panel.size == shape.panel_size and Set.of(panel).size == panel.size)
+    and panels.all(panel => panel.all(item => item < shape.item_count))
+    and turns[turns.size - 1] - turns[0] <= 1
+}
