@@ -1,0 +1,57 @@
+// Judges finished panels, whichever way they were made. Nothing here trusts the code that made
+// them.
+import ./counting { Obstacle }
+import ./shape { Shape }
+import ./tally { Layout, Tally }
+
+pub type Balance =
+  | perfect(Int)  // Every pair shares this many panels.
+  | impossible(Obstacle)  // No design with these numbers is perfectly balanced.
+  | not_found  // The counting conditions are met, so a perfect design may or may not exist.
+
+Balance is Shown {
+  fn text(self) -> Text {
+    match self {
+      :perfect(count) =>
+        "perfectly balanced: every pair shares {count.with_noun("panel", "panels")}"
+      :impossible(obstacle) => "perfect balance is impossible: {obstacle}"
+      :not_found => "no perfectly balanced design was found, though one may exist"
+    }
+  }
+}
+
+// Whether the panels have this shape, repeat no item, and give the items nearly equal turns.
+pub fn is_fair(shape: Shape, layout: Layout) -> Bool {
+  if layout.size != shape.panel_count { return false }
+  var appearances = List.filled(shape.item_count, 0)
+  var latest_panel = List.filled(shape.item_count, -1)
+  for at, panel in layout {
+    if panel.size != shape.panel_size { return false }
+    for item in panel {
+      if item >= shape.item_count or latest_panel[item] == at { return false }
+      latest_panel[item] = at
+      appearances[item] += 1
+    }
+  }
+
+  fewest = shape.seat_count() / shape.item_count
+  appearances.all(count => fewest <= count <= fewest + 1)
+}
+
+// The tally has to be that of the layout, which has to be fair.
+pub fn judge(shape: Shape, layout: Layout, tally: Tally) -> Balance {
+  // This pair has met, so in a sparse design the comparison soon ends at one that hasn't.
+  count = tally.get(layout[0][0], layout[0][1])
+  if is_level(tally, shape.item_count, count) { return :perfect(count) }
+  if counting.find_obstacle(shape) is some(obstacle) { :impossible(obstacle) } else { :not_found }
+}
+
+fn is_level(tally: Tally, item_count: Size, count: Int) -> Bool {
+  for high in 0..item_count {
+    for low in 0..high {
+      if tally.get(low, high) != count { return false }
+    }
+  }
+
+  true
+}
