@@ -2,15 +2,79 @@
 
 pub module
 
+import random
+import ./core/audit
 import ./core/counting
 import ./core/shape { Shape }
+import ./core/tally { Tally }
+import ./search/greedy
 
 pub type Problem = shape.Problem
 pub type Obstacle = counting.Obstacle
+pub type Balance = audit.Balance
+
+pub type Design<T: Key + Copy + Owned> {
+  pub readonly items: List<T>,
+  pub readonly panels: List<List<T>>,
+  pub readonly balance: Balance,
+  positions: Map<T, Size>,
+  tally: Tally,
+}
+
+// Two items, in the order that they were given, and the number of panels that they share.
+pub data Pair<T: Owned> { first: T, second: T, count: Int }
+
+// Deals the items, which have to be distinct, into panels. No panel repeats an item, and the items'
+// appearances differ by at most one. The same arguments always give the same design.
+pub fn deal<T: Key + Copy + Owned>(
+  items: [T],
+  panel_size: Int,
+  panel_count: Int,
+  seed: Int = 0,
+) -> Design<T> fails Problem {
+  shape = Shape(items.size, panel_size, panel_count)
+  positions = positions_of(items)
+  var rng = random.new(seed)
+  layout = greedy.build(shape, edit rng)
+  if not audit.is_fair(shape, layout) { panic("the panels that were built aren't fair") }
+  tally = Tally.of(shape, layout)
+  balance = audit.judge(shape, layout, tally)
+  Design { items, panels: named(layout, items), balance, positions, tally }
+}
+
+// How many panels two items share. It's none unless they're two different items of this design.
+pub fn Design.pair_count(self, a: T, b: T) -> Int? {
+  first = try @positions.get(a)
+  second = try @positions.get(b)
+  if first == second { none } else { @tally.get(first, second) }
+}
+
+// Lists the pairs that share a panel, in the items' order. Every other pair's count is zero.
+pub fn Design.pairs(self) -> List<Pair<T>> {
+  var met = List<(Size, Size, Int)>()
+  @tally.each_met((low, high, count) => met.push((low, high, count)))
+  met.sort()
+  met.map(((low, high, count)) => Pair { first: @items[low], second: @items[high], count })
+}
 
 // Says why no design with these numbers can be perfectly balanced, without dealing any panels. None
 // means that the counting conditions are met, which doesn't promise that such a design exists.
 pub fn find_obstacle(item_count: Int, panel_size: Int, panel_count: Int) -> Obstacle?
     fails Problem {
   counting.find_obstacle(Shape(item_count, panel_size, panel_count))
+}
+
+fn positions_of<T: Key + Copy + Owned>(items: [T]) -> Map<T, Size> fails Problem {
+  var positions = Map<T, Size>()
+  for at, item in items {
+    if positions.has(item) { fail :repeated_item(at) }
+    positions[item] = at
+  }
+
+  positions
+}
+
+// Replaces each position with the item that's there.
+fn named<T: Copy + Owned>(lists: [List<Size>], items: [T]) -> List<List<T>> {
+  lists.map(list => list.map(at => items[at]))
 }

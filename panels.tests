@@ -1,3 +1,7 @@
+import ./core/plain { Small }
+
+fn numbers(count: Size) -> List<Size> { List.filled_by(count, at => Size(at)) }
+
 test "each counting condition is reported" {
   expect find_obstacle(7, 3, 8) == :uneven_appearances
   expect find_obstacle(8, 3, 8) == :uneven_meetings
@@ -24,4 +28,53 @@ test "the largest numbers are accepted, and larger ones are refused" {
 
 test "no numbers make the conditions panic" (items: Int, size: Int, count: Int) {
   _ = find_obstacle(items, size, count) catch _ { return }
+}
+
+test "a request that makes no design is refused" {
+  expect deal(numbers(5), 1, 5) fails :panel_too_small
+  expect deal(numbers(each(0, 2)), 3, 5) fails :too_few_items
+  expect deal(numbers(5), 3, 0) fails :no_panels
+  expect deal(numbers(5), 3, Int.max_value()) fails :too_large
+  expect deal([4, 5, 6, 5], 2, 6) fails :repeated_item(3)
+}
+
+test "items are dealt and counted by their own values" {
+  names: List<Text> = ["oak", "elm", "ash"]
+  design = deal(names, 3, 2)
+  expect design.panels.all(panel => panel.sorted() == names.sorted())
+  expect design.balance == :perfect(2)
+  expect design.pair_count("ash", "oak") == 2
+  expect design.pair_count("oak", "oak") is none and design.pair_count("oak", "fir") is none
+  expect design.pairs()[0] == Pair<Text> { first: "oak", second: "elm", count: 2 }
+}
+
+test "any design is fair, and its counts and label are true" (small: Small, seed: Int) {
+  shape = small.shape()
+  design = deal(shape.items(), shape.panel_size, shape.panel_count, seed)
+  expect plain.is_fair(shape, design.panels)
+
+  var pairs = List<Pair<Size>>()
+  for first in design.items {
+    for second in design.items[first + 1..] {
+      count = plain.shared(design.panels, first, second)
+      expect design.pair_count(first, second) == count and design.pair_count(second, first) == count
+      if count > 0 { pairs.push(Pair { first, second, count }) }
+    }
+  }
+
+  expect design.pairs() == pairs
+
+  counts = Set.of(plain.pair_counts(shape, design.panels)).keys()
+  obstacle = find_obstacle(shape.item_count, shape.panel_size, shape.panel_count)
+  match design.balance {
+    :perfect(count) => expect counts == [count] and obstacle is none
+    :impossible(reason) => expect counts.size > 1 and obstacle == reason
+    :not_found => expect counts.size > 1 and obstacle is none
+  }
+}
+
+test "a design is repeated by its seed, and changed by another" {
+  first = deal(numbers(20), 4, 12, seed: 1)
+  expect deal(numbers(20), 4, 12, seed: 1).panels == first.panels
+  expect deal(numbers(20), 4, 12, seed: 2).panels != first.panels
 }

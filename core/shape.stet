@@ -15,6 +15,7 @@ pub type Problem =
   | too_few_items    // There aren't enough items to fill one panel.
   | no_panels
   | too_large
+  | repeated_item(Size)  // The item at this position equals an earlier one.
 
 Problem is Shown {
   fn text(self) -> Text {
@@ -23,6 +24,7 @@ Problem is Shown {
       :too_few_items => "there are too few items to fill a panel"
       :no_panels => "there has to be at least one panel"
       :too_large => "a design can have at most {max_count} items, and as many seats"
+      :repeated_item(at) => "the item at position {at} repeats an earlier one"
     }
   }
 }
