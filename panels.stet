@@ -5,6 +5,7 @@ pub module
 import random
 import ./core/audit
 import ./core/counting
+import ./core/groups
 import ./core/shape { Shape }
 import ./core/tally { Tally }
 import ./search/greedy
@@ -17,6 +18,9 @@ pub type Design<T: Key + Copy + Owned> {
   pub readonly items: List<T>,
   pub readonly panels: List<List<T>>,
   pub readonly balance: Balance,
+
+  // The items, split by which of them chains of comparisons connect. The largest group is first.
+  pub readonly groups: List<List<T>>,
   positions: Map<T, Size>,
   tally: Tally,
 }
@@ -39,7 +43,8 @@ pub fn deal<T: Key + Copy + Owned>(
   if not audit.is_fair(shape, layout) { panic("the panels that were built aren't fair") }
   tally = Tally.of(shape, layout)
   balance = audit.judge(shape, layout, tally)
-  Design { items, panels: named(layout, items), balance, positions, tally }
+  connected = named(groups.find(shape.item_count, layout), items)
+  Design { items, panels: named(layout, items), balance, groups: connected, positions, tally }
 }
 
 // How many panels two items share. It's none unless they're two different items of this design.
@@ -56,6 +61,9 @@ pub fn Design.pairs(self) -> List<Pair<T>> {
   met.sort()
   met.map(((low, high, count)) => Pair { first: @items[low], second: @items[high], count })
 }
+
+// The items that no chain of comparisons connects to the largest group.
+pub fn Design.unconnected(self) -> List<T> { @groups[1..].flat_map(group => group) }
 
 // Says why no design with these numbers can be perfectly balanced, without dealing any panels. None
 // means that the counting conditions are met, which doesn't promise that such a design exists.

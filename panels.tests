@@ -78,3 +78,21 @@ test "a design is repeated by its seed, and changed by another" {
   expect deal(numbers(20), 4, 12, seed: 1).panels == first.panels
   expect deal(numbers(20), 4, 12, seed: 2).panels != first.panels
 }
+
+test "the groups are exactly what chains of comparisons connect" (small: Small, seed: Int) {
+  shape = small.shape()
+  design = deal(shape.items(), shape.panel_size, shape.panel_count, seed)
+  expect design.groups.flat_map(group => group).sorted() == design.items
+  for group in design.groups {
+    expect group == plain.reached(design.panels, group[0]) and group.size <= design.groups[0].size
+  }
+
+  expect design.unconnected().sorted()
+    == design.items.filter(item => not design.groups[0].has(item))
+}
+
+test "too few panels leave items unconnected" {
+  design = deal(numbers(7), 3, 2)
+  expect design.groups.map(group => group.size) == [3, 3, 1]
+  expect design.unconnected().size == 4
+}

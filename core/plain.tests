@@ -31,3 +31,16 @@ pub fn is_fair(shape: Shape, panels: [List<Size>]) -> Bool {
     and panels.all(panel => panel.all(item => item < shape.item_count))
     and turns[turns.size - 1] - turns[0] <= 1
 }
+
+// The items that chains of comparisons lead to from `start`, in order.
+pub fn reached(panels: [List<Size>], start: Size) -> List<Size> {
+  var found = Set.of([start])
+  loop {
+    size = found.size
+    for panel in panels {
+      if panel.any(item => found.has(item)) { found.extend(panel) }
+    }
+
+    if found.size == size { return found.keys().sorted() }
+  }
+}
