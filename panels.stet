@@ -9,6 +9,7 @@ import ./core/groups
 import ./core/shape { Shape }
 import ./core/tally { Tally }
 import ./search/greedy
+import ./search/links
 
 pub type Problem = shape.Problem
 pub type Obstacle = counting.Obstacle
@@ -39,7 +40,8 @@ pub fn deal<T: Key + Copy + Owned>(
   shape = Shape(items.size, panel_size, panel_count)
   positions = positions_of(items)
   var rng = random.new(seed)
-  layout = greedy.build(shape, edit rng)
+  var layout = greedy.build(shape, edit rng)
+  links.join_groups(edit layout)
   if not audit.is_fair(shape, layout) { panic("the panels that were built aren't fair") }
   tally = Tally.of(shape, layout)
   balance = audit.judge(shape, layout, tally)

@@ -83,6 +83,7 @@ test "the groups are exactly what chains of comparisons connect" (small: Small, 
   shape = small.shape()
   design = deal(shape.items(), shape.panel_size, shape.panel_count, seed)
   expect design.groups.flat_map(group => group).sorted() == design.items
+  expect design.groups.size == plain.fewest_groups(shape)
   for group in design.groups {
     expect group == plain.reached(design.panels, group[0]) and group.size <= design.groups[0].size
   }

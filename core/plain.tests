@@ -44,3 +44,13 @@ pub fn reached(panels: [List<Size>], start: Size) -> List<Size> {
     if found.size == size { return found.keys().sorted() }
   }
 }
+
+// The total of the pair counts is fixed by the shape, so a lower sum of squares is more even.
+pub fn squares(shape: Shape, panels: [List<Size>]) -> Int {
+  pair_counts(shape, panels).sum(count => count * count)
+}
+
+// Each panel can merge at most `panel_size` groups into one.
+pub fn fewest_groups(shape: Shape) -> Int {
+  max(1, shape.item_count - shape.panel_count * (shape.panel_size - 1))
+}
