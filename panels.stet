@@ -10,6 +10,7 @@ import ./core/shape { Shape }
 import ./core/tally { Tally }
 import ./search/greedy
 import ./search/links
+import ./search/swaps
 
 pub type Problem = shape.Problem
 pub type Obstacle = counting.Obstacle
@@ -31,16 +32,20 @@ pub data Pair<T: Owned> { first: T, second: T, count: Int }
 
 // Deals the items, which have to be distinct, into panels. No panel repeats an item, and the items'
 // appearances differ by at most one. The same arguments always give the same design.
+//
+// `effort` is how long to search, as a percentage of the usual. At 0, no swaps are tried for
+// balance.
 pub fn deal<T: Key + Copy + Owned>(
   items: [T],
   panel_size: Int,
   panel_count: Int,
   seed: Int = 0,
+  effort: u32 = 100,
 ) -> Design<T> fails Problem {
   shape = Shape(items.size, panel_size, panel_count)
   positions = positions_of(items)
   var rng = random.new(seed)
-  var layout = greedy.build(shape, edit rng)
+  var layout = swaps.improve(shape, greedy.build(shape, edit rng), effort, edit rng)
   links.join_groups(edit layout)
   if not audit.is_fair(shape, layout) { panic("the panels that were built aren't fair") }
   tally = Tally.of(shape, layout)

@@ -49,8 +49,24 @@ test "items are dealt and counted by their own values" {
 }
 
 test "any design is fair, and its counts and label are true" (small: Small, seed: Int) {
-  shape = small.shape()
-  design = deal(shape.items(), shape.panel_size, shape.panel_count, seed)
+  expect_true_report(small.shape(), seed)
+}
+
+// Generated shapes seldom meet the counting conditions.
+test "so is each small design that meets the counting conditions" {
+  for items in 2..=16 {
+    for size in 2..=items {
+      for count in 1..=36 {
+        if find_obstacle(items, size, count) is none {
+          expect_true_report(Shape(items, size, count), 0)
+        }
+      }
+    }
+  }
+}
+
+fn expect_true_report(shape: Shape, seed: Int) {
+  design = deal(shape.items(), shape.panel_size, shape.panel_count, seed, effort: 1)
   expect plain.is_fair(shape, design.panels)
 
   var pairs = List<Pair<Size>>()
@@ -81,7 +97,7 @@ test "a design is repeated by its seed, and changed by another" {
 
 test "the groups are exactly what chains of comparisons connect" (small: Small, seed: Int) {
   shape = small.shape()
-  design = deal(shape.items(), shape.panel_size, shape.panel_count, seed)
+  design = deal(shape.items(), shape.panel_size, shape.panel_count, seed, effort: 1)
   expect design.groups.flat_map(group => group).sorted() == design.items
   expect design.groups.size == plain.fewest_groups(shape)
   for group in design.groups {
@@ -96,4 +112,17 @@ test "too few panels leave items unconnected" {
   design = deal(numbers(7), 3, 2)
   expect design.groups.map(group => group.size) == [3, 3, 1]
   expect design.unconnected().size == 4
+}
+
+test "more effort gives more even pair counts" {
+  shape = Shape(30, 5, 40)
+  squares =
+    [u32(0), 1, 20].map(effort => plain.squares(shape, deal(numbers(30), 5, 40, 0, effort).panels))
+  expect squares[0] > squares[1] > squares[2]
+}
+
+// These meet the counting conditions, and are known from other arguments to have no perfect design.
+test "a search that fails isn't reported as an impossibility" {
+  (items, size, count) = each((15, 5, 21), (22, 7, 22), (43, 7, 43))
+  expect deal(numbers(items), size, count, effort: each(0, 2)).balance == :not_found
 }

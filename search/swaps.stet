@@ -1,0 +1,147 @@
+// Evens out the pair counts by swapping items between panels.
+import random { Rng }
+import ../core/shape { Shape }
+import ../core/tally { Layout, Tally }
+import ./seats { Seat }
+
+// Work is counted in pairs looked at, and not in time, so that a result can be repeated. Each unit
+// of effort allows this much, and more for each meeting in the design.
+const base_work = 500_000
+const work_per_meeting = 5
+
+// How many swaps are compared for a seat.
+const candidates_per_seat = 16
+
+// A swap that adds one to the unevenness is made one time in this many, to leave a local minimum.
+const uphill_odds = 500
+
+type Search {
+  shape: Shape,
+  layout: Layout,
+  tally: Tally,
+  share: Int,             // The mean pair count, rounded down.
+  is_marked: List<Bool>,  // Marks the items of one panel while its swaps are compared.
+  work_left: i128,
+}
+
+// Returns the most even layout that it came across. It stops when the pair counts differ by at most
+// one, which can't be improved on, or when it has spent its effort.
+pub fn improve(shape: Shape, take layout: Layout, effort: u32, edit rng: Rng) -> Layout {
+  var search = Search(shape, layout, effort), unevenness = search.unevenness()
+  var best = layout, lowest = unevenness, changed_panels = Set<Size>()
+  var seat = Seat { panel: 0, place: 0 }
+  while unevenness > 0 and search.work_left > 0 {
+    seat = next_seat(shape, seat)
+    if not search.is_crowded(seat) { continue }
+    (other, change) = search.best_swap(seat, edit rng) else continue
+    if not should_accept(change, edit rng) { continue }
+
+    search.swap(seat, other)
+    unevenness += change
+    changed_panels.extend([seat.panel, other.panel])
+    if unevenness < lowest {
+      lowest = unevenness
+      for panel in replace(edit changed_panels, Set()) { best[panel] = search.layout[panel] }
+    }
+  }
+
+  best
+}
+
+fn should_accept(change: Int, edit rng: Rng) -> Bool {
+  change <= 0 or (change == 1 and rng.below(uphill_odds) == 0)
+}
+
+fn next_seat(shape: Shape, seat: Seat) -> Seat {
+  if seat.place + 1 < shape.panel_size { return Seat { ..seat, place: seat.place + 1 } }
+  Seat { panel: (seat.panel + 1) % shape.panel_count, place: 0 }
+}
+
+fn Search.new(shape: Shape, take layout: Layout, effort: u32) -> Search {
+  tally = Tally.of(shape, layout)
+  Search {
+    shape,
+    layout,
+    tally,
+    share: shape.meeting_count() / shape.pair_count(),
+    is_marked: List.filled(shape.item_count, false),
+    work_left: i128(effort) * (base_work + work_per_meeting * i128(shape.meeting_count())),
+  }
+}
+
+// Half the sum of the squared pair counts, less the least that it could be. A pair adds nothing if
+// its count is `share` or one more.
+fn Search.unevenness(self) -> Int {
+  var total = 0, unmet = @shape.pair_count()
+  @tally.each_met((_, _, count) => {
+    total += penalty(count - @share)
+    unmet -= 1
+  })
+
+  total + unmet * penalty(-@share)
+}
+
+fn penalty(surplus: Int) -> Int { surplus * (surplus - 1) / 2 }
+
+// Whether the item has met someone in its panel repeatedly, and more than its share. While the
+// counts are uneven, some seat is crowded.
+fn Search.is_crowded(edit self, seat: Seat) -> Bool {
+  @work_left -= @shape.panel_size
+  item = @layout[seat.panel][seat.place]
+  @layout[seat.panel].any(other => other != item and @tally.get(item, other) > max(@share, 1))
+}
+
+// Draws some other seats, and returns the best one to swap with and the change in unevenness.
+fn Search.best_swap(edit self, seat: Seat, edit rng: Rng) -> (Seat, Int)? {
+  for item in @layout[seat.panel] { @is_marked[item] = true }
+  var best: (Seat, Int)? = none
+  for _ in 0..candidates_per_seat {
+    @work_left -= 4 * @shape.panel_size
+    other = Seat { panel: rng.below(@shape.panel_count), place: rng.below(@shape.panel_size) }
+    change = @change_from_swap(seat, other) else continue
+    if best is some((_, least)) and least <= change { continue }
+    best = (other, change)
+    if change < 0 { break }
+  }
+
+  for item in @layout[seat.panel] { @is_marked[item] = false }
+  best
+}
+
+// It's none if the swap would repeat an item in a panel. The items of `here` have to be marked.
+fn Search.change_from_swap(self, here: Seat, there: Seat) -> Int? {
+  leaving = @layout[here.panel][here.place]
+  arriving = @layout[there.panel][there.place]
+  if @is_marked[arriving] or @layout[there.panel].has(leaving) { return none }
+
+  var change = 0
+  for item in @layout[here.panel] {
+    if item != leaving {
+      change += @tally.get(arriving, item) - @tally.get(leaving, item) + 1
+    }
+  }
+
+  for item in @layout[there.panel] {
+    if item != arriving {
+      change += @tally.get(leaving, item) - @tally.get(arriving, item) + 1
+    }
+
+    // An item in both panels keeps its counts. Its two terms cancel, apart from their ones.
+    if @is_marked[item] { change -= 2 }
+  }
+
+  change
+}
+
+fn Search.swap(edit self, a: Seat, b: Seat) {
+  for seat in [a, b] { @count_meetings(seat, -1) }
+  seats.swap_items(edit @layout, a, b)
+  for seat in [a, b] { @count_meetings(seat, 1) }
+}
+
+fn Search.count_meetings(edit self, seat: Seat, change: Int) {
+  item = @layout[seat.panel][seat.place]
+  for other in @layout[seat.panel] {
+    if other != item { @tally.add(item, other, change) }
+  }
+}

@@ -1,0 +1,45 @@
+import random
+import ../core/plain { Small }
+import ./greedy
+
+fn improved(shape: Shape, seed: Int) -> Layout {
+  var rng = random.new(seed)
+  improve(shape, greedy.build(shape, edit rng), 100, edit rng)
+}
+
+test "swaps keep panels fair, and never leave them less even" (small: Small, seed: Int) {
+  shape = small.shape()
+  var rng = random.new(seed)
+  before = greedy.build(shape, edit rng)
+  after = improve(shape, before, 1, edit rng)
+  expect plain.is_fair(shape, after)
+  expect plain.squares(shape, after) <= plain.squares(shape, before)
+}
+
+test "a swap changes the counts just as was predicted" (small: Small, seed: Int) {
+  shape = small.shape()
+  var rng = random.new(seed)
+  var search = Search(shape, greedy.build(shape, edit rng), 1)
+  for _ in 0..5 {
+    seat = Seat { panel: rng.below(shape.panel_count), place: rng.below(shape.panel_size) }
+    (other, change) = search.best_swap(seat, edit rng) else continue
+    squares = plain.squares(shape, search.layout)
+    unevenness = search.unevenness()
+    search.swap(seat, other)
+    expect plain.squares(shape, search.layout) == squares + 2 * change
+    expect search.unevenness() == unevenness + change
+  }
+
+  counts = plain.pair_counts(shape, search.layout).sorted()
+  expect (search.unevenness() == 0) == (counts[counts.size - 1] - counts[0] <= 1)
+}
+
+test "swaps find small perfect designs" {
+  shape = each(Shape(8, 4, 14), Shape(10, 4, 15), Shape(11, 5, 11))
+  expect Set.of(plain.pair_counts(shape, improved(shape, each(0..3)))).size == 1
+}
+
+test "no pair meets twice when there's room to avoid it" {
+  shape = each(Shape(60, 4, 200), Shape(200, 5, 200))
+  expect plain.pair_counts(shape, improved(shape, 0)).max() == 1
+}
