@@ -7,7 +7,8 @@ import ./core/audit
 import ./core/counting
 import ./core/groups
 import ./core/shape { Shape }
-import ./core/tally { Tally }
+import ./core/tally { Layout, Tally }
+import ./exact/catalog
 import ./search/greedy
 import ./search/links
 import ./search/swaps
@@ -15,11 +16,13 @@ import ./search/swaps
 pub type Problem = shape.Problem
 pub type Obstacle = counting.Obstacle
 pub type Balance = audit.Balance
+pub type Method = catalog.Method
 
 pub type Design<T: Key + Copy + Owned> {
   pub readonly items: List<T>,
   pub readonly panels: List<List<T>>,
   pub readonly balance: Balance,
+  pub readonly method: Method,
 
   // The items, split by which of them chains of comparisons connect. The largest group is first.
   pub readonly groups: List<List<T>>,
@@ -44,14 +47,20 @@ pub fn deal<T: Key + Copy + Owned>(
 ) -> Design<T> fails Problem {
   shape = Shape(items.size, panel_size, panel_count)
   positions = positions_of(items)
-  var rng = random.new(seed)
-  var layout = swaps.improve(shape, greedy.build(shape, edit rng), effort, edit rng)
-  links.join_groups(edit layout)
+  (method, layout) = arrange(shape, seed, effort)
   if not audit.is_fair(shape, layout) { panic("the panels that were built aren't fair") }
   tally = Tally.of(shape, layout)
   balance = audit.judge(shape, layout, tally)
   connected = named(groups.find(shape.item_count, layout), items)
-  Design { items, panels: named(layout, items), balance, groups: connected, positions, tally }
+  Design {
+    items,
+    panels: named(layout, items),
+    balance,
+    method,
+    groups: connected,
+    positions,
+    tally,
+  }
 }
 
 // How many panels two items share. It's none unless they're two different items of this design.
@@ -77,6 +86,14 @@ pub fn Design.unconnected(self) -> List<T> { @groups[1..].flat_map(group => grou
 pub fn find_obstacle(item_count: Int, panel_size: Int, panel_count: Int) -> Obstacle?
     fails Problem {
   counting.find_obstacle(Shape(item_count, panel_size, panel_count))
+}
+
+fn arrange(shape: Shape, seed: Int, effort: u32) -> (Method, Layout) {
+  var rng = random.new(seed)
+  if catalog.build(shape, edit rng) is some(exact) { return exact }
+  var layout = swaps.improve(shape, greedy.build(shape, edit rng), effort, edit rng)
+  links.join_groups(edit layout)
+  (:search, layout)
 }
 
 fn positions_of<T: Key + Copy + Owned>(items: [T]) -> Map<T, Size> fails Problem {

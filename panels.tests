@@ -126,3 +126,9 @@ test "a search that fails isn't reported as an impossibility" {
   (items, size, count) = each((15, 5, 21), (22, 7, 22), (43, 7, 43))
   expect deal(numbers(items), size, count, effort: each(0, 2)).balance == :not_found
 }
+
+test "an exact design needs no search" {
+  design = deal(numbers(30), 2, 435, effort: 0)
+  expect design.method == :all_combinations and design.balance == :perfect(1)
+  expect deal(numbers(30), 2, 434, effort: 0).method == :search
+}

@@ -54,3 +54,18 @@ pub fn squares(shape: Shape, panels: [List<Size>]) -> Int {
 pub fn fewest_groups(shape: Shape) -> Int {
   max(1, shape.item_count - shape.panel_count * (shape.panel_size - 1))
 }
+
+pub fn is_perfect(shape: Shape, panels: [List<Size>]) -> Bool {
+  var counts = List.filled(shape.item_count, List.filled(shape.item_count, 0))
+  for panel in panels {
+    for a in panel {
+      for b in panel { counts[a][b] += 1 }
+    }
+  }
+
+  for a, row in counts {
+    if row[..a].any(count => count != counts[1][0]) { return false }
+  }
+
+  is_fair(shape, panels)
+}

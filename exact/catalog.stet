@@ -1,0 +1,42 @@
+// Picks a known perfect design for a shape.
+import random { Rng }
+import ../core/counting
+import ../core/shape { Shape }
+import ../core/tally { Layout }
+import ./combinations
+
+// How the panels were made. An exact design is repeated if more panels were asked for than it has.
+pub type Method =
+  | all_combinations
+  | search  // Built greedily and improved by swaps.
+
+// None only means that no design here fits.
+pub fn build(shape: Shape, edit rng: Rng) -> (Method, Layout)? {
+  if counting.find_obstacle(shape) is not none { return none }
+  (method, base) = try smallest_design(shape)
+  (method, shuffled_copies(shape, base, edit rng))
+}
+
+// The shape has to meet the counting conditions. Its panel count is then a multiple of the
+// result's.
+fn smallest_design(shape: Shape) -> (Method, Layout)? {
+  if combinations.fits(shape) {
+    return (:all_combinations, combinations.build(shape.item_count, shape.panel_size))
+  }
+
+  none
+}
+
+// Each copy gives the items new roles, so that it seldom repeats another's panels. The order is
+// shuffled too, since a construction would put the same items first every time.
+fn shuffled_copies(shape: Shape, base: Layout, edit rng: Rng) -> Layout {
+  var layout = Layout(), items = shape.items()
+  for _ in 0..shape.panel_count / base.size {
+    rng.shuffle(edit items)
+    for roles in base { layout.push(roles.map(role => items[role])) }
+  }
+
+  for edit panel in layout { rng.shuffle(edit panel) }
+  rng.shuffle(edit layout)
+  layout
+}
