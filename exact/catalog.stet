@@ -4,10 +4,12 @@ import ../core/counting
 import ../core/shape { Shape }
 import ../core/tally { Layout }
 import ./combinations
+import ./triples
 
 // How the panels were made. An exact design is repeated if more panels were asked for than it has.
 pub type Method =
   | all_combinations
+  | triple_system
   | search  // Built greedily and improved by swaps.
 
 // None only means that no design here fits.
@@ -24,6 +26,7 @@ fn smallest_design(shape: Shape) -> (Method, Layout)? {
     return (:all_combinations, combinations.build(shape.item_count, shape.panel_size))
   }
 
+  if shape.panel_size == 3 { return (:triple_system, triples.build(shape.item_count)) }
   none
 }
 

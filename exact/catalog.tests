@@ -19,3 +19,14 @@ test "round robins and other full sets of panels are exact" {
 test "a shape that breaks the counting conditions gets no design" {
   expect method_for(12, 2, each(65, 72)) is none
 }
+
+test "panels of three are exact whenever the conditions are met" {
+  (items, count) = each((7, 7), (7, 21), (6, 10), (13, 26), (15, 70), (11, 55), (14, 182))
+  expect method_for(items, 3, count) == :triple_system
+}
+
+test "copies of a design aren't the same panels again" {
+  var rng = random.new(0)
+  (_, layout) = build(Shape(31, 3, 310), edit rng) else panic("no design")
+  expect Set.of(layout.map(panel => panel.sorted())).size > 290
+}
