@@ -4,12 +4,16 @@ import ../core/counting
 import ../core/shape { Shape }
 import ../core/tally { Layout }
 import ./combinations
+import ./field { Field }
+import ./planes
 import ./triples
 
 // How the panels were made. An exact design is repeated if more panels were asked for than it has.
 pub type Method =
   | all_combinations
   | triple_system
+  | affine_plane
+  | projective_plane
   | search  // Built greedily and improved by swaps.
 
 // None only means that no design here fits.
@@ -27,6 +31,15 @@ fn smallest_design(shape: Shape) -> (Method, Layout)? {
   }
 
   if shape.panel_size == 3 { return (:triple_system, triples.build(shape.item_count)) }
+  size = shape.panel_size
+  if size * size == shape.item_count and Field.of_order(size) is some(field) {
+    return (:affine_plane, planes.affine(field))
+  }
+
+  if size * (size - 1) + 1 == shape.item_count and Field.of_order(size - 1) is some(field) {
+    return (:projective_plane, planes.projective(field))
+  }
+
   none
 }
 

@@ -30,3 +30,9 @@ test "copies of a design aren't the same panels again" {
   (_, layout) = build(Shape(31, 3, 310), edit rng) else panic("no design")
   expect Set.of(layout.map(panel => panel.sorted())).size > 290
 }
+
+test "planes are used when their order is a power of a prime" {
+  expect method_for(16, 4, each(20, 60)) == :affine_plane
+  expect method_for(21, 5, each(21, 42)) == :projective_plane
+  expect method_for(36, 6, 42) is none and method_for(111, 11, 111) is none
+}

@@ -1,0 +1,20 @@
+test "only the powers of primes have a field" {
+  orders = List.filled_by(33, order => order).filter(order => Field.of_order(order) is not none)
+  expect orders == [2, 3, 4, 5, 7, 8, 9, 11, 13, 16, 17, 19, 23, 25, 27, 29, 31, 32]
+}
+
+test "the arithmetic is a field's" {
+  field = Field.of_order(each(2, 3, 4, 7, 8, 9, 16, 25, 27)) else panic("no field")
+  all = List.filled_by(field.order, element => Size(element))
+  for a in all {
+    expect field.add(a, 0) == a and field.multiply(a, 1) == a
+    expect all.map(b => field.add(a, b)).sorted() == all
+    expect a == 0 or all.map(b => field.multiply(a, b)).sorted() == all
+    for b in all {
+      for c in all {
+        expect field.multiply(a, field.add(b, c))
+          == field.add(field.multiply(a, b), field.multiply(a, c))
+      }
+    }
+  }
+}

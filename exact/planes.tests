@@ -1,0 +1,9 @@
+import ../core/plain
+import ../core/shape { Shape }
+
+test "both planes of each small order are perfect" {
+  q = each(2, 3, 4, 5, 7, 8, 9, 11, 13, 16)
+  field = Field.of_order(q) else panic("no field")
+  expect plain.is_perfect(Shape(q * q, q, q * q + q), affine(field))
+  expect plain.is_perfect(Shape(q * q + q + 1, q + 1, q * q + q + 1), projective(field))
+}
