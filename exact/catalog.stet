@@ -14,7 +14,8 @@ pub type Method =
   | triple_system
   | affine_plane
   | projective_plane
-  | search  // Built greedily and improved by swaps.
+  | complement(Method)  // Each panel holds the items that one of that design's leaves out.
+  | search              // Built greedily and improved by swaps.
 
 // None only means that no design here fits.
 pub fn build(shape: Shape, edit rng: Rng) -> (Method, Layout)? {
@@ -30,8 +31,8 @@ fn smallest_design(shape: Shape) -> (Method, Layout)? {
     return (:all_combinations, combinations.build(shape.item_count, shape.panel_size))
   }
 
-  if shape.panel_size == 3 { return (:triple_system, triples.build(shape.item_count)) }
   size = shape.panel_size
+  if size == 3 { return (:triple_system, triples.build(shape.item_count)) }
   if size * size == shape.item_count and Field.of_order(size) is some(field) {
     return (:affine_plane, planes.affine(field))
   }
@@ -40,7 +41,16 @@ fn smallest_design(shape: Shape) -> (Method, Layout)? {
     return (:projective_plane, planes.projective(field))
   }
 
-  none
+  // The complement meets the conditions too. Leaving out fewer than two items was handled above.
+  left_out = shape.item_count - size
+  if left_out >= size { return none }
+  (method, layout) = try smallest_design(Shape { ..shape, panel_size: left_out })
+  (:complement(method), layout.map(panel => complement(shape, panel)))
+}
+
+fn complement(shape: Shape, panel: [Size]) -> List<Size> {
+  members = Set.of(panel)
+  shape.items().filter(item => not members.has(item))
 }
 
 // Each copy gives the items new roles, so that it seldom repeats another's panels. The order is

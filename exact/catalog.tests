@@ -36,3 +36,17 @@ test "planes are used when their order is a power of a prime" {
   expect method_for(21, 5, each(21, 42)) == :projective_plane
   expect method_for(36, 6, 42) is none and method_for(111, 11, 111) is none
 }
+
+test "a design's complement is exact too" {
+  expect method_for(7, 4, each(7, 14)) == :complement(:triple_system)
+  expect method_for(16, 12, 20) == :complement(:affine_plane)
+  expect method_for(13, 9, 13) == :complement(:projective_plane)
+  expect method_for(11, 6, 11) is none and method_for(8, 4, 14) is none
+}
+
+test "whatever is built for a small shape is perfect" {
+  items = each(2..=21)
+  for size in 2..=items {
+    for count in 1..=140 { _ = method_for(items, size, count) }
+  }
+}
