@@ -116,9 +116,10 @@ test "too few panels leave items unconnected" {
 
 test "more effort gives more even pair counts" {
   shape = Shape(30, 5, 40)
-  squares =
-    [u32(0), 1, 20].map(effort => plain.squares(shape, deal(numbers(30), 5, 40, 0, effort).panels))
-  expect squares[0] > squares[1] > squares[2]
+  scores = [u32(0), 1, 20].map(
+    effort => plain.unevenness(shape, deal(numbers(30), 5, 40, 0, effort).panels)
+  )
+  expect scores[0] > scores[1] > scores[2]
 }
 
 // These meet the counting conditions, and are known from other arguments to have no perfect design.

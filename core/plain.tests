@@ -45,9 +45,16 @@ pub fn reached(panels: [List<Size>], start: Size) -> List<Size> {
   }
 }
 
-// The total of the pair counts is fixed by the shape, so a lower sum of squares is more even.
-pub fn squares(shape: Shape, panels: [List<Size>]) -> Int {
-  pair_counts(shape, panels).sum(count => count * count)
+// Each step that a pair's count takes beyond the two most even values costs the next square.
+pub fn unevenness(shape: Shape, panels: [List<Size>]) -> Int {
+  counts = pair_counts(shape, panels)
+  low = counts.sum() / counts.size
+  var total = 0
+  for count in counts {
+    for step in 1..=max(low - count, count - (low + 1)) { total += step * step }
+  }
+
+  total
 }
 
 // Each panel can merge at most `panel_size` groups into one.

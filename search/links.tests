@@ -9,7 +9,7 @@ fn expect_joined(shape: Shape, before: Layout) {
   join_groups(edit layout)
   expect plain.is_fair(shape, layout)
   expect groups.find(shape.item_count, layout).size == plain.fewest_groups(shape)
-  expect plain.squares(shape, layout) <= plain.squares(shape, before)
+  expect plain.unevenness(shape, layout) <= plain.unevenness(shape, before)
 }
 
 test "rings are joined into one" {

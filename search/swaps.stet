@@ -69,10 +69,9 @@ fn Search.new(shape: Shape, take layout: Layout, effort: u32) -> Search {
   }
 }
 
-// Half the sum of the squared pair counts, less the least that it could be. A pair adds nothing if
-// its count is `share` or one more.
-fn Search.unevenness(self) -> Int {
-  var total = 0, unmet = @shape.pair_count()
+// The total penalty. A pair has none if its count is `share` or one more.
+fn Search.unevenness(self) -> i128 {
+  var total: i128 = 0, unmet = @shape.pair_count()
   @tally.each_met((_, _, count) => {
     total += penalty(count - @share)
     unmet -= 1
@@ -81,7 +80,15 @@ fn Search.unevenness(self) -> Int {
   total + unmet * penalty(-@share)
 }
 
-fn penalty(surplus: Int) -> Int { surplus * (surplus - 1) / 2 }
+// A count that's 1, 2 or 3 too high or low costs 1, 5 or 14, which grows as a cube. With a square,
+// the search would let a few pairs stray far from the rest, in return for small gains elsewhere.
+fn penalty(surplus: Int) -> i128 {
+  distance = i128(max(surplus - 1, -surplus))
+  distance * (distance + 1) * (2 * distance + 1) / 6
+}
+
+// Equals `penalty(surplus + 1) - penalty(surplus)`.
+fn added_penalty(surplus: Int) -> Int { surplus * surplus.abs() }
 
 // Whether the item has met someone in its panel repeatedly, and more than its share. While the
 // counts are uneven, some seat is crowded.
@@ -116,21 +123,24 @@ fn Search.change_from_swap(self, here: Seat, there: Seat) -> Int? {
 
   var change = 0
   for item in @layout[here.panel] {
-    if item != leaving {
-      change += @tally.get(arriving, item) - @tally.get(leaving, item) + 1
-    }
+    if item != leaving { change += @change_for(item, loses: leaving, gains: arriving) }
   }
 
   for item in @layout[there.panel] {
-    if item != arriving {
-      change += @tally.get(leaving, item) - @tally.get(arriving, item) + 1
+    if @is_marked[item] {
+      // An item that's in both panels keeps its counts, so take back what was added for it.
+      change -= @change_for(item, loses: leaving, gains: arriving)
+    } else if item != arriving {
+      change += @change_for(item, loses: arriving, gains: leaving)
     }
-
-    // An item in both panels keeps its counts. Its two terms cancel, apart from their ones.
-    if @is_marked[item] { change -= 2 }
   }
 
   change
+}
+
+inline fn Search.change_for(self, item: Size, loses: Size, gains: Size) -> Int {
+  added_penalty(@tally.get(item, gains) - @share)
+    - added_penalty(@tally.get(item, loses) - 1 - @share)
 }
 
 fn Search.swap(edit self, a: Seat, b: Seat) {

@@ -13,7 +13,7 @@ test "swaps keep panels fair, and never leave them less even" (small: Small, see
   before = greedy.build(shape, edit rng)
   after = improve(shape, before, 1, edit rng)
   expect plain.is_fair(shape, after)
-  expect plain.squares(shape, after) <= plain.squares(shape, before)
+  expect plain.unevenness(shape, after) <= plain.unevenness(shape, before)
 }
 
 test "a swap changes the counts just as was predicted" (small: Small, seed: Int) {
@@ -23,11 +23,10 @@ test "a swap changes the counts just as was predicted" (small: Small, seed: Int)
   for _ in 0..5 {
     seat = Seat { panel: rng.below(shape.panel_count), place: rng.below(shape.panel_size) }
     (other, change) = search.best_swap(seat, edit rng) else continue
-    squares = plain.squares(shape, search.layout)
-    unevenness = search.unevenness()
+    before = plain.unevenness(shape, search.layout)
+    expect search.unevenness() == before
     search.swap(seat, other)
-    expect plain.squares(shape, search.layout) == squares + 2 * change
-    expect search.unevenness() == unevenness + change
+    expect plain.unevenness(shape, search.layout) == before + change
   }
 
   counts = plain.pair_counts(shape, search.layout).sorted()
@@ -42,4 +41,9 @@ test "swaps find small perfect designs" {
 test "no pair meets twice when there's room to avoid it" {
   shape = each(Shape(60, 4, 200), Shape(200, 5, 200))
   expect plain.pair_counts(shape, improved(shape, 0)).max() == 1
+}
+
+test "the penalty is exact for the largest counts" {
+  surplus = each(-(1 << 31), -2, -1, 0, 1, 2, 1 << 31)
+  expect penalty(surplus + 1) - penalty(surplus) == added_penalty(surplus)
 }
