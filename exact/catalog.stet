@@ -20,13 +20,13 @@ pub type Method =
 // None only means that no design here fits.
 pub fn build(shape: Shape, edit rng: Rng) -> (Method, Layout)? {
   if counting.find_obstacle(shape) is not none { return none }
-  (method, base) = try smallest_design(shape)
+  (method, base) = try (direct_design(shape) else complement_design(shape))
   (method, shuffled_copies(shape, base, edit rng))
 }
 
 // The shape has to meet the counting conditions. Its panel count is then a multiple of the
 // result's.
-fn smallest_design(shape: Shape) -> (Method, Layout)? {
+fn direct_design(shape: Shape) -> (Method, Layout)? {
   if combinations.fits(shape) {
     return (:all_combinations, combinations.build(shape.item_count, shape.panel_size))
   }
@@ -41,10 +41,14 @@ fn smallest_design(shape: Shape) -> (Method, Layout)? {
     return (:projective_plane, planes.projective(field))
   }
 
-  // The complement meets the conditions too. Leaving out fewer than two items was handled above.
-  left_out = shape.item_count - size
-  if left_out >= size { return none }
-  (method, layout) = try smallest_design(Shape { ..shape, panel_size: left_out })
+  none
+}
+
+// If a shape meets the counting conditions, so does its complement.
+fn complement_design(shape: Shape) -> (Method, Layout)? {
+  left_out = shape.item_count - shape.panel_size
+  if left_out < 2 or left_out >= shape.panel_size { return none }
+  (method, layout) = try direct_design(Shape { ..shape, panel_size: left_out })
   (:complement(method), layout.map(panel => complement(shape, panel)))
 }
 
