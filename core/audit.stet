@@ -1,6 +1,9 @@
 // Judges finished panels, whichever way they were made. Nothing here trusts the code that made
 // them.
 import ./counting { Obstacle }
+import ./rules {
+  all_pairs_share, appearances, has_even_appearances, has_no_repeats, has_shape, is_panel,
+}
 import ./shape { Shape }
 import ./tally { Layout, Tally }
 
@@ -22,24 +25,43 @@ Balance is Shown {
 
 // Whether the panels have this shape, repeat no item, and give the items nearly equal turns.
 pub fn is_fair(shape: Shape, layout: Layout) -> Bool {
+  claim if result {
+    has_shape(shape, layout) and has_even_appearances(shape.item_count, layout)
+  }
+
   if layout.size != shape.panel_count { return false }
-  var appearances = List.filled(shape.item_count, 0)
-  var latest_panel = List.filled(shape.item_count, -1)
+  var turns = List.filled(shape.item_count, 0), latest_panel = List.filled(shape.item_count, -1)
   for at, panel in layout {
+    invariant every done in layout[..at] { is_panel(shape, done) }
+    invariant every a in 0..shape.item_count { turns[a] == appearances(layout[..at], Size(a)) }
+
     if panel.size != shape.panel_size { return false }
-    for item in panel {
+    for place, item in panel {
+      invariant has_no_repeats(panel[..place])
+      invariant every seated in panel[..place] {
+        seated < shape.item_count and latest_panel[seated] == at
+      }
+
+      invariant every a in 0..shape.item_count {
+        turns[a] == appearances(layout[..at], Size(a)) + Int(panel[..place].has(Size(a)))
+      }
+
       if item >= shape.item_count or latest_panel[item] == at { return false }
       latest_panel[item] = at
-      appearances[item] += 1
+      turns[item] += 1
     }
   }
 
   fewest = shape.seat_count() / shape.item_count
-  appearances.all(count => fewest <= count <= fewest + 1)
+  turns.all(count => fewest <= count <= fewest + 1)
 }
 
-// The tally has to be that of the layout, which has to be fair.
 pub fn judge(shape: Shape, layout: Layout, tally: Tally) -> Balance {
+  proved require has_shape(shape, layout), tally.counts(layout)
+  claim every count: Int {
+    (result == :perfect(count)) == all_pairs_share(shape.item_count, layout, count)
+  }
+
   // This pair has met, so in a sparse design the comparison soon ends at one that hasn't.
   count = tally.get(layout[0][0], layout[0][1])
   if is_level(tally, shape.item_count, count) { return :perfect(count) }
@@ -47,6 +69,10 @@ pub fn judge(shape: Shape, layout: Layout, tally: Tally) -> Balance {
 }
 
 fn is_level(tally: Tally, item_count: Size, count: Int) -> Bool {
+  claim result == every b in 0..item_count {
+    every a in 0..b { tally.get(a, b) == count }
+  }
+
   for high in 0..item_count {
     for low in 0..high {
       if tally.get(low, high) != count { return false }

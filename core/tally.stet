@@ -1,5 +1,6 @@
 // Counts the panels that each pair of items shares. Here, as in all of the private modules, an item
 // is its position in the caller's list.
+import ./rules { has_no_repeats, meetings }
 import ./shape { Shape }
 
 // A list of panels, each of which lists its items.
@@ -8,19 +9,29 @@ pub type Layout = List<List<Size>>
 // A pair is in `rows` if its higher item has a row, and in `scattered` otherwise. Either every item
 // has a row or none has, so that a million items with few meetings each don't need a full table.
 pub type Tally { rows: List<List<Int>>, scattered: Map<(Size, Size), Int> }
+  claim every high, row in @rows { row.size == high }
 
 // A Map's entry takes about as much memory as this many cells of a row.
 const cells_per_entry = 8
 
 pub fn Tally.new(shape: Shape) -> Tally {
+  claim every a: Size, b: Size { a == b or result.get(a, b) == 0 }
+
   is_dense = shape.pair_count() / cells_per_entry <= shape.meeting_count()
   row_count = if is_dense { shape.item_count } else { 0 }
   Tally { rows: List.filled_by(row_count, high => List.filled(high, 0)), scattered: Map() }
 }
 
 pub fn Tally.of(shape: Shape, layout: Layout) -> Tally {
+  claim result.counts(layout)
+
   var tally = Tally(shape)
-  for panel in layout { tally.add_panel(panel) }
+  for at, panel in layout {
+    invariant tally.counts(layout[..at])
+
+    tally.add_panel(panel)
+  }
+
   tally
 }
 
@@ -34,6 +45,10 @@ pub inline fn Tally.get(self, a: Size, b: Size) -> Int {
 
 pub fn Tally.add(edit self, a: Size, b: Size, change: Int) {
   require a != b
+  claim every x: Size, y: Size {
+    is_the_pair = (x == a and y == b) or (x == b and y == a)
+    x == y or @get(x, y) == (old self).get(x, y) + if is_the_pair { change } else { 0 }
+  }
 
   low = min(a, b)
   high = max(a, b)
@@ -48,8 +63,28 @@ pub fn Tally.add(edit self, a: Size, b: Size, change: Int) {
 }
 
 pub fn Tally.add_panel(edit self, panel: [Size]) {
-  for seat, item in panel {
-    for earlier in panel[..seat] { @add(earlier, item, 1) }
+  claim every a: Size, b: Size {
+    a == b or @get(a, b) == (old self).get(a, b) + Int(panel.has(a) and panel.has(b))
+  }
+
+  for place, item in panel {
+    invariant every a: Size, b: Size {
+      a == b
+        or @get(a, b) == (old self).get(a, b) + Int(panel[..place].has(a) and panel[..place].has(b))
+    }
+
+    invariant has_no_repeats(panel[..place])
+
+    spec before = self
+    for at in 0..place {
+      invariant not panel[..at].has(item)
+      invariant every a: Size, b: Size {
+        is_new = (a == item and panel[..at].has(b)) or (b == item and panel[..at].has(a))
+        a == b or @get(a, b) == before.get(a, b) + Int(is_new)
+      }
+
+      @add(panel[at], item, 1)
+    }
   }
 }
 
@@ -62,4 +97,8 @@ pub fn Tally.each_met(self, visit: fn(Size, Size, Int)) {
   }
 
   for (low, high), count in @scattered { visit(low, high, count) }
+}
+
+pub spec fn Tally.counts(self, layout: [List<Size>]) -> Bool {
+  every a: Size, b: Size { a == b or @get(a, b) == meetings(layout, a, b) }
 }

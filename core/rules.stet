@@ -1,0 +1,40 @@
+// The terms that the claims use, taken from the spec's words. None of this is compiled.
+import ./shape { Shape }
+
+pub spec fn appearances<T: Key>(panels: [List<T>], item: T) -> Int {
+  panels.count(panel => panel.has(item))
+}
+
+pub spec fn meetings<T: Key>(panels: [List<T>], a: T, b: T) -> Int {
+  panels.count(panel => panel.has(a) and panel.has(b))
+}
+
+pub spec fn has_no_repeats<T: Key>(items: [T]) -> Bool {
+  every j in 0..items.size {
+    every i in 0..j { items[i] != items[j] }
+  }
+}
+
+pub spec fn is_panel(shape: Shape, panel: [Size]) -> Bool {
+  panel.size == shape.panel_size
+    and has_no_repeats(panel)
+    and every item in panel { item < shape.item_count }
+}
+
+pub spec fn has_shape(shape: Shape, layout: [List<Size>]) -> Bool {
+  layout.size == shape.panel_count and every panel in layout { is_panel(shape, panel) }
+}
+
+pub spec fn has_even_appearances(item_count: Size, layout: [List<Size>]) -> Bool {
+  every a in 0..item_count {
+    every b in 0..item_count {
+      appearances(layout, Size(a)) <= appearances(layout, Size(b)) + 1
+    }
+  }
+}
+
+pub spec fn all_pairs_share(item_count: Size, layout: [List<Size>], count: Int) -> Bool {
+  every b in 0..item_count {
+    every a in 0..b { meetings(layout, Size(a), Size(b)) == count }
+  }
+}
