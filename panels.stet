@@ -6,6 +6,8 @@ import random
 import ./core/audit
 import ./core/counting
 import ./core/groups
+import ./core/naming { is_named, naming_keeps_balance, naming_keeps_counts, naming_keeps_evenness }
+import ./core/rules { appearances, has_no_repeats, is_balanced, meetings }
 import ./core/shape { Shape }
 import ./core/tally { Layout, Tally }
 import ./exact/catalog
@@ -45,6 +47,41 @@ pub fn deal<T: Key + Copy + Owned>(
   seed: Int = 0,
   effort: u32 = 100,
 ) -> Design<T> fails Problem {
+  claim succeeds
+    == (2 <= panel_size <= items.size <= 1 << 32
+      and 1 <= panel_count
+      and panel_size * panel_count <= 1 << 32
+      and has_no_repeats(items))
+
+  claim if succeeds { result.items == items and result.panels.size == panel_count }
+  claim if succeeds {
+    every panel in result.panels {
+      panel.size == panel_size and has_no_repeats(panel) and every item in panel { items.has(item) }
+    }
+  }
+
+  claim if succeeds {
+    every a in items {
+      every b in items {
+        appearances(result.panels, a) <= appearances(result.panels, b) + 1
+      }
+    }
+  }
+
+  claim if succeeds {
+    every a in items {
+      every b in items {
+        a == b or result.pair_count(a, b) == meetings(result.panels, a, b)
+      }
+    }
+  }
+
+  claim if succeeds {
+    every count: Int {
+      (result.balance == :perfect(count)) == is_balanced(items, result.panels, count)
+    }
+  }
+
   shape = Shape(items.size, panel_size, panel_count)
   positions = positions_of(items)
   (method, layout) = arrange(shape, seed, effort)
@@ -52,15 +89,16 @@ pub fn deal<T: Key + Copy + Owned>(
   tally = Tally.of(shape, layout)
   balance = audit.judge(shape, layout, tally)
   connected = named(groups.find(shape.item_count, layout), items)
-  Design {
-    items,
-    panels: named(layout, items),
-    balance,
-    method,
-    groups: connected,
-    positions,
-    tally,
+  panels = named(layout, items)
+  proof naming_keeps_counts(layout, items, panels)
+  proof naming_keeps_evenness(layout, items, panels)
+  prove every count: Int {
+    (balance == :perfect(count)) == is_balanced(items, panels, count)
+  } by {
+    naming_keeps_balance(layout, items, panels, count)
   }
+
+  Design { items, panels, balance, method, groups: connected, positions, tally }
 }
 
 // How many panels two items share. It's none unless they're two different items of this design.
@@ -97,8 +135,16 @@ fn arrange(shape: Shape, seed: Int, effort: u32) -> (Method, Layout) {
 }
 
 fn positions_of<T: Key + Copy + Owned>(items: [T]) -> Map<T, Size> fails Problem {
+  claim succeeds == has_no_repeats(items)
+  claim if succeeds {
+    every at, item in items { result.get(item) == at }
+  }
+
   var positions = Map<T, Size>()
   for at, item in items {
+    invariant has_no_repeats(items[..at]) and every i in 0..at { positions.get(items[i]) == i }
+    invariant every key, i in positions { i < at and items[i] == key }
+
     if positions.has(item) { fail :repeated_item(at) }
     positions[item] = at
   }
@@ -107,6 +153,8 @@ fn positions_of<T: Key + Copy + Owned>(items: [T]) -> Map<T, Size> fails Problem
 }
 
 // Replaces each position with the item that's there.
-fn named<T: Copy + Owned>(lists: [List<Size>], items: [T]) -> List<List<T>> {
+fn named<T: Key + Copy + Owned>(lists: [List<Size>], items: [T]) -> List<List<T>> {
+  claim is_named(lists, items, result)
+
   lists.map(list => list.map(at => items[at]))
 }

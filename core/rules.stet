@@ -15,6 +15,15 @@ pub spec fn has_no_repeats<T: Key>(items: [T]) -> Bool {
   }
 }
 
+// Every pair of items shares `count` panels.
+pub spec fn is_balanced<T: Key>(items: [T], panels: [List<T>], count: Int) -> Bool {
+  every a in items {
+    every b in items { a == b or meetings(panels, a, b) == count }
+  }
+}
+
+// The rest are about items that are known by their positions.
+
 pub spec fn is_panel(shape: Shape, panel: [Size]) -> Bool {
   panel.size == shape.panel_size
     and has_no_repeats(panel)
