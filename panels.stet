@@ -7,7 +7,10 @@ import ./core/audit
 import ./core/counting
 import ./core/groups
 import ./core/naming { is_named, naming_keeps_balance, naming_keeps_counts, naming_keeps_evenness }
-import ./core/rules { appearances, has_no_repeats, is_balanced, meetings }
+import ./core/necessity { conditions_are_necessary, meets_conditions }
+import ./core/rules {
+  appearances, cannot_be_balanced, has_no_repeats, is_balanced, is_design, meetings,
+}
 import ./core/shape { Shape }
 import ./core/tally { Layout, Tally }
 import ./exact/catalog
@@ -53,11 +56,8 @@ pub fn deal<T: Key + Copy + Owned>(
       and panel_size * panel_count <= 1 << 32
       and has_no_repeats(items))
 
-  claim if succeeds { result.items == items and result.panels.size == panel_count }
   claim if succeeds {
-    every panel in result.panels {
-      panel.size == panel_size and has_no_repeats(panel) and every item in panel { items.has(item) }
-    }
+    result.items == items and is_design(items, panel_size, panel_count, result.panels)
   }
 
   claim if succeeds {
@@ -82,6 +82,10 @@ pub fn deal<T: Key + Copy + Owned>(
     }
   }
 
+  claim if succeeds and result.balance is :impossible(_) {
+    cannot_be_balanced(items, panel_size, panel_count)
+  }
+
   shape = Shape(items.size, panel_size, panel_count)
   positions = positions_of(items)
   (method, layout) = arrange(shape, seed, effort)
@@ -90,6 +94,10 @@ pub fn deal<T: Key + Copy + Owned>(
   balance = audit.judge(shape, layout, tally)
   connected = named(groups.find(shape.item_count, layout), items)
   panels = named(layout, items)
+  prove if balance is :impossible(_) { cannot_be_balanced(items, panel_size, panel_count) } by {
+    conditions_are_necessary(items, panel_size, panel_count)
+  }
+
   proof naming_keeps_counts(layout, items, panels)
   proof naming_keeps_evenness(layout, items, panels)
   prove every count: Int {
@@ -123,7 +131,31 @@ pub fn Design.unconnected(self) -> List<T> { @groups[1..].flat_map(group => grou
 // means that the counting conditions are met, which doesn't promise that such a design exists.
 pub fn find_obstacle(item_count: Int, panel_size: Int, panel_count: Int) -> Obstacle?
     fails Problem {
-  counting.find_obstacle(Shape(item_count, panel_size, panel_count))
+  claim if succeeds {
+    (result is none) == meets_conditions(item_count, panel_size, panel_count)
+  }
+
+  claim if succeeds and result is not none {
+    every items: List<Int> {
+      if items.size == item_count and has_no_repeats(items) {
+        cannot_be_balanced(items, panel_size, panel_count)
+      }
+    }
+  }
+
+  shape = Shape(item_count, panel_size, panel_count)
+  prove every items: List<Int> {
+    if items.size == item_count and has_no_repeats(items) {
+      meets_conditions(item_count, panel_size, panel_count)
+        or cannot_be_balanced(items, panel_size, panel_count)
+    }
+  } by {
+    if items.size == item_count and has_no_repeats(items) {
+      conditions_are_necessary(items, panel_size, panel_count)
+    }
+  }
+
+  counting.find_obstacle(shape)
 }
 
 fn arrange(shape: Shape, seed: Int, effort: u32) -> (Method, Layout) {

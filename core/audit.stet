@@ -1,6 +1,7 @@
 // Judges finished panels, whichever way they were made. Nothing here trusts the code that made
 // them.
 import ./counting { Obstacle }
+import ./necessity { meets_conditions }
 import ./rules {
   all_pairs_share, appearances, has_even_appearances, has_no_repeats, has_shape, is_panel,
 }
@@ -60,6 +61,14 @@ pub fn judge(shape: Shape, layout: Layout, tally: Tally) -> Balance {
   proved require has_shape(shape, layout), tally.counts(layout)
   claim every count: Int {
     (result == :perfect(count)) == all_pairs_share(shape.item_count, layout, count)
+  }
+
+  claim if result is :impossible(_) {
+    not meets_conditions(shape.item_count, shape.panel_size, shape.panel_count)
+  }
+
+  claim if result is :not_found {
+    meets_conditions(shape.item_count, shape.panel_size, shape.panel_count)
   }
 
   // This pair has met, so in a sparse design the comparison soon ends at one that hasn't.

@@ -1,4 +1,5 @@
 // The counting conditions, which every perfectly balanced design meets.
+import ./necessity { meets_conditions }
 import ./shape { Shape }
 
 // A reason why no design of some shape is perfectly balanced.
@@ -20,6 +21,8 @@ Obstacle is Shown {
 // Returns the first condition that the shape breaks. Meeting them all doesn't mean that a perfect
 // design exists.
 pub fn find_obstacle(shape: Shape) -> Obstacle? {
+  claim (result is none) == meets_conditions(shape.item_count, shape.panel_size, shape.panel_count)
+
   if shape.seat_count() % shape.item_count != 0 { return :uneven_appearances }
   appearances = shape.seat_count() / shape.item_count
   if appearances * (shape.panel_size - 1) % (shape.item_count - 1) != 0 { return :uneven_meetings }

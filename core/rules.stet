@@ -15,10 +15,29 @@ pub spec fn has_no_repeats<T: Key>(items: [T]) -> Bool {
   }
 }
 
+// There are this many panels of this size, and each is made of different items.
+pub spec fn is_design<T: Key>(
+  items: [T],
+  panel_size: Int,
+  panel_count: Int,
+  panels: [List<T>],
+) -> Bool {
+  panels.size == panel_count and every panel in panels {
+    panel.size == panel_size and has_no_repeats(panel) and every item in panel { items.has(item) }
+  }
+}
+
 // Every pair of items shares `count` panels.
 pub spec fn is_balanced<T: Key>(items: [T], panels: [List<T>], count: Int) -> Bool {
   every a in items {
     every b in items { a == b or meetings(panels, a, b) == count }
+  }
+}
+
+// No way of dealing these items is perfectly balanced.
+pub spec fn cannot_be_balanced<T: Key>(items: [T], panel_size: Int, panel_count: Int) -> Bool {
+  every panels: List<List<T>>, count: Int {
+    not (is_design(items, panel_size, panel_count, panels) and is_balanced(items, panels, count))
   }
 }
 
