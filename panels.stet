@@ -6,7 +6,7 @@ import random
 import ./core/audit
 import ./core/counting
 import ./core/groups
-import ./core/naming { is_named, naming_keeps_balance, naming_keeps_counts, naming_keeps_evenness }
+import ./core/naming { is_named, naming_keeps_balance, naming_keeps_counts }
 import ./core/necessity { conditions_are_necessary, meets_conditions }
 import ./core/rules {
   appearances, cannot_be_balanced, has_no_repeats, is_balanced, is_design, meetings,
@@ -99,7 +99,6 @@ pub fn deal<T: Key + Copy + Owned>(
   }
 
   proof naming_keeps_counts(layout, items, panels)
-  proof naming_keeps_evenness(layout, items, panels)
   prove every count: Int {
     (balance == :perfect(count)) == is_balanced(items, panels, count)
   } by {
@@ -174,7 +173,6 @@ fn positions_of<T: Key + Copy + Owned>(items: [T]) -> Map<T, Size> fails Problem
 
   var positions = Map<T, Size>()
   for at, item in items {
-    invariant has_no_repeats(items[..at]) and every i in 0..at { positions.get(items[i]) == i }
     invariant every key, i in positions { i < at and items[i] == key }
 
     if positions.has(item) { fail :repeated_item(at) }

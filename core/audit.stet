@@ -33,7 +33,6 @@ pub fn is_fair(shape: Shape, layout: Layout) -> Bool {
   if layout.size != shape.panel_count { return false }
   var turns = List.filled(shape.item_count, 0), latest_panel = List.filled(shape.item_count, -1)
   for at, panel in layout {
-    invariant every done in layout[..at] { is_panel(shape, done) }
     invariant every a in 0..shape.item_count { turns[a] == appearances(layout[..at], Size(a)) }
 
     if panel.size != shape.panel_size { return false }

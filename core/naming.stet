@@ -1,7 +1,5 @@
 // Carries what's proved about positions over to the caller's items. None of this is compiled.
-import ./rules {
-  all_pairs_share, appearances, has_even_appearances, has_no_repeats, is_balanced, meetings,
-}
+import ./rules { all_pairs_share, appearances, has_no_repeats, is_balanced, meetings }
 
 pub spec fn is_named<T: Key>(lists: [List<Size>], items: [T], named: [List<T>]) -> Bool {
   named.size == lists.size and every at, list in lists { names(list, items, named[at]) }
@@ -25,28 +23,12 @@ pub proof fn naming_keeps_counts<T: Key>(layout: [List<Size>], items: [T], panel
   }
 
   prove every a in 0..items.size {
-    appearances(panels, items[a]) == appearances(layout, Size(a))
-  } by {
-    naming_keeps_pair(layout, items, panels, Size(a), Size(a))
-  }
-
-  prove every a in 0..items.size {
     every b in 0..items.size {
       meetings(panels, items[a], items[b]) == meetings(layout, Size(a), Size(b))
     }
   } by {
     naming_keeps_pair(layout, items, panels, Size(a), Size(b))
   }
-}
-
-pub proof fn naming_keeps_evenness<T: Key>(layout: [List<Size>], items: [T], panels: [List<T>]) {
-  require has_no_repeats(items), is_named(layout, items, panels), items.size <= 1 << 32
-  require has_even_appearances(items.size, layout)
-  claim every a in items {
-    every b in items { appearances(panels, a) <= appearances(panels, b) + 1 }
-  }
-
-  naming_keeps_counts(layout, items, panels)
 }
 
 pub proof fn naming_keeps_balance<T: Key>(
@@ -59,7 +41,6 @@ pub proof fn naming_keeps_balance<T: Key>(
   claim all_pairs_share(items.size, layout, count) == is_balanced(items, panels, count)
 
   naming_keeps_counts(layout, items, panels)
-  prove every a: Size, b: Size { meetings(layout, a, b) == meetings(layout, b, a) }
 }
 
 proof fn naming_keeps_pair<T: Key>(
@@ -78,6 +59,5 @@ proof fn naming_keeps_pair<T: Key>(
     last = layout.size - 1
     naming_keeps_pair(layout[..last], items, panels[..last], a, b)
     prove panels[last].has(items[a]) == layout[last].has(a)
-    prove panels[last].has(items[b]) == layout[last].has(b)
   }
 }

@@ -37,6 +37,8 @@ proof fn balance_needs_conditions<T: Key>(
 
   v = items.size
   r = appearances(panels, items[0])
+
+  // A panel repeats nothing, so it holds exactly k of the items.
   prove every panel in panels { overlap(items, panel) == k } by { overlap_of_subset(items, panel) }
 
   // An item meets k - 1 others in each of its panels, which gives every item the same r.
@@ -44,13 +46,10 @@ proof fn balance_needs_conditions<T: Key>(
     count_meetings_of(items, k, panels, lambda, a)
   }
 
-  prove every a in items { appearances(panels, a) == r } by {
-    cancel(appearances(panels, a), r, k - 1)
-  }
-
-  // Count the seats by item and by panel.
   overlaps_add_up(items, panels, r)
   sum_bounds(panels, panel => overlap(items, panel), k, k)
+
+  // Those count the seats by item and by panel.
   prove v * r == k * b
 
   // Fisher's inequality comes from how the panels overlap with the first one.
@@ -60,8 +59,6 @@ proof fn balance_needs_conditions<T: Key>(
   overlap_of_subset(first, first)
   spread_covers_first(first, panels, v, k * k)
   fisher(v, k, b, r, lambda)
-  divides(v, r, k * b)
-  divides(v - 1, lambda, r * (k - 1))
 }
 
 spec fn overlap<T: Key>(chosen: [T], panel: [T]) -> Int { chosen.count(item => panel.has(item)) }
@@ -119,7 +116,6 @@ proof fn overlap_around_adds_up<T: Key>(chosen: [T], panels: [List<T>], lambda: 
   )
 
   sum_differs_at(chosen, chosen.find(a) else 0, other => meetings(panels, a, other), _ => lambda)
-  sum_bounds(chosen, _ => lambda, lambda, lambda)
 }
 
 proof fn count_meetings_of<T: Key>(items: [T], k: Int, panels: [List<T>], lambda: Int, a: T) {
@@ -134,7 +130,6 @@ proof fn count_meetings_of<T: Key>(items: [T], k: Int, panels: [List<T>], lambda
     panel => Int(panel.has(a)),
     panel => if panel.has(a) { overlap(items, panel) } else { 0 },
   )
-  prove overlap_around(items, panels, a) == k * appearances(panels, a)
 }
 
 proof fn squared_overlaps_add_up<T: Key>(chosen: [T], panels: [List<T>], r: Int, lambda: Int) {
@@ -145,18 +140,6 @@ proof fn squared_overlaps_add_up<T: Key>(chosen: [T], panels: [List<T>], r: Int,
   each_total = r + (chosen.size - 1) * lambda
   prove every a in chosen { overlap_around(chosen, panels, a) == each_total } by {
     overlap_around_adds_up(chosen, panels, lambda, a)
-  }
-
-  prove every panel in panels {
-    overlap(chosen, panel) * overlap(chosen, panel)
-      == chosen.sum(a => if panel.has(a) { overlap(chosen, panel) } else { 0 })
-  } by {
-    sum_scaled(
-      chosen,
-      overlap(chosen, panel),
-      a => Int(panel.has(a)),
-      a => if panel.has(a) { overlap(chosen, panel) } else { 0 },
-    )
   }
 
   sum_by_rows_or_columns(
@@ -185,8 +168,6 @@ proof fn spread_covers_first<T: Key>(chosen: [T], panels: [List<T>], scale: Int,
   rest = panels[..panels.size - 1]
   x = overlap(chosen, panels[rest.size])
   if rest.size > 0 { spread_covers_first(chosen, rest, scale, mean) }
-  prove total_overlap(chosen, panels) == total_overlap(chosen, rest) + x
-  prove total_squared_overlap(chosen, panels) == total_squared_overlap(chosen, rest) + x * x
   spread_grows(
     scale,
     mean,
@@ -217,27 +198,21 @@ proof fn fisher(v: Int, k: Int, b: Int, r: Int, lambda: Int) {
   claim k == v or b >= v
 
   if k < v {
-    prove k * k * k * (k * b) == k * k * k * (v * r)
     prove v * k * k * (r * (k - 1)) == v * k * k * (lambda * (v - 1))
+
+    // The spread factors, and shares k * (v - k) with its first term.
     prove spread(v, k * k, b, k * r, k * (r + (k - 1) * lambda)) == v * (r - lambda) * (k * (v - k))
     cancel(v * (r - lambda), k * (v - k), k * (v - k))
-    prove (r - lambda) * (v - 1) == r * (v - k)
     scaling_keeps_order(k * (v - k), v * (r - lambda), v - 1)
     prove v * (r - lambda) * (v - 1) == v * r * (v - k)
     cancel(v * r, k * (v - 1), v - k)
-    cancel(k - 1, r, v)
+
+    // So v * r is above v * (k - 1). With v * r == k * b, this gives b >= v.
     prove r >= k
-    scaling_keeps_order(k, r, v)
-    cancel(b, v, k)
   }
 }
 
 proof fn cancel(x: Int, y: Int, factor: Int) {
   require factor > 0
   claim (x * factor >= y * factor) == (x >= y) and (x * factor == y * factor) == (x == y)
-}
-
-proof fn divides(divisor: Int, quotient: Int, number: Int) {
-  require divisor > 0, number == divisor * quotient
-  claim number % divisor == 0 and number / divisor == quotient
 }

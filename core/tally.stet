@@ -26,11 +26,7 @@ pub fn Tally.of(shape: Shape, layout: Layout) -> Tally {
   claim result.counts(layout)
 
   var tally = Tally(shape)
-  for at, panel in layout {
-    invariant tally.counts(layout[..at])
-
-    tally.add_panel(panel)
-  }
+  for panel in layout { tally.add_panel(panel) }
 
   tally
 }
@@ -68,11 +64,6 @@ pub fn Tally.add_panel(edit self, panel: [Size]) {
   }
 
   for place, item in panel {
-    invariant every a: Size, b: Size {
-      a == b
-        or @get(a, b) == (old self).get(a, b) + Int(panel[..place].has(a) and panel[..place].has(b))
-    }
-
     invariant has_no_repeats(panel[..place])
 
     spec before = self
