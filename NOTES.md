@@ -13,3 +13,12 @@
 4. I'm told that perfect balance is impossible only when no design at all could have it.
 5. The pair counts are those of the panels that I was given.
 6. I'm told of every item that no chain of comparisons connects to the rest, and of no other.
+
+## Other rules
+- An item that's in no panel is a group by itself, and so counts as unconnected.
+- If several groups tie for largest, the one with the earliest item comes first, and the rest are
+  unconnected. Each group lists its items in the order that they were given.
+- `:impossible` comes only from the counting conditions. Numbers that deeper theorems rule out, such as
+  43 items in 43 panels of 7, are reported as `:not_found`.
+- Two panels may hold the same items, even in a perfect design.
+- Which items get the extra appearance, when the seats don't divide evenly, is decided by the seed.

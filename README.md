@@ -1,2 +1,83 @@
 # panels
-A Stet package that deals items into small panels, so that items appear equally often and pairs meet evenly.
+A judge can compare only a few entries, yet every entry should face comparable competition. This Stet
+package deals items into small panels, so that items appear equally often and pairs meet evenly.
+
+Add it with `stet add DIR contest/panels`, where DIR is this folder. Then:
+
+```stet
+import contest/panels
+
+fn main() {
+  entries: List<Text> = ["bagel", "brioche", "challah", "focaccia", "pretzel", "rye", "scone"]
+  design = panels.deal(entries, panel_size: 3, panel_count: 7)
+  for panel in design.panels { Console.print(panel.join(", ")) }
+
+  Console.print("{design.balance}")  // perfectly balanced: every pair shares 1 panel
+  for entry in design.unconnected() { Console.print("{entry} can't be ranked against the rest") }
+}
+```
+
+demo/main.stet also shows an uneven design and an unconnected one.
+
+## Calls
+`deal(items, panel_size, panel_count, seed = 0, effort = 100)` returns a `Design`. Items can be of any
+type that can be a Map's key. The same arguments always give the same design, so pass a fresh `seed`
+for a fresh draw. `effort` is how long to search, as a percentage of the usual.
+
+| A design's | Is |
+|-|-|
+| `panels` | The panels, each a list of items |
+| `balance` | `:perfect(n)` if every pair shares n panels. `:impossible(obstacle)` if the counting conditions rule that out. Otherwise `:not_found`, and a perfect design may or may not exist |
+| `pair_count(a, b)` | How many panels two different items share |
+| `pairs()` | Each pair that shares a panel, with its count |
+| `groups` | The items, split by which of them chains of comparisons connect, with the largest group first |
+| `unconnected()` | The items outside the largest group |
+| `method` | Which construction made the panels, or `:search` |
+
+`deal` fails with a `Problem` if an item is repeated, the panel size is under 2 or over the number of
+items, the panel count is under 1, or there would be more than 2^32 items or seats.
+
+`find_obstacle(item_count, panel_size, panel_count)` checks the counting conditions alone, which helps
+in choosing a panel count. The seats have to divide evenly among the items, an item's meetings have to
+divide evenly among the others, and unless a panel holds every item, there have to be at least as
+many panels as items.
+
+## How panels are made
+If the counting conditions are met, it looks for an exact design, and repeats it as needed:
+- Every possible panel, such as a round robin.
+- A triple system. Panels of three are always perfect when the conditions are met.
+- For a prime power q, an affine plane (q² items in panels of q) or a projective plane (q² + q + 1
+  items in panels of q + 1).
+- The complement of one of those, whose panels hold the items that the original's leave out.
+
+Otherwise it builds panels greedily, and swaps items until the pair counts differ by at most one or
+its effort is spent. That often finds small perfect designs, but it doesn't promise the best design.
+Last, it joins separate groups, so items are unconnected only if there are too few panels to connect
+them: when `panel_count * (panel_size - 1) < item_count - 1`.
+
+Time grows with the number of meetings, which is the panels times the pairs in each:
+
+| Items | Panels | Took |
+|-|-|-|
+| 100 | 300 of 6 | 0.15 s |
+| 1,000 | 10,000 of 8 | 1 s |
+| 10,303 | 10,303 of 102, a plane | 1.4 s |
+| 1,000,000 | 2,000,000 of 5 | 14 s |
+| 5,000 | 300,000 of 10 | 220 s. A search this crowded spends all its effort, so lower `effort` to wait less |
+
+## What's proved
+These are proved of every design that `deal` returns, for items that are Ints or Texts:
+- `pair_count` is the number of panels that the two items really share.
+- The balance is `:perfect(n)` exactly when every pair shares n panels.
+- The balance is `:impossible` only if no panels of that size and number could be perfectly balanced.
+  The same goes for an obstacle from `find_obstacle`.
+- `deal` fails for just the reasons above.
+
+**Checked on every call:** there are as many panels as you asked for, each is of the right size and
+repeats no item, and the items' appearances differ by at most one. The check is proved to let nothing
+else through. If a bug ever broke one of these rules, `deal` would panic.
+
+**Only tested:** that `deal` finishes without a panic, that the exact constructions are perfect and are
+used when they fit, how even the search's results are, which obstacle is named, `pairs()`, `groups`,
+`unconnected()`, and that the groups are as few as possible. The tests compare these with slow, plain
+versions on small designs, and test/large.stet runs large ones.
