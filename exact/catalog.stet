@@ -17,6 +17,19 @@ pub type Method =
   | complement(Method)  // Each panel holds the items that one of that design's leaves out.
   | search              // Built greedily and improved by swaps.
 
+Method is Shown {
+  fn text(self) -> Text {
+    match self {
+      :all_combinations => "every possible panel"
+      :triple_system => "a triple system"
+      :affine_plane => "an affine plane"
+      :projective_plane => "a projective plane"
+      :complement(original) => "the complement of {original.text()}"
+      :search => "a search"
+    }
+  }
+}
+
 // None only means that no design here fits.
 pub fn build(shape: Shape, edit rng: Rng) -> (Method, Layout)? {
   if counting.find_obstacle(shape) is not none { return none }

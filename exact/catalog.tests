@@ -50,3 +50,5 @@ test "whatever is built for a small shape is perfect" {
     for count in 1..=140 { _ = method_for(items, size, count) }
   }
 }
+
+expect "{Method.complement(:affine_plane)}" == "the complement of an affine plane"
