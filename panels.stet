@@ -4,7 +4,7 @@ pub module
 
 import random
 import ./core/audit
-import ./core/counting
+import ./core/counting { is_true_of }
 import ./core/groups
 import ./core/naming { is_named, naming_keeps_balance, naming_keeps_counts }
 import ./core/necessity { conditions_are_necessary, meets_conditions }
@@ -86,6 +86,14 @@ pub fn deal<T: Key + Copy + Owned>(
     cannot_be_balanced(items, panel_size, panel_count)
   }
 
+  claim if succeeds and result.balance is :impossible(obstacle) {
+    is_true_of(obstacle, items.size, panel_size, panel_count)
+  }
+
+  claim if succeeds and result.balance is :not_found {
+    meets_conditions(items.size, panel_size, panel_count)
+  }
+
   shape = Shape(items.size, panel_size, panel_count)
   positions = positions_of(items)
   (method, layout) = arrange(shape, seed, effort)
@@ -130,6 +138,15 @@ pub fn Design.unconnected(self) -> List<T> { @groups[1..].flat_map(group => grou
 // means that the counting conditions are met, which doesn't promise that such a design exists.
 pub fn find_obstacle(item_count: Int, panel_size: Int, panel_count: Int) -> Obstacle?
     fails Problem {
+  claim succeeds
+    == (2 <= panel_size <= item_count <= 1 << 32
+      and 1 <= panel_count
+      and panel_size * panel_count <= 1 << 32)
+
+  claim if succeeds and result is some(obstacle) {
+    is_true_of(obstacle, item_count, panel_size, panel_count)
+  }
+
   claim if succeeds {
     (result is none) == meets_conditions(item_count, panel_size, panel_count)
   }

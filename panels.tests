@@ -8,6 +8,17 @@ test "each counting condition is reported" {
   expect find_obstacle(16, 6, 8) == :too_few_panels
 }
 
+test "of several broken conditions, the first is named" {
+  expect find_obstacle(8, 3, 2) == :uneven_appearances
+  expect find_obstacle(8, 4, 2) == :uneven_meetings
+}
+
+test "each obstacle's message describes its own condition" {
+  expect "{Obstacle.uneven_appearances}".starts_with("the seats don't divide")
+  expect "{Obstacle.uneven_meetings}".starts_with("an item's meetings don't divide")
+  expect "{Obstacle.too_few_panels}" == "there are fewer panels than items"
+}
+
 test "the numbers of known designs meet the conditions" {
   (items, size, count) = each((7, 3, 7), (6, 3, 10), (9, 3, 12), (16, 6, 16), (5, 5, 1), (2, 2, 3))
   expect find_obstacle(items, size, count) is none

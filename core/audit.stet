@@ -1,6 +1,6 @@
 // Judges finished panels, whichever way they were made. Nothing here trusts the code that made
 // them.
-import ./counting { Obstacle }
+import ./counting { Obstacle, is_true_of }
 import ./necessity { meets_conditions }
 import ./rules {
   all_pairs_share, appearances, has_even_appearances, has_no_repeats, has_shape, is_panel,
@@ -62,8 +62,9 @@ pub fn judge(shape: Shape, layout: Layout, tally: Tally) -> Balance {
     (result == :perfect(count)) == all_pairs_share(shape.item_count, layout, count)
   }
 
-  claim if result is :impossible(_) {
+  claim if result is :impossible(obstacle) {
     not meets_conditions(shape.item_count, shape.panel_size, shape.panel_count)
+      and is_true_of(obstacle, shape.item_count, shape.panel_size, shape.panel_count)
   }
 
   claim if result is :not_found {

@@ -18,10 +18,22 @@ Obstacle is Shown {
   }
 }
 
+// Whether v items in b panels of k really have this obstacle.
+pub spec fn is_true_of(obstacle: Obstacle, v: Int, k: Int, b: Int) -> Bool {
+  v >= 2 and match obstacle {
+    :uneven_appearances => k * b % v != 0
+    :uneven_meetings => k * b % v == 0 and k * b / v * (k - 1) % (v - 1) != 0
+    :too_few_panels => k < v and b < v
+  }
+}
+
 // Returns the first condition that the shape breaks. Meeting them all doesn't mean that a perfect
 // design exists.
 pub fn find_obstacle(shape: Shape) -> Obstacle? {
   claim (result is none) == meets_conditions(shape.item_count, shape.panel_size, shape.panel_count)
+  claim if result is some(obstacle) {
+    is_true_of(obstacle, shape.item_count, shape.panel_size, shape.panel_count)
+  }
 
   if shape.seat_count() % shape.item_count != 0 { return :uneven_appearances }
   appearances = shape.seat_count() / shape.item_count
