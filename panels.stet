@@ -34,6 +34,14 @@ pub type Design<T: Key + Copy + Owned> {
   positions: Map<T, Size>,
   tally: Tally,
 }
+  claim every at, item in @items { @positions.get(item) == at }
+  claim every item, at in @positions { at < @items.size and @items[at] == item }
+  claim every low: Size, high: Size {
+    if low < high {
+      @tally.get(low, high)
+        == if high < @items.size { meetings(@panels, @items[low], @items[high]) } else { 0 }
+    }
+  }
 
 // Two items, in the order that they were given, and the number of panels that they share.
 pub data Pair<T: Owned> { first: T, second: T, count: Int }
@@ -118,6 +126,9 @@ pub fn deal<T: Key + Copy + Owned>(
 
 // How many panels two items share. It's none unless they're two different items of this design.
 pub fn Design.pair_count(self, a: T, b: T) -> Int? {
+  claim (result is not none) == (a != b and @items.has(a) and @items.has(b))
+  claim if result is some(count) { count == meetings(@panels, a, b) }
+
   first = try @positions.get(a)
   second = try @positions.get(b)
   if first == second { none } else { @tally.get(first, second) }
@@ -125,10 +136,38 @@ pub fn Design.pair_count(self, a: T, b: T) -> Int? {
 
 // Lists the pairs that share a panel, in the items' order. Every other pair's count is zero.
 pub fn Design.pairs(self) -> List<Pair<T>> {
-  var met = List<(Size, Size, Int)>()
-  @tally.each_met((low, high, count) => met.push((low, high, count)))
-  met.sort()
-  met.map(((low, high, count)) => Pair { first: @items[low], second: @items[high], count })
+  claim every pair in result {
+    @is_before(pair.first, pair.second)
+      and pair.count > 0
+      and pair.count == meetings(@panels, pair.first, pair.second)
+  }
+
+  // No pair that has met is left out.
+  claim every b in 0..@items.size {
+    every a in 0..b {
+      if meetings(@panels, @items[a], @items[b]) > 0 {
+        any pair in result { pair.first == @items[a] and pair.second == @items[b] }
+      }
+    }
+  }
+
+  // The order is strict, so no pair is listed twice.
+  claim every j in 0..result.size {
+    every i in 0..j {
+      @is_before(result[i].first, result[j].first)
+        or (result[i].first == result[j].first and @is_before(result[i].second, result[j].second))
+    }
+  }
+
+  @tally.met_pairs()
+    .map(((low, high, count)) => Pair { first: @items[low], second: @items[high], count })
+}
+
+// Both are items of the design, and `a` was given first.
+spec fn Design.is_before(self, a: T, b: T) -> Bool {
+  any j in 0..@items.size {
+    any i in 0..j { @items[i] == a and @items[j] == b }
+  }
 }
 
 // The items that no chain of comparisons connects to the largest group.
@@ -186,6 +225,10 @@ fn positions_of<T: Key + Copy + Owned>(items: [T]) -> Map<T, Size> fails Problem
   claim succeeds == has_no_repeats(items)
   claim if succeeds {
     every at, item in items { result.get(item) == at }
+  }
+
+  claim if succeeds {
+    every item, at in result { at < items.size and items[at] == item }
   }
 
   var positions = Map<T, Size>()

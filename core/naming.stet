@@ -22,6 +22,12 @@ pub proof fn naming_keeps_counts<T: Key>(layout: [List<Size>], items: [T], panel
     }
   }
 
+  claim every a: Size, b: Size { b < items.size or meetings(layout, a, b) == 0 }
+
+  prove every a: Size, b: Size { b < items.size or meetings(layout, a, b) == 0 } by {
+    count_range(layout, panel => panel.has(a) and panel.has(b))
+  }
+
   prove every a in 0..items.size {
     every b in 0..items.size {
       meetings(panels, items[a], items[b]) == meetings(layout, Size(a), Size(b))

@@ -10,6 +10,7 @@ pub type Layout = List<List<Size>>
 // has a row or none has, so that a million items with few meetings each don't need a full table.
 pub type Tally { rows: List<List<Int>>, scattered: Map<(Size, Size), Int> }
   claim every high, row in @rows { row.size == high }
+  claim every pair, count in @scattered { pair.0 < pair.1 and pair.1 >= @rows.size and count != 0 }
 
 // A Map's entry takes about as much memory as this many cells of a row.
 const cells_per_entry = 8
@@ -88,6 +89,62 @@ pub fn Tally.each_met(self, visit: fn(Size, Size, Int)) {
   }
 
   for (low, high), count in @scattered { visit(low, high, count) }
+}
+
+// Lists what `each_met` visits, in order.
+pub fn Tally.met_pairs(self) -> List<(Size, Size, Int)> {
+  claim every met in result { met.0 < met.1 and met.2 != 0 and met.2 == @get(met.0, met.1) }
+  claim every low: Size, high: Size {
+    if low < high and @get(low, high) != 0 { result.has((low, high, @get(low, high))) }
+  }
+
+  claim every j in 0..result.size {
+    every i in 0..j { (result[i].0, result[i].1) < (result[j].0, result[j].1) }
+  }
+
+  var met = List<(Size, Size, Int)>()
+  for high, row in @rows {
+    invariant @lists_once(met) and every each in met { each.1 < high }
+    invariant every b in 0..high {
+      every a in 0..b { @get(a, b) == 0 or met.has((Size(a), Size(b), @get(a, b))) }
+    }
+
+    spec earlier = met
+    for low, count in row {
+      invariant @lists_once(met)
+        and every each in met { each.1 < high or (each.1 == high and each.0 < low) }
+      invariant every each in earlier { met.has(each) }
+      invariant every a in 0..low { row[a] == 0 or met.has((Size(a), high, row[a])) }
+
+      if count != 0 { met.push((low, high, count)) }
+    }
+  }
+
+  spec in_rows = met
+  for (low, high), count in @scattered {
+    invariant @lists_once(met) and every each in met { not _rest.has((each.0, each.1)) }
+    invariant every each in in_rows { met.has(each) }
+    invariant every pair, value in @scattered {
+      _rest.has(pair) or met.has((pair.0, pair.1, value))
+    }
+
+    met.push((low, high, count))
+  }
+
+  prove every low: Size, high: Size {
+    if low < high and @get(low, high) != 0 { met.has((low, high, @get(low, high))) }
+  }
+
+  met.sort()
+  prove @lists_once(met)
+  met
+}
+
+// Each of these is a pair that has met, with its count, and none is there twice.
+spec fn Tally.lists_once(self, met: [(Size, Size, Int)]) -> Bool {
+  met.all_distinct(each => (each.0, each.1)) and every each in met {
+    each.0 < each.1 and each.2 != 0 and each.2 == @get(each.0, each.1)
+  }
 }
 
 pub spec fn Tally.counts(self, layout: [List<Size>]) -> Bool {

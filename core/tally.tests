@@ -34,3 +34,9 @@ test "both kinds of storage follow a plain table" (steps: List<(Item, Item, Bool
 
   expect visited == model
 }
+
+test "the pairs that have met are listed in order, without any that have parted" {
+  var tally = Tally.of(each(dense, sparse), [[4, 2, 3], [3, 0, 2]])
+  tally.add(4, 2, -1)
+  expect tally.met_pairs() == [(0, 2, 1), (0, 3, 1), (2, 3, 2), (3, 4, 1)]
+}
