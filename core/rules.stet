@@ -41,6 +41,27 @@ pub spec fn cannot_be_balanced<T: Key>(items: [T], panel_size: Int, panel_count:
   }
 }
 
+// A spec type, so that a chain can be of any length.
+pub spec data Chain<T: Key> { items: List<T> }
+
+pub spec fn are_compared<T: Key>(panels: [List<T>], a: T, b: T) -> Bool {
+  any panel in panels { panel.has(a) and panel.has(b) }
+}
+
+// The chain goes from a to b, and each of its items shares a panel with the next.
+pub spec fn is_chain<T: Key>(panels: [List<T>], chain: [T], a: T, b: T) -> Bool {
+  chain.size >= 1
+    and chain[0] == a
+    and chain[chain.size - 1] == b
+    and every at in 1..chain.size { are_compared(panels, chain[at - 1], chain[at]) }
+}
+
+pub spec fn are_connected<T: Key>(panels: [List<T>], a: T, b: T) -> Bool {
+  opaque
+
+  any chain: Chain<T> { is_chain(panels, chain.items, a, b) }
+}
+
 // The rest are about items that are known by their positions.
 
 pub spec fn is_panel(shape: Shape, panel: [Size]) -> Bool {
