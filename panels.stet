@@ -4,12 +4,14 @@ pub module
 
 import random
 import ./core/audit
+import ./core/chains
 import ./core/counting { is_true_of }
 import ./core/groups
-import ./core/naming { is_named, naming_keeps_balance, naming_keeps_counts }
+import ./core/naming { is_named, naming_keeps_balance, naming_keeps_counts, naming_keeps_groups }
 import ./core/necessity { conditions_are_necessary, meets_conditions }
 import ./core/rules {
-  appearances, cannot_be_balanced, has_no_repeats, is_balanced, is_design, meetings,
+  appearances, are_connected, are_groups, cannot_be_balanced, has_no_repeats, is_balanced,
+  is_design, is_in_any, meetings,
 }
 import ./core/shape { Shape }
 import ./core/tally { Layout, Tally }
@@ -42,6 +44,8 @@ pub type Design<T: Key + Copy + Owned> {
         == if high < @items.size { meetings(@panels, @items[low], @items[high]) } else { 0 }
     }
   }
+  claim @groups.size >= 1 and are_groups(@panels, @groups)
+  claim every item: T { is_in_any(@groups, item) == @items.has(item) }
 
 // Two items, in the order that they were given, and the number of panels that they share.
 pub data Pair<T: Owned> { first: T, second: T, count: Int }
@@ -108,8 +112,11 @@ pub fn deal<T: Key + Copy + Owned>(
   if not audit.is_fair(shape, layout) { panic("the panels that were built aren't fair") }
   tally = Tally.of(shape, layout)
   balance = audit.judge(shape, layout, tally)
-  connected = named(groups.find(shape.item_count, layout), items)
+  found = groups.find(shape.item_count, layout)
+  connected = named(found, items)
   panels = named(layout, items)
+  proof naming_keeps_groups(layout, found, items, panels, connected)
+  prove is_in_any(connected, items[0])
   prove if balance is :impossible(_) { cannot_be_balanced(items, panel_size, panel_count) } by {
     conditions_are_necessary(items, panel_size, panel_count)
   }
@@ -171,7 +178,19 @@ spec fn Design.is_before(self, a: T, b: T) -> Bool {
 }
 
 // The items that no chain of comparisons connects to the largest group.
-pub fn Design.unconnected(self) -> List<T> { @groups[1..].flat_map(group => group) }
+pub fn Design.unconnected(self) -> List<T> {
+  claim every item: T {
+    every member in @groups[0] {
+      result.has(item) == (@items.has(item) and not are_connected(@panels, member, item))
+    }
+  }
+
+  claim has_no_repeats(result)
+
+  proof chains.groups_do_not_overlap(@panels, @groups)
+  proof chains.joined_groups(@groups[1..])
+  @groups[1..].flat_map(group => group)
+}
 
 // Says why no design with these numbers can be perfectly balanced, without dealing any panels. None
 // means that the counting conditions are met, which doesn't promise that such a design exists.

@@ -119,6 +119,19 @@ test "the groups are exactly what chains of comparisons connect" (small: Small, 
     == design.items.filter(item => not design.groups[0].has(item))
 }
 
+test "hundreds of items, with about enough panels to connect them, are truly reported" {
+  (size, count) = each((2, 100), (2, 260), (2, 299), (3, 140), (3, 150), (7, 49), (7, 80))
+  shape = Shape(300, size, count)
+  design = deal(shape.items(), size, count, effort: 1)
+  expected = plain.groups(300, design.panels)
+  expect design.groups == expected and expected.size == plain.fewest_groups(shape)
+  expect design.unconnected() == expected[1..].flat_map(group => group)
+}
+
+test "pairs are truly reported when too few meet for a full table" {
+  expect_true_report(Shape(120, each(2, 4), 50), 0)
+}
+
 test "too few panels leave items unconnected" {
   design = deal(numbers(7), 3, 2)
   expect design.groups.map(group => group.size) == [3, 3, 1]

@@ -1,17 +1,45 @@
 // Finds which items are connected by chains of comparisons.
 import graph { UnionFind }
 import ./chains
-import ./rules { are_connected }
+import ./rules { are_compared, are_connected, are_groups, has_no_repeats, is_in_any }
 import ./tally { Layout }
 
 // Splits the items into connected groups, with the largest first. Each group is in order, and so
 // are groups of equal size. An item that's in no panel is a group by itself.
 pub fn find(item_count: Size, layout: Layout) -> List<List<Size>> {
+  claim are_groups(layout, result)
+  claim every item: Size { is_in_any(result, item) == (item < item_count) }
+
   var sets = connected_sets(layout), members = Map<Size, List<Size>>()
-  for item in 0..item_count { members.get_or_insert(sets.find(item), []).push(item) }
+  spec found = sets
+  for item in 0..item_count {
+    invariant every k: Int { sets.smallest_in_set(k) == found.smallest_in_set(k) }
+    invariant every root, group in members {
+      group.size >= 1
+        and has_no_repeats(group)
+        and every member in group { member < item and found.smallest_in_set(member) == root }
+    }
+
+    invariant every done in 0..item {
+      members.get(Size(found.smallest_in_set(done))) is some(group) and group.has(Size(done))
+    }
+
+    members.get_or_insert(sets.find(item), []).push(item)
+  }
+
   var groups = members.values()
+  prove every item: Size { is_in_any(groups, item) == (item < item_count) }
+  prove are_sets(found, groups)
   groups.sort_by(group => -group.size)
+  prove are_sets(found, groups)
   groups
+}
+
+// Each group is from a set of its own.
+spec fn are_sets(sets: UnionFind, groups: [List<Size>]) -> Bool {
+  (every group in groups {
+    group.size >= 1 and has_no_repeats(group) and is_in_one_set(sets, group)
+  }) and groups.all_distinct(group => sets.smallest_in_set(group.first() else 0))
 }
 
 fn connected_sets(layout: Layout) -> UnionFind {
@@ -64,7 +92,7 @@ proof fn union_follows_chains(
   x: Size,
   y: Size,
 ) {
-  require joins_only_connected(before, layout), rules.are_compared(layout, x, y)
+  require joins_only_connected(before, layout), are_compared(layout, x, y)
   require every a: Size, b: Size {
     if are_together(after, a, b) {
       are_together(before, a, b)

@@ -1,5 +1,9 @@
 // Carries what's proved about positions over to the caller's items. None of this is compiled.
-import ./rules { all_pairs_share, appearances, has_no_repeats, is_balanced, meetings }
+import ./chains
+import ./rules {
+  Chain, all_pairs_share, appearances, are_compared, are_connected, are_groups, has_no_repeats,
+  is_balanced, is_chain, is_in_any, meetings,
+}
 
 pub spec fn is_named<T: Key>(lists: [List<Size>], items: [T], named: [List<T>]) -> Bool {
   named.size == lists.size and every at, list in lists { names(list, items, named[at]) }
@@ -47,6 +51,73 @@ pub proof fn naming_keeps_balance<T: Key>(
   claim all_pairs_share(items.size, layout, count) == is_balanced(items, panels, count)
 
   naming_keeps_counts(layout, items, panels)
+}
+
+pub proof fn naming_keeps_groups<T: Key>(
+  layout: [List<Size>],
+  found: [List<Size>],
+  items: [T],
+  panels: [List<T>],
+  groups: [List<T>],
+) {
+  require has_no_repeats(items),
+    items.size <= 1 << 32,
+    is_named(layout, items, panels),
+    is_named(found, items, groups)
+  require are_groups(layout, found),
+    every item: Size { is_in_any(found, item) == (item < items.size) }
+  claim are_groups(panels, groups)
+  claim every item: T { is_in_any(groups, item) == items.has(item) }
+
+  prove every at, item in items { is_in_any(groups, item) } by { prove is_in_any(found, Size(at)) }
+  prove every a: Size, b: Size {
+    if a < items.size and b < items.size {
+      are_connected(panels, items[a], items[b]) == are_connected(layout, a, b)
+    }
+  } by {
+    naming_keeps_chains(layout, items, panels, a, b)
+  }
+}
+
+proof fn naming_keeps_chains<T: Key>(
+  layout: [List<Size>],
+  items: [T],
+  panels: [List<T>],
+  a: Size,
+  b: Size,
+) {
+  require has_no_repeats(items),
+    items.size <= 1 << 32,
+    is_named(layout, items, panels),
+    a < items.size,
+    b < items.size
+  claim are_connected(panels, items[a], items[b]) == are_connected(layout, a, b)
+
+  prove every x: Size, y: Size {
+    are_compared(layout, x, y)
+      == (x < items.size and y < items.size and are_compared(panels, items[x], items[y]))
+  }
+
+  // What `a` is connected to on one side is a set that no comparison leads out of on the other.
+  if are_connected(layout, a, b) {
+    chains.connections_grow(panels, items[a])
+    chains.chains_stay_inside(
+      layout,
+      a,
+      b,
+      x => x < items.size and are_connected(panels, items[a], items[x]),
+    )
+  }
+
+  if are_connected(panels, items[a], items[b]) {
+    chains.connections_grow(layout, a)
+    chains.chains_stay_inside(
+      panels,
+      items[a],
+      items[b],
+      item => items.find(item) is some(x) and are_connected(layout, a, Size(x)),
+    )
+  }
 }
 
 proof fn naming_keeps_pair<T: Key>(

@@ -45,6 +45,16 @@ pub fn reached(panels: [List<Size>], start: Size) -> List<Size> {
   }
 }
 
+// The largest group is first. Of two that tie, the one with the earlier item is.
+pub fn groups(item_count: Size, panels: [List<Size>]) -> List<List<Size>> {
+  var found = List<List<Size>>()
+  for item in 0..item_count {
+    if not found.any(group => group.has(item)) { found.push(reached(panels, item)) }
+  }
+
+  found.sorted_by(group => (-group.size, group[0]))
+}
+
 // Each step that a pair's count takes beyond the two most even values costs the next square.
 pub fn unevenness(shape: Shape, panels: [List<Size>]) -> Int {
   counts = pair_counts(shape, panels)

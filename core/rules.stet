@@ -9,7 +9,7 @@ pub spec fn meetings<T: Key>(panels: [List<T>], a: T, b: T) -> Int {
   panels.count(panel => panel.has(a) and panel.has(b))
 }
 
-pub spec fn has_no_repeats<T: Key>(items: [T]) -> Bool {
+pub spec fn has_no_repeats<T: Exact + Equal>(items: [T]) -> Bool {
   every j in 0..items.size {
     every i in 0..j { items[i] != items[j] }
   }
@@ -60,6 +60,26 @@ pub spec fn are_connected<T: Key>(panels: [List<T>], a: T, b: T) -> Bool {
   opaque
 
   any chain: Chain<T> { is_chain(panels, chain.items, a, b) }
+}
+
+// Chains connect two items exactly when they're in the same group, and the largest groups are
+// first.
+pub spec fn are_groups<T: Key>(panels: [List<T>], groups: [List<T>]) -> Bool {
+  (every group in groups { group.size >= 1 and has_no_repeats(group) })
+    and (every j in 0..groups.size {
+      every i in 0..j { groups[i].size >= groups[j].size }
+    })
+    and every i, ours in groups {
+      every j, theirs in groups {
+        every a in ours {
+          every b in theirs { are_connected(panels, a, b) == (i == j) }
+        }
+      }
+    }
+}
+
+pub spec fn is_in_any<T: Key>(lists: [List<T>], item: T) -> Bool {
+  any list in lists { list.has(item) }
 }
 
 // The rest are about items that are known by their positions.
