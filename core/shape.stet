@@ -1,4 +1,5 @@
 // The three numbers of a request, checked once so that the other modules can rely on them.
+import ./rules { has_no_repeats }
 
 // The most items, and the most seats (panels times their size). Union-find numbers its members in
 // 32 bits, and a design of this size would already take hundreds of gigabytes.
@@ -47,4 +48,20 @@ pub fn Shape.meeting_count(self) -> Int { @panel_count * pairs_among(@panel_size
 fn pairs_among(count: Count) -> Int { Int(i128(count) * i128(count - 1) / 2) }
 
 // Every item, in order.
-pub fn Shape.items(self) -> List<Size> { List.filled_by(@item_count, item => Size(item)) }
+pub fn Shape.items(self) -> List<Size> {
+  claim result.size == @item_count and every at, item in result { item == at }
+
+  List.filled_by(@item_count, item => Size(item))
+}
+
+// The items that aren't in the panel, in order.
+pub fn Shape.items_except(self, panel: [Size]) -> List<Size> {
+  claim has_no_repeats(result)
+  claim every item: Size {
+    result.has(item) == (item < @item_count and not panel.has(item))
+  }
+
+  all = @items()
+  prove every item: Size { item >= @item_count or all[item] == item }
+  all.filter(item => not panel.has(item))
+}
