@@ -2,7 +2,7 @@
 
 pub module
 
-import random
+import random { Rng }
 import ./core/audit
 import ./core/chains
 import ./core/counting { is_true_of }
@@ -10,8 +10,8 @@ import ./core/groups
 import ./core/naming { is_named, naming_keeps_balance, naming_keeps_counts, naming_keeps_groups }
 import ./core/necessity { conditions_are_necessary, meets_conditions }
 import ./core/rules {
-  appearances, are_connected, are_groups, cannot_be_balanced, has_no_repeats, is_balanced,
-  is_design, is_in_any, meetings,
+  appearances, are_connected, are_groups, cannot_be_balanced, has_even_appearances, has_no_repeats,
+  has_shape, is_balanced, is_design, is_in_any, meetings,
 }
 import ./core/shape { Shape }
 import ./core/tally { Layout, Tally }
@@ -235,9 +235,15 @@ pub fn find_obstacle(item_count: Int, panel_size: Int, panel_count: Int) -> Obst
 fn arrange(shape: Shape, seed: Int, effort: u32) -> (Method, Layout) {
   var rng = random.new(seed)
   if catalog.build(shape, edit rng) is some(exact) { return exact }
+  (:search, search(shape, effort, edit rng))
+}
+
+fn search(shape: Shape, effort: u32, edit rng: Rng) -> Layout {
+  claim has_shape(shape, result) and has_even_appearances(shape.item_count, result)
+
   var layout = swaps.improve(shape, greedy.build(shape, edit rng), effort, edit rng)
-  links.join_groups(edit layout)
-  (:search, layout)
+  links.join_groups(shape, edit layout)
+  layout
 }
 
 fn positions_of<T: Key + Copy + Owned>(items: [T]) -> Map<T, Size> fails Problem {

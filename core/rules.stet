@@ -102,6 +102,12 @@ pub spec fn has_even_appearances(item_count: Size, layout: [List<Size>]) -> Bool
   }
 }
 
+// The panels still have their shape, and each item is in as many as it was.
+pub spec fn is_reseating(shape: Shape, before: [List<Size>], after: [List<Size>]) -> Bool {
+  has_shape(shape, after)
+    and every item: Size { appearances(after, item) == appearances(before, item) }
+}
+
 pub spec fn all_pairs_share(item_count: Size, layout: [List<Size>], count: Int) -> Bool {
   every b in 0..item_count {
     every a in 0..b { meetings(layout, Size(a), Size(b)) == count }

@@ -1,21 +1,40 @@
 // Joins separate groups of items by swaps. Even pair counts don't ensure that: panels of two can
 // form several rings, with no pair repeated.
 import graph { UnionFind }
+import ../core/groups { is_in_one_set }
+import ../core/rules { has_shape, is_reseating }
+import ../core/shape { Shape }
 import ../core/tally { Layout }
-import ./seats { Seat }
+import ./seats { Seat, is_seat }
 
 // A seat is spare if its group would still be connected without it and the other spare seats.
 type Group { first_seat: Seat, spare_seats: List<Seat> = [] }
 
 // Leaves as few groups as the shape allows. Swapping a spare seat's item with one from another
 // group joins the two. It only makes pairs that had never met, so the pair counts get no less even.
-pub fn join_groups(edit layout: Layout) {
-  var groups = groups_of(layout), spare_seats = List<Seat>()
+pub fn join_groups(shape: Shape, edit layout: Layout) {
+  proved require has_shape(shape, layout)
+  claim is_reseating(shape, old layout, layout)
+
+  var sets = UnionFind(), spare_seats = List<Seat>()
+  var groups = groups_of(layout, edit sets)
 
   // A group with no spare seat uses one up, so those are joined last.
   groups.sort_by(group => -group.spare_seats.size)
+  prove are_separate(sets, layout, groups)
   spare_seats.extend(groups[0].spare_seats)
-  for group in groups[1..] {
+  for at in 1..groups.size {
+    invariant is_reseating(shape, old layout, layout)
+    invariant every seat in spare_seats { is_seat(old layout, seat) }
+
+    // A group that's still to be joined has its items and its panels to itself.
+    invariant every later in at..groups.size {
+      set = set_of(sets, old layout, groups[later].first_seat.panel)
+      is_kept_apart(sets, old layout, layout, set)
+        and every seat in spare_seats { set_of(sets, old layout, seat.panel) != set }
+    }
+
+    group = groups[at]
     ours = spare_seats.pop() else return
     seats.swap_items(edit layout, ours, group.spare_seats.first() else group.first_seat)
 
@@ -24,22 +43,80 @@ pub fn join_groups(edit layout: Layout) {
   }
 }
 
-fn groups_of(layout: Layout) -> List<Group> {
-  var sets = UnionFind(), spare_seats = List<Seat>()
-  for panel, items in layout {
-    for place in 1..items.size {
-      if not sets.union(items[0], items[place]) { spare_seats.push(Seat { panel, place }) }
-    }
-  }
+fn groups_of(layout: Layout, edit sets: UnionFind) -> List<Group> {
+  claim every panel in layout { is_in_one_set(sets, panel) }
+  claim are_separate(sets, layout, result)
 
+  spare_seats = merge_panels(layout, edit sets)
+  spec merged = sets
   var groups = Map<Size, Group>()
   for panel, items in layout {
+    invariant every k: Int { sets.smallest_in_set(k) == merged.smallest_in_set(k) }
+    invariant every set, group in groups { is_within(merged, layout, group, set) }
+
     _ = groups.get_or_insert(sets.find(items[0]), Group { first_seat: Seat { panel, place: 0 } })
   }
 
   for seat in spare_seats {
+    invariant every k: Int { sets.smallest_in_set(k) == merged.smallest_in_set(k) }
+    invariant every set, group in groups { is_within(merged, layout, group, set) }
+
     groups[sets.find(layout[seat.panel][0])].spare_seats.push(seat)
   }
 
   groups.values()
+}
+
+// Puts each panel's items in one set, and returns the seats that this didn't need.
+fn merge_panels(layout: Layout, edit sets: UnionFind) -> List<Seat> {
+  claim every panel in layout { is_in_one_set(sets, panel) }
+  claim every seat in result { is_seat(layout, seat) }
+
+  var spare_seats = List<Seat>()
+  for panel, items in layout {
+    invariant every done in layout[..panel] { is_in_one_set(sets, done) }
+
+    for place in 1..items.size {
+      invariant every done in layout[..panel] { is_in_one_set(sets, done) }
+      invariant items.is_empty() or is_in_one_set(sets, items[..place])
+
+      if not sets.union(items[0], items[place]) { spare_seats.push(Seat { panel, place }) }
+    }
+  }
+
+  spare_seats
+}
+
+// The set that a panel's first item is in.
+spec fn set_of(sets: UnionFind, layout: [List<Size>], panel: Int) -> Int {
+  if 0 <= panel < layout.size and layout[panel].size > 0 {
+    sets.smallest_in_set(layout[panel][0])
+  } else {
+    -1
+  }
+}
+
+spec fn is_within(sets: UnionFind, layout: [List<Size>], group: Group, set: Int) -> Bool {
+  is_seat(layout, group.first_seat)
+    and set_of(sets, layout, group.first_seat.panel) == set
+    and every seat in group.spare_seats {
+      is_seat(layout, seat) and set_of(sets, layout, seat.panel) == set
+    }
+}
+
+// Each group's seats are in a set of its own.
+spec fn are_separate(sets: UnionFind, layout: [List<Size>], groups: [Group]) -> Bool {
+  groups.all_distinct(group => set_of(sets, layout, group.first_seat.panel))
+    and every group in groups {
+      is_within(sets, layout, group, set_of(sets, layout, group.first_seat.panel))
+    }
+}
+
+// The panels that began with this set's items still have all of those, and no others.
+spec fn is_kept_apart(sets: UnionFind, before: [List<Size>], now: [List<Size>], set: Int) -> Bool {
+  every at, panel in now {
+    every item in panel {
+      (sets.smallest_in_set(item) == set) == (set_of(sets, before, at) == set)
+    }
+  }
 }

@@ -6,7 +6,7 @@ import ./greedy
 
 fn expect_joined(shape: Shape, before: Layout) {
   var layout = copy before
-  join_groups(edit layout)
+  join_groups(shape, edit layout)
   expect plain.is_fair(shape, layout)
   expect groups.find(shape.item_count, layout).size == plain.fewest_groups(shape)
   expect plain.unevenness(shape, layout) <= plain.unevenness(shape, before)

@@ -1,8 +1,9 @@
 // Evens out the pair counts by swapping items between panels.
 import random { Rng }
+import ../core/rules { has_shape, is_reseating }
 import ../core/shape { Shape }
 import ../core/tally { Layout, Tally }
-import ./seats { Seat }
+import ./seats { Seat, can_swap }
 
 // Work is counted in pairs looked at, and not in time, so that a result can be repeated. Each unit
 // of effort allows this much, and more for each meeting in the design.
@@ -27,10 +28,17 @@ type Search {
 // Returns the most even layout that it came across. It stops when the pair counts differ by at most
 // one, which can't be improved on, or when it has spent its effort.
 pub fn improve(shape: Shape, take layout: Layout, effort: u32, edit rng: Rng) -> Layout {
+  proved require has_shape(shape, layout)
+  claim is_reseating(shape, old layout, result)
+
   var search = Search(shape, layout, effort), unevenness = search.unevenness()
   var best = layout, lowest = unevenness, changed_panels = Set<Size>()
   var seat = Seat { panel: 0, place: 0 }
   while unevenness > 0 and search.work_left > 0 {
+    invariant is_reseating(shape, old layout, search.layout)
+    invariant is_reseating(shape, old layout, best)
+    invariant every at, panel in best { changed_panels.has(at) or panel == search.layout[at] }
+
     seat = next_seat(shape, seat)
     if not search.is_crowded(seat) { continue }
     (other, change) = search.best_swap(seat, edit rng) else continue
@@ -41,11 +49,21 @@ pub fn improve(shape: Shape, take layout: Layout, effort: u32, edit rng: Rng) ->
     changed_panels.extend([seat.panel, other.panel])
     if unevenness < lowest {
       lowest = unevenness
-      for panel in replace(edit changed_panels, Set()) { best[panel] = search.layout[panel] }
+      catch_up(edit best, search.layout, replace(edit changed_panels, Set()))
     }
   }
 
   best
+}
+
+// Copies just the panels that differ, since copying them all at each gain would take quadratic
+// time.
+fn catch_up(edit behind: Layout, latest: Layout, changed_panels: Set<Size>) {
+  proved require behind.size == latest.size
+  proved require every at, panel in behind { changed_panels.has(at) or panel == latest[at] }
+  claim behind == latest
+
+  for panel in changed_panels { behind[panel] = latest[panel] }
 }
 
 fn should_accept(change: Int, edit rng: Rng) -> Bool {
@@ -100,9 +118,14 @@ fn Search.is_crowded(edit self, seat: Seat) -> Bool {
 
 // Draws some other seats, and returns the best one to swap with and the change in unevenness.
 fn Search.best_swap(edit self, seat: Seat, edit rng: Rng) -> (Seat, Int)? {
+  claim @layout == old @layout
+  claim if result is some((other, _)) { can_swap(@layout, seat, other) }
+
   for item in @layout[seat.panel] { @is_marked[item] = true }
   var best: (Seat, Int)? = none
   for _ in 0..candidates_per_seat {
+    invariant if best is some((chosen, _)) { can_swap(@layout, seat, chosen) }
+
     @work_left -= 4 * @shape.panel_size
     other = Seat { panel: rng.below(@shape.panel_count), place: rng.below(@shape.panel_size) }
     change = @change_from_swap(seat, other) else continue
@@ -115,8 +138,12 @@ fn Search.best_swap(edit self, seat: Seat, edit rng: Rng) -> (Seat, Int)? {
   best
 }
 
-// It's none if the swap would repeat an item in a panel. The items of `here` have to be marked.
+// It's none if the swap would repeat an item in a panel.
 fn Search.change_from_swap(self, here: Seat, there: Seat) -> Int? {
+  proved require here.panel < @layout.size
+  proved require every item in @layout[here.panel] { @is_marked.get(item) == true }
+  claim if result is not none { can_swap(@layout, here, there) }
+
   leaving = @layout[here.panel][here.place]
   arriving = @layout[there.panel][there.place]
   if @is_marked[arriving] or @layout[there.panel].has(leaving) { return none }
@@ -144,6 +171,10 @@ inline fn Search.change_for(self, item: Size, loses: Size, gains: Size) -> Int {
 }
 
 fn Search.swap(edit self, a: Seat, b: Seat) {
+  proved require has_shape(@shape, @layout), can_swap(@layout, a, b)
+  claim is_reseating(@shape, old @layout, @layout)
+  claim every at, panel in @layout { at == a.panel or at == b.panel or panel == (old @layout)[at] }
+
   for seat in [a, b] { @count_meetings(seat, -1) }
   seats.swap_items(edit @layout, a, b)
   for seat in [a, b] { @count_meetings(seat, 1) }
