@@ -1,7 +1,7 @@
 // Judges finished panels, whichever way they were made. Nothing here trusts the code that made
 // them.
 import ./counting { Obstacle, is_true_of }
-import ./necessity { meets_conditions }
+import ./necessity { appearances_add_up, meets_conditions }
 import ./rules {
   all_pairs_share, appearances, has_even_appearances, has_no_repeats, has_shape, is_panel,
 }
@@ -26,14 +26,14 @@ Balance is Shown {
 
 // Whether the panels have this shape, repeat no item, and give the items nearly equal turns.
 pub fn is_fair(shape: Shape, layout: Layout) -> Bool {
-  claim if result {
-    has_shape(shape, layout) and has_even_appearances(shape.item_count, layout)
-  }
+  claim result == (has_shape(shape, layout) and has_even_appearances(shape.item_count, layout))
+  claim never panics
 
   if layout.size != shape.panel_count { return false }
   var turns = List.filled(shape.item_count, 0), latest_panel = List.filled(shape.item_count, -1)
   for at, panel in layout {
     invariant every a in 0..shape.item_count { turns[a] == appearances(layout[..at], Size(a)) }
+    invariant every latest in latest_panel { latest < at }
 
     if panel.size != shape.panel_size { return false }
     for place, item in panel {
@@ -46,6 +46,10 @@ pub fn is_fair(shape: Shape, layout: Layout) -> Bool {
         turns[a] == appearances(layout[..at], Size(a)) + Int(panel[..place].has(Size(a)))
       }
 
+      invariant every a, latest in latest_panel {
+        latest < at or (latest == at and panel[..place].has(a))
+      }
+
       if item >= shape.item_count or latest_panel[item] == at { return false }
       latest_panel[item] = at
       turns[item] += 1
@@ -53,7 +57,31 @@ pub fn is_fair(shape: Shape, layout: Layout) -> Bool {
   }
 
   fewest = shape.seat_count() / shape.item_count
+  prove if has_even_appearances(shape.item_count, layout) {
+    every a in 0..shape.item_count { fewest <= turns[a] <= fewest + 1 }
+  } by {
+    even_appearances_are_near_the_mean(shape, layout)
+  }
+
   turns.all(count => fewest <= count <= fewest + 1)
+}
+
+proof fn even_appearances_are_near_the_mean(shape: Shape, layout: [List<Size>]) {
+  require has_shape(shape, layout), has_even_appearances(shape.item_count, layout)
+  claim every a in 0..shape.item_count {
+    0 <= appearances(layout, Size(a)) - shape.seat_count() / shape.item_count <= 1
+  } by {
+    items = shape.items()
+    ours = appearances(layout, Size(a))
+    prove every item: Size { item >= items.size or items[item] == item }
+    appearances_add_up(items, shape.panel_size, layout)
+    sum_bounds(items, b => appearances(layout, b), ours - 1, ours + 1)
+
+    // The upper bound isn't reached, since it would still hold if `a` appeared once more.
+    sum_bounds(items, b => appearances(layout, b) + Int(b == a), ours - 1, ours + 1)
+    sum_differs_at(items, a, b => appearances(layout, b), b => appearances(layout, b) + Int(b == a))
+    prove (ours - 1) * shape.item_count <= shape.seat_count() < (ours + 1) * shape.item_count
+  }
 }
 
 pub fn judge(shape: Shape, layout: Layout, tally: Tally) -> Balance {

@@ -24,6 +24,23 @@ pub proof fn conditions_are_necessary<T: Key>(items: [T], k: Int, b: Int) {
   }
 }
 
+// Counts the seats by item and by panel.
+pub proof fn appearances_add_up<T: Key>(items: [T], k: Int, panels: [List<T>]) {
+  require has_no_repeats(items), is_design(items, k, panels.size, panels)
+  claim items.sum(a => appearances(panels, a)) == k * panels.size
+
+  prove every panel in panels { overlap(items, panel) == k } by { overlap_of_subset(items, panel) }
+
+  sum_by_rows_or_columns(
+    items,
+    panels,
+    (a, panel) => Int(panel.has(a)),
+    a => appearances(panels, a),
+    panel => overlap(items, panel),
+  )
+  sum_bounds(panels, panel => overlap(items, panel), k, k)
+}
+
 proof fn balance_needs_conditions<T: Key>(
   items: [T],
   k: Int,
