@@ -102,6 +102,18 @@ pub spec fn has_even_appearances(item_count: Size, layout: [List<Size>]) -> Bool
   }
 }
 
+pub spec fn are_panels(item_count: Int, panel_size: Int, layout: [List<Size>]) -> Bool {
+  every panel in layout {
+    panel.size == panel_size and has_no_repeats(panel) and every item in panel { item < item_count }
+  }
+}
+
+// Every item is in exactly `turns` panels.
+pub spec fn is_regular(item_count: Int, panel_size: Int, turns: Int, layout: [List<Size>]) -> Bool {
+  are_panels(item_count, panel_size, layout)
+    and every item: Size { item >= item_count or appearances(layout, item) == turns }
+}
+
 // The panels still have their shape, and each item is in as many as it was.
 pub spec fn is_reseating(shape: Shape, before: [List<Size>], after: [List<Size>]) -> Bool {
   has_shape(shape, after)
