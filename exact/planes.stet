@@ -1,29 +1,167 @@
 // Finite planes. The items are points and the panels are lines, so every pair meets once.
+import ../core/rules { appearances, are_panels, has_no_repeats, is_regular }
 import ../core/tally { Layout }
-import ./field { Field }
+import ./field { Field, one_sum_gives, sums_are_elements }
 
 // For a field of order q, there are q * q points, and q * q + q lines of q points each. Parallel
 // lines come together, q at a time.
 pub fn affine(field: Field) -> Layout {
+  claim is_regular(field.order * field.order, field.order, field.order + 1, result)
+  claim result.size == field.order * (field.order + 1)
+
   var lines = Layout()
   q = field.order
   for slope in 0..q {
-    for offset in 0..q {
-      lines.push(List.filled_by(q, x => Size(x * q + field.add(field.multiply(slope, x), offset))))
-    }
+    invariant is_regular(q * q, q, slope, lines) and lines.size == q * slope
+
+    add_parallels(edit lines, field, slope)
   }
 
-  for x in 0..q { lines.push(List.filled_by(q, y => Size(x * q + y))) }
+  for x in 0..q {
+    invariant are_panels(q * q, q, lines) and lines.size == q * q + x
+    invariant every a: Size { a >= q * q or appearances(lines, a) == q + Int(a < x * q) }
+
+    lines.push(run_of_points(x * q, q))
+  }
+
   lines
 }
 
 // Adds a point where each set of parallel lines meets, and a line through those. That makes
 // q * q + q + 1 points, and as many lines of q + 1 points each.
 pub fn projective(field: Field) -> Layout {
+  claim is_regular(
+    field.order * field.order + field.order + 1,
+    field.order + 1,
+    field.order + 1,
+    result,
+  )
+
   var lines = affine(field)
   q = field.order
-  horizon = List.filled_by(q + 1, direction => Size(q * q + direction))
-  for at, edit line in lines { line.push(horizon[at / q]) }
+  horizon = run_of_points(q * q, q + 1)
+  spec before = lines
+  for at, edit line in lines {
+    invariant every i in 0..lines.size {
+      lines[i] == if i < at { before[i] + [Size(q * q + i / q)] } else { before[i] }
+    }
+
+    line.push(horizon[at / q])
+  }
+
+  proof directions_are_counted(q, before, lines)
   lines.push(horizon)
   lines
+}
+
+// Adds the lines of one slope, which go through each point once.
+fn add_parallels(edit lines: Layout, field: Field, slope: Size) {
+  spec q = field.order
+
+  proved require slope < q, are_panels(q * q, q, lines)
+  claim are_panels(q * q, q, lines) and lines.size == old lines.size + q
+  claim every a: Size {
+    a >= q * q or appearances(lines, a) == appearances(old lines, a) + 1
+  }
+
+  for offset in 0..field.order {
+    invariant are_panels(q * q, q, lines) and lines.size == old lines.size + offset
+    invariant every a: Size {
+      a >= q * q
+        or appearances(lines, a)
+          == appearances(old lines, a) + lines_through(field, slope, offset, a)
+    }
+
+    lines.push(sloping_line(field, slope, offset))
+  }
+
+  prove every a: Size {
+    if a < q * q { lines_through(field, slope, q, a) == 1 }
+  } by {
+    one_line_per_slope(field, slope, a)
+  }
+}
+
+fn sloping_line(field: Field, slope: Size, offset: Size) -> List<Size> {
+  proved require slope < field.order, offset < field.order
+  claim result.size == field.order and has_no_repeats(result)
+  claim every a: Size { result.has(a) == is_on_line(field, slope, offset, a) }
+
+  q = field.order
+  line = List.filled_by(q, x => Size(x * q + field.add(field.multiply(slope, x), offset)))
+  prove every x in 0..q {
+    line[x] / q == x and line[x] % q == field.sum(field.multiply(slope, x), offset)
+  } by {
+    sums_are_elements(field, field.multiply(slope, x))
+  }
+
+  prove every a: Size {
+    if is_on_line(field, slope, offset, a) { line[a / q] == a }
+  }
+
+  line
+}
+
+fn run_of_points(first: Size, count: Size) -> List<Size> {
+  claim result.size == count and every at, point in result { point == first + at }
+  claim every a: Size { result.has(a) == (first <= a < first + count) }
+
+  points = List.filled_by(count, at => Size(first + at))
+  prove every a in first..first + count { points[a - first] == a }
+  points
+}
+
+// The point at (x, y) has the number x * q + y.
+spec fn is_on_line(field: Field, slope: Size, offset: Int, point: Size) -> Bool {
+  q = field.order
+  slope < q and point / q < q and field.sum(field.multiply(slope, point / q), offset) == point % q
+}
+
+// How many of the first `count` lines of this slope go through the point.
+spec fn lines_through(field: Field, slope: Size, count: Int, point: Size) -> Int {
+  range_list(0, count).count(offset => is_on_line(field, slope, offset, point))
+}
+
+proof fn one_line_per_slope(field: Field, slope: Size, point: Size) {
+  require slope < field.order, point < field.order * field.order
+  claim lines_through(field, slope, field.order, point) == 1
+
+  q = field.order
+  prove point / q < q
+  rise = field.multiply(slope, point / q)
+  y = point % q
+  one_sum_gives(field, rise, y)
+  count_same(
+    range_list(0, q),
+    offset => is_on_line(field, slope, offset, point),
+    offset => field.sum(rise, offset) == y,
+  )
+}
+
+// Each of the points from q * q on is added to q lines in a row.
+proof fn directions_are_counted(q: Int, before: [List<Size>], after: [List<Size>]) {
+  require q >= 1, before.size == after.size, are_panels(q * q, q, before)
+  require every i, line in after {
+    line.size == q + 1 and line[..q] == before[i] and line[q] == q * q + i / q
+  }
+
+  decreases after.size
+  claim every a: Size {
+    appearances(after, a)
+      == if a < q * q {
+        appearances(before, a)
+      } else {
+        max(0, min(q, after.size - (a - q * q) * q))
+      }
+  }
+
+  if after.size > 0 {
+    last = after.size - 1
+    directions_are_counted(q, before[..last], after[..last])
+    prove every a: Size {
+      after[last].has(a) == (before[last].has(a) or a == q * q + last / q)
+    }
+
+    prove every a: Size { (a == q * q + last / q) == (0 <= last - (a - q * q) * q < q) }
+  }
 }
