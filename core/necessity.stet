@@ -41,6 +41,17 @@ pub proof fn appearances_add_up<T: Key>(items: [T], k: Int, panels: [List<T>]) {
   sum_bounds(panels, panel => overlap(items, panel), k, k)
 }
 
+pub proof fn count_left_out<T: Key>(items: [T], panel: [T], is_left_out: fn(T) -> Bool) {
+  require has_no_repeats(items), has_no_repeats(panel), every item in panel { items.has(item) }
+  require every item in items { is_left_out(item) == not panel.has(item) }
+  claim items.count(is_left_out) == items.size - panel.size
+
+  overlap_of_subset(items, panel)
+  prove every end in 0..=items.size {
+    items[..end].count(is_left_out) == end - overlap(items[..end], panel)
+  }
+}
+
 proof fn balance_needs_conditions<T: Key>(
   items: [T],
   k: Int,

@@ -1,12 +1,16 @@
 // Picks a known perfect design for a shape.
 import random { Rng }
 import ../core/counting
+import ../core/necessity { appearances_add_up, count_left_out, meets_conditions }
+import ../core/rules { appearances, are_panels, has_no_repeats, is_regular }
 import ../core/shape { Shape }
 import ../core/tally { Layout }
 import ./combinations
 import ./field { Field }
 import ./planes
 import ./triples
+
+part proofs/catalog
 
 // How the panels were made. An exact design is repeated if more panels were asked for than it has.
 pub type Method =
@@ -37,37 +41,86 @@ pub fn build(shape: Shape, edit rng: Rng) -> (Method, Layout)? {
   (method, shuffled_copies(shape, base, edit rng))
 }
 
-// The shape has to meet the counting conditions. Its panel count is then a multiple of the
-// result's.
+// Every item appears equally often, and a whole number of copies has this shape.
+spec fn is_base(shape: Shape, base: [List<Size>]) -> Bool {
+  is_regular(shape.item_count, shape.panel_size, appearances(base, Size(0)), base)
+    and base.size >= 1
+    and shape.panel_count % base.size == 0
+}
+
 fn direct_design(shape: Shape) -> (Method, Layout)? {
+  proved require meets_conditions(shape.item_count, shape.panel_size, shape.panel_count)
+  claim if result is some((_, base)) { is_base(shape, base) }
+
   if combinations.fits(shape) {
-    return (:all_combinations, combinations.build(shape.item_count, shape.panel_size))
+    layout = combinations.build(shape.item_count, shape.panel_size)
+    proof combinations_fit(shape, layout)
+    return (:all_combinations, layout)
   }
 
   size = shape.panel_size
-  if size == 3 { return (:triple_system, triples.build(shape.item_count)) }
+  if size == 3 {
+    layout = triples.build(shape.item_count)
+    proof triple_system_fits(shape, layout)
+    return (:triple_system, layout)
+  }
+
   if size * size == shape.item_count and Field.of_order(size) is some(field) {
-    return (:affine_plane, planes.affine(field))
+    layout = planes.affine(field)
+    proof plane_fits(shape, size + 1, layout)
+    return (:affine_plane, layout)
   }
 
   if size * (size - 1) + 1 == shape.item_count and Field.of_order(size - 1) is some(field) {
-    return (:projective_plane, planes.projective(field))
+    layout = planes.projective(field)
+    proof plane_fits(shape, size, layout)
+    return (:projective_plane, layout)
   }
 
   none
 }
 
-// If a shape meets the counting conditions, so does its complement.
 fn complement_design(shape: Shape) -> (Method, Layout)? {
+  proved require meets_conditions(shape.item_count, shape.panel_size, shape.panel_count)
+  claim if result is some((_, base)) { is_base(shape, base) }
+
   left_out = shape.item_count - shape.panel_size
   if left_out < 2 or left_out >= shape.panel_size { return none }
+  proof complement_meets_conditions(shape.item_count, shape.panel_size, shape.panel_count)
   (method, layout) = try direct_design(Shape { ..shape, panel_size: left_out })
-  (:complement(method), layout.map(panel => complement(shape, panel)))
+  (:complement(method), complements(shape, layout))
+}
+
+fn complements(shape: Shape, originals: Layout) -> Layout {
+  proved require are_panels(shape.item_count, shape.item_count - shape.panel_size, originals)
+  claim result.size == originals.size and are_panels(shape.item_count, shape.panel_size, result)
+  claim every a: Size {
+    a >= shape.item_count or appearances(result, a) == originals.size - appearances(originals, a)
+  }
+
+  var layout = Layout()
+  for at, panel in originals {
+    invariant layout.size == at and are_panels(shape.item_count, shape.panel_size, layout)
+    invariant every a: Size {
+      a >= shape.item_count or appearances(layout, a) == at - appearances(originals[..at], a)
+    }
+
+    layout.push(complement(shape, panel))
+  }
+
+  layout
 }
 
 fn complement(shape: Shape, panel: [Size]) -> List<Size> {
+  proved require has_no_repeats(panel), every item in panel { item < shape.item_count }
+  claim result.size == shape.item_count - panel.size and has_no_repeats(result)
+  claim every a: Size { result.has(a) == (a < shape.item_count and not panel.has(a)) }
+
   members = Set.of(panel)
-  shape.items().filter(item => not members.has(item))
+  items = shape.items()
+  prove every item: Size { item >= items.size or items[item] == item }
+  proof count_left_out(items, panel, item => not members.has(item))
+  items.filter(item => not members.has(item))
 }
 
 // Each copy gives the items new roles, so that it seldom repeats another's panels. The order is
