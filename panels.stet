@@ -106,6 +106,9 @@ pub fn deal<T: Key + Copy + Owned>(
     meets_conditions(items.size, panel_size, panel_count)
   }
 
+  // The last check always passes, so no request reaches its panic.
+  claim audit.is_fair never returned false
+
   shape = Shape(items.size, panel_size, panel_count)
   positions = positions_of(items)
   (method, layout) = arrange(shape, seed, effort)
@@ -233,6 +236,8 @@ pub fn find_obstacle(item_count: Int, panel_size: Int, panel_count: Int) -> Obst
 }
 
 fn arrange(shape: Shape, seed: Int, effort: u32) -> (Method, Layout) {
+  claim has_shape(shape, result.1) and has_even_appearances(shape.item_count, result.1)
+
   var rng = random.new(seed)
   if catalog.build(shape, edit rng) is some(exact) { return exact }
   (:search, search(shape, effort, edit rng))

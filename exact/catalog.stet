@@ -1,8 +1,12 @@
 // Picks a known perfect design for a shape.
 import random { Rng }
 import ../core/counting
+import ../core/naming { is_named, naming_keeps_counts }
 import ../core/necessity { appearances_add_up, count_left_out, meets_conditions }
-import ../core/rules { appearances, are_panels, has_no_repeats, is_regular }
+import ../core/rules {
+  appearances, are_panels, has_even_appearances, has_no_repeats, has_shape, is_regular,
+  is_reseating,
+}
 import ../core/shape { Shape }
 import ../core/tally { Layout }
 import ./combinations
@@ -36,6 +40,10 @@ Method is Shown {
 
 // None only means that no design here fits.
 pub fn build(shape: Shape, edit rng: Rng) -> (Method, Layout)? {
+  claim if result is some((_, layout)) {
+    has_shape(shape, layout) and has_even_appearances(shape.item_count, layout)
+  }
+
   if counting.find_obstacle(shape) is not none { return none }
   (method, base) = try (direct_design(shape) else complement_design(shape))
   (method, shuffled_copies(shape, base, edit rng))
@@ -126,13 +134,50 @@ fn complement(shape: Shape, panel: [Size]) -> List<Size> {
 // Each copy gives the items new roles, so that it seldom repeats another's panels. The order is
 // shuffled too, since a construction would put the same items first every time.
 fn shuffled_copies(shape: Shape, base: Layout, edit rng: Rng) -> Layout {
+  proved require is_base(shape, base)
+  claim has_shape(shape, result) and has_even_appearances(shape.item_count, result)
+
   var layout = Layout(), items = shape.items()
-  for _ in 0..shape.panel_count / base.size {
+  spec turns = appearances(base, Size(0))
+  for copies in 0..shape.panel_count / base.size {
+    invariant is_regular(shape.item_count, shape.panel_size, copies * turns, layout)
+    invariant layout.size == copies * base.size
+    invariant has_no_repeats(items) and every item in items { item < items.size }
+
+    spec before = items
     rng.shuffle(edit items)
-    for roles in base { layout.push(roles.map(role => items[role])) }
+    proof shuffling_keeps_items(before, items)
+    layout.append(recast(shape, base, items))
   }
 
-  for edit panel in layout { rng.shuffle(edit panel) }
-  rng.shuffle(edit layout)
+  shuffle_seats(shape, edit layout, edit rng)
   layout
+}
+
+// Gives each role in the design to the item that's at its position.
+fn recast(shape: Shape, base: Layout, items: [Size]) -> Layout {
+  proved require is_base(shape, base), items.size == shape.item_count
+  proved require has_no_repeats(items), every item in items { item < items.size }
+  claim result.size == base.size
+  claim is_regular(shape.item_count, shape.panel_size, appearances(base, Size(0)), result)
+
+  layout = base.map(roles => roles.map(role => items[role]))
+  proof naming_keeps_counts(base, items, layout)
+  proof pigeonhole_in_range(items, item => item, 0, items.size)
+  layout
+}
+
+fn shuffle_seats(shape: Shape, edit layout: Layout, edit rng: Rng) {
+  proved require has_shape(shape, layout)
+  claim is_reseating(shape, old layout, layout)
+
+  for edit panel in layout {
+    invariant is_reseating(shape, old layout, layout)
+
+    spec before = panel
+    rng.shuffle(edit panel)
+    proof shuffling_keeps_items(before, panel)
+  }
+
+  rng.shuffle(edit layout)
 }

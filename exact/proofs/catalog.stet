@@ -102,3 +102,11 @@ proof fn complement_meets_conditions(v: Int, k: Int, b: Int) {
   prove (v - k) * b / v == b - r
   prove (b - r) * (v - k - 1) == (b - 2 * r + lambda_of(v, k, b)) * (v - 1)
 }
+
+proof fn shuffling_keeps_items(before: [Size], after: [Size]) {
+  require is_permutation(after, before), has_no_repeats(before)
+  claim has_no_repeats(after) and every item: Size { after.has(item) == before.has(item) }
+
+  permutation_distinct(after, before, item => item)
+  permutation_has_same_items(after, before)
+}
