@@ -1,4 +1,5 @@
 import ./core/plain { Small }
+import ./proved { Entrant, Entry }
 
 fn numbers(count: Size) -> List<Size> { List.filled_by(count, at => Size(at)) }
 
@@ -57,6 +58,54 @@ test "items are dealt and counted by their own values" {
   expect design.pair_count("ash", "oak") == 2
   expect design.pair_count("oak", "oak") is none and design.pair_count("oak", "fir") is none
   expect design.pairs()[0] == Pair<Text> { first: "oak", second: "elm", count: 2 }
+}
+
+test "records and tuples that differ in one part are different items" {
+  rye = Entry { title: "rye", year: 2026, prize: none }
+  entries: List<Entry> = [
+    rye,
+    Entry { ..rye, year: 2025 },
+    Entry { ..rye, prize: "" },
+    Entry { ..rye, title: "Rye" },
+  ]
+  expect deal(entries, 2, 6).balance == :perfect(1)
+  expect deal(entries, 2, 6).pair_count(rye, Entry { ..rye, year: 0 }) is none
+  expect deal(entries + [rye], 2, 6) fails :repeated_item(4)
+
+  tables: List<(Text, Int)> = [("b", 2), ("b", 1), ("a", 2)]
+  expect deal(tables, 2, 6).pair_count(("a", 2), ("b", 2)) == 2
+  expect deal(tables + [tables[1]], 2, 6) fails :repeated_item(3)
+}
+
+test "records are dealt as their positions would be" (items: List<Entry>, small: Small, seed: Int) {
+  expect_same_as_positions(items, small, seed)
+}
+
+test "so are tuples" (items: List<(Text, Int)>, small: Small, seed: Int) {
+  expect_same_as_positions(items, small, seed)
+}
+
+test "so are variants" (items: List<Entrant>, small: Small, seed: Int) {
+  expect_same_as_positions(items, small, seed)
+}
+
+test "so are lists" (items: List<List<u8>>, small: Small, seed: Int) {
+  expect_same_as_positions(items, small, seed)
+}
+
+fn expect_same_as_positions<T: Key + Copy + Owned>(drawn: [T], small: Small, seed: Int) {
+  items = Set.of(drawn).keys()
+  if items.size < 2 { return }
+  size = min(small.size, items.size)
+  design = deal(items, size, small.count, seed, effort: 0)
+  numbered = deal(numbers(items.size), size, small.count, seed, effort: 0)
+  expect design.items == items and design.balance == numbered.balance
+  expect design.panels == numbered.panels.map(panel => panel.map(at => items[at]))
+  expect design.groups == numbered.groups.map(group => group.map(at => items[at]))
+  expect design.unconnected() == numbered.unconnected().map(at => items[at])
+  expect design.pairs() == numbered.pairs()
+    .map(pair => Pair { first: items[pair.first], second: items[pair.second], count: pair.count })
+  expect design.pairs().all(pair => design.pair_count(pair.second, pair.first) == pair.count)
 }
 
 test "any design is fair, and its counts and label are true" (small: Small, seed: Int) {
