@@ -138,6 +138,7 @@ pub fn deal<T: Key + Copy + Owned>(
 pub fn Design.pair_count(self, a: T, b: T) -> Int? {
   claim (result is not none) == (a != b and @items.has(a) and @items.has(b))
   claim if result is some(count) { count == meetings(@panels, a, b) }
+  claim never panics
 
   first = try @positions.get(a)
   second = try @positions.get(b)
@@ -169,6 +170,8 @@ pub fn Design.pairs(self) -> List<Pair<T>> {
     }
   }
 
+  claim never panics
+
   @tally.met_pairs()
     .map(((low, high, count)) => Pair { first: @items[low], second: @items[high], count })
 }
@@ -189,6 +192,7 @@ pub fn Design.unconnected(self) -> List<T> {
   }
 
   claim has_no_repeats(result)
+  claim never panics
 
   proof chains.groups_do_not_overlap(@panels, @groups)
   proof chains.joined_groups(@groups[1..])
@@ -219,6 +223,8 @@ pub fn find_obstacle(item_count: Int, panel_size: Int, panel_count: Int) -> Obst
       }
     }
   }
+
+  claim never panics
 
   shape = Shape(item_count, panel_size, panel_count)
   prove every items: List<Int> {

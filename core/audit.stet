@@ -99,6 +99,8 @@ pub fn judge(shape: Shape, layout: Layout, tally: Tally) -> Balance {
     meets_conditions(shape.item_count, shape.panel_size, shape.panel_count)
   }
 
+  claim never panics
+
   // This pair has met, so in a sparse design the comparison soon ends at one that hasn't.
   count = tally.get(layout[0][0], layout[0][1])
   if is_level(tally, shape.item_count, count) { return :perfect(count) }

@@ -1,4 +1,5 @@
 // The three numbers of a request, checked once so that the other modules can rely on them.
+import ./necessity { count_left_out }
 import ./rules { has_no_repeats }
 
 // The most items, and the most seats (panels times their size). Union-find numbers its members in
@@ -56,12 +57,14 @@ pub fn Shape.items(self) -> List<Size> {
 
 // The items that aren't in the panel, in order.
 pub fn Shape.items_except(self, panel: [Size]) -> List<Size> {
-  claim has_no_repeats(result)
+  proved require has_no_repeats(panel), every item in panel { item < @item_count }
+  claim result.size == @item_count - panel.size and has_no_repeats(result)
   claim every item: Size {
     result.has(item) == (item < @item_count and not panel.has(item))
   }
 
   all = @items()
   prove every item: Size { item >= @item_count or all[item] == item }
+  proof count_left_out(all, panel, item => not panel.has(item))
   all.filter(item => not panel.has(item))
 }

@@ -44,6 +44,10 @@ pub fn build(shape: Shape, edit rng: Rng) -> (Method, Layout)? {
     has_shape(shape, layout) and has_even_appearances(shape.item_count, layout)
   }
 
+  // `Field.of_order` trusts a theorem, which field.tests tries for every order that can be asked
+  // for.
+  claim never panics except [Field.of_order]
+
   if counting.find_obstacle(shape) is not none { return none }
   (method, base) = try (direct_design(shape) else complement_design(shape))
   (method, shuffled_copies(shape, base, edit rng))
@@ -73,13 +77,13 @@ fn direct_design(shape: Shape) -> (Method, Layout)? {
     return (:triple_system, layout)
   }
 
-  if size * size == shape.item_count and Field.of_order(size) is some(field) {
+  if i128(size) * size == shape.item_count and Field.of_order(size) is some(field) {
     layout = planes.affine(field)
     proof plane_fits(shape, size + 1, layout)
     return (:affine_plane, layout)
   }
 
-  if size * (size - 1) + 1 == shape.item_count and Field.of_order(size - 1) is some(field) {
+  if i128(size) * (size - 1) + 1 == shape.item_count and Field.of_order(size - 1) is some(field) {
     layout = planes.projective(field)
     proof plane_fits(shape, size, layout)
     return (:projective_plane, layout)

@@ -3,14 +3,18 @@
 
 part proofs/field
 
+// A plane has at least the square of its order as items, and a Shape has at most 2^32 of those.
+const max_order = 1 << 16
+
 // Every element but 0 is a power of x, so elements are multiplied by adding their logarithms.
 pub type Field { pub readonly order: Size, prime: Size, powers: List<Size>, logarithms: List<Size> }
-  claim @order >= 2 and is_power(@order, @prime)
+  claim 2 <= @prime <= @order <= max_order and is_power(@order, @prime)
   claim @powers.size == @order - 1 and every power in @powers { power < @order }
   claim @logarithms.size == @order
 
 // A field exists exactly when its order is a power of a prime.
 pub fn Field.of_order(order: Size) -> Field? {
+  proved require order <= max_order
   claim if result is some(field) { field.order == order }
 
   prime = try prime_base(order)
@@ -25,6 +29,7 @@ pub fn Field.of_order(order: Size) -> Field? {
 }
 
 pub fn Field.add(self, a: Size, b: Size) -> Size {
+  proved require a < @order, b < @order
   claim result == @sum(a, b)
 
   add_multiple(a, b, 1, @prime)
@@ -42,7 +47,7 @@ pub fn Field.multiply(self, a: Size, b: Size) -> Size {
 
 // The prime that the number is a power of.
 fn prime_base(number: Size) -> Size? {
-  claim if result is some(base) { number >= 2 and is_power(number, base) }
+  claim if result is some(base) { 2 <= base <= number and is_power(number, base) }
 
   if number < 2 { return none }
   var prime: Size = 2, rest = number
@@ -59,7 +64,7 @@ fn prime_base(number: Size) -> Size? {
 // Lists the powers of x, given that the first one too high to be an element equals `overflow`. It's
 // none unless they run through every element but 0, which makes the arithmetic a field's.
 fn powers_of_x(order: Size, prime: Size, overflow: Size) -> List<Size>? {
-  proved require order >= 2, is_power(order, prime), overflow < order
+  proved require prime <= order <= max_order, is_power(order, prime), overflow < order
   claim if result is some(found) {
     found.size == order - 1 and every element in found { element < order }
   }
@@ -80,12 +85,13 @@ fn powers_of_x(order: Size, prime: Size, overflow: Size) -> List<Size>? {
 
 // Works out a + b * factor on each digit, with no carries.
 fn add_multiple(a: Size, b: Size, factor: Size, prime: Size) -> Size {
-  proved require prime >= 2
-  claim result == digit_sum(a, b, factor, prime)
+  proved require 2 <= prime <= max_order, max(a, b) < max_order, factor < prime
+  claim result == digit_sum(a, b, factor, prime) and result < max_order * max_order
+  claim never panics
 
   var sum: Size = 0, place: Size = 1
   while place <= max(a, b) {
-    invariant place >= 1
+    invariant sum < place <= max_order * max_order
     invariant sum + place * digit_sum(a / place, b / place, factor, prime)
       == digit_sum(a, b, factor, prime)
 

@@ -18,3 +18,15 @@ test "the arithmetic is a field's" {
     }
   }
 }
+
+// A plane of order q has over q^3 seats, and 1626^3 is over 2^32.
+test "the search for a field ends well for every order that a plane can have" {
+  for order in 2..=1625 {
+    primes = List.filled_by(order - 1, at => at + 2).filter(n => order % n == 0 and is_prime(n))
+    expect (Field.of_order(order) is not none) == (primes.size == 1)
+  }
+}
+
+fn is_prime(number: Int) -> Bool {
+  every divisor in 2..number { number % divisor != 0 }
+}

@@ -12,6 +12,7 @@ const candidates_per_seat = 32
 // another.
 pub fn build(shape: Shape, edit rng: Rng) -> Layout {
   claim has_shape(shape, result) and has_even_appearances(shape.item_count, result)
+  claim never panics except [Tally.add, meetings_with]  // Those could only overflow.
 
   var layout = Layout(), tally = Tally(shape)
   var waiting = List<Size>()
@@ -62,7 +63,9 @@ pub fn build(shape: Shape, edit rng: Rng) -> Layout {
 
 // Draws some of the waiting items, and removes the one that has met the panel's members least.
 fn take_least_met(edit waiting: List<Size>, panel: [Size], tally: Tally, edit rng: Rng) -> Size {
-  proved require has_no_repeats(waiting)
+  proved require has_no_repeats(waiting),
+    not waiting.is_empty(),
+    every a in waiting { not panel.has(a) }
   claim has_no_repeats(waiting) and (old waiting).has(result)
   claim every a: Size { waiting.has(a) == (a != result and (old waiting).has(a)) }
 
@@ -72,12 +75,20 @@ fn take_least_met(edit waiting: List<Size>, panel: [Size], tally: Tally, edit rn
     invariant every a: Size { waiting.has(a) == (old waiting).has(a) }
 
     waiting.swap(at, rng.between(at, waiting.size - 1))
-    meetings = panel.sum(member => tally.get(member, waiting[at]))
+    meetings = meetings_with(panel, waiting[at], tally)
     if meetings < fewest { (best, fewest) = (at, meetings) }
     if fewest == 0 { break }
   }
 
   waiting.swap_remove(best)
+}
+
+inline fn meetings_with(panel: [Size], item: Size, tally: Tally) -> Int {
+  proved require not panel.has(item)
+
+  var total = 0
+  for member in panel { total += tally.get(member, item) }
+  total
 }
 
 spec fn are_different_items(shape: Shape, list: [Size]) -> Bool {

@@ -15,6 +15,7 @@ type Group { first_seat: Seat, spare_seats: List<Seat> = [] }
 pub fn join_groups(shape: Shape, edit layout: Layout) {
   proved require has_shape(shape, layout)
   claim is_reseating(shape, old layout, layout)
+  claim never panics
 
   var sets = UnionFind(), spare_seats = List<Seat>()
   var groups = groups_of(layout, edit sets)
@@ -44,8 +45,12 @@ pub fn join_groups(shape: Shape, edit layout: Layout) {
 }
 
 fn groups_of(layout: Layout, edit sets: UnionFind) -> List<Group> {
+  proved require layout.size >= 1, every panel in layout { panel.size >= 1 }
+  proved require fits_union_find(layout)
+  claim result.size >= 1
   claim every panel in layout { is_in_one_set(sets, panel) }
   claim are_separate(sets, layout, result)
+  claim never panics
 
   spare_seats = merge_panels(layout, edit sets)
   spec merged = sets
@@ -53,6 +58,7 @@ fn groups_of(layout: Layout, edit sets: UnionFind) -> List<Group> {
   for panel, items in layout {
     invariant every k: Int { sets.smallest_in_set(k) == merged.smallest_in_set(k) }
     invariant every set, group in groups { is_within(merged, layout, group, set) }
+    invariant every done in 0..panel { groups.has(Size(set_of(merged, layout, done))) }
 
     _ = groups.get_or_insert(sets.find(items[0]), Group { first_seat: Seat { panel, place: 0 } })
   }
@@ -60,17 +66,21 @@ fn groups_of(layout: Layout, edit sets: UnionFind) -> List<Group> {
   for seat in spare_seats {
     invariant every k: Int { sets.smallest_in_set(k) == merged.smallest_in_set(k) }
     invariant every set, group in groups { is_within(merged, layout, group, set) }
+    invariant every at in 0..layout.size { groups.has(Size(set_of(merged, layout, at))) }
 
     groups[sets.find(layout[seat.panel][0])].spare_seats.push(seat)
   }
 
+  prove groups.has(Size(set_of(merged, layout, 0)))
   groups.values()
 }
 
 // Puts each panel's items in one set, and returns the seats that this didn't need.
 fn merge_panels(layout: Layout, edit sets: UnionFind) -> List<Seat> {
+  proved require fits_union_find(layout)
   claim every panel in layout { is_in_one_set(sets, panel) }
   claim every seat in result { is_seat(layout, seat) }
+  claim never panics
 
   var spare_seats = List<Seat>()
   for panel, items in layout {
@@ -85,6 +95,12 @@ fn merge_panels(layout: Layout, edit sets: UnionFind) -> List<Seat> {
   }
 
   spare_seats
+}
+
+spec fn fits_union_find(layout: [List<Size>]) -> Bool {
+  every panel in layout {
+    every item in panel { item < 1 << 32 }
+  }
 }
 
 // The set that a panel's first item is in.

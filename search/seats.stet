@@ -29,6 +29,7 @@ pub fn swap_items(edit layout: Layout, a: Seat, b: Seat) {
   claim layout[a.panel] == before[a.panel].with_item_at(a.place, before[b.panel][b.place])
   claim layout[b.panel] == before[b.panel].with_item_at(b.place, before[a.panel][a.place])
   claim every at, panel in layout { at == a.panel or at == b.panel or panel == before[at] }
+  claim never panics
 
   item = layout[a.panel][a.place]
   layout[a.panel][a.place] = layout[b.panel][b.place]
