@@ -106,6 +106,20 @@ pub fn deal<T: Key + Copy + Owned>(
     meets_conditions(items.size, panel_size, panel_count)
   }
 
+  // `Field.of_order` trusts a theorem, which is tested. The rest add up counts and scores, which
+  // aren't proved to stay in range.
+  claim never panics except [
+    field.Field.of_order,
+    Tally.add,
+    greedy.meetings_with,
+    swaps.Search.unevenness,
+    swaps.improve,
+    swaps.penalty,
+    swaps.added_penalty,
+    swaps.Search.change_for,
+    swaps.Search.change_from_swap,
+  ]
+
   // The last check always passes, so no request reaches its panic.
   claim audit.is_fair never returned false
 
@@ -280,6 +294,10 @@ fn positions_of<T: Key + Copy + Owned>(items: [T]) -> Map<T, Size> fails Problem
 
 // Replaces each position with the item that's there.
 fn named<T: Key + Copy + Owned>(lists: [List<Size>], items: [T]) -> List<List<T>> {
+  proved require every list in lists {
+    every at in list { at < items.size }
+  }
+
   claim is_named(lists, items, result)
 
   lists.map(list => list.map(at => items[at]))

@@ -7,6 +7,7 @@ import ./tally { Layout }
 // Splits the items into connected groups, with the largest first. Each group is in order, and so
 // are groups of equal size. An item that's in no panel is a group by itself.
 pub fn find(item_count: Size, layout: Layout) -> List<List<Size>> {
+  proved require fits_union_find(layout)
   claim are_groups(layout, result)
   claim every item: Size { is_in_any(result, item) == (item < item_count) }
 
@@ -43,6 +44,7 @@ spec fn are_sets(sets: UnionFind, groups: [List<Size>]) -> Bool {
 }
 
 fn connected_sets(layout: Layout) -> UnionFind {
+  proved require fits_union_find(layout)
   claim every a: Size, b: Size { are_together(result, a, b) == are_connected(layout, a, b) }
 
   var sets = UnionFind()
@@ -69,6 +71,12 @@ fn connected_sets(layout: Layout) -> UnionFind {
   }
 
   sets
+}
+
+pub spec fn fits_union_find(layout: [List<Size>]) -> Bool {
+  every panel in layout {
+    every item in panel { item < 1 << 32 }
+  }
 }
 
 pub spec fn are_together(sets: UnionFind, a: Size, b: Size) -> Bool {

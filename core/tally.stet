@@ -24,6 +24,7 @@ pub fn Tally.new(shape: Shape) -> Tally {
 }
 
 pub fn Tally.of(shape: Shape, layout: Layout) -> Tally {
+  proved require every panel in layout { has_no_repeats(panel) }
   claim result.counts(layout)
 
   var tally = Tally(shape)
@@ -60,6 +61,7 @@ pub fn Tally.add(edit self, a: Size, b: Size, change: Int) {
 }
 
 pub fn Tally.add_panel(edit self, panel: [Size]) {
+  proved require has_no_repeats(panel)
   claim every a: Size, b: Size {
     a == b or @get(a, b) == (old self).get(a, b) + Int(panel.has(a) and panel.has(b))
   }

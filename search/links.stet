@@ -1,7 +1,7 @@
 // Joins separate groups of items by swaps. Even pair counts don't ensure that: panels of two can
 // form several rings, with no pair repeated.
 import graph { UnionFind }
-import ../core/groups { is_in_one_set }
+import ../core/groups { fits_union_find, is_in_one_set }
 import ../core/rules { has_shape, is_reseating }
 import ../core/shape { Shape }
 import ../core/tally { Layout }
@@ -95,12 +95,6 @@ fn merge_panels(layout: Layout, edit sets: UnionFind) -> List<Seat> {
   }
 
   spare_seats
-}
-
-spec fn fits_union_find(layout: [List<Size>]) -> Bool {
-  every panel in layout {
-    every item in panel { item < 1 << 32 }
-  }
 }
 
 // The set that a panel's first item is in.

@@ -3,7 +3,7 @@ import random { Rng }
 import ../core/rules { has_shape, is_reseating }
 import ../core/shape { Shape }
 import ../core/tally { Layout, Tally }
-import ./seats { Seat, can_swap }
+import ./seats { Seat, can_swap, is_seat }
 
 // Work is counted in pairs looked at, and not in time, so that a result can be repeated. Each unit
 // of effort allows this much, and more for each meeting in the design.
@@ -38,6 +38,8 @@ pub fn improve(shape: Shape, take layout: Layout, effort: u32, edit rng: Rng) ->
     invariant is_reseating(shape, old layout, search.layout)
     invariant is_reseating(shape, old layout, best)
     invariant every at, panel in best { changed_panels.has(at) or panel == search.layout[at] }
+    invariant every at in changed_panels { at < best.size }
+    invariant seat.panel < shape.panel_count and seat.place < shape.panel_size
 
     seat = next_seat(shape, seat)
     if not search.is_crowded(seat) { continue }
@@ -61,7 +63,9 @@ pub fn improve(shape: Shape, take layout: Layout, effort: u32, edit rng: Rng) ->
 fn catch_up(edit behind: Layout, latest: Layout, changed_panels: Set<Size>) {
   proved require behind.size == latest.size
   proved require every at, panel in behind { changed_panels.has(at) or panel == latest[at] }
+  proved require every at in changed_panels { at < latest.size }
   claim behind == latest
+  claim never panics
 
   for panel in changed_panels { behind[panel] = latest[panel] }
 }
@@ -76,6 +80,8 @@ fn next_seat(shape: Shape, seat: Seat) -> Seat {
 }
 
 fn Search.new(shape: Shape, take layout: Layout, effort: u32) -> Search {
+  proved require has_shape(shape, layout)
+
   tally = Tally.of(shape, layout)
   Search {
     shape,
@@ -106,7 +112,7 @@ fn penalty(surplus: Int) -> i128 {
 }
 
 // Equals `penalty(surplus + 1) - penalty(surplus)`.
-fn added_penalty(surplus: Int) -> Int { surplus * surplus.abs() }
+fn added_penalty(surplus: Int) -> Int { surplus * max(surplus, -surplus) }
 
 // Whether the item has met someone in its panel repeatedly, and more than its share. While the
 // counts are uneven, some seat is crowded.
@@ -118,12 +124,16 @@ fn Search.is_crowded(edit self, seat: Seat) -> Bool {
 
 // Draws some other seats, and returns the best one to swap with and the change in unevenness.
 fn Search.best_swap(edit self, seat: Seat, edit rng: Rng) -> (Seat, Int)? {
+  proved require has_shape(@shape, @layout),
+    is_seat(@layout, seat),
+    @is_marked.size == @shape.item_count
   claim @layout == old @layout
   claim if result is some((other, _)) { can_swap(@layout, seat, other) }
 
   for item in @layout[seat.panel] { @is_marked[item] = true }
   var best: (Seat, Int)? = none
-  for _ in 0..candidates_per_seat {
+  for tried in 0..candidates_per_seat {
+    invariant @work_left == old @work_left - tried * 4 * @shape.panel_size
     invariant if best is some((chosen, _)) { can_swap(@layout, seat, chosen) }
 
     @work_left -= 4 * @shape.panel_size
