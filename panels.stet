@@ -68,6 +68,12 @@ pub fn deal<T: Key + Copy + Owned>(
       and panel_size * panel_count <= 1 << 32
       and has_no_repeats(items))
 
+  claim if fails :panel_too_small { panel_size < 2 }
+  claim if fails :too_few_items { items.size < panel_size }
+  claim if fails :no_panels { panel_count < 1 }
+  claim if fails :too_large { max(items.size, panel_size * panel_count) > 1 << 32 }
+  claim if fails :repeated_item(at) { at < items.size and items[..at].has(items[at]) }
+
   claim if succeeds {
     result.items == items and is_design(items, panel_size, panel_count, result.panels)
   }
@@ -273,6 +279,10 @@ fn search(shape: Shape, effort: u32, edit rng: Rng) -> Layout {
 
 fn positions_of<T: Key + Copy + Owned>(items: [T]) -> Map<T, Size> fails Problem {
   claim succeeds == has_no_repeats(items)
+  claim if fails problem {
+    problem is :repeated_item(at) and at < items.size and items[..at].has(items[at])
+  }
+
   claim if succeeds {
     every at, item in items { result.get(item) == at }
   }
