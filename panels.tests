@@ -155,6 +155,16 @@ test "a design is repeated by its seed, and changed by another" {
   expect deal(numbers(20), 4, 12, seed: 2).panels != first.panels
 }
 
+test "the seed decides which item gets an extra appearance" {
+  var lucky = Set<Size>()
+  for seed in 0..60 {
+    seated = deal(numbers(5), 2, 3, seed).panels.flat_map(panel => panel)
+    lucky.extend(seated.filter(item => seated.count(other => other == item) == 2))
+  }
+
+  expect lucky.size == 5
+}
+
 test "the groups are exactly what chains of comparisons connect" (small: Small, seed: Int) {
   shape = small.shape()
   design = deal(shape.items(), shape.panel_size, shape.panel_count, seed, effort: 1)

@@ -14,6 +14,42 @@ fn check(holds: Bool, expectation: Str) {
   if not holds { panic("expected {expectation}") }
 }
 
+// Counts the pairs and follows the chains again, from the panels alone.
+fn check_report(design: Design<Int>) {
+  var counts = Map<(Int, Int), Int>(), neighbors = List.filled(design.items.size, List<Int>())
+  for panel in design.panels {
+    for a in panel {
+      neighbors[a].extend(panel)
+      for b in panel {
+        if a < b { counts.increment((a, b)) }
+      }
+    }
+  }
+
+  listed = design.pairs().map(pair => ((pair.first, pair.second), pair.count))
+  check(
+    listed == counts.map((pair, count) => (pair, count)).sorted(),
+    "the panels' own pair counts",
+  )
+
+  var groups = List<List<Int>>(), is_reached = List.filled(design.items.size, false)
+  for start in design.items {
+    var group = List<Int>(), waiting: List<Int> = [start]
+    while waiting.pop() is some(item) {
+      if is_reached[item] { continue }
+      is_reached[item] = true
+      group.push(item)
+      waiting.extend(neighbors[item])
+    }
+
+    if not group.is_empty() { groups.push(group.sorted()) }
+  }
+
+  groups.sort_by(group => (-group.size, group[0]))
+  check(design.groups == groups, "the groups that chains connect")
+  check(design.unconnected() == groups[1..].flat_map(group => group), "the rest to be unconnected")
+}
+
 fn main() {
   sparse = dealt(200_000, 5, 200_000)
   check(sparse.pairs().size == 2_000_000, "no pair to meet twice")
@@ -22,6 +58,12 @@ fn main() {
   check(dealt(200_000, 2, 199_999).groups.size == 1, "one chain through every item")
   check(dealt(1_000_000, 3, 1).unconnected().size == 999_997, "the unused items to be reported")
   check(dealt(1_000, 8, 10_000).pairs().all(pair => pair.count <= 2), "no pair to meet three times")
+
+  split = dealt(100_000, 3, 45_000)
+  check_report(split)
+  check(split.groups.size == 10_000, "as few groups as the panels allow")
+  check_report(dealt(100_000, 4, 20_000))
+  check_report(dealt(500, 6, 3_000))
 
   check(dealt(999, 3, 166_167).balance == :perfect(1), "a triple system")
   check(dealt(4_161, 65, 4_161).balance == :perfect(1), "a projective plane")
