@@ -150,7 +150,8 @@ fn Search.best_swap(edit self, seat: Seat, edit rng: Rng) -> (Seat, Int)? {
 
 // It's none if the swap would repeat an item in a panel.
 fn Search.change_from_swap(self, here: Seat, there: Seat) -> Int? {
-  proved require here.panel < @layout.size
+  proved require is_seat(@layout, here), is_seat(@layout, there)
+  proved require every item in @layout[there.panel] { item < @is_marked.size }
   proved require every item in @layout[here.panel] { @is_marked.get(item) == true }
   claim if result is not none { can_swap(@layout, here, there) }
 
@@ -176,6 +177,8 @@ fn Search.change_from_swap(self, here: Seat, there: Seat) -> Int? {
 }
 
 inline fn Search.change_for(self, item: Size, loses: Size, gains: Size) -> Int {
+  proved require item != loses, item != gains
+
   added_penalty(@tally.get(item, gains) - @share)
     - added_penalty(@tally.get(item, loses) - 1 - @share)
 }
