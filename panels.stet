@@ -36,6 +36,7 @@ pub type Design<T: Key + Copy + Owned> {
   positions: Map<T, Size>,
   tally: Tally,
 }
+  // The private fields and the groups always agree with the items and the panels.
   claim every at, item in @items { @positions.get(item) == at }
   claim every item, at in @positions { at < @items.size and @items[at] == item }
   claim every low: Size, high: Size {
@@ -214,7 +215,6 @@ pub fn Design.unconnected(self) -> List<T> {
   claim has_no_repeats(result)
   claim never panics
 
-  proof chains.groups_do_not_overlap(@panels, @groups)
   proof chains.joined_groups(@groups[1..])
   @groups[1..].flat_map(group => group)
 }

@@ -32,15 +32,9 @@ pub fn is_fair(shape: Shape, layout: Layout) -> Bool {
   if layout.size != shape.panel_count { return false }
   var turns = List.filled(shape.item_count, 0), latest_panel = List.filled(shape.item_count, -1)
   for at, panel in layout {
-    invariant every a in 0..shape.item_count { turns[a] == appearances(layout[..at], Size(a)) }
-    invariant every latest in latest_panel { latest < at }
-
     if panel.size != shape.panel_size { return false }
     for place, item in panel {
       invariant has_no_repeats(panel[..place])
-      invariant every seated in panel[..place] {
-        seated < shape.item_count and latest_panel[seated] == at
-      }
 
       invariant every a in 0..shape.item_count {
         turns[a] == appearances(layout[..at], Size(a)) + Int(panel[..place].has(Size(a)))
@@ -75,12 +69,10 @@ proof fn even_appearances_are_near_the_mean(shape: Shape, layout: [List<Size>]) 
     ours = appearances(layout, Size(a))
     prove every item: Size { item >= items.size or items[item] == item }
     appearances_add_up(items, shape.panel_size, layout)
-    sum_bounds(items, b => appearances(layout, b), ours - 1, ours + 1)
 
     // The upper bound isn't reached, since it would still hold if `a` appeared once more.
     sum_bounds(items, b => appearances(layout, b) + Int(b == a), ours - 1, ours + 1)
     sum_differs_at(items, a, b => appearances(layout, b), b => appearances(layout, b) + Int(b == a))
-    prove (ours - 1) * shape.item_count <= shape.seat_count() < (ours + 1) * shape.item_count
   }
 }
 

@@ -1,7 +1,5 @@
 // Facts about chains of comparisons. None of this is compiled.
-import ./rules {
-  Chain, are_compared, are_connected, are_groups, has_no_repeats, is_chain, is_in_any,
-}
+import ./rules { Chain, are_compared, are_connected, has_no_repeats, is_chain, is_in_any }
 
 proof fn chain_connects<T: Key>(panels: [List<T>], chain: Chain<T>, a: T, b: T) {
   require is_chain(panels, chain.items, a, b)
@@ -68,13 +66,6 @@ pub spec fn are_disjoint<T: Key>(groups: [List<T>]) -> Bool {
       every item in groups[j] { not groups[i].has(item) }
     }
   }
-}
-
-pub proof fn groups_do_not_overlap<T: Key>(panels: [List<T>], groups: [List<T>]) {
-  require are_groups(panels, groups)
-  claim are_disjoint(groups)
-
-  prove every item: T { are_connected(panels, item, item) } by { connected_to_itself(panels, item) }
 }
 
 pub proof fn joined_groups<T: Key>(groups: [List<T>]) {

@@ -55,7 +55,6 @@ fn connected_sets(layout: Layout) -> UnionFind {
 
     for place, item in panel {
       invariant joins_only_connected(sets, layout)
-      invariant every done in layout[..at] { is_in_one_set(sets, done) }
       invariant is_in_one_set(sets, panel[..place])
 
       spec before = sets
@@ -117,6 +116,5 @@ proof fn union_follows_chains(
     (near, far) = if are_together(before, a, x) { (x, y) } else { (y, x) }
     chains.comparison_connects(layout, near, far)
     chains.connections_join(layout, a, near, far)
-    chains.connections_join(layout, a, far, b)
   }
 }

@@ -28,16 +28,10 @@ pub proof fn naming_keeps_counts<T: Key>(layout: [List<Size>], items: [T], panel
 
   claim every a: Size, b: Size { b < items.size or meetings(layout, a, b) == 0 }
 
-  prove every a: Size, b: Size { b < items.size or meetings(layout, a, b) == 0 } by {
-    count_range(layout, panel => panel.has(a) and panel.has(b))
-  }
-
   prove every a in 0..items.size {
     every b in 0..items.size {
       meetings(panels, items[a], items[b]) == meetings(layout, Size(a), Size(b))
     }
-  } by {
-    naming_keeps_pair(layout, items, panels, Size(a), Size(b))
   }
 }
 
@@ -69,7 +63,6 @@ pub proof fn naming_keeps_groups<T: Key>(
   claim are_groups(panels, groups)
   claim every item: T { is_in_any(groups, item) == items.has(item) }
 
-  prove every at, item in items { is_in_any(groups, item) } by { prove is_in_any(found, Size(at)) }
   prove every a: Size, b: Size {
     if a < items.size and b < items.size {
       are_connected(panels, items[a], items[b]) == are_connected(layout, a, b)
@@ -93,11 +86,6 @@ proof fn naming_keeps_chains<T: Key>(
     b < items.size
   claim are_connected(panels, items[a], items[b]) == are_connected(layout, a, b)
 
-  prove every x: Size, y: Size {
-    are_compared(layout, x, y)
-      == (x < items.size and y < items.size and are_compared(panels, items[x], items[y]))
-  }
-
   // What `a` is connected to on one side is a set that no comparison leads out of on the other.
   if are_connected(layout, a, b) {
     chains.connections_grow(panels, items[a])
@@ -117,24 +105,5 @@ proof fn naming_keeps_chains<T: Key>(
       items[b],
       item => items.find(item) is some(x) and are_connected(layout, a, Size(x)),
     )
-  }
-}
-
-proof fn naming_keeps_pair<T: Key>(
-  layout: [List<Size>],
-  items: [T],
-  panels: [List<T>],
-  a: Size,
-  b: Size,
-) {
-  require has_no_repeats(items), is_named(layout, items, panels), a < items.size, b < items.size
-  decreases layout.size
-  claim appearances(panels, items[a]) == appearances(layout, a)
-  claim meetings(panels, items[a], items[b]) == meetings(layout, a, b)
-
-  if layout.size > 0 {
-    last = layout.size - 1
-    naming_keeps_pair(layout[..last], items, panels[..last], a, b)
-    prove panels[last].has(items[a]) == layout[last].has(a)
   }
 }

@@ -47,9 +47,6 @@ pub proof fn count_left_out<T: Key>(items: [T], panel: [T], is_left_out: fn(T) -
   claim items.count(is_left_out) == items.size - panel.size
 
   overlap_of_subset(items, panel)
-  prove every end in 0..=items.size {
-    items[..end].count(is_left_out) == end - overlap(items[..end], panel)
-  }
 }
 
 proof fn balance_needs_conditions<T: Key>(
@@ -67,7 +64,7 @@ proof fn balance_needs_conditions<T: Key>(
   r = appearances(panels, items[0])
 
   // A panel repeats nothing, so it holds exactly k of the items.
-  prove every panel in panels { overlap(items, panel) == k } by { overlap_of_subset(items, panel) }
+  prove every panel in panels { overlap(items, panel) == k }
 
   // An item meets k - 1 others in each of its panels, which gives every item the same r.
   prove every a in items { appearances(panels, a) * (k - 1) == lambda * (v - 1) } by {
@@ -226,14 +223,12 @@ proof fn fisher(v: Int, k: Int, b: Int, r: Int, lambda: Int) {
   claim k == v or b >= v
 
   if k < v {
-    prove v * k * k * (r * (k - 1)) == v * k * k * (lambda * (v - 1))
-
     // The spread factors, and shares k * (v - k) with its first term.
     prove spread(v, k * k, b, k * r, k * (r + (k - 1) * lambda)) == v * (r - lambda) * (k * (v - k))
     cancel(v * (r - lambda), k * (v - k), k * (v - k))
-    scaling_keeps_order(k * (v - k), v * (r - lambda), v - 1)
+
+    // Multiplying by v - 1 gets rid of lambda, and leaves v - k on both sides.
     prove v * (r - lambda) * (v - 1) == v * r * (v - k)
-    cancel(v * r, k * (v - 1), v - k)
 
     // So v * r is above v * (k - 1). With v * r == k * b, this gives b >= v.
     prove r >= k

@@ -67,11 +67,8 @@ pub fn Tally.add_panel(edit self, panel: [Size]) {
   }
 
   for place, item in panel {
-    invariant has_no_repeats(panel[..place])
-
     spec before = self
     for at in 0..place {
-      invariant not panel[..at].has(item)
       invariant every a: Size, b: Size {
         is_new = (a == item and panel[..at].has(b)) or (b == item and panel[..at].has(a))
         a == b or @get(a, b) == before.get(a, b) + Int(is_new)
@@ -106,7 +103,6 @@ pub fn Tally.met_pairs(self) -> List<(Size, Size, Int)> {
 
   var met = List<(Size, Size, Int)>()
   for high, row in @rows {
-    invariant @lists_once(met) and every each in met { each.1 < high }
     invariant every b in 0..high {
       every a in 0..b { @get(a, b) == 0 or met.has((Size(a), Size(b), @get(a, b))) }
     }
@@ -116,7 +112,6 @@ pub fn Tally.met_pairs(self) -> List<(Size, Size, Int)> {
       invariant @lists_once(met)
         and every each in met { each.1 < high or (each.1 == high and each.0 < low) }
       invariant every each in earlier { met.has(each) }
-      invariant every a in 0..low { row[a] == 0 or met.has((Size(a), high, row[a])) }
 
       if count != 0 { met.push((low, high, count)) }
     }

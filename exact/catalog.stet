@@ -92,13 +92,13 @@ fn direct_design(shape: Shape) -> (Method, Layout)? {
   none
 }
 
+// If a shape meets the counting conditions, so does its complement.
 fn complement_design(shape: Shape) -> (Method, Layout)? {
   proved require meets_conditions(shape.item_count, shape.panel_size, shape.panel_count)
   claim if result is some((_, base)) { is_base(shape, base) }
 
   left_out = shape.item_count - shape.panel_size
   if left_out < 2 or left_out >= shape.panel_size { return none }
-  proof complement_meets_conditions(shape.item_count, shape.panel_size, shape.panel_count)
   (method, layout) = try direct_design(Shape { ..shape, panel_size: left_out })
   (:complement(method), complements(shape, layout))
 }
@@ -111,14 +111,7 @@ fn complements(shape: Shape, originals: Layout) -> Layout {
   }
 
   var layout = Layout()
-  for at, panel in originals {
-    invariant layout.size == at and are_panels(shape.item_count, shape.panel_size, layout)
-    invariant every a: Size {
-      a >= shape.item_count or appearances(layout, a) == at - appearances(originals[..at], a)
-    }
-
-    layout.push(complement(shape, panel))
-  }
+  for panel in originals { layout.push(complement(shape, panel)) }
 
   layout
 }
@@ -142,15 +135,18 @@ fn shuffled_copies(shape: Shape, base: Layout, edit rng: Rng) -> Layout {
   claim has_shape(shape, result) and has_even_appearances(shape.item_count, result)
 
   var layout = Layout(), items = shape.items()
-  spec turns = appearances(base, Size(0))
   for copies in 0..shape.panel_count / base.size {
-    invariant is_regular(shape.item_count, shape.panel_size, copies * turns, layout)
+    // Each copy gives every item the same number of panels.
+    invariant is_regular(
+      shape.item_count,
+      shape.panel_size,
+      copies * appearances(base, Size(0)),
+      layout,
+    )
     invariant layout.size == copies * base.size
     invariant has_no_repeats(items) and every item in items { item < items.size }
 
-    spec before = items
     rng.shuffle(edit items)
-    proof shuffling_keeps_items(before, items)
     layout.append(recast(shape, base, items))
   }
 

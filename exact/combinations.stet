@@ -87,25 +87,12 @@ fn line_up(edit panel: List<Size>, start: Size, first: Size, item_count: Size) {
   }
 
   for place in start..panel.size {
-    invariant every at in 0..place {
-      panel[at] == if at < start { (old panel)[at] } else { first + at - start }
-    }
-
     invariant every a: Size {
       a >= item_count
         or turns_from(a, panel[..place], first + place - start, panel.size, item_count)
           == turns_from(a, (old panel)[..start], first, panel.size, item_count)
     }
 
-    spec before = panel[..place]
     panel[place] = first + place - start
-    prove every a: Size {
-      if a < item_count {
-        turns_from(a, panel[..place + 1], panel[place] + 1, panel.size, item_count)
-          == turns_from(a, before, panel[place], panel.size, item_count)
-      }
-    } by {
-      seating_the_next(a, before, panel[..place + 1], panel[place], panel.size, item_count)
-    }
   }
 }

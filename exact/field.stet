@@ -52,11 +52,7 @@ fn prime_base(number: Size) -> Size? {
   if number < 2 { return none }
   var prime: Size = 2, rest = number
   while number % prime != 0 { prime += 1 }
-  while rest % prime == 0 {
-    invariant rest >= 1 and is_power(rest, prime) == is_power(number, prime)
-
-    rest /= prime
-  }
+  while rest % prime == 0 { rest /= prime }
 
   if rest == 1 { prime } else { none }
 }
@@ -71,8 +67,6 @@ fn powers_of_x(order: Size, prime: Size, overflow: Size) -> List<Size>? {
 
   var powers = List<Size>(), power: Size = 1
   for _ in 1..order {
-    invariant power < order and every element in powers { element < order }
-
     if power == 1 and not powers.is_empty() { return none }
     powers.push(power)
     shifted = power * prime

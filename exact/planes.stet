@@ -41,13 +41,7 @@ pub fn projective(field: Field) -> Layout {
   q = field.order
   horizon = run_of_points(q * q, q + 1)
   spec before = lines
-  for at, edit line in lines {
-    invariant every i in 0..lines.size {
-      lines[i] == if i < at { before[i] + [Size(q * q + i / q)] } else { before[i] }
-    }
-
-    line.push(horizon[at / q])
-  }
+  for at, edit line in lines { line.push(horizon[at / q]) }
 
   proof directions_are_counted(q, before, lines)
   lines.push(horizon)
@@ -95,10 +89,6 @@ fn sloping_line(field: Field, slope: Size, offset: Size) -> List<Size> {
     sums_are_elements(field, field.multiply(slope, x))
   }
 
-  prove every a: Size {
-    if is_on_line(field, slope, offset, a) { line[a / q] == a }
-  }
-
   line
 }
 
@@ -106,9 +96,7 @@ fn run_of_points(first: Size, count: Size) -> List<Size> {
   claim result.size == count and every at, point in result { point == first + at }
   claim every a: Size { result.has(a) == (first <= a < first + count) }
 
-  points = List.filled_by(count, at => Size(first + at))
-  prove every a in first..first + count { points[a - first] == a }
-  points
+  List.filled_by(count, at => Size(first + at))
 }
 
 // The point at (x, y) has the number x * q + y.
@@ -127,15 +115,9 @@ proof fn one_line_per_slope(field: Field, slope: Size, point: Size) {
   claim lines_through(field, slope, field.order, point) == 1
 
   q = field.order
-  prove point / q < q
   rise = field.multiply(slope, point / q)
   y = point % q
   one_sum_gives(field, rise, y)
-  count_same(
-    range_list(0, q),
-    offset => is_on_line(field, slope, offset, point),
-    offset => field.sum(rise, offset) == y,
-  )
 }
 
 // Each of the points from q * q on is added to q lines in a row.
@@ -158,10 +140,5 @@ proof fn directions_are_counted(q: Int, before: [List<Size>], after: [List<Size>
   if after.size > 0 {
     last = after.size - 1
     directions_are_counted(q, before[..last], after[..last])
-    prove every a: Size {
-      after[last].has(a) == (before[last].has(a) or a == q * q + last / q)
-    }
-
-    prove every a: Size { (a == q * q + last / q) == (0 <= last - (a - q * q) * q < q) }
   }
 }

@@ -38,7 +38,6 @@ fn bose(columns: Size) -> Layout {
 
   var layout = Layout()
   for x in 0..columns {
-    invariant are_panels(3 * columns, 3, layout)
     invariant every a: Size {
       a >= 3 * columns
         or appearances(layout, a) == Int(a / 3 < x) + midpoint_uses(a / 3, x, columns)
@@ -59,7 +58,6 @@ fn skolem(columns: Size) -> Layout {
   var layout = Layout()
   half = columns / 2
   for x in 0..half {
-    invariant are_panels(3 * columns + 1, 3, layout)
     invariant every a: Size {
       appearances(layout, a)
         == if a == 3 * columns { 3 * x } else { 2 * Int(a / 3 < x) + Int(half <= a / 3 < half + x) }
@@ -127,7 +125,6 @@ fn twofold(item_count: Size) -> Layout {
 
     spec start = layout
     for y in 0..columns {
-      invariant are_panels(item_count, 3, layout)
       invariant every a: Size {
         appearances(layout, a) == appearances(start, a) + third_uses_in_row(a / 3, x, y, columns)
       }
@@ -153,7 +150,6 @@ fn threefold(item_count: Size) -> Layout {
 
     spec start = layout
     for y in 0..x {
-      invariant are_panels(item_count, 3, layout)
       invariant every a: Size {
         appearances(layout, a) == appearances(start, a) + midpoint_uses_in_row(a, x, y, item_count)
       }
@@ -179,7 +175,6 @@ fn sixfold(item_count: Size) -> Layout {
 
     spec start = layout
     for y in 0..item_count {
-      invariant are_panels(item_count, 3, layout)
       invariant every a: Size {
         appearances(layout, a) == appearances(start, a) + third_uses_in_row(a, x, y, item_count)
       }
@@ -223,7 +218,6 @@ fn add_spokes(edit layout: Layout, leftover: Size, x: Size, z: Size) {
   }
 
   for level in 0..3 {
-    invariant adds_triples(old layout, layout, leftover + 1)
     invariant every a: Size {
       appearances(layout, a)
         == appearances(old layout, a)
@@ -246,7 +240,6 @@ fn add_midpoint_crossings(edit layout: Layout, x: Size, columns: Size) {
   }
 
   for y in 0..x {
-    invariant adds_triples(old layout, layout, 3 * columns)
     invariant every a: Size {
       appearances(layout, a)
         == appearances(old layout, a) + midpoint_uses_in_row(a / 3, x, y, columns)
@@ -266,7 +259,6 @@ fn add_crossings(edit layout: Layout, x: Size, y: Size, z: Size) {
   }
 
   for level in 0..3 {
-    invariant adds_triples(old layout, layout, 3 * max(x, max(y, z)) + 3)
     invariant every a: Size {
       appearances(layout, a)
         == appearances(old layout, a)

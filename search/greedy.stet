@@ -31,7 +31,6 @@ pub fn build(shape: Shape, edit rng: Rng) -> Layout {
     // If a round ends partway through a panel, its members join the next round after that panel.
     var late = List<Size>()
     while panel.size < shape.panel_size {
-      invariant panel.size <= shape.panel_size
       invariant are_different_items(shape, panel)
       invariant are_different_items(shape, waiting)
       invariant has_no_repeats(late) and every a in late { panel.has(a) }

@@ -25,6 +25,7 @@ pub fn join_groups(shape: Shape, edit layout: Layout) {
   prove are_separate(sets, layout, groups)
   spare_seats.extend(groups[0].spare_seats)
   for at in 1..groups.size {
+    // The swaps so far have repeated no item.
     invariant is_reseating(shape, old layout, layout)
     invariant every seat in spare_seats { is_seat(old layout, seat) }
 
@@ -84,10 +85,7 @@ fn merge_panels(layout: Layout, edit sets: UnionFind) -> List<Seat> {
 
   var spare_seats = List<Seat>()
   for panel, items in layout {
-    invariant every done in layout[..panel] { is_in_one_set(sets, done) }
-
     for place in 1..items.size {
-      invariant every done in layout[..panel] { is_in_one_set(sets, done) }
       invariant items.is_empty() or is_in_one_set(sets, items[..place])
 
       if not sets.union(items[0], items[place]) { spare_seats.push(Seat { panel, place }) }

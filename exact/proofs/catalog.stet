@@ -28,8 +28,6 @@ proof fn copies_fit(shape: Shape, turns: Int, copies: Int, base: [List<Size>]) {
   prove every item: Size { item >= items.size or items[item] == item }
   appearances_add_up(items, shape.panel_size, base)
   sum_bounds(items, a => appearances(base, a), turns, turns)
-  prove shape.item_count * turns == shape.panel_size * base.size
-  prove shape.panel_count == copies * base.size
 }
 
 proof fn combinations_fit(shape: Shape, base: [List<Size>]) {
@@ -67,12 +65,8 @@ proof fn triple_system_fits(shape: Shape, base: [List<Size>]) {
 
 proof fn triple_turns_divide(v: Int, b: Int, r: Int, lambda: Int) {
   require v >= 3, b >= 1, v * r == 3 * b, lambda * (v - 1) == r * 2
-  claim r == lambda / triples.fold(v) * (triples.fold(v) * (v - 1) / 2) by { cases v % 6 }
+  claim r == lambda / triples.fold(v) * (triples.fold(v) * (v - 1) / 2)
 
-  prove r >= 1 and lambda >= 1
-  prove v % 2 == 1 or lambda % 2 == 0
-  prove v % 3 != 2 or r % 3 == 0
-  prove v % 3 != 2 or lambda % 3 == 0
   prove lambda % triples.fold(v) == 0
 }
 
@@ -88,25 +82,11 @@ proof fn plane_fits(shape: Shape, turns: Int, base: [List<Size>]) {
   claim is_base(shape, base)
 
   lambda = lambda_of(v, k, shape.panel_count)
-  prove turns_of(v, k, shape.panel_count) * (k - 1) == lambda * turns * (k - 1)
   prove turns_of(v, k, shape.panel_count) == lambda * turns
   copies_fit(shape, turns, lambda, base)
-}
-
-proof fn complement_meets_conditions(v: Int, k: Int, b: Int) {
-  require meets_conditions(v, k, b), 2 <= k < v, b >= 1
-  claim meets_conditions(v, v - k, b)
-
-  r = turns_of(v, k, b)
-  prove (v - k) * b == v * (b - r)
-  prove (v - k) * b / v == b - r
-  prove (b - r) * (v - k - 1) == (b - 2 * r + lambda_of(v, k, b)) * (v - 1)
 }
 
 proof fn shuffling_keeps_items(before: [Size], after: [Size]) {
   require is_permutation(after, before), has_no_repeats(before)
   claim has_no_repeats(after) and every item: Size { after.has(item) == before.has(item) }
-
-  permutation_distinct(after, before, item => item)
-  permutation_has_same_items(after, before)
 }

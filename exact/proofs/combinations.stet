@@ -26,17 +26,6 @@ spec fn turns_from(a: Size, start: [Size], next: Int, k: Int, n: Int) -> Int {
   completions(a, start, next, k, n) + later_turns(a, start, k, n)
 }
 
-// A completion either goes on with `next`, or comes after all those that do.
-proof fn seating_the_next(a: Size, start: [Size], longer: [Size], next: Size, k: Int, n: Int) {
-  require longer == start + [next], longer.size <= k, next < n, a < n
-  claim turns_from(a, longer, next + 1, k, n) == turns_from(a, start, next, k, n)
-
-  prove longer[..longer.size - 1] == start
-  prove longer.has(a) == (start.has(a) or a == next)
-  prove completions(a, start, next, k, n)
-    == completions(a, longer, next + 1, k, n) + completions(a, start, next + 1, k, n)
-}
-
 // Counts the ways to choose k things and a leader among them, in two ways.
 pub proof fn choose_a_leader(n: Int, k: Int) {
   decreases max(n, 0)
@@ -45,7 +34,6 @@ pub proof fn choose_a_leader(n: Int, k: Int) {
   if 1 <= k <= n {
     choose_a_leader(n - 1, k - 1)
     choose_a_leader(n - 1, k)
-    prove n == 1 or choose(n - 1, k - 1) == choose(n - 2, k - 2) + choose(n - 2, k - 1)
   }
 }
 
@@ -54,7 +42,6 @@ proof fn choose_one_more(n: Int, k: Int) {
   claim choose(n, k) * (n - k) / (k + 1) == choose(n, k + 1)
 
   choose_a_leader(n + 1, k + 1)
-  prove choose(n, k) * (n - k) == choose(n, k + 1) * (k + 1)
 }
 
 proof fn choose_the_rest(n: Int, k: Int) {

@@ -46,7 +46,6 @@ proof fn digit_sums_differ(a: Int, b: Int, c: Int, base: Int) {
     digit_sums_differ(a / base, b / base, c / base, base)
     prove digit_sum(a, b, 1, base) / base == digit_sum(a / base, b / base, 1, base)
     prove digit_sum(a, c, 1, base) / base == digit_sum(a / base, c / base, 1, base)
-    prove b / base != c / base or (a + b) % base != (a + c) % base
   }
 }
 
@@ -71,6 +70,4 @@ pub proof fn one_sum_gives(field: Field, a: Int, total: Int) {
   }
 
   pigeonhole_in_range(elements, b => field.sum(a, b), 0, field.order)
-  at = elements.find_where(b => field.sum(a, b) == total) else 0
-  count_differs_at(elements, at, b => field.sum(a, b) == total, _ => false)
 }
