@@ -20,5 +20,6 @@
   unconnected. Each group lists its items in the order that they were given.
 - `:impossible` comes only from the counting conditions. Numbers that deeper theorems rule out, such as
   43 items in 43 panels of 7, are reported as `:not_found`.
+- If the numbers break several counting conditions, the first in README.md's order is named.
 - Two panels may hold the same items, even in a perfect design.
 - Which items get the extra appearance, when the seats don't divide evenly, is decided by the seed.

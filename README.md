@@ -66,18 +66,37 @@ Time grows with the number of meetings, which is the panels times the pairs in e
 | 5,000 | 300,000 of 10 | 220 s. A search this crowded spends all its effort, so lower `effort` to wait less |
 
 ## What's proved
-These are proved of every design that `deal` returns, for items that are Ints or Texts:
-- `pair_count` is the number of panels that the two items really share.
+These are proved of every design that `deal` returns, at any size:
+- There are as many panels as you asked for, each is of the right size and repeats no item, and the
+  items' appearances differ by at most one. That's proved of each exact design, the greedy build, the
+  swaps and the joining of groups. `deal` also checks it on every call, and that check is proved to pass.
+- `pair_count` is the number of panels that two items really share, and is none for anything but two
+  different items of the design.
+- `pairs()` lists every pair that shares a panel and no other, once each, in the items' order and with
+  its true count.
+- Each item is in exactly one of the `groups`, two items are in the same group exactly when a chain of
+  shared panels connects them, and larger groups come first.
+- `unconnected()` lists every item that no chain connects to the first group and no other, once each.
 - The balance is `:perfect(n)` exactly when every pair shares n panels.
-- The balance is `:impossible` only if no panels of that size and number could be perfectly balanced.
-  The same goes for an obstacle from `find_obstacle`.
-- `deal` fails for just the reasons above.
+- The balance is `:impossible` only if no panels of that size and number could be perfectly balanced,
+  and the obstacle that it names is a condition that the numbers really break. The same goes for an
+  obstacle from `find_obstacle`. It's `:not_found` only if the numbers meet the counting conditions.
 
-**Checked on every call:** there are as many panels as you asked for, each is of the right size and
-repeats no item, and the items' appearances differ by at most one. The check is proved to let nothing
-else through. If a bug ever broke one of these rules, `deal` would panic.
+It's also proved that `deal` and `find_obstacle` refuse just the requests listed above, and that the
+`Problem` which `deal` names is one that the request has.
 
-**Only tested:** that `deal` finishes without a panic, that the exact constructions are perfect and are
-used when they fit, how even the search's results are, which obstacle is named, `pairs()`, `groups`,
-`unconnected()`, and that the groups are as few as possible. The tests compare these with slow, plain
-versions on small designs, and test/large.stet runs large ones.
+**Where the proofs stop**
+- **Types of item.** Stet proves generic code one type at a time. The proofs cover Int, Text, and one
+  record, tuple, variant and list, which proved.stet names. Other types run the same code, unproved.
+- **Panics.** `find_obstacle`, `pair_count`, `pairs()` and `unconnected()` are proved never to panic.
+  So is `deal`, except in nine functions that its claim lists. Eight add up pair counts and the
+  search's scores, which aren't proved not to overflow. The other looks for a finite field, and is
+  tested for every order that a plane within the limits can have.
+- **Time and memory.** Nothing proves that a call ends, or that it has enough memory.
+- **Libraries.** The proofs rely on the claims of Stet's std, graph and random.
+
+**Only tested:** that the exact constructions are perfect and are used when they fit, `method`, how even
+the search's results are, that the groups are as few as possible, the order within a group and among
+groups of equal size, which obstacle is named when there are several, and what the seed does. The tests
+compare designs of up to 300 items with slow, plain versions. test/large.stet deals larger ones, and
+works out the pairs and the groups again for up to 100,000 items.
