@@ -127,16 +127,9 @@ pub fn deal<T: Key + Copy + Owned>(
     swaps.Search.change_from_swap,
   ]
 
-  // The last check always passes, so no request reaches its panic.
-  claim audit.is_fair never returned false
-
   shape = Shape(items.size, panel_size, panel_count)
   positions = positions_of(items)
-  (method, layout) = arrange(shape, seed, effort)
-  if not audit.is_fair(shape, layout) { panic("the panels that were built aren't fair") }
-  tally = Tally.of(shape, layout)
-  balance = audit.judge(shape, layout, tally)
-  found = groups.find(shape.item_count, layout)
+  Numbered { layout, balance, method, groups: found, tally } = deal_positions(shape, seed, effort)
   connected = named(found, items)
   panels = named(layout, items)
   proof naming_keeps_groups(layout, found, items, panels, connected)
@@ -261,6 +254,35 @@ pub fn find_obstacle(item_count: Int, panel_size: Int, panel_count: Int) -> Obst
   counting.find_obstacle(shape)
 }
 
+// A design in which each item is its position.
+type Numbered {
+  layout: Layout,
+  balance: Balance,
+  method: Method,
+  groups: List<List<Size>>,
+  tally: Tally,
+}
+
+// Any call with a `proved require` belongs here and not in generic code, where each importer would
+// have to prove it again for its own type of item.
+fn deal_positions(shape: Shape, seed: Int, effort: u32) -> Numbered {
+  claim has_shape(shape, result.layout) and has_even_appearances(shape.item_count, result.layout)
+  claim result.tally.counts(result.layout)
+  claim audit.is_balance_of(result.balance, shape, result.layout)
+  claim are_groups(result.layout, result.groups)
+  claim every item: Size { is_in_any(result.groups, item) == (item < shape.item_count) }
+
+  // The last check always passes, so no request reaches its panic.
+  claim audit.is_fair never returned false
+
+  (method, layout) = arrange(shape, seed, effort)
+  if not audit.is_fair(shape, layout) { panic("the panels that were built aren't fair") }
+  tally = Tally.of(shape, layout)
+  balance = audit.judge(shape, layout, tally)
+  found = groups.find(shape.item_count, layout)
+  Numbered { layout, balance, method, groups: found, tally }
+}
+
 fn arrange(shape: Shape, seed: Int, effort: u32) -> (Method, Layout) {
   claim has_shape(shape, result.1) and has_even_appearances(shape.item_count, result.1)
 
@@ -304,10 +326,6 @@ fn positions_of<T: Key + Copy + Owned>(items: [T]) -> Map<T, Size> fails Problem
 
 // Replaces each position with the item that's there.
 fn named<T: Key + Copy + Owned>(lists: [List<Size>], items: [T]) -> List<List<T>> {
-  proved require every list in lists {
-    every at in list { at < items.size }
-  }
-
   claim is_named(lists, items, result)
 
   lists.map(list => list.map(at => items[at]))

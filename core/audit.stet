@@ -76,21 +76,21 @@ proof fn even_appearances_are_near_the_mean(shape: Shape, layout: [List<Size>]) 
   }
 }
 
+pub spec fn is_balance_of(balance: Balance, shape: Shape, layout: [List<Size>]) -> Bool {
+  (v, k, b) = (shape.item_count, shape.panel_size, shape.panel_count)
+  (every count: Int {
+    (balance == :perfect(count)) == all_pairs_share(v, layout, count)
+  })
+    and match balance {
+      :perfect(_) => true
+      :impossible(obstacle) => not meets_conditions(v, k, b) and is_true_of(obstacle, v, k, b)
+      :not_found => meets_conditions(v, k, b)
+    }
+}
+
 pub fn judge(shape: Shape, layout: Layout, tally: Tally) -> Balance {
   proved require has_shape(shape, layout), tally.counts(layout)
-  claim every count: Int {
-    (result == :perfect(count)) == all_pairs_share(shape.item_count, layout, count)
-  }
-
-  claim if result is :impossible(obstacle) {
-    not meets_conditions(shape.item_count, shape.panel_size, shape.panel_count)
-      and is_true_of(obstacle, shape.item_count, shape.panel_size, shape.panel_count)
-  }
-
-  claim if result is :not_found {
-    meets_conditions(shape.item_count, shape.panel_size, shape.panel_count)
-  }
-
+  claim is_balance_of(result, shape, layout)
   claim never panics
 
   // This pair has met, so in a sparse design the comparison soon ends at one that hasn't.

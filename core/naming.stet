@@ -99,11 +99,8 @@ proof fn naming_keeps_chains<T: Key>(
 
   if are_connected(panels, items[a], items[b]) {
     chains.connections_grow(layout, a)
-    chains.chains_stay_inside(
-      panels,
-      items[a],
-      items[b],
-      item => items.find(item) is some(x) and are_connected(layout, a, Size(x)),
-    )
+    chains.chains_stay_inside(panels, items[a], items[b], item => any x: Size {
+      x < items.size and items[x] == item and are_connected(layout, a, x)
+    })
   }
 }
