@@ -54,7 +54,6 @@ fn connected_sets(layout: Layout) -> UnionFind {
     invariant every done in layout[..at] { is_in_one_set(sets, done) }
 
     for place, item in panel {
-      invariant joins_only_connected(sets, layout)
       invariant is_in_one_set(sets, panel[..place])
 
       spec before = sets

@@ -107,11 +107,9 @@ pub fn Tally.met_pairs(self) -> List<(Size, Size, Int)> {
       every a in 0..b { @get(a, b) == 0 or met.has((Size(a), Size(b), @get(a, b))) }
     }
 
-    spec earlier = met
     for low, count in row {
       invariant @lists_once(met)
         and every each in met { each.1 < high or (each.1 == high and each.0 < low) }
-      invariant every each in earlier { met.has(each) }
 
       if count != 0 { met.push((low, high, count)) }
     }

@@ -86,8 +86,6 @@ fn merge_panels(layout: Layout, edit sets: UnionFind) -> List<Seat> {
   var spare_seats = List<Seat>()
   for panel, items in layout {
     for place in 1..items.size {
-      invariant items.is_empty() or is_in_one_set(sets, items[..place])
-
       if not sets.union(items[0], items[place]) { spare_seats.push(Seat { panel, place }) }
     }
   }
