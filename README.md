@@ -95,6 +95,9 @@ It's also proved that `deal` and `find_obstacle` refuse just the requests listed
 - **Time and memory.** Nothing proves that a call ends, or that it has enough memory.
 - **Libraries.** The proofs rely on the claims of Stet's std, graph and random.
 
+`stet prove` in a program that imports this package proves some of these again, which takes about 20
+seconds the first time.
+
 **Only tested:** that the exact constructions are perfect and are used when they fit, `method`, how even
 the search's results are, that the groups are as few as possible, the order within a group and among
 groups of equal size, which obstacle is named when there are several, and what the seed does. The tests
