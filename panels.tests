@@ -20,6 +20,23 @@ test "each obstacle's message describes its own condition" {
   expect "{Obstacle.too_few_panels}" == "there are fewer panels than items"
 }
 
+test "each refusal's message describes its own problem" {
+  expect "{Problem.panel_too_small}" == "a panel needs at least two items"
+  expect "{Problem.too_few_items}" == "there are too few items to fill a panel"
+  expect "{Problem.no_panels}" == "there has to be at least one panel"
+  expect "{Problem.too_large}" == "a design can have at most 4294967296 items, and as many seats"
+  expect "{Problem.repeated_item(3)}" == "the item at position 3 repeats an earlier one"
+}
+
+// The claims end at the label's value, and what a person reads is its message.
+test "a design's balance is printed as what it is" {
+  expect "{deal(numbers(7), 3, 14).balance}" == "perfectly balanced: every pair shares 2 panels"
+  expect "{deal(numbers(16), 6, 8, effort: 0).balance}"
+    == "perfect balance is impossible: there are fewer panels than items"
+  expect "{deal(numbers(15), 5, 21, effort: 0).balance}"
+    == "no perfectly balanced design was found, though one may exist"
+}
+
 test "the numbers of known designs meet the conditions" {
   (items, size, count) = each((7, 3, 7), (6, 3, 10), (9, 3, 12), (16, 6, 16), (5, 5, 1), (2, 2, 3))
   expect find_obstacle(items, size, count) is none

@@ -51,4 +51,10 @@ test "whatever is built for a small shape is perfect" {
   }
 }
 
-expect "{Method.complement(:affine_plane)}" == "the complement of an affine plane"
+test "each method is printed by its own name" {
+  expect "{Method.all_combinations}" == "every possible panel"
+  expect "{Method.triple_system}" == "a triple system"
+  expect "{Method.projective_plane}" == "a projective plane"
+  expect "{Method.complement(:affine_plane)}" == "the complement of an affine plane"
+  expect "{Method.search}" == "a search"
+}
