@@ -233,3 +233,34 @@ test "an exact design needs no search" {
   expect design.method == :all_combinations and design.balance == :perfect(1)
   expect deal(numbers(30), 2, 434, effort: 0).method == :search
 }
+
+// The largest planes here have order 9.
+test "an exact design is used whenever one fits, and is truly named" {
+  items = each(2..=91)
+  for size in 2..=items {
+    counts = numbers(200)[1..].filter(count => find_obstacle(items, size, count) is none)
+    for count in counts.first_items(2) {
+      design = deal(numbers(items), size, count, effort: 0)
+      expect design.method == promised_method(items, size, count)
+      expect design.method == :search or plain.is_perfect(Shape(items, size, count), design.panels)
+    }
+  }
+}
+
+// README.md's list of designs, for numbers that meet the counting conditions.
+fn promised_method(items: Int, size: Int, count: Int) -> Method {
+  if count % plain.possible_panels(items, size) == 0 { return :all_combinations }
+  if family_of(items, size) is some(family) { return family }
+  if family_of(items, items - size) is some(family) { :complement(family) } else { :search }
+}
+
+fn family_of(items: Int, size: Int) -> Method? {
+  if size == 3 { return :triple_system }
+  for q in 2..=size {
+    if not plain.is_prime_power(q) { continue }
+    if (items, size) == (q * q, q) { return :affine_plane }
+    if (items, size) == (q * q + q + 1, q + 1) { return :projective_plane }
+  }
+
+  none
+}

@@ -86,3 +86,14 @@ pub fn is_perfect(shape: Shape, panels: [List<Size>]) -> Bool {
 
   is_fair(shape, panels)
 }
+
+pub fn is_prime_power(number: Int) -> Bool {
+  divisors = List.filled_by(number, at => at + 1).filter(n => n > 1 and number % n == 0)
+  number >= 2 and divisors.all(divisor => divisor % divisors[0] == 0)
+}
+
+// The number of different panels. It fits an i128 for up to 120 items.
+pub fn possible_panels(item_count: Int, panel_size: Int) -> i128 {
+  if panel_size == 0 { return 1 }
+  possible_panels(item_count - 1, panel_size - 1) * item_count / panel_size
+}
