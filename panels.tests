@@ -172,6 +172,27 @@ test "a design is repeated by its seed, and changed by another" {
   expect deal(numbers(20), 4, 12, seed: 2).panels != first.panels
 }
 
+test "in an exact design too, the seed decides who sits with whom" {
+  (items, size, count) = each((7, 3, 7), (7, 4, 7), (13, 4, 13), (16, 4, 20))
+  var seated = Set<Size>()
+  for seed in 0..100 {
+    design = deal(numbers(items), size, count, seed)
+    for panel in design.panels {
+      if panel.has(0) and panel.has(1) { seated.extend(panel) }
+    }
+  }
+
+  expect seated.size == items
+}
+
+test "in a round robin, no item always sits first or has all of the first panels" {
+  design = deal(numbers(30), 2, 435, seed: each(0..5))
+  for item in design.items {
+    expect design.panels.count(panel => panel[0] == item) < 29
+    expect not design.panels[..29].all(panel => panel.has(item))
+  }
+}
+
 test "the seed decides which item gets an extra appearance" {
   var lucky = Set<Size>()
   for seed in 0..60 {
