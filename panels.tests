@@ -219,7 +219,7 @@ test "the groups are exactly what chains of comparisons connect" (small: Small, 
 test "hundreds of items, with about enough panels to connect them, are truly reported" {
   (size, count) = each((2, 100), (2, 260), (2, 299), (3, 140), (3, 150), (7, 49), (7, 80))
   shape = Shape(300, size, count)
-  design = deal(shape.items(), size, count, effort: 1)
+  design = deal(shape.items(), size, count, effort: each(0, 1))
   expected = plain.groups(300, design.panels)
   expect design.groups == expected and expected.size == plain.fewest_groups(shape)
   expect design.unconnected() == expected[1..].flat_map(group => group)

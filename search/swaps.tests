@@ -43,6 +43,12 @@ test "no pair meets twice when there's room to avoid it" {
   expect plain.pair_counts(shape, improved(shape, 0)).max() == 1
 }
 
+test "pairs that meet many times each are evened out too" {
+  shape = each(Shape(9, 4, 100), Shape(10, 5, 91))
+  counts = plain.pair_counts(shape, improved(shape, each(0..3))).sorted()
+  expect counts[counts.size - 1] - counts[0] == 1
+}
+
 test "the penalty is exact for the largest counts" {
   surplus = each(-(1 << 31), -2, -1, 0, 1, 2, 1 << 31)
   expect penalty(surplus + 1) - penalty(surplus) == added_penalty(surplus)
