@@ -83,7 +83,7 @@ These are proved of every design that `deal` returns, at any size:
   obstacle from `find_obstacle`. It's `:not_found` only if the numbers meet the counting conditions.
 
 It's also proved that `deal` and `find_obstacle` refuse just the requests listed above, and that the
-`Problem` which `deal` names is one that the request has.
+`Problem` which they name is one that the request has.
 
 **Where the proofs stop**
 - **Types of item.** Stet proves generic code one type at a time. The proofs cover Int, Text, and one

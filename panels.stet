@@ -221,6 +221,12 @@ pub fn find_obstacle(item_count: Int, panel_size: Int, panel_count: Int) -> Obst
       and 1 <= panel_count
       and panel_size * panel_count <= 1 << 32)
 
+  claim if fails :panel_too_small { panel_size < 2 }
+  claim if fails :too_few_items { item_count < panel_size }
+  claim if fails :no_panels { panel_count < 1 }
+  claim if fails :too_large { max(item_count, panel_size * panel_count) > 1 << 32 }
+  claim never fails :repeated_item(_)
+
   claim if succeeds and result is some(obstacle) {
     is_true_of(obstacle, item_count, panel_size, panel_count)
   }
