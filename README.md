@@ -83,7 +83,7 @@ These are proved of every design that `deal` returns, at any size:
   obstacle from `find_obstacle`. It's `:not_found` only if the numbers meet the counting conditions.
 
 It's also proved that `deal` and `find_obstacle` refuse just the requests listed above, and that the
-`Problem` which they name is one that the request has.
+`Problem` which they name is one that the request has. No call runs forever.
 
 **Where the proofs stop**
 - **Types of item.** Stet proves generic code one type at a time. The proofs cover Int, Text, and one
@@ -92,7 +92,7 @@ It's also proved that `deal` and `find_obstacle` refuse just the requests listed
   So is `deal`, except in nine functions that its claim lists. Eight add up pair counts and the
   search's scores, which aren't proved not to overflow. The other looks for a finite field, and is
   tested for every order that a plane within the limits can have.
-- **Time and memory.** Nothing proves that a call ends, or that it has enough memory.
+- **Time and memory.** Nothing proves how soon a call ends, or that it has enough memory.
 - **Libraries.** The proofs rely on the claims of Stet's std, graph and random.
 
 `stet prove` in a program that imports this package proves some of these again, which takes about 20

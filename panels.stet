@@ -127,6 +127,8 @@ pub fn deal<T: Key + Copy + Owned>(
     swaps.Search.change_from_swap,
   ]
 
+  claim terminates
+
   shape = Shape(items.size, panel_size, panel_count)
   positions = positions_of(items)
   Numbered { layout, balance, method, groups: found, tally } = deal_positions(shape, seed, effort)
@@ -153,6 +155,7 @@ pub fn Design.pair_count(self, a: T, b: T) -> Int? {
   claim (result is not none) == (a != b and @items.has(a) and @items.has(b))
   claim if result is some(count) { count == meetings(@panels, a, b) }
   claim never panics
+  claim terminates
 
   first = try @positions.get(a)
   second = try @positions.get(b)
@@ -185,6 +188,7 @@ pub fn Design.pairs(self) -> List<Pair<T>> {
   }
 
   claim never panics
+  claim terminates
 
   @tally.met_pairs()
     .map(((low, high, count)) => Pair { first: @items[low], second: @items[high], count })
@@ -207,6 +211,7 @@ pub fn Design.unconnected(self) -> List<T> {
 
   claim has_no_repeats(result)
   claim never panics
+  claim terminates
 
   proof chains.joined_groups(@groups[1..])
   @groups[1..].flat_map(group => group)
@@ -244,6 +249,7 @@ pub fn find_obstacle(item_count: Int, panel_size: Int, panel_count: Int) -> Obst
   }
 
   claim never panics
+  claim terminates
 
   shape = Shape(item_count, panel_size, panel_count)
   prove every items: List<Int> {

@@ -1,4 +1,5 @@
 // The design that has every possible panel once. With panels of two, it's a round robin.
+import ../core/necessity { appearances_add_up }
 import ../core/rules { appearances, are_panels, is_regular }
 import ../core/shape { Shape }
 import ../core/tally { Layout }
@@ -53,7 +54,10 @@ pub fn build(item_count: Size, panel_size: Size) -> Layout {
           == turns
     }
 
+    decreases item_count * turns - panel_size * layout.size
+
     layout.push(panel)
+    proof seats_are_limited(item_count, panel_size, turns, layout)
 
     // Advance the last item that has room to, and line the rest up behind it.
     var end = panel_size

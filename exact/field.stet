@@ -51,7 +51,13 @@ fn prime_base(number: Size) -> Size? {
 
   if number < 2 { return none }
   var prime: Size = 2, rest = number
-  while number % prime != 0 { prime += 1 }
+  while number % prime != 0 {
+    invariant prime <= number
+    decreases number - prime
+
+    prime += 1
+  }
+
   while rest % prime == 0 { rest /= prime }
 
   if rest == 1 { prime } else { none }

@@ -17,6 +17,8 @@ spec fn completions(a: Size, start: [Size], next: Int, k: Int, n: Int) -> Int {
 
 // Counts the panels with `a` that come after all those that begin with `start`.
 spec fn later_turns(a: Size, start: [Size], k: Int, n: Int) -> Int {
+  claim result >= 0
+
   last = start.last() else return 0
   rest = start[..start.size - 1]
   later_turns(a, rest, k, n) + completions(a, rest, last + 1, k, n)
@@ -24,6 +26,16 @@ spec fn later_turns(a: Size, start: [Size], k: Int, n: Int) -> Int {
 
 spec fn turns_from(a: Size, start: [Size], next: Int, k: Int, n: Int) -> Int {
   completions(a, start, next, k, n) + later_turns(a, start, k, n)
+}
+
+proof fn seats_are_limited(n: Size, k: Int, turns: Int, layout: [List<Size>]) {
+  require are_panels(n, k, layout), every a: Size { a >= n or appearances(layout, a) <= turns }
+  claim k * layout.size <= n * turns
+
+  items = range_list(0, n).map(item => Size(item))
+  prove every item: Size { item >= items.size or items[item] == item }
+  appearances_add_up(items, k, layout)
+  sum_bounds(items, a => appearances(layout, a), 0, turns)
 }
 
 // Counts the ways to choose k things and a leader among them, in two ways.
