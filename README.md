@@ -89,9 +89,10 @@ It's also proved that `deal` and `find_obstacle` refuse just the requests listed
 - **Types of item.** Stet proves generic code one type at a time. The proofs cover Int, Text, and one
   record, tuple, variant and list, which proved.stet names. Other types run the same code, unproved.
 - **Panics.** `find_obstacle`, `pair_count`, `pairs()` and `unconnected()` are proved never to panic.
-  So is `deal`, except in nine functions that its claim lists. Eight add up pair counts and the
-  search's scores, which aren't proved not to overflow. The other looks for a finite field, and is
-  tested for every order that a plane within the limits can have.
+  So is `deal`, except in nine functions that its claim lists, where no kind of panic is ruled out.
+  Eight, including the search's main loop, add up pair counts and scores. Scoring is tested for
+  overflow at the largest counts allowed. The other looks for a finite field, and is tested for every
+  order that a plane within the limits can have.
 - **Time and memory.** Nothing proves how soon a call ends, or that it has enough memory.
 - **Libraries.** The proofs rely on the claims of Stet's std, graph and random.
 

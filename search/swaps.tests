@@ -53,3 +53,25 @@ test "the penalty is exact for the largest counts" {
   surplus = each(-(1 << 31), -2, -1, 0, 1, 2, 1 << 31)
   expect penalty(surplus + 1) - penalty(surplus) == added_penalty(surplus)
 }
+
+// Designs this large don't fit in memory, so two panels are real and the rest are only counted.
+test "a swap is scored exactly when one pair is in nearly all of the most panels allowed" {
+  shape = Shape(each(4, 300), 2, 1 << 31)
+  layout: Layout = [[0, 1], [2, 3]]
+  var tally = Tally.of(shape, layout)
+  tally.add(0, each(1, 2), shape.panel_count - 2)
+  var search = Search {
+    shape,
+    layout,
+    tally,
+    share: shape.meeting_count() / shape.pair_count(),
+    is_marked: shape.items().map(item => layout[0].has(item)),
+    work_left: 0,
+  }
+
+  (here, there) = (Seat { panel: 0, place: 1 }, Seat { panel: 1, place: 0 })
+  change = search.change_from_swap(here, there) else panic("the panels share no item")
+  before = search.unevenness()
+  search.swap(here, there)
+  expect search.unevenness() == before + change
+}
