@@ -1,0 +1,31 @@
+#!/bin/sh
+# Adds the package to a new project, runs README.md's example there, and proves a second program.
+# An importer proves the package's `proved require` lines again, for its own type of item, which can
+# fail even though they're proved here.
+set -eu
+
+package=$PWD
+project=$(mktemp -d)
+trap 'rm -rf "$project"' EXIT
+cd "$project"
+
+stet new . tool empty
+stet add "$package" contest/panels
+awk '/^```/ { is_code = /stet/; next } is_code' "$package/README.md" > src/main.stet
+stet run > printed.txt
+test "$(wc -l < printed.txt)" -eq 8
+test "$(tail -n 1 printed.txt)" = "perfectly balanced: every pair shares 1 panel"
+
+cat > src/main.stet <<'PROGRAM'
+import contest/panels
+
+data Film { id: u64, tags: List<Text>, prize: Text? }
+
+fn main() {
+  films = List.filled_by(7, id => Film { id: u64(id), tags: [], prize: none })
+  design = panels.deal(films, 3, 7)
+  Console.print("{design.pairs().size} {design.unconnected().size}")
+}
+PROGRAM
+test "$(stet run)" = "21 0"
+stet prove
