@@ -50,6 +50,7 @@ fn connected_sets(layout: Layout) -> UnionFind {
   var sets = UnionFind()
   prove every a: Size { are_connected(layout, a, a) } by { chains.connected_to_itself(layout, a) }
   for at, panel in layout {
+    // The sets join nothing that no chain does, and all that the panels so far do.
     invariant joins_only_connected(sets, layout)
     invariant every done in layout[..at] { is_in_one_set(sets, done) }
 

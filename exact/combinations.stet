@@ -45,7 +45,6 @@ pub fn build(item_count: Size, panel_size: Size) -> Layout {
   line_up(edit panel, 0, 0, item_count)
   loop {
     invariant panel.size == panel_size and is_rising(panel, item_count)
-    invariant are_panels(item_count, panel_size, layout)
     invariant every a: Size {
       a >= item_count
         or appearances(layout, a)

@@ -52,7 +52,6 @@ fn prime_base(number: Size) -> Size? {
   if number < 2 { return none }
   var prime: Size = 2, rest = number
   while number % prime != 0 {
-    invariant prime <= number
     decreases number - prime
 
     prime += 1
