@@ -5,6 +5,15 @@
   the package returns every connected group, and calls the items outside the largest one unconnected.
 - **Are panels of one item, or no panels at all, a design?** Every pair would share zero panels, which
   is "perfectly balanced" by the letter and compares nothing. Both requests are refused.
+- **Should an exact design be used when it nearly fits?** It's used only for a whole number of copies,
+  and anything else is searched for. 49 items in 56 panels of 7 are perfect, but in 55 panels about 100
+  pairs meet twice. Leaving one panel out of the plane would repeat no pair.
+- **May two judges get the same panel when that could be avoided?** They may. For many even numbers of
+  items, the triple system has most of its panels twice: 16 items in 80 panels get 50 different ones.
+  The pairs are perfectly balanced all the same. Avoiding it would take other constructions.
+- **With too few panels to connect every item, should the largest group be as large as it can be?** Only
+  the number of groups is made as small as possible. 1,000 items in 450 panels of 3 leave 423
+  unconnected with the default seed, where 297 is possible.
 
 ## Rules that must always hold
 1. I get as many panels as I asked for, each of the size I asked for, and no panel repeats an item.

@@ -64,6 +64,10 @@ Time grows with the number of meetings, which is the panels times the pairs in e
 | 10,303 | 10,303 of 102, a plane | 1.4 s |
 | 1,000,000 | 2,000,000 of 5 | 14 s |
 | 5,000 | 300,000 of 10 | 220 s. A search this crowded spends all its effort, so lower `effort` to wait less |
+| 10,000 | 1,000 of 100 | Over 4 minutes, for the same reason |
+
+So does memory, by about 100 bytes a meeting: the million items took 2 GB. `deal` doesn't refuse a
+request that's too large for the machine.
 
 ## What's proved
 These are proved of every design that `deal` returns, at any size:
@@ -101,6 +105,7 @@ seconds the first time.
 
 **Only tested:** that the exact constructions are perfect and are used when they fit, `method`, how even
 the search's results are, that the groups are as few as possible, the order within a group and among
-groups of equal size, which obstacle is named when there are several, and what the seed does. The tests
-compare designs of up to 300 items with slow, plain versions. test/large.stet deals larger ones, and
-works out the pairs and the groups again for up to 100,000 items.
+groups of equal size, which obstacle is named when there are several, what the seed does, and the words
+that a balance or a problem is printed in. The tests compare designs of up to 300 items with slow,
+plain versions. test/large.stet deals larger ones, and works out the pairs and the groups again for up
+to 100,000 items. test/importer.sh runs the example above from a new project.
