@@ -1,19 +1,7 @@
 # Notes
 
 ## Open questions
-- **What are "items that no chain of comparisons connects"?** Connection holds between two items, so
-  the package returns every connected group, and calls the items outside the largest one unconnected.
-- **Are panels of one item, or no panels at all, a design?** Every pair would share zero panels, which
-  is "perfectly balanced" by the letter and compares nothing. Both requests are refused.
-- **Should an exact design be used when it nearly fits?** It's used only for a whole number of copies,
-  and anything else is searched for. 49 items in 56 panels of 7 are perfect, but in 55 panels about 100
-  pairs meet twice. Leaving one panel out of the plane would repeat no pair.
-- **May two judges get the same panel when that could be avoided?** They may. For many even numbers of
-  items, the triple system has most of its panels twice: 16 items in 80 panels get 50 different ones.
-  The pairs are perfectly balanced all the same. Avoiding it would take other constructions.
-- **With too few panels to connect every item, should the largest group be as large as it can be?** Only
-  the number of groups is made as small as possible. 1,000 items in 450 panels of 3 leave 423
-  unconnected with the default seed, where 297 is possible.
+None.
 
 ## Rules that must always hold
 1. I get as many panels as I asked for, each of the size I asked for, and no panel repeats an item.
@@ -22,13 +10,27 @@
 4. I'm told that perfect balance is impossible only when no design at all could have it.
 5. The pair counts are those of the panels that I was given.
 6. I'm told of every item that no chain of comparisons connects to the rest, and of no other.
+7. I never get less even pair counts, or more unconnected items, than the search alone would give me
+   for the same arguments. The more even design is the one whose squared pair counts have the smaller sum.
+8. Rules 1 to 6 hold for a design that was cut down or added to, as for any other.
 
 ## Other rules
+- With one panel more or one fewer than an exact design has, pair counts differ by at most one, at any
+  seed and effort.
+- For a prime power q, q² items in any number of panels of q have pair counts that differ by at most
+  one, at any seed and effort. Asking for a few such panels doesn't cost as much as the whole plane.
+- With any other number of panels above an exact design's, the largest one that fits is added to. The
+  search's design is returned instead only if it's more even, so a tie goes to the exact design.
+- `method` says when a design was cut down or added to, and names the exact design that it came from.
+- With too few panels to connect every item, the largest group is as large as the numbers allow, the
+  groups are as few as possible, and no pair meets twice, at any seed and effort.
+- Unconnected means outside the largest group.
 - An item that's in no panel is a group by itself, and so counts as unconnected.
 - If several groups tie for largest, the one with the earliest item comes first, and the rest are
   unconnected. Each group lists its items in the order that they were given.
+- Panels of one item, and no panels, are refused, since they compare nothing.
 - `:impossible` comes only from the counting conditions. Numbers that deeper theorems rule out, such as
   43 items in 43 panels of 7, are reported as `:not_found`.
 - If the numbers break several counting conditions, the first in README.md's order is named.
-- Two panels may hold the same items, even in a perfect design.
+- Two judges may get the same panel, even in a perfect design, and even when that could be avoided.
 - Which items get the extra appearance, when the seats don't divide evenly, is decided by the seed.
