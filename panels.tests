@@ -285,3 +285,30 @@ fn family_of(items: Int, size: Int) -> Method? {
 
   none
 }
+
+// Changes if any item takes another seat.
+fn fingerprint(panels: [List<Size>]) -> Int {
+  var print = 0
+  for item in panels.flat_map(panel => panel) { print = (print * 1_009 + item) % 1_000_000_007 }
+  print
+}
+
+// A caller may keep just a draw's arguments, and deal it again later.
+test "exact designs, and searches that no exact design helps, keep their panels" {
+  (items, size, count, expected) = each(
+    (7, 3, 14, 781646009),
+    (9, 3, 84, 544093307),
+    (16, 4, 40, 562235273),
+    (21, 5, 21, 870935127),
+    (16, 12, 20, 372234225),
+    (12, 2, 66, 49529668),
+    (20, 4, 12, 140440912),
+    (57, 8, 55, 668602085),   // Two fewer than a plane has.
+    (36, 6, 41, 708015319),   // A square, but not of a prime power.
+    (25, 3, 12, 898198668),   // Just enough panels to connect the items.
+    (100, 4, 25, 371267982),  // Just enough seats for one each.
+    (100, 4, 9, 249796830),
+    (7, 3, 12, 925723234),  // The search beats adding to a triple system.
+  )
+  expect fingerprint(deal(numbers(items), size, count, seed: 3, effort: 2).panels) == expected
+}
