@@ -16,6 +16,7 @@ import ./core/rules {
 import ./core/shape { Shape }
 import ./core/tally { Layout, Tally }
 import ./exact/catalog
+import ./exact/nearby
 import ./search/greedy
 import ./search/links
 import ./search/swaps
@@ -300,6 +301,7 @@ fn arrange(shape: Shape, seed: Int, effort: u32) -> (Method, Layout) {
 
   var rng = random.new(seed)
   if catalog.build(shape, edit rng) is some(exact) { return exact }
+  if nearby.less_one_panel(shape, edit rng) is some(cut) { return cut }
   (:search, search(shape, effort, edit rng))
 }
 

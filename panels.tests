@@ -194,13 +194,17 @@ test "in a round robin, no item always sits first or has all of the first panels
 }
 
 test "the seed decides which item gets an extra appearance" {
-  var lucky = Set<Size>()
+  (items, size, count) = each((5, 2, 3), (7, 3, 6))
+  var lucky = Set<Size>(), unlucky = Set<Size>()
   for seed in 0..60 {
-    seated = deal(numbers(5), 2, 3, seed).panels.flat_map(panel => panel)
-    lucky.extend(seated.filter(item => seated.count(other => other == item) == 2))
+    panels = deal(numbers(items), size, count, seed).panels
+    for item in numbers(items) {
+      extra = panels.count(panel => panel.has(item)) - size * count / items
+      if extra == 1 { lucky.add(item) } else { unlucky.add(item) }
+    }
   }
 
-  expect lucky.size == 5
+  expect lucky.size == items and unlucky.size == items
 }
 
 test "the groups are exactly what chains of comparisons connect" (small: Small, seed: Int) {
@@ -252,7 +256,7 @@ test "a search that fails isn't reported as an impossibility" {
 test "an exact design needs no search" {
   design = deal(numbers(30), 2, 435, effort: 0)
   expect design.method == :all_combinations and design.balance == :perfect(1)
-  expect deal(numbers(30), 2, 434, effort: 0).method == :search
+  expect deal(numbers(30), 2, 433, effort: 0).method == :search
 }
 
 // The largest planes here have order 9.
@@ -311,4 +315,56 @@ test "exact designs, and searches that no exact design helps, keep their panels"
     (7, 3, 12, 925723234),  // The search beats adding to a triple system.
   )
   expect fingerprint(deal(numbers(items), size, count, seed: 3, effort: 2).panels) == expected
+}
+
+// Each pair count that occurs, in order, with the number of pairs that have it.
+fn spread_of(design: Design<Size>) -> List<(Int, Int)> {
+  met = design.pairs()
+  unmet = design.items.size * (design.items.size - 1) / 2 - met.size
+  var pairs = Map<Int, Int>()
+  if unmet > 0 { pairs[0] = unmet }
+  for pair in met { pairs.increment(pair.count) }
+  pairs.map((count, total) => (count, total)).sorted()
+}
+
+// Each kind of exact design, with its number of panels.
+const exact_designs: List<(Size, Int, Int)> = [
+  (3, 2, 3),
+  (6, 5, 6),
+  (8, 4, 70),
+  (12, 2, 66),
+  (7, 3, 35),
+  (7, 3, 7),
+  (9, 3, 12),
+  (10, 3, 30),
+  (11, 3, 55),
+  (14, 3, 182),
+  (16, 4, 20),
+  (21, 5, 21),
+  (10, 7, 30),
+  (16, 12, 20),
+  (13, 9, 13),
+]
+
+test "an exact design with one panel too many is cut down" (seed: Int) {
+  for (items, size, count) in exact_designs {
+    for copies in [1, 3] {
+      shape = Shape(items, size, copies * count - 1)
+      design = deal(shape.items(), size, shape.panel_count, seed, effort: 0)
+      expect design.method == :cut_down(promised_method(items, size, copies * count))
+      expect plain.is_fair(shape, design.panels) and plain.is_level(shape, design.panels)
+      expect design.unconnected().is_empty()
+    }
+  }
+}
+
+test "one judge too few leaves just that panel's pairs short" {
+  design = deal(numbers(49), 7, 55)
+  expect spread_of(design) == [(0, 21), (1, 1_155)]
+  expect design.balance == :impossible(:uneven_appearances)
+  expect design.method == :cut_down(:affine_plane)
+
+  expect spread_of(deal(numbers(57), 8, 113)) == [(1, 28), (2, 1_568)]
+  expect spread_of(deal(numbers(99), 3, 1_616, effort: 0)) == [(0, 3), (1, 4_848)]
+  expect spread_of(deal(numbers(57), 49, 56)) == [(41, 1_176), (42, 420)]
 }

@@ -55,6 +55,12 @@ pub fn groups(item_count: Size, panels: [List<Size>]) -> List<List<Size>> {
   found.sorted_by(group => (-group.size, group[0]))
 }
 
+// Whether the pair counts differ by at most one.
+pub fn is_level(shape: Shape, panels: [List<Size>]) -> Bool {
+  counts = pair_counts(shape, panels).sorted()
+  counts[counts.size - 1] - counts[0] <= 1
+}
+
 // Each step that a pair's count takes beyond the two most even values costs the next square.
 pub fn unevenness(shape: Shape, panels: [List<Size>]) -> Int {
   counts = pair_counts(shape, panels)

@@ -102,6 +102,12 @@ pub spec fn has_even_appearances(item_count: Size, layout: [List<Size>]) -> Bool
   }
 }
 
+pub spec fn has_equal_appearances(item_count: Size, layout: [List<Size>]) -> Bool {
+  every a: Size {
+    a >= item_count or appearances(layout, a) == appearances(layout, Size(0))
+  }
+}
+
 pub spec fn are_panels(item_count: Int, panel_size: Int, layout: [List<Size>]) -> Bool {
   every panel in layout {
     panel.size == panel_size and has_no_repeats(panel) and every item in panel { item < item_count }

@@ -4,7 +4,7 @@ import ../core/counting
 import ../core/naming { is_named, naming_keeps_counts }
 import ../core/necessity { appearances_add_up, count_left_out, meets_conditions }
 import ../core/rules {
-  appearances, are_panels, has_even_appearances, has_no_repeats, has_shape, is_regular,
+  appearances, are_panels, has_equal_appearances, has_no_repeats, has_shape, is_regular,
   is_reseating,
 }
 import ../core/shape { Shape }
@@ -23,6 +23,7 @@ pub type Method =
   | affine_plane
   | projective_plane
   | complement(Method)  // Each panel holds the items that one of that design's leaves out.
+  | cut_down(Method)    // That exact design, with some panels left out.
   | search              // Built greedily and improved by swaps.
 
 Method is Shown {
@@ -33,6 +34,7 @@ Method is Shown {
       :affine_plane => "an affine plane"
       :projective_plane => "a projective plane"
       :complement(original) => "the complement of {original.text()}"
+      :cut_down(original) => "{original.text()}, cut down"
       :search => "a search"
     }
   }
@@ -41,7 +43,7 @@ Method is Shown {
 // None only means that no design here fits.
 pub fn build(shape: Shape, edit rng: Rng) -> (Method, Layout)? {
   claim if result is some((_, layout)) {
-    has_shape(shape, layout) and has_even_appearances(shape.item_count, layout)
+    has_shape(shape, layout) and has_equal_appearances(shape.item_count, layout)
   }
 
   // `Field.of_order` trusts a theorem, which field.tests tries for every order that can be asked
@@ -132,7 +134,7 @@ fn complement(shape: Shape, panel: [Size]) -> List<Size> {
 // shuffled too, since a construction would put the same items first every time.
 fn shuffled_copies(shape: Shape, base: Layout, edit rng: Rng) -> Layout {
   proved require is_base(shape, base)
-  claim has_shape(shape, result) and has_even_appearances(shape.item_count, result)
+  claim has_shape(shape, result) and has_equal_appearances(shape.item_count, result)
 
   var layout = Layout(), items = shape.items()
   for copies in 0..shape.panel_count / base.size {

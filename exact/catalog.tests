@@ -56,5 +56,6 @@ test "each method is printed by its own name" {
   expect "{Method.triple_system}" == "a triple system"
   expect "{Method.projective_plane}" == "a projective plane"
   expect "{Method.complement(:affine_plane)}" == "the complement of an affine plane"
+  expect "{Method.cut_down(:affine_plane)}" == "an affine plane, cut down"
   expect "{Method.search}" == "a search"
 }
