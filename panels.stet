@@ -2,10 +2,11 @@
 
 pub module
 
-import random { Rng }
+import random
 import ./core/audit
 import ./core/chains
 import ./core/counting { is_true_of }
+import ./core/evenness { least_squared_counts, squared_counts }
 import ./core/groups
 import ./core/naming { is_named, naming_keeps_balance, naming_keeps_counts, naming_keeps_groups }
 import ./core/necessity { conditions_are_necessary, meets_conditions }
@@ -302,12 +303,29 @@ fn arrange(shape: Shape, seed: Int, effort: u32) -> (Method, Layout) {
   var rng = random.new(seed)
   if catalog.build(shape, edit rng) is some(exact) { return exact }
   if nearby.less_one_panel(shape, edit rng) is some(cut) { return cut }
-  (:search, search(shape, effort, edit rng))
+  var (method, layout) =
+    nearby.largest_below(shape, edit rng) else return (:search, search(shape, seed, effort))
+
+  // The exact design treats all pairs alike, so the whole is just as even as the panels left over.
+  rest = Shape { ..shape, panel_count: shape.panel_count - layout.size }
+  extra = search(rest, seed, effort)
+  could_be_beaten = squared_counts(rest, extra) > least_squared_counts(rest)
+  layout.append(extra)
+  if could_be_beaten {
+    searched = search(shape, seed, effort)
+    if squared_counts(shape, searched) < squared_counts(shape, layout) {
+      return (:search, searched)
+    }
+  }
+
+  (:added_to(method), layout)
 }
 
-fn search(shape: Shape, effort: u32, edit rng: Rng) -> Layout {
+// It starts from the seed, so that its panels don't depend on what was tried before it.
+fn search(shape: Shape, seed: Int, effort: u32) -> Layout {
   claim has_shape(shape, result) and has_even_appearances(shape.item_count, result)
 
+  var rng = random.new(seed)
   var layout = swaps.improve(shape, greedy.build(shape, edit rng), effort, edit rng)
   links.join_groups(shape, edit layout)
   layout

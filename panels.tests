@@ -194,7 +194,7 @@ test "in a round robin, no item always sits first or has all of the first panels
 }
 
 test "the seed decides which item gets an extra appearance" {
-  (items, size, count) = each((5, 2, 3), (7, 3, 6))
+  (items, size, count) = each((5, 2, 3), (7, 3, 6), (7, 3, 8), (7, 3, 10))
   var lucky = Set<Size>(), unlucky = Set<Size>()
   for seed in 0..60 {
     panels = deal(numbers(items), size, count, seed).panels
@@ -312,7 +312,7 @@ test "exact designs, and searches that no exact design helps, keep their panels"
     (25, 3, 12, 898198668),   // Just enough panels to connect the items.
     (100, 4, 25, 371267982),  // Just enough seats for one each.
     (100, 4, 9, 249796830),
-    (7, 3, 12, 925723234),  // The search beats adding to a triple system.
+    (13, 4, 37, 619267055),  // The search beats adding to two planes.
   )
   expect fingerprint(deal(numbers(items), size, count, seed: 3, effort: 2).panels) == expected
 }
@@ -367,4 +367,71 @@ test "one judge too few leaves just that panel's pairs short" {
   expect spread_of(deal(numbers(57), 8, 113)) == [(1, 28), (2, 1_568)]
   expect spread_of(deal(numbers(99), 3, 1_616, effort: 0)) == [(0, 3), (1, 4_848)]
   expect spread_of(deal(numbers(57), 49, 56)) == [(41, 1_176), (42, 420)]
+}
+
+test "an exact design with one panel too few is added to" (seed: Int) {
+  for (items, size, count) in exact_designs {
+    for copies in [1, 3] {
+      shape = Shape(items, size, copies * count + 1)
+      design = deal(shape.items(), size, shape.panel_count, seed, effort: 0)
+      expect design.method == :added_to(promised_method(items, size, copies * count))
+      expect plain.is_fair(shape, design.panels) and plain.is_level(shape, design.panels)
+    }
+  }
+}
+
+test "extra judges leave no pair of a plane unmet" {
+  expect spread_of(deal(numbers(57), 8, 58)) == [(1, 1_568), (2, 28)]
+  design = deal(numbers(57), 8, 70)
+  expect spread_of(design) == [(1, 1_232), (2, 364)]
+  expect design.method == :added_to(:projective_plane)
+}
+
+test "the search's design is kept where adding to an exact one would be less even" {
+  expect deal(numbers(13), 4, 24).method == :search
+}
+
+test "a tie goes to the exact design" {
+  design = deal(numbers(7), 3, 12)
+  expect spread_of(design) == [(1, 6), (2, 15)] and design.method == :added_to(:triple_system)
+  expect plain.is_level(Shape(7, 3, 12), search(Shape(7, 3, 12), 0, 100))
+}
+
+test "the largest exact design is added to, unless the search is more even" {
+  (items, size, exact, next) = each((5, 2, 20, 30), (6, 3, 10, 20), (7, 4, 7, 14), (13, 4, 26, 39))
+  (seed, effort) = each((0, u32(0)), (1, u32(0)), (2, u32(1)))
+  for left_over in 1..next - exact - 1 {
+    shape = Shape(items, size, exact + left_over)
+    design = deal(shape.items(), size, shape.panel_count, seed, effort)
+    searched = search(shape, seed, effort)
+    added = deal(shape.items(), size, exact).panels
+      + deal(shape.items(), size, left_over, seed, effort).panels
+    if plain.squared_counts(shape, searched) < plain.squared_counts(shape, added) {
+      expect design.method == :search and design.panels == searched
+    } else {
+      expect design.method == :added_to(promised_method(items, size, exact))
+      expect plain.is_perfect(Shape(items, size, exact), design.panels[..exact])
+      expect plain.squared_counts(shape, design.panels) == plain.squared_counts(shape, added)
+    }
+  }
+}
+
+test "no design is less even or less connected than the search's" (small: Small, seed: Int) {
+  expect_no_worse_than_search(small.shape(), seed, 1)
+}
+
+test "nor is any design for a few items" {
+  items = each(3..=10)
+  for size in 2..=items {
+    for count in 1..=45 {
+      expect_no_worse_than_search(Shape(items, size, count), count, 0)
+    }
+  }
+}
+
+fn expect_no_worse_than_search(shape: Shape, seed: Int, effort: u32) {
+  design = deal(shape.items(), shape.panel_size, shape.panel_count, seed, effort)
+  searched = search(shape, seed, effort)
+  expect plain.squared_counts(shape, design.panels) <= plain.squared_counts(shape, searched)
+  expect design.groups[0].size >= plain.groups(shape.item_count, searched)[0].size
 }

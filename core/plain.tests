@@ -61,6 +61,10 @@ pub fn is_level(shape: Shape, panels: [List<Size>]) -> Bool {
   counts[counts.size - 1] - counts[0] <= 1
 }
 
+pub fn squared_counts(shape: Shape, panels: [List<Size>]) -> Int {
+  pair_counts(shape, panels).sum(count => count * count)
+}
+
 // Each step that a pair's count takes beyond the two most even values costs the next square.
 pub fn unevenness(shape: Shape, panels: [List<Size>]) -> Int {
   counts = pair_counts(shape, panels)

@@ -24,6 +24,7 @@ pub type Method =
   | projective_plane
   | complement(Method)  // Each panel holds the items that one of that design's leaves out.
   | cut_down(Method)    // That exact design, with some panels left out.
+  | added_to(Method)    // That exact design, and some more panels.
   | search              // Built greedily and improved by swaps.
 
 Method is Shown {
@@ -35,6 +36,7 @@ Method is Shown {
       :projective_plane => "a projective plane"
       :complement(original) => "the complement of {original.text()}"
       :cut_down(original) => "{original.text()}, cut down"
+      :added_to(original) => "{original.text()}, added to"
       :search => "a search"
     }
   }

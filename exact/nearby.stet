@@ -1,6 +1,6 @@
 // Uses an exact design for a panel count that it doesn't quite fit.
 import random { Rng }
-import ../core/rules { has_even_appearances, has_shape }
+import ../core/rules { are_panels, has_equal_appearances, has_even_appearances, has_shape }
 import ../core/shape { Shape, max_count }
 import ../core/tally { Layout }
 import ./catalog { Method }
@@ -19,4 +19,22 @@ pub fn less_one_panel(shape: Shape, edit rng: Rng) -> (Method, Layout)? {
   // The panels are shuffled, so the seed decides which one goes.
   layout.truncate(shape.panel_count)
   (:cut_down(method), layout)
+}
+
+// The exact design with the most panels that are still fewer than the shape's.
+pub fn largest_below(shape: Shape, edit rng: Rng) -> (Method, Layout)? {
+  claim if result is some((_, layout)) {
+    1 <= layout.size < shape.panel_count
+      and are_panels(shape.item_count, shape.panel_size, layout)
+      and has_equal_appearances(shape.item_count, layout)
+  }
+
+  // Ruling a count out takes a few divisions, which is less than dealing one panel does.
+  for count in reverse 1..shape.panel_count {
+    if catalog.build(Shape { ..shape, panel_count: count }, edit rng) is some(exact) {
+      return exact
+    }
+  }
+
+  none
 }
