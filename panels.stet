@@ -304,11 +304,11 @@ fn arrange(shape: Shape, seed: Int, effort: u32) -> (Method, Layout) {
   if catalog.build(shape, edit rng) is some(exact) { return exact }
   if nearby.less_one_panel(shape, edit rng) is some(cut) { return cut }
   var (method, layout) =
-    nearby.largest_below(shape, edit rng) else return (:search, search(shape, seed, effort))
+    nearby.largest_below(shape, edit rng) else return arrange_few(shape, seed, effort)
 
   // The exact design treats all pairs alike, so the whole is just as even as the panels left over.
   rest = Shape { ..shape, panel_count: shape.panel_count - layout.size }
-  extra = search(rest, seed, effort)
+  (_, extra) = arrange_few(rest, seed, effort)
   could_be_beaten = squared_counts(rest, extra) > least_squared_counts(rest)
   layout.append(extra)
   if could_be_beaten {
@@ -319,6 +319,18 @@ fn arrange(shape: Shape, seed: Int, effort: u32) -> (Method, Layout) {
   }
 
   (:added_to(method), layout)
+}
+
+// Deals fewer panels than any exact design has.
+fn arrange_few(shape: Shape, seed: Int, effort: u32) -> (Method, Layout) {
+  claim has_shape(shape, result.1) and has_even_appearances(shape.item_count, result.1)
+
+  var rng = random.new(seed)
+  if nearby.part_of_plane(shape, edit rng) is some(lines) {
+    return (:cut_down(:affine_plane), lines)
+  }
+
+  (:search, search(shape, seed, effort))
 }
 
 // It starts from the seed, so that its panels don't depend on what was tried before it.

@@ -194,7 +194,7 @@ test "in a round robin, no item always sits first or has all of the first panels
 }
 
 test "the seed decides which item gets an extra appearance" {
-  (items, size, count) = each((5, 2, 3), (7, 3, 6), (7, 3, 8), (7, 3, 10))
+  (items, size, count) = each((5, 2, 3), (7, 3, 6), (7, 3, 8), (7, 3, 10), (9, 3, 2), (9, 3, 17))
   var lucky = Set<Size>(), unlucky = Set<Size>()
   for seed in 0..60 {
     panels = deal(numbers(items), size, count, seed).panels
@@ -434,4 +434,38 @@ fn expect_no_worse_than_search(shape: Shape, seed: Int, effort: u32) {
   searched = search(shape, seed, effort)
   expect plain.squared_counts(shape, design.panels) <= plain.squared_counts(shape, searched)
   expect design.groups[0].size >= plain.groups(shape.item_count, searched)[0].size
+}
+
+test "a prime power's square of items is level in any number of panels" {
+  q = each(2, 3, 4, 5, 7, 8, 9)
+  plane = q * q + q
+  for count in 1..=2 * plane + q {
+    shape = Shape(q * q, q, count)
+    design = deal(shape.items(), q, count, seed: count, effort: 0)
+    spread = spread_of(design)
+    expect spread[spread.size - 1].0 - spread[0].0 <= 1 and plain.is_fair(shape, design.panels)
+    expect design.groups.size == plain.fewest_groups(shape)
+    if count < plane - 1 {
+      expect design.method == :cut_down(:affine_plane)
+    } else if 0 < count % plane < plane - 1 {
+      expect design.method == :added_to(promised_method(q * q, q, count - count % plane))
+    }
+  }
+}
+
+test "part of an affine plane is used for any number of judges" {
+  square = deal(numbers(64), 8, 64)
+  expect spread_of(square) == [(0, 224), (1, 1_792)]
+  expect square.items.all(item => square.panels.count(panel => panel.has(item)) == 8)
+
+  expect spread_of(deal(numbers(49), 7, 100)) == [(1, 252), (2, 924)]
+
+  few = deal(numbers(49), 7, 8)
+  expect spread_of(few) == [(0, 1_008), (1, 168)] and few.groups.size == 1
+}
+
+test "a design that was cut down or added to is truly reported" (seed: Int) {
+  for (items, size, count) in [(16, 4, 3), (16, 4, 18), (16, 4, 19), (16, 4, 30), (13, 9, 16)] {
+    expect_true_report(Shape(items, size, count), seed)
+  }
 }

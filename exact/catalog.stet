@@ -1,13 +1,12 @@
 // Picks a known perfect design for a shape.
 import random { Rng }
 import ../core/counting
-import ../core/naming { is_named, naming_keeps_counts }
 import ../core/necessity { appearances_add_up, count_left_out, meets_conditions }
 import ../core/rules {
   appearances, are_panels, has_equal_appearances, has_no_repeats, has_shape, is_regular,
-  is_reseating,
 }
 import ../core/shape { Shape }
+import ../core/shuffling { recast, shuffle_seats }
 import ../core/tally { Layout }
 import ./combinations
 import ./field { Field }
@@ -156,32 +155,4 @@ fn shuffled_copies(shape: Shape, base: Layout, edit rng: Rng) -> Layout {
 
   shuffle_seats(shape, edit layout, edit rng)
   layout
-}
-
-// Gives each role in the design to the item that's at its position.
-fn recast(shape: Shape, base: Layout, items: [Size]) -> Layout {
-  proved require is_base(shape, base), items.size == shape.item_count
-  proved require has_no_repeats(items), every item in items { item < items.size }
-  claim result.size == base.size
-  claim is_regular(shape.item_count, shape.panel_size, appearances(base, Size(0)), result)
-
-  layout = base.map(roles => roles.map(role => items[role]))
-  proof naming_keeps_counts(base, items, layout)
-  proof pigeonhole_in_range(items, item => item, 0, items.size)
-  layout
-}
-
-fn shuffle_seats(shape: Shape, edit layout: Layout, edit rng: Rng) {
-  proved require has_shape(shape, layout)
-  claim is_reseating(shape, old layout, layout)
-
-  for edit panel in layout {
-    invariant is_reseating(shape, old layout, layout)
-
-    spec before = panel
-    rng.shuffle(edit panel)
-    proof shuffling_keeps_items(before, panel)
-  }
-
-  rng.shuffle(edit layout)
 }

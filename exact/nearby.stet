@@ -2,8 +2,11 @@
 import random { Rng }
 import ../core/rules { are_panels, has_equal_appearances, has_even_appearances, has_shape }
 import ../core/shape { Shape, max_count }
+import ../core/shuffling
 import ../core/tally { Layout }
 import ./catalog { Method }
+import ./field { Field }
+import ./planes
 
 // Leaves a panel out of an exact design that has one too many. That takes one from the appearances
 // of its items and the counts of its pairs, and from no others.
@@ -37,4 +40,17 @@ pub fn largest_below(shape: Shape, edit rng: Rng) -> (Method, Layout)? {
   }
 
   none
+}
+
+// Some lines of an affine plane, in which no pair meets twice. The other lines are never built,
+// since a plane has far more seats than items.
+pub fn part_of_plane(shape: Shape, edit rng: Rng) -> Layout? {
+  claim if result is some(layout) {
+    has_shape(shape, layout) and has_even_appearances(shape.item_count, layout)
+  }
+
+  q = shape.panel_size
+  if i128(q) * q != shape.item_count or shape.panel_count > shape.item_count + q { return none }
+  field = try Field.of_order(q)
+  shuffling.shuffled(shape, planes.first_lines(field, shape.panel_count), edit rng)
 }

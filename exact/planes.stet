@@ -9,19 +9,29 @@ pub fn affine(field: Field) -> Layout {
   claim is_regular(field.order * field.order, field.order, field.order + 1, result)
   claim result.size == field.order * (field.order + 1)
 
-  var lines = Layout()
-  q = field.order
-  for slope in 0..q {
-    invariant is_regular(q * q, q, slope, lines) and lines.size == q * slope
+  first_lines(field, field.order * (field.order + 1))
+}
 
-    add_parallels(edit lines, field, slope)
+// The first lines of the affine plane. Each set of parallels goes through every point once, so no
+// point gets two lines ahead of another.
+pub fn first_lines(field: Field, count: Size) -> Layout {
+  spec q = field.order
+
+  proved require count <= q * (q + 1)
+  claim result.size == count and are_panels(q * q, q, result)
+  claim every a: Size {
+    a >= q * q or count / q <= appearances(result, a) <= count / q + Int(count % q != 0)
   }
 
-  for x in 0..q {
-    invariant are_panels(q * q, q, lines) and lines.size == q * q + x
-    invariant every a: Size { a >= q * q or appearances(lines, a) == q + Int(a < x * q) }
+  var lines = Layout()
+  for slope in 0..count / field.order {
+    invariant is_regular(q * q, q, slope, lines) and lines.size == q * slope
 
-    lines.push(run_of_points(x * q, q))
+    add_parallels(edit lines, field, slope, field.order)
+  }
+
+  if lines.size < count {
+    add_parallels(edit lines, field, count / field.order, count % field.order)
   }
 
   lines
@@ -48,29 +58,39 @@ pub fn projective(field: Field) -> Layout {
   lines
 }
 
-// Adds the lines of one slope, which go through each point once.
-fn add_parallels(edit lines: Layout, field: Field, slope: Size) {
+// Adds lines of one slope, where the field's order stands for vertical. No two of them share a
+// point, and all of them together go through every point.
+fn add_parallels(edit lines: Layout, field: Field, slope: Size, count: Size) {
   spec q = field.order
 
-  proved require slope < q, are_panels(q * q, q, lines)
-  claim are_panels(q * q, q, lines) and lines.size == old lines.size + q
+  proved require slope <= q, count <= q, are_panels(q * q, q, lines)
+  claim are_panels(q * q, q, lines) and lines.size == old lines.size + count
   claim every a: Size {
-    a >= q * q or appearances(lines, a) == appearances(old lines, a) + 1
+    a >= q * q or Int(count == q) <= appearances(lines, a) - appearances(old lines, a) <= 1
   }
 
-  for offset in 0..field.order {
+  for offset in 0..count {
     invariant are_panels(q * q, q, lines) and lines.size == old lines.size + offset
     invariant every a: Size {
       a >= q * q
         or appearances(lines, a)
-          == appearances(old lines, a) + lines_through(field, slope, offset, a)
+          == appearances(old lines, a)
+            + if slope < q { lines_through(field, slope, offset, a) } else { Int(a < offset * q) }
     }
 
-    lines.push(sloping_line(field, slope, offset))
+    lines.push(
+      if slope < field.order {
+        sloping_line(field, slope, offset)
+      } else {
+        run_of_points(offset * field.order, field.order)
+      }
+    )
   }
 
   prove every a: Size {
-    if a < q * q { lines_through(field, slope, q, a) == 1 }
+    if a < q * q and slope < q {
+      Int(count == q) <= lines_through(field, slope, count, a) <= 1
+    }
   } by {
     one_line_per_slope(field, slope, a)
   }

@@ -85,8 +85,3 @@ proof fn plane_fits(shape: Shape, turns: Int, base: [List<Size>]) {
   prove turns_of(v, k, shape.panel_count) == lambda * turns
   copies_fit(shape, turns, lambda, base)
 }
-
-proof fn shuffling_keeps_items(before: [Size], after: [Size]) {
-  require is_permutation(after, before), has_no_repeats(before)
-  claim has_no_repeats(after) and every item: Size { after.has(item) == before.has(item) }
-}
