@@ -15,12 +15,14 @@ import ./core/rules {
   has_shape, is_balanced, is_design, is_in_any, meetings,
 }
 import ./core/shape { Shape }
+import ./core/shuffling
 import ./core/tally { Layout, Tally }
 import ./exact/catalog
 import ./exact/nearby
 import ./search/greedy
 import ./search/links
 import ./search/swaps
+import ./search/tree
 
 pub type Problem = shape.Problem
 pub type Obstacle = counting.Obstacle
@@ -328,6 +330,10 @@ fn arrange_few(shape: Shape, seed: Int, effort: u32) -> (Method, Layout) {
   var rng = random.new(seed)
   if nearby.part_of_plane(shape, edit rng) is some(lines) {
     return (:cut_down(:affine_plane), lines)
+  }
+
+  if tree.fits(shape) {
+    return (:search, shuffling.shuffled(shape, tree.build(shape), edit rng))
   }
 
   (:search, search(shape, seed, effort))

@@ -1,4 +1,5 @@
 import ./core/plain { Small }
+import ./exact/combinations
 import ./proved { Entrant, Entry }
 
 fn numbers(count: Size) -> List<Size> { List.filled_by(count, at => Size(at)) }
@@ -212,6 +213,7 @@ test "the groups are exactly what chains of comparisons connect" (small: Small, 
   design = deal(shape.items(), shape.panel_size, shape.panel_count, seed, effort: 1)
   expect design.groups.flat_map(group => group).sorted() == design.items
   expect design.groups.size == plain.fewest_groups(shape)
+  expect design.groups[0].size == plain.largest_group(shape)
   for group in design.groups {
     expect group == plain.reached(design.panels, group[0]) and group.size <= design.groups[0].size
   }
@@ -468,4 +470,58 @@ test "a design that was cut down or added to is truly reported" (seed: Int) {
   for (items, size, count) in [(16, 4, 3), (16, 4, 18), (16, 4, 19), (16, 4, 30), (13, 9, 16)] {
     expect_true_report(Shape(items, size, count), seed)
   }
+}
+
+test "too few panels make one large group, whatever the seed" (seed: Int) {
+  design = deal(numbers(100), 4, 30, seed)
+  expect design.groups.map(group => group.size) == [64] + List.filled(9, Size(4))
+  expect design.unconnected().size == 36 and design.method == :search
+
+  larger = deal(numbers(1_000), 3, 450, seed)
+  expect larger.groups.map(group => group.size) == [703] + List.filled(99, Size(3))
+  expect larger.unconnected().size == 297
+}
+
+test "any panels that are too few have the largest group, the fewest groups and no repeated pair" {
+  items = each(3..=40)
+  for size in 2..items {
+    for count in 1..(items - 1).ceil_div(size - 1) {
+      shape = Shape(items, size, count)
+      design = deal(shape.items(), size, count, seed: count, effort: 0)
+      expect plain.is_fair(shape, design.panels) and design.pairs().all(pair => pair.count == 1)
+      expect design.groups.size == plain.fewest_groups(shape)
+      expect design.groups[0].size == plain.largest_group(shape)
+    }
+  }
+}
+
+test "no fair panels at all have a larger group" {
+  (items, size, count) = each((5, 2, 3), (6, 2, 4), (7, 2, 4), (7, 2, 5), (8, 3, 3))
+  shape = Shape(items, size, count)
+  expect deal(shape.items(), size, count).groups[0].size == largest_group_of_any(shape, [], 0)
+}
+
+// Tries every way to finish the panels, with the possible ones from `first` on.
+fn largest_group_of_any(shape: Shape, panels: Layout, first: Size) -> Int {
+  max_depth 8
+
+  if panels.size == shape.panel_count {
+    if not plain.is_fair(shape, panels) { return 0 }
+    return plain.groups(shape.item_count, panels)[0].size
+  }
+
+  var largest = 0
+  for at, panel in combinations.build(shape.item_count, shape.panel_size) {
+    if at >= first {
+      largest = max(largest, largest_group_of_any(shape, panels + [panel], at))
+    }
+  }
+
+  largest
+}
+
+test "the seed decides which items are left unconnected" {
+  var left_out = Set<Size>()
+  for seed in 0..60 { left_out.extend(deal(numbers(13), 3, 5, seed).unconnected()) }
+  expect left_out.size == 13
 }

@@ -82,6 +82,14 @@ pub fn fewest_groups(shape: Shape) -> Int {
   max(1, shape.item_count - shape.panel_count * (shape.panel_size - 1))
 }
 
+// A group of n panels needs n - 1 items that are in two of them, and only the seats beyond one each
+// can give an item a second.
+pub fn largest_group(shape: Shape) -> Int {
+  second_seats = max(0, shape.panel_count * shape.panel_size - shape.item_count)
+  panels = min(shape.panel_count, second_seats + 1)
+  min(shape.item_count, panels * shape.panel_size - (panels - 1))
+}
+
 pub fn is_perfect(shape: Shape, panels: [List<Size>]) -> Bool {
   var counts = List.filled(shape.item_count, List.filled(shape.item_count, 0))
   for panel in panels {

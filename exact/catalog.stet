@@ -24,7 +24,7 @@ pub type Method =
   | complement(Method)  // Each panel holds the items that one of that design's leaves out.
   | cut_down(Method)    // That exact design, with some panels left out.
   | added_to(Method)    // That exact design, and some more panels.
-  | search              // Built greedily and improved by swaps.
+  | search              // Built with no exact design.
 
 Method is Shown {
   fn text(self) -> Text {

@@ -1,0 +1,10 @@
+import ../core/plain
+
+test "the second seats all link panels to the first one's group" {
+  expect build(Shape(13, 3, 5)) == [[0, 1, 2], [0, 3, 4], [1, 5, 6], [7, 8, 9], [10, 11, 12]]
+}
+
+test "it fits just when items share seats and can't all be connected" {
+  shape = Shape(20, each(2..=5), each(1..=21))
+  expect fits(shape) == (shape.seat_count() > 20 and plain.fewest_groups(shape) > 1)
+}
