@@ -1,18 +1,39 @@
 // Measures how even a design's pair counts are.
-import ./rules { has_shape }
+import ./rules { has_no_repeats, has_shape }
 import ./shape { Shape }
 import ./tally { Layout, Tally }
 
 // The sum of the squared pair counts. Of two designs, the more even has the smaller sum.
 pub fn squared_counts(shape: Shape, layout: Layout) -> i128 {
   proved require has_shape(shape, layout)
+  claim never panics except [Tally.add]
 
   // A pair that meets n times is visited n times, which adds up to n squared.
   tally = Tally.of(shape, layout)
   var total: i128 = 0
-  for panel in layout {
-    for place, item in panel {
-      for at in 0..place { total += tally.get(panel[at], item) }
+  for done, panel in layout {
+    invariant 0 <= total <= done * (1 << 95)
+
+    total += counts_within(panel, tally)
+  }
+
+  total
+}
+
+fn counts_within(panel: [Size], tally: Tally) -> i128 {
+  proved require has_no_repeats(panel), panel.size <= 1 << 32
+  proved require every a: Size, b: Size { a == b or 0 <= tally.get(a, b) <= 1 << 31 }
+  claim 0 <= result <= 1 << 95
+  claim never panics
+
+  var total: i128 = 0
+  for place, item in panel {
+    invariant 0 <= total <= place * (1 << 63)
+
+    for at in 0..place {
+      invariant 0 <= total <= place * (1 << 63) + at * (1 << 31)
+
+      total += tally.get(panel[at], item)
     }
   }
 

@@ -68,3 +68,10 @@ pub fn Shape.items_except(self, panel: [Size]) -> List<Size> {
   proof count_left_out(all, panel, item => not panel.has(item))
   all.filter(item => not panel.has(item))
 }
+
+pub fn run_of_items(first: Size, count: Size) -> List<Size> {
+  claim result.size == count and every at, item in result { item == first + at }
+  claim every a: Size { result.has(a) == (first <= a < first + count) }
+
+  List.filled_by(count, at => Size(first + at))
+}

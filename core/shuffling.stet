@@ -25,8 +25,10 @@ pub fn recast(shape: Shape, base: Layout, items: [Size]) -> Layout {
     items.size == shape.item_count
   proved require has_no_repeats(items), every item in items { item < items.size }
   claim result.size == base.size and are_panels(shape.item_count, shape.panel_size, result)
-  claim every item: Size { item >= items.size or items.has(item) }
-  claim every role, item in items { appearances(result, item) == appearances(base, role) }
+  claim every item: Size {
+    item >= items.size
+      or (items.find(item) is some(role) and appearances(result, item) == appearances(base, role))
+  }
 
   layout = base.map(roles => roles.map(role => items[role]))
   proof naming_keeps_counts(base, items, layout)

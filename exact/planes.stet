@@ -1,5 +1,6 @@
 // Finite planes. The items are points and the panels are lines, so every pair meets once.
 import ../core/rules { appearances, are_panels, has_no_repeats, is_regular }
+import ../core/shape { run_of_items }
 import ../core/tally { Layout }
 import ./field { Field, one_sum_gives, sums_are_elements }
 
@@ -49,7 +50,7 @@ pub fn projective(field: Field) -> Layout {
 
   var lines = affine(field)
   q = field.order
-  horizon = run_of_points(q * q, q + 1)
+  horizon = run_of_items(q * q, q + 1)
   spec before = lines
   for at, edit line in lines { line.push(horizon[at / q]) }
 
@@ -82,7 +83,7 @@ fn add_parallels(edit lines: Layout, field: Field, slope: Size, count: Size) {
       if slope < field.order {
         sloping_line(field, slope, offset)
       } else {
-        run_of_points(offset * field.order, field.order)
+        run_of_items(offset * field.order, field.order)
       }
     )
   }
@@ -110,13 +111,6 @@ fn sloping_line(field: Field, slope: Size, offset: Size) -> List<Size> {
   }
 
   line
-}
-
-fn run_of_points(first: Size, count: Size) -> List<Size> {
-  claim result.size == count and every at, point in result { point == first + at }
-  claim every a: Size { result.has(a) == (first <= a < first + count) }
-
-  List.filled_by(count, at => Size(first + at))
 }
 
 // The point at (x, y) has the number x * q + y.

@@ -1,6 +1,6 @@
 // Builds panels that are too few to connect every item, with as large a group as they can have.
 import ../core/rules { appearances, has_even_appearances, has_shape, is_panel }
-import ../core/shape { Shape }
+import ../core/shape { Shape, run_of_items }
 import ../core/tally { Layout }
 
 // Whether some items get a second seat, but too few do to link every panel. With no second seats,
@@ -25,10 +25,10 @@ pub fn build(shape: Shape) -> Layout {
     invariant seated == dealt * shape.panel_size - links
     invariant every a: Size { appearances(layout, a) == Int(a < seated) + Int(a < links) }
 
-    var panel = List<Size>()
-    if 1 <= dealt <= second_seats { panel.push(dealt - 1) }
-    newcomers = shape.panel_size - panel.size
-    panel.append(List.filled_by(newcomers, at => Size(seated + at)))
+    is_linked = 1 <= dealt <= second_seats
+    newcomers = shape.panel_size - Int(is_linked)
+    var panel = run_of_items(seated, newcomers)
+    if is_linked { panel.push(dealt - 1) }
     seated += newcomers
     layout.push(panel)
   }

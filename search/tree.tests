@@ -1,7 +1,7 @@
 import ../core/plain
 
 test "the second seats all link panels to the first one's group" {
-  expect build(Shape(13, 3, 5)) == [[0, 1, 2], [0, 3, 4], [1, 5, 6], [7, 8, 9], [10, 11, 12]]
+  expect build(Shape(13, 3, 5)) == [[0, 1, 2], [3, 4, 0], [5, 6, 1], [7, 8, 9], [10, 11, 12]]
 }
 
 test "it fits just when items share seats and can't all be connected" {
