@@ -62,10 +62,20 @@ fn main() {
   split = dealt(100_000, 3, 45_000)
   check_report(split)
   check(split.groups.size == 10_000, "as few groups as the panels allow")
+  check(split.groups[0].size == 70_003, "as large a group as the panels allow")
   check_report(dealt(100_000, 4, 20_000))
   check_report(dealt(500, 6, 3_000))
 
   check(dealt(999, 3, 166_167).balance == :perfect(1), "a triple system")
   check(dealt(4_161, 65, 4_161).balance == :perfect(1), "a projective plane")
   check(dealt(2_401, 49, 2_450).balance == :perfect(1), "an affine plane")
+
+  check(dealt(999, 3, 166_166).pairs().size == 498_498, "one panel's pairs to be unmet")
+  check(dealt(999, 3, 166_168).pairs().size == 498_501, "every pair to meet")
+  check_report(dealt(183, 14, 200))
+
+  // The whole of this plane would have a billion seats.
+  few = dealt(1_048_576, 1_024, 3)
+  check(few.method == :cut_down(:affine_plane), "part of a plane")
+  check(few.pairs().size == 3 * 523_776, "no pair to meet twice")
 }
