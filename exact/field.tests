@@ -19,7 +19,8 @@ test "the arithmetic is a field's" {
   }
 }
 
-// A plane of order q has over q^3 seats, and 1626^3 is over 2^32.
+// A whole plane of order q has over q^3 seats, and 1626^3 is over 2^32. test/fields.stet tries the
+// higher orders that part of one can have.
 test "the search for a field ends well for every order that a plane can have" {
   for order in 2..=1625 {
     primes = List.filled_by(order - 1, at => at + 2).filter(n => order % n == 0 and is_prime(n))
