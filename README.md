@@ -32,7 +32,7 @@ for a fresh draw. `effort` is how long to search, as a percentage of the usual.
 | `pairs()` | Each pair that shares a panel, with its count |
 | `groups` | The items, split by which of them chains of comparisons connect, with the largest group first |
 | `unconnected()` | The items outside the largest group |
-| `method` | Which construction made the panels, or `:search` |
+| `method` | Which exact design made the panels, or `:search` if none did. It's `:cut_down(original)` or `:added_to(original)` if the design had panels left out or added |
 
 `deal` fails with a `Problem` if an item is repeated, the panel size is under 2 or over the number of
 items, the panel count is under 1, or there would be more than 2^32 items or seats.
@@ -50,10 +50,22 @@ If the counting conditions are met, it looks for an exact design, and repeats it
   items in panels of q + 1).
 - The complement of one of those, whose panels hold the items that the original's leave out.
 
-Otherwise it builds panels greedily, and swaps items until the pair counts differ by at most one or
-its effort is spent. That often finds small perfect designs, but it doesn't promise the best design.
-Last, it joins separate groups, so items are unconnected only if there are too few panels to connect
-them: when `panel_count * (panel_size - 1) < item_count - 1`.
+An exact design is also used when it nearly fits:
+- With one panel more or one fewer than it has, pair counts differ by at most one.
+- So they do for q² items in any number of panels of q, which get just as many of an affine plane's
+  lines as they need.
+- With any other number of panels above an exact design's, it takes the largest that fits, and deals
+  just the panels left over. If searching for the whole design gives more even pair counts, which
+  means a smaller sum of their squares, it returns that instead. So it may search twice.
+
+Otherwise it searches: it builds panels greedily, and swaps items until the pair counts differ by at
+most one or its effort is spent. That often finds small perfect designs, but it doesn't promise the
+best design. Last, it joins separate groups.
+
+Items are unconnected only if there are too few panels to connect them: when
+`panel_count * (panel_size - 1) < item_count - 1`. Then the largest group is as large as the numbers
+allow, the groups are as few as possible, and no pair meets twice. The seed decides which items are
+left out, but not how many.
 
 Time grows with the number of meetings, which is the panels times the pairs in each:
 
@@ -72,8 +84,9 @@ request that's too large for the machine.
 ## What's proved
 These are proved of every design that `deal` returns, at any size:
 - There are as many panels as you asked for, each is of the right size and repeats no item, and the
-  items' appearances differ by at most one. That's proved of each exact design, the greedy build, the
-  swaps and the joining of groups. `deal` also checks it on every call, and that check is proved to pass.
+  items' appearances differ by at most one. That's proved of each exact design, whether whole, cut down
+  or added to, and of the greedy build, the swaps, the joining of groups and the build for too few
+  panels. `deal` also checks it on every call, and that check is proved to pass.
 - `pair_count` is the number of panels that two items really share, and is none for anything but two
   different items of the design.
 - `pairs()` lists every pair that shares a panel and no other, once each, in the items' order and with
@@ -96,16 +109,17 @@ It's also proved that `deal` and `find_obstacle` refuse just the requests listed
   So is `deal`, except in nine functions that its claim lists, where no kind of panic is ruled out.
   Eight, including the search's main loop, add up pair counts and scores. Scoring is tested for
   overflow at the largest counts allowed. The other looks for a finite field, and is tested for every
-  order that a plane within the limits can have.
+  order that a plane, or part of one, can have within the limits.
 - **Time and memory.** Nothing proves how soon a call ends, or that it has enough memory.
 - **Libraries.** The proofs rely on the claims of Stet's std, graph and random.
 
 `stet prove` in a program that imports this package proves some of these again, which takes about 20
 seconds the first time.
 
-**Only tested:** that the exact constructions are perfect and are used when they fit, `method`, how even
-the search's results are, that the groups are as few as possible, the order within a group and among
-groups of equal size, which obstacle is named when there are several, what the seed does, and the words
-that a balance or a problem is printed in. The tests compare designs of up to 300 items with slow,
-plain versions. test/large.stet deals larger ones, and works out the pairs and the groups again for up
-to 100,000 items. test/importer.sh runs the example above from a new project.
+**Only tested:** that the exact constructions are perfect and are used when they fit or nearly fit,
+`method`, how even the pair counts are, that no design is less even than the search's, that the groups
+are as few and the first as large as possible, the order within a group and among groups of equal
+size, which obstacle is named when there are several, what the seed does, and the words that a balance,
+a method or a problem is printed in. The tests compare designs of up to 300 items with slow, plain
+versions. test/large.stet deals larger ones, and works out the pairs and the groups again for up to
+100,000 items. test/importer.sh runs the example above from a new project.
