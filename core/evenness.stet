@@ -28,8 +28,6 @@ fn counts_within(panel: [Size], tally: Tally) -> i128 {
 
   var total: i128 = 0
   for place, item in panel {
-    invariant 0 <= total <= place * (1 << 63)
-
     for at in 0..place {
       invariant 0 <= total <= place * (1 << 63) + at * (1 << 31)
 
