@@ -12,7 +12,11 @@ None.
 6. I'm told of every item that no chain of comparisons connects to the rest, and of no other.
 7. I never get less even pair counts, or more unconnected items, than the search alone would give me
    for the same arguments. The more even design is the one whose squared pair counts have the smaller sum.
-8. Rules 1 to 6 hold for a design that was cut down or added to, as for any other.
+   This doesn't apply to a design that was adjusted for conflicts.
+8. Rules 1 to 6 hold for a design that was cut down, added to or dealt with conflicts, as for any other.
+9. No panel ever holds an item that it has a conflict with.
+10. I'm told that my conflicts can't be kept only when no fair dealing at all keeps them, and the reason
+    given is true. So whether I'm refused never depends on the seed or the effort.
 
 ## Other rules
 - With one panel more or one fewer than an exact design has, pair counts differ by at most one, at any
@@ -34,3 +38,15 @@ None.
 - If the numbers break several counting conditions, the first in README.md's order is named.
 - Two judges may get the same panel, even in a perfect design, and even when that could be avoided.
 - Which items get the extra appearance, when the seats don't divide evenly, is decided by the seed.
+- The plain design is the one that the same arguments give without conflicts. I get it unchanged if it
+  breaks no conflict, or else reordered if any order of its panels breaks none, with the same method.
+- Otherwise it's adjusted, for as few groups and then as even pair counts as the search can find, and
+  `method` says so. A few conflicts leave most of an exact design as it was. The rules above on how even
+  the pair counts are, and on the number and size of the groups, don't apply to an adjusted design.
+- The design doesn't depend on the order of the conflicts, or on one being repeated.
+- Refusals of the items and the numbers come before those of conflicts, which come in README.md's order.
+  The earliest conflict, panel or item at fault is named.
+- If one set of items can't get its least shares and another must get more than its greatest, either may
+  be named. The set needn't be the smallest, and which one it is may depend on the seed.
+- With a few conflicts for each panel, time and memory stay within a few times the plain design's, and
+  don't grow with the items times the panels.
