@@ -1,4 +1,6 @@
 // Slow, obvious answers for the tests, written from the spec. They call none of the package's code.
+import random { Rng }
+import ./bans { Ban }
 import ./shape { Shape }
 
 // Generates every kind of small shape, from panels of two to panels that hold every item.
@@ -114,4 +116,24 @@ pub fn is_prime_power(number: Int) -> Bool {
 pub fn possible_panels(item_count: Int, panel_size: Int) -> i128 {
   if panel_size == 0 { return 1 }
   possible_panels(item_count - 1, panel_size - 1) * item_count / panel_size
+}
+
+pub fn keeps(listed: [Ban], panels: [List<Size>]) -> Bool {
+  listed.all(ban => not panels[ban.panel].has(ban.item))
+}
+
+// Draws bans of any density. Some fall on just the first panels and items, since bans that are
+// spread evenly are seldom hard to keep.
+pub fn draw_bans(shape: Shape, edit rng: Rng) -> List<Ban> {
+  (panels, items) = (rng.between(0, shape.panel_count), rng.between(0, shape.item_count))
+  (inside, outside) = (rng.between(0, 12), rng.between(0, rng.between(0, 6)))
+  var listed = List<Ban>()
+  for panel in 0..shape.panel_count {
+    for item in 0..shape.item_count {
+      tenths = if panel < panels and item < items { inside } else { outside }
+      if rng.below(10) < tenths { listed.push(Ban { panel, item }) }
+    }
+  }
+
+  listed
 }

@@ -1,0 +1,36 @@
+import random
+import ../core/bans { Ban }
+import ../core/plain { Small }
+import ../core/shape { run_of_items }
+import ../search/greedy
+
+test "a pool hands out each panel once, whenever one fits" (small: Small, seed: Int) {
+  shape = small.shape()
+  var rng = random.new(seed), left = run_of_items(0, shape.panel_count)
+  layout = greedy.build(shape, edit rng)
+  listed = plain.draw_bans(shape, edit rng)
+  bans = Bans(listed)
+  fit = Fit(shape, layout, bans)
+  var pool = Pool(left)
+  for _ in 0..2 * shape.panel_count {
+    position = rng.below(shape.panel_count)
+    banned = listed.filter(ban => ban.panel == position)
+    fitting = left.filter(panel => not banned.any(ban => layout[panel].has(ban.item)))
+    if pool.take_for(position, fit) is some(taken) {
+      expect fitting.has(taken)
+      left.retain(panel => panel != taken)
+    } else {
+      expect fitting.is_empty()
+    }
+  }
+}
+
+test "panels that hold a widely banned item share one pile" {
+  layout: Layout = [[1, 0], [2, 0], [3, 0]]
+  bans = Bans(run_of_items(0, 3)
+    .flat_map(panel => [Ban { panel, item: 0 }, Ban { panel, item: panel + 1 }]))
+  fit = Fit(Shape(4, 2, 3), layout, bans)
+  var pool = Pool([0, 1, 2])
+  for position in 0..3 { expect pool.take_for(position, fit) is none }
+  expect pool.piles.keys() == [[0]]
+}
