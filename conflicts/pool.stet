@@ -10,9 +10,13 @@ pub fn Fit.new(shape: Shape, layout: Layout, bans: Bans) -> Fit {
   Fit { layout, bans, ban_counts: bans.counts_by_item(shape) }
 }
 
+pub fn Fit.allows(self, panel: Size, position: Size) -> Bool {
+  @bans.allows_all(position, @layout[panel])
+}
+
 // An item that keeps the panel out of the position. Of several, it's the most widely banned, which
 // is the likeliest to keep it out of the next position too.
-pub fn Fit.blocker(self, panel: Size, position: Size) -> Size? {
+fn Fit.blocker(self, panel: Size, position: Size) -> Size? {
   var found: Size? = none
   for item in @layout[panel] {
     if @bans.allows(position, item) { continue }

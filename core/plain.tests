@@ -1,4 +1,5 @@
 // Slow, obvious answers for the tests, written from the spec. They call none of the package's code.
+import graph { Network }
 import random { Rng }
 import ./bans { Ban }
 import ./shape { Shape }
@@ -136,4 +137,18 @@ pub fn draw_bans(shape: Shape, edit rng: Rng) -> List<Ban> {
   }
 
   listed
+}
+
+// The most panels that keep their bans in any one order, by a matching over every pair that fits.
+pub fn most_that_fit(listed: [Ban], panels: [List<Size>]) -> Int {
+  var edges = List<(Int, Int)>()
+  for position in 0..panels.size {
+    banned = listed.filter(ban => ban.panel == position)
+    for at, panel in panels {
+      if not banned.any(ban => panel.has(ban.item)) { edges.push((position, panels.size + at)) }
+    }
+  }
+
+  network = Network.undirected(2 * panels.size, edges) else panic("every edge joins two nodes")
+  network.maximum_matching()[..panels.size].count(partner => partner is not none)
 }

@@ -1,0 +1,70 @@
+// Reorders a design's panels around its bans, by matching positions with panels that fit them.
+// graph's matchings would need a list of the pairs that fit, which is nearly every pair.
+import random { Rng }
+import ../core/bans { Bans }
+import ../core/shape { Shape, run_of_items }
+import ../core/tally { Layout }
+import ./pool { Fit, Pool }
+
+type Order { panel_at: List<Size>, position_of: List<Size> }
+
+// The same panels, in an order where as few as possible break a ban.
+pub fn reordered(shape: Shape, layout: Layout, bans: Bans, edit rng: Rng) -> Layout {
+  fit = Fit(shape, layout, bans)
+  positions = run_of_items(0, layout.size)
+  var order = Order { panel_at: positions, position_of: positions }
+  var broken = positions.filter(position => order.is_broken(position, fit))
+  while not broken.is_empty() {
+    order.mend(broken, fit, edit rng)
+    still_broken = broken.filter(position => order.is_broken(position, fit))
+    if still_broken.size == broken.size { break }
+    broken = still_broken
+  }
+
+  order.panel_at.map(panel => layout[panel])
+}
+
+fn Order.is_broken(self, position: Size, fit: Fit) -> Bool {
+  not fit.allows(@panel_at[position], position)
+}
+
+// Mends at least one of the broken positions, unless no order has fewer. It tries each panel only
+// once for all of them, so one round takes about linear time, and usually mends most.
+fn Order.mend(edit self, broken: [Size], fit: Fit, edit rng: Rng) {
+  var fitting = @panel_at.filter(panel => not @is_broken(@position_of[panel], fit))
+
+  // Bans often follow the positions' order, in which one path could use up all panels of a kind.
+  rng.shuffle(edit fitting)
+  var settled = Pool(fitting), loose = Pool(broken.map(position => @panel_at[position]))
+  for start in broken {
+    (path, panel) = @find_path(start, fit, edit settled, edit loose) else continue
+    vacated = @position_of[panel]
+    for position in reverse path { @swap(position, vacated) }
+  }
+}
+
+// Finds positions of which each can take the next one's panel, and a loose panel for the last.
+fn Order.find_path(
+  self,
+  start: Size,
+  fit: Fit,
+  edit settled: Pool,
+  edit loose: Pool,
+) -> (List<Size>, Size)? {
+  var path: List<Size> = [start]
+  while path.last() is some(position) {
+    if loose.take_for(position, fit) is some(panel) { return (path, panel) }
+    if settled.take_for(position, fit) is some(panel) {
+      path.push(@position_of[panel])
+    } else {
+      _ = path.pop()
+    }
+  }
+
+  none
+}
+
+fn Order.swap(edit self, a: Size, b: Size) {
+  @panel_at.swap(a, b)
+  for position in [a, b] { @position_of[@panel_at[position]] = position }
+}

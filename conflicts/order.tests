@@ -1,0 +1,31 @@
+import random
+import ../core/bans { Ban }
+import ../core/plain { Small }
+import ../search/greedy
+
+fn expect_best_order(shape: Shape, layout: Layout, listed: [Ban], edit rng: Rng) {
+  after = reordered(shape, layout, Bans(listed), edit rng)
+  broken = Set.of(listed.filter(ban => after[ban.panel].has(ban.item)).map(ban => ban.panel))
+  expect after.sorted() == layout.sorted()
+  expect layout.size - broken.size == plain.most_that_fit(listed, layout)
+}
+
+test "no order has fewer panels that break a ban" (small: Small, seed: Int) {
+  shape = small.shape()
+  var rng = random.new(seed)
+  layout = greedy.build(shape, edit rng)
+  for _ in 0..10 {
+    expect_best_order(shape, layout, plain.draw_bans(shape, edit rng), edit rng)
+  }
+}
+
+test "nor with any bans at all on four separate panels" {
+  layout: Layout = [[0, 4], [1, 5], [2, 6], [3, 7]]
+  var rng = random.new(0)
+  for bits in 0..1 << 16 {
+    listed = run_of_items(0, 16)
+      .filter(bit => (bits >> bit) % 2 == 1)
+      .map(bit => Ban { panel: bit / 4, item: bit % 4 })
+    expect_best_order(Shape(8, 2, 4), layout, listed, edit rng)
+  }
+}
