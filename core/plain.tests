@@ -152,3 +152,7 @@ pub fn most_that_fit(listed: [Ban], panels: [List<Size>]) -> Int {
   network = Network.undirected(2 * panels.size, edges) else panic("every edge joins two nodes")
   network.maximum_matching()[..panels.size].count(partner => partner is not none)
 }
+
+pub fn draw_bans_kept_by(shape: Shape, panels: [List<Size>], edit rng: Rng) -> List<Ban> {
+  draw_bans(shape, edit rng).filter(ban => not panels[ban.panel].has(ban.item))
+}

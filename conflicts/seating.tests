@@ -1,0 +1,25 @@
+import random
+import ../core/bans { Ban }
+import ../core/plain { Small }
+import ../search/greedy
+
+test "banned items lose their seats, and no others do" (small: Small, seed: Int) {
+  shape = small.shape()
+  var rng = random.new(seed)
+  before = greedy.build(shape, edit rng)
+  listed = plain.draw_bans_kept_by(shape, greedy.build(shape, edit rng), edit rng)
+  var seating = Seating(shape, before)
+  seating.unseat_banned(Bans(listed), edit rng)
+  after = seating.layout
+  expect plain.keeps(listed, after) and after.all(panel => Set.of(panel).size == shape.panel_size)
+  expect seating.turns == shape.items().map(item => Int(after.count(panel => panel.has(item))))
+  for panel, items in before {
+    expect items.all(item => after[panel].has(item) or listed.has(Ban { panel, item }))
+  }
+}
+
+test "a freed seat goes to the allowed item with the fewest" (seed: Int) {
+  var seating = Seating(Shape(5, 2, 2), [[0, 1], [1, 2]]), rng = random.new(seed)
+  seating.unseat_banned(Bans([Ban { panel: 0, item: 0 }, Ban { panel: 0, item: 3 }]), edit rng)
+  expect seating.layout == [[4, 1], [1, 2]]
+}
