@@ -29,6 +29,21 @@ test "each refusal's message describes its own problem" {
   expect "{Problem.repeated_item(3)}" == "the item at position 3 repeats an earlier one"
 }
 
+test "so does each refusal of conflicts" {
+  expect "{Problem.unknown_conflict(9)}"
+    == "the conflict at position 9 names a panel or an item that doesn't exist"
+  expect "{Problem.restricted_panel(2)}"
+    == "the panel at position 2 is allowed too few items to fill it"
+  expect "{Problem.restricted_item(0)}"
+    == "the item at position 0 is allowed in fewer panels than its least share"
+  expect "{Problem.under_shares([0, 1, 2])}"
+    == "the items at positions 0, 1 and 2 together can't get their least shares"
+  expect "{Problem.over_shares([4, 6])}"
+    == "the items at positions 4 and 6 together must get more than their greatest shares"
+  expect "{Problem.over_shares([4])}"
+    == "the item at position 4 must get more than its greatest share"
+}
+
 // The claims end at the label's value, and what a person reads is its message.
 test "a design's balance is printed as what it is" {
   expect "{deal(numbers(7), 3, 14).balance}" == "perfectly balanced: every pair shares 2 panels"

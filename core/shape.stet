@@ -17,7 +17,14 @@ pub type Problem =
   | too_few_items    // There aren't enough items to fill one panel.
   | no_panels
   | too_large
-  | repeated_item(Size)  // The item at this position equals an earlier one.
+  | repeated_item(Size)     // The item at this position equals an earlier one.
+  | unknown_conflict(Size)  // The conflict at this position names no such panel, or no such item.
+  | restricted_panel(Size)  // This panel is allowed too few items to fill it.
+  // The item at this position is allowed too few panels for its least share.
+  | restricted_item(Size)
+  // Together, the items at these positions can't get their least shares.
+  | under_shares(List<Size>)
+  | over_shares(List<Size>)  // Together, they must get more than their greatest shares.
 
 Problem is Shown {
   fn text(self) -> Text {
@@ -27,8 +34,31 @@ Problem is Shown {
       :no_panels => "there has to be at least one panel"
       :too_large => "a design can have at most {max_count} items, and as many seats"
       :repeated_item(at) => "the item at position {at} repeats an earlier one"
+      :unknown_conflict(at) =>
+        "the conflict at position {at} names a panel or an item that doesn't exist"
+      :restricted_panel(at) => "the panel at position {at} is allowed too few items to fill it"
+      :restricted_item(at) =>
+        "the item at position {at} is allowed in fewer panels than its least share"
+      :under_shares(positions) =>
+        "the items at positions {in_words(positions)} together can't get their least shares"
+      :over_shares([at]) => "the item at position {at} must get more than its greatest share"
+      :over_shares(positions) => "the items at positions {in_words(positions)} together must get more than their greatest shares"
     }
   }
+}
+
+// As in "0, 1 and 2".
+fn in_words(positions: [Size]) -> Text {
+  var words = ""
+  for at, position in positions {
+    if at > 0 {
+      words.add(if at == positions.size - 1 { " and " } else { ", " })
+    }
+
+    words.add_int(position)
+  }
+
+  words
 }
 
 pub fn Shape.new(item_count: Int, panel_size: Int, panel_count: Int) -> Shape fails Problem {
@@ -40,6 +70,11 @@ pub fn Shape.new(item_count: Int, panel_size: Int, panel_count: Int) -> Shape fa
 }
 
 pub fn Shape.seat_count(self) -> Int { @panel_size * @panel_count }
+
+// In a fair dealing, each item has one of these two numbers of seats.
+pub fn Shape.least_share(self) -> Int { @seat_count() / @item_count }
+
+pub fn Shape.greatest_share(self) -> Int { @seat_count().ceil_div(@item_count) }
 
 pub fn Shape.pair_count(self) -> Int { pairs_among(@item_count) }
 
