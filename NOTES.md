@@ -46,7 +46,7 @@ None.
 - The design doesn't depend on the order of the conflicts, or on one being repeated.
 - Refusals of the items and the numbers come before those of conflicts, which come in README.md's order.
   The earliest conflict, panel or item at fault is named.
-- If one set of items can't get its least shares and another must get more than its greatest, either may
-  be named. The set needn't be the smallest, and which one it is may depend on the seed.
+- If one set of items can't get its least shares and another must get more than its greatest, the smaller
+  of the two that were found is named. It needn't be the smallest there is, but it's the same at any seed.
 - With a few conflicts for each panel, time and memory stay within a few times the plain design's, and
   don't grow with the items times the panels.

@@ -2,7 +2,7 @@
 import graph { Network }
 import random { Rng }
 import ./bans { Ban }
-import ./shape { Shape }
+import ./shape { Problem, Shape }
 
 // Generates every kind of small shape, from panels of two to panels that hold every item.
 pub data Small { size: Int, spare_items: Int, count: Int }
@@ -155,4 +155,50 @@ pub fn most_that_fit(listed: [Ban], panels: [List<Size>]) -> Int {
 
 pub fn draw_bans_kept_by(shape: Shape, panels: [List<Size>], edit rng: Rng) -> List<Ban> {
   draw_bans(shape, edit rng).filter(ban => not panels[ban.panel].has(ban.item))
+}
+
+// Whether any fair dealing keeps the bans, by a flow through every seat that's allowed. Each item
+// sends its least share to the sink, and may send one of the seats that are left over.
+pub fn can_be_kept(shape: Shape, listed: [Ban]) -> Bool {
+  (v, k, b) = (shape.item_count, shape.panel_size, shape.panel_count)
+  (source, left_over, sink) = (v + b, v + b + 1, v + b + 2)
+  banned = Set.of(listed)
+  var edges: List<(Int, Int, Int)> = [(left_over, sink, k * b % v)]
+  for item in 0..v {
+    edges.extend([(item, sink, k * b / v), (item, left_over, 1)])
+  }
+
+  for panel in 0..b {
+    edges.push((source, v + panel, k))
+    for item in 0..v {
+      if not banned.has(Ban { panel, item }) { edges.push((v + panel, item, 1)) }
+    }
+  }
+
+  network = Network.from_edges(sink + 1, edges.map(edge => (edge.0, edge.1)))
+    else panic("every edge joins two nodes")
+  network.max_flow(source, sink, edges.map(edge => u32(edge.2))).total == k * b
+}
+
+// Whether a refusal's items are in order, and really can't get their least shares or must get more
+// than their greatest.
+pub fn is_true_of_shares(problem: Problem, shape: Shape, listed: [Ban]) -> Bool {
+  (v, k, b) = (shape.item_count, shape.panel_size, shape.panel_count)
+  items = match problem {
+    :under_shares(named) | :over_shares(named) => named
+    else => return false
+  }
+
+  banned = Set.of(listed)
+  all = List.filled_by(v, item => Size(item))
+  var most = 0, fewest = 0
+  for panel in 0..b {
+    allowed = all.filter(item => not banned.has(Ban { panel, item }))
+    most += min(k, allowed.count(item => items.has(item)))
+    fewest += max(0, k - allowed.count(item => not items.has(item)))
+  }
+
+  if items != all.filter(item => items.has(item)) { return false }
+  if problem is :under_shares(_) { return most < items.size * (k * b / v) }
+  fewest > items.size * ((k * b + v - 1) / v)
 }

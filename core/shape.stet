@@ -11,20 +11,18 @@ pub type Count = Int where 1 <= it <= max_count
 pub data Shape { item_count: Count, panel_size: Count, panel_count: Count }
   where 2 <= panel_size <= item_count and panel_size * panel_count <= max_count
 
-// Why a request was refused.
+// Why a request was refused. Items, panels and conflicts are named by their positions, from 0.
 pub type Problem =
   | panel_too_small  // A panel of fewer than two items compares nothing.
   | too_few_items    // There aren't enough items to fill one panel.
   | no_panels
   | too_large
-  | repeated_item(Size)     // The item at this position equals an earlier one.
-  | unknown_conflict(Size)  // The conflict at this position names no such panel, or no such item.
-  | restricted_panel(Size)  // This panel is allowed too few items to fill it.
-  // The item at this position is allowed too few panels for its least share.
-  | restricted_item(Size)
-  // Together, the items at these positions can't get their least shares.
-  | under_shares(List<Size>)
-  | over_shares(List<Size>)  // Together, they must get more than their greatest shares.
+  | repeated_item(Size)       // The item at this position equals an earlier one.
+  | unknown_conflict(Size)    // The conflict at this position names an unknown panel or item.
+  | restricted_panel(Size)    // This panel is allowed too few items to fill it.
+  | restricted_item(Size)     // This item is allowed in fewer panels than its least share.
+  | under_shares(List<Size>)  // These items together can't get their least shares.
+  | over_shares(List<Size>)   // These items together must get more than their greatest shares.
 
 Problem is Shown {
   fn text(self) -> Text {
@@ -42,7 +40,9 @@ Problem is Shown {
       :under_shares(positions) =>
         "the items at positions {in_words(positions)} together can't get their least shares"
       :over_shares([at]) => "the item at position {at} must get more than its greatest share"
-      :over_shares(positions) => "the items at positions {in_words(positions)} together must get more than their greatest shares"
+      :over_shares(positions) =>
+        "the items at positions {in_words(positions)} together must get more than their "
+          + "greatest shares"
     }
   }
 }

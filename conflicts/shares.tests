@@ -1,0 +1,71 @@
+import random
+import ../core/bans { Ban }
+import ../core/plain { Small }
+import ../core/shape { Shape, run_of_items }
+import ../core/tally { Layout }
+import ../search/greedy
+import ./room
+
+fn evened(shape: Shape, bans: Bans, seed: Int) -> Layout {
+  var rng = random.new(seed)
+  var seating = Seating(shape, greedy.build(shape, edit rng))
+  var rota = Rota(shape.panel_count, edit rng)
+  seating.unseat_banned(bans, edit rng)
+  even_out(edit seating, bans, edit rota)
+  seating.layout
+}
+
+fn expect_fair_or_impossible(shape: Shape, listed: [Ban], seed: Int) {
+  bans = Bans(listed)
+  room.check(shape, bans) catch _ {
+    expect not plain.can_be_kept(shape, listed)
+    return
+  }
+
+  layout = evened(shape, bans, seed) catch problem {
+    expect not plain.can_be_kept(shape, listed) and plain.is_true_of_shares(problem, shape, listed)
+    expect evened(shape, bans, 0) fails same and same == problem
+    return
+  }
+
+  expect plain.is_fair(shape, layout) and plain.keeps(listed, layout)
+  expect plain.can_be_kept(shape, listed)
+}
+
+test "shares are evened out unless no dealing could, and a refusal is true" (
+  small: Small,
+  seed: Int,
+) {
+  var rng = random.new(seed)
+  for _ in 0..10 {
+    expect_fair_or_impossible(small.shape(), plain.draw_bans(small.shape(), edit rng), seed)
+  }
+}
+
+test "so it is with any bans at all on the smallest shapes" {
+  shape = each(Shape(4, 2, 4), Shape(5, 2, 3), Shape(5, 3, 3), Shape(3, 2, 5), Shape(7, 3, 2))
+  cells = shape.item_count * shape.panel_count
+  for bits in 0..1 << cells {
+    listed = run_of_items(0, cells)
+      .filter(bit => (bits >> bit) % 2 == 1)
+      .map(bit => Ban { panel: bit / shape.item_count, item: bit % shape.item_count })
+    expect_fair_or_impossible(shape, listed, bits)
+  }
+}
+
+test "a relay can run through every panel" (seed: Int) {
+  // Panel p may hold only items 2p to 2p + 2, and each starts one item too far along.
+  shape = Shape(40, 2, 20)
+  panels = run_of_items(0, 20)
+  bans = Bans(
+    panels.flat_map(
+      panel => shape.items()
+        .filter(item => not (2 * panel <= item <= 2 * panel + 2))
+        .map(item => Ban { panel, item })
+    )
+  )
+  var seating = Seating(shape, panels.map(panel => run_of_items(min(2 * panel + 1, 38), 2)))
+  var rng = random.new(seed), rota = Rota(20, edit rng)
+  even_out(edit seating, bans, edit rota)
+  expect seating.layout.flat_map(panel => panel.sorted()) == shape.items()
+}
