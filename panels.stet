@@ -3,7 +3,10 @@
 pub module
 
 import random
+import ./conflicts/adjust
+import ./conflicts/room
 import ./core/audit
+import ./core/bans { Ban, Bans }
 import ./core/chains
 import ./core/counting { is_true_of }
 import ./core/evenness { least_squared_counts, squared_counts }
@@ -55,17 +58,25 @@ pub type Design<T: Key + Copy + Owned> {
 // Two items, in the order that they were given, and the number of panels that they share.
 pub data Pair<T: Owned> { first: T, second: T, count: Int }
 
+// The panel at this position, counting from 0, mustn't hold this item.
+pub data Conflict<T: Owned> { panel: Int, item: T }
+
 // Deals the items, which have to be distinct, into panels. No panel repeats an item, and the items'
 // appearances differ by at most one. The same arguments always give the same design.
 //
 // `effort` is how long to search, as a percentage of the usual. At 0, no swaps are tried for
 // balance.
+//
+// No panel holds an item that it has a conflict with. The design is the one that would be dealt
+// without them if that keeps them, or else its panels in another order if any does, or else it's
+// adjusted.
 pub fn deal<T: Key + Copy + Owned>(
   items: [T],
   panel_size: Int,
   panel_count: Int,
   seed: Int = 0,
   effort: u32 = 100,
+  conflicts: [Conflict<T>] = [],
 ) -> Design<T> fails Problem {
   claim succeeds
     == (2 <= panel_size <= items.size <= 1 << 32
@@ -135,7 +146,9 @@ pub fn deal<T: Key + Copy + Owned>(
 
   shape = Shape(items.size, panel_size, panel_count)
   positions = positions_of(items)
-  Numbered { layout, balance, method, groups: found, tally } = deal_positions(shape, seed, effort)
+  bans = bans_of(conflicts, positions, shape)
+  Numbered { layout, balance, method, groups: found, tally } =
+    deal_positions(shape, bans, seed, effort)
   connected = named(found, items)
   panels = named(layout, items)
   proof naming_keeps_groups(layout, found, items, panels, connected)
@@ -281,17 +294,24 @@ type Numbered {
 
 // Any call with a `proved require` belongs here and not in generic code, where each importer would
 // have to prove it again for its own type of item.
-fn deal_positions(shape: Shape, seed: Int, effort: u32) -> Numbered {
-  claim has_shape(shape, result.layout) and has_even_appearances(shape.item_count, result.layout)
-  claim result.tally.counts(result.layout)
-  claim audit.is_balance_of(result.balance, shape, result.layout)
-  claim are_groups(result.layout, result.groups)
-  claim every item: Size { is_in_any(result.groups, item) == (item < shape.item_count) }
+fn deal_positions(shape: Shape, bans: Bans, seed: Int, effort: u32) -> Numbered fails Problem {
+  claim if succeeds {
+    has_shape(shape, result.layout) and has_even_appearances(shape.item_count, result.layout)
+  }
+
+  claim if succeeds { result.tally.counts(result.layout) }
+  claim if succeeds { audit.is_balance_of(result.balance, shape, result.layout) }
+  claim if succeeds { are_groups(result.layout, result.groups) }
+  claim if succeeds {
+    every item: Size { is_in_any(result.groups, item) == (item < shape.item_count) }
+  }
 
   // The last check always passes, so no request reaches its panic.
   claim audit.is_fair never returned false
 
-  (method, layout) = arrange(shape, seed, effort)
+  room.check(shape, bans)
+  (plain_method, plain_layout) = arrange(shape, seed, effort)
+  (method, layout) = adjust.keep_bans(shape, bans, plain_method, plain_layout, seed)
   if not audit.is_fair(shape, layout) { panic("the panels that were built aren't fair") }
   tally = Tally.of(shape, layout)
   balance = audit.judge(shape, layout, tally)
@@ -372,6 +392,21 @@ fn positions_of<T: Key + Copy + Owned>(items: [T]) -> Map<T, Size> fails Problem
   }
 
   positions
+}
+
+fn bans_of<T: Key + Copy + Owned>(
+  conflicts: [Conflict<T>],
+  positions: Map<T, Size>,
+  shape: Shape,
+) -> Bans fails Problem {
+  var listed = List<Ban>()
+  for at, conflict in conflicts {
+    item = positions.get(conflict.item) else fail :unknown_conflict(at)
+    if not (0 <= conflict.panel < shape.panel_count) { fail :unknown_conflict(at) }
+    listed.push(Ban { panel: conflict.panel, item })
+  }
+
+  Bans(listed)
 }
 
 // Replaces each position with the item that's there.

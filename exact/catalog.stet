@@ -25,6 +25,7 @@ pub type Method =
   | cut_down(Method)    // That exact design, with some panels left out.
   | added_to(Method)    // That exact design, and some more panels.
   | search              // Built with no exact design.
+  | adjusted(Method)    // That design, with some items moved to keep the conflicts.
 
 Method is Shown {
   fn text(self) -> Text {
@@ -37,6 +38,7 @@ Method is Shown {
       :cut_down(original) => "{original.text()}, cut down"
       :added_to(original) => "{original.text()}, added to"
       :search => "a search"
+      :adjusted(original) => "{original.text()}, adjusted for conflicts"
     }
   }
 }

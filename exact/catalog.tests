@@ -60,4 +60,5 @@ test "each method is printed by its own name" {
   expect "{Method.added_to(:complement(:triple_system))}"
     == "the complement of a triple system, added to"
   expect "{Method.search}" == "a search"
+  expect "{Method.adjusted(:search)}" == "a search, adjusted for conflicts"
 }

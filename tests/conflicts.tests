@@ -1,0 +1,171 @@
+// Dealing with conflicts, as a caller sees it.
+import panels { Conflict, Design, deal }
+import random
+import ../core/bans { Ban }
+import ../core/plain { Small }
+import ../core/shape { Shape }
+
+fn span(first: Size, last: Size) -> List<Size> {
+  List.filled_by(last - first + 1, at => Size(first + at))
+}
+
+// None of these panels may hold any of these items.
+fn block(positions: [Size], items: [Size]) -> List<Ban> {
+  positions.flat_map(panel => items.map(item => Ban { panel, item }))
+}
+
+// Panel i can't hold any item of item i's team.
+fn teams(count: Size, size: Size) -> List<Ban> {
+  span(0, count - 1).chunks(size).list().flat_map(team => block(team, team))
+}
+
+// Deals, and checks all that has to hold of any design with conflicts.
+fn dealt(shape: Shape, listed: [Ban], seed: Int = 0, effort: u32 = 100) -> Design<Size> {
+  conflicts = listed.map(ban => Conflict { panel: ban.panel, item: ban.item })
+  design = deal(shape.items(), shape.panel_size, shape.panel_count, seed, effort, conflicts)
+  expect plain.is_fair(shape, design.panels) and plain.keeps(listed, design.panels)
+  expect design.groups == plain.groups(shape.item_count, design.panels)
+
+  counts = plain.pair_counts(shape, design.panels)
+  expect design.pairs().map(pair => pair.count) == counts.filter(count => count > 0)
+  expect design.pairs()
+    .all(pair => pair.count == plain.shared(design.panels, pair.first, pair.second))
+
+  different = Set.of(counts).keys()
+  obstacle = panels.find_obstacle(shape.item_count, shape.panel_size, shape.panel_count)
+  match design.balance {
+    :perfect(count) => expect different == [count]
+    :impossible(reason) => expect different.size > 1 and obstacle == reason
+    :not_found => expect different.size > 1 and obstacle is none
+  }
+
+  design
+}
+
+test "the plain design is kept, else reordered, else adjusted, else refused" (
+  small: Small,
+  seed: Int,
+) {
+  shape = small.shape()
+  var rng = random.new(seed)
+  original = dealt(shape, [], seed, 0)
+  for _ in 0..5 {
+    listed = plain.draw_bans(shape, edit rng)
+    design = dealt(shape, listed, seed, 0) catch problem {
+      expect not plain.can_be_kept(shape, listed)
+      expect dealt(shape, listed, 0, 1) fails same and same == problem
+      continue
+    }
+
+    if plain.most_that_fit(listed, original.panels) < shape.panel_count {
+      expect design.method == :adjusted(original.method)
+    } else {
+      expect design.panels.sorted() == original.panels.sorted()
+      expect design.method == original.method and design.balance == original.balance
+    }
+  }
+
+  kept = plain.draw_bans_kept_by(shape, original.panels, edit rng)
+  expect dealt(shape, kept, seed, 0).panels == original.panels
+}
+
+test "the order of conflicts and their repeats change nothing" (small: Small, seed: Int) {
+  shape = small.shape()
+  var rng = random.new(seed)
+  listed = plain.draw_bans_kept_by(shape, dealt(shape, [], rng.below(99), 0).panels, edit rng)
+  var jumbled = listed + listed.first_items(40)
+  rng.shuffle(edit jumbled)
+  expect dealt(shape, jumbled, seed, 1).panels == dealt(shape, listed, seed, 1).panels
+}
+
+test "a conflict names an item by its value, and the earliest unknown one is refused" {
+  names: List<Text> = ["oak", "elm", "ash"]
+  known = Conflict<Text> { panel: 2, item: "elm" }
+  expect deal(names, 2, 3, seed: each(0..5), conflicts: [known]).panels[2].sorted()
+    == ["ash", "oak"]
+
+  (panel, item) =
+    each((3, "oak"), (-1, "oak"), (Int.max_value(), "oak"), (Int.min_value(), "oak"), (0, "fir"))
+  unknown = Conflict<Text> { panel, item }
+  expect deal(names, 2, 3, conflicts: [known, known, unknown, unknown]) fails :unknown_conflict(2)
+}
+
+test "refusals of the items and the numbers come first" {
+  conflicts = [Conflict { panel: -1, item: 9 }]
+  expect deal([0, 1], 1, 1, conflicts: conflicts) fails :panel_too_small
+  expect deal([0, 1], 3, 1, conflicts: conflicts) fails :too_few_items
+  expect deal([0, 1], 2, 0, conflicts: conflicts) fails :no_panels
+  expect deal([0, 1], 2, 1 << 32, conflicts: conflicts) fails :too_large
+  expect deal([0, 0], 2, 1, conflicts: conflicts) fails :repeated_item(1)
+}
+
+test "peer review keeps a perfect design, at any seed" (seed: Int) {
+  for shape in [Shape(7, 3, 7), Shape(57, 8, 57)] {
+    design = dealt(shape, teams(shape.item_count, 1), seed)
+    expect design.balance == :perfect(1) and design.method == dealt(shape, [], seed).method
+  }
+}
+
+test "small teams get the plain design's panels, reordered" {
+  design = dealt(Shape(60, 4, 60), teams(60, 5))
+  expect design.panels.sorted() == dealt(Shape(60, 4, 60), []).panels.sorted()
+  expect design.pairs().size == 360 and design.method == :search
+}
+
+test "two teams that judge only each other are two groups" {
+  design = dealt(Shape(24, 4, 24), teams(24, 12))
+  expect design.items.all(item => design.panels.count(panel => panel.has(item)) == 4)
+  expect design.groups.size == 2 and design.unconnected() == span(12, 23)
+}
+
+test "one judge's conflicts leave most of a plane" {
+  design = dealt(Shape(57, 8, 57), block([0], span(0, 39)))
+  expect design.items.all(item => design.panels.count(panel => panel.has(item)) == 8)
+  expect design.pairs().size >= 1_596 - 112 and design.method == :adjusted(:projective_plane)
+}
+
+test "so they do at any seed, with no search" (seed: Int) {
+  expect dealt(Shape(57, 8, 57), block([0], span(0, 39)), seed, 0).pairs().size >= 1_596 - 112
+}
+
+test "conflicts that rule out perfect balance don't make it impossible" {
+  design = dealt(Shape(4, 2, 6), block([0, 1, 2], [0]) + block([3, 4, 5], [1]))
+  expect design.items.all(item => design.panels.count(panel => panel.has(item)) == 3)
+  expect design.pair_count(0, 1) == 0 and design.pair_count(2, 3) == 0
+  expect design.groups.size == 1 and design.balance == :not_found
+}
+
+test "the only fair dealing is found with no effort" (seed: Int) {
+  listed = span(1, 99).flat_map(panel => block([panel], span(200 - 2 * panel, 199)))
+  for at, panel in dealt(Shape(200, 2, 100), listed, seed, 0).panels {
+    expect panel.sorted() == span(198 - 2 * at, 199 - 2 * at)
+  }
+}
+
+test "an unknown conflict is named before a panel, and a panel before an item" {
+  shape = Shape(7, 3, 7)
+  var listed = block(span(0, 3), [0])
+  design = dealt(shape, listed)
+  expect design.balance == :perfect(1) and design.panels[4..].all(panel => panel.has(0))
+  listed += block([4], [0])
+  expect dealt(shape, listed) fails :restricted_item(0)
+  listed += block([2], span(1, 4))
+  expect dealt(shape, listed) fails :restricted_panel(2)
+  listed.push(each(Ban { panel: 7, item: 0 }, Ban { panel: 0, item: 7 }))
+  expect dealt(shape, listed) fails :unknown_conflict(9)
+}
+
+test "items that together can't have their shares are named" {
+  (seed, effort) = each((0, u32(100)), (1, u32(0)), (2, u32(0)))
+  expect dealt(Shape(7, 2, 4), block(span(0, 2), span(0, 2)), seed, effort) fails :under_shares([
+    0, 1, 2,
+  ])
+  expect dealt(Shape(7, 2, 3), block([0, 1], span(0, 3)), seed, effort) fails :over_shares([
+    4, 5, 6,
+  ])
+}
+
+test "of a set and the rest of the items, the smaller is named" {
+  expect dealt(Shape(20, 2, 10), block(span(0, 8), span(0, 2))) fails :under_shares([0, 1, 2])
+  expect dealt(Shape(20, 2, 10), block([0, 1], span(3, 19))) fails :over_shares([0, 1, 2])
+}
