@@ -311,7 +311,7 @@ fn deal_positions(shape: Shape, bans: Bans, seed: Int, effort: u32) -> Numbered 
 
   room.check(shape, bans)
   (plain_method, plain_layout) = arrange(shape, seed, effort)
-  (method, layout) = adjust.keep_bans(shape, bans, plain_method, plain_layout, seed)
+  (method, layout) = adjust.keep_bans(shape, bans, plain_method, plain_layout, seed, effort)
   if not audit.is_fair(shape, layout) { panic("the panels that were built aren't fair") }
   tally = Tally.of(shape, layout)
   balance = audit.judge(shape, layout, tally)

@@ -4,6 +4,7 @@ import ../core/bans { Bans }
 import ../core/shape { Problem, Shape }
 import ../core/tally { Layout }
 import ../exact/catalog { Method }
+import ../search/swaps
 import ./order
 import ./relay { Rota }
 import ./seating { Seating }
@@ -15,6 +16,7 @@ pub fn keep_bans(
   take method: Method,
   take plain: Layout,
   seed: Int,
+  effort: u32,
 ) -> (Method, Layout) fails Problem {
   if bans.are_kept_by(plain) { return (method, plain) }
   var rng = random.stream(seed, 1)
@@ -24,5 +26,5 @@ pub fn keep_bans(
   var seating = Seating(shape, reordered), rota = Rota(shape.panel_count, edit rng)
   seating.unseat_banned(bans, edit rng)
   shares.even_out(edit seating, bans, edit rota)
-  (:adjusted(method), seating.layout)
+  (:adjusted(method), swaps.improve(shape, seating.layout, effort, edit rng, bans))
 }

@@ -23,6 +23,12 @@ pub fn Bans.new(listed: [Ban]) -> Bans {
   Bans { by_panel }
 }
 
+pub fn Bans.count(self) -> i128 {
+  var total: i128 = 0
+  for items in @by_panel { total += items.size }
+  total
+}
+
 // The items that a panel mustn't hold, in order.
 pub fn Bans.of_panel(self, panel: Size) -> [Size] {
   if panel < @by_panel.size { @by_panel[panel] } else { [] }

@@ -1,5 +1,6 @@
 // Evens out the pair counts by swapping items between panels.
 import random { Rng }
+import ../core/bans { Bans }
 import ../core/rules { has_shape, is_reseating }
 import ../core/shape { Shape }
 import ../core/tally { Layout, Tally }
@@ -9,6 +10,11 @@ import ./seats { Seat, can_swap, is_seat }
 // of effort allows this much, and more for each meeting in the design.
 const base_work = 500_000
 const work_per_meeting = 5
+
+// Bans can rule out even pair counts, and then all of the work is spent. So that this doesn't dwarf
+// a plain design that needed no search, a unit of effort then allows one pair for this many
+// meetings and bans.
+const inputs_per_work = 8
 
 // How many swaps are compared for a seat.
 const candidates_per_seat = 16
@@ -26,12 +32,19 @@ type Search {
 }
 
 // Returns the most even layout that it came across. It stops when the pair counts differ by at most
-// one, which can't be improved on, or when it has spent its effort.
-pub fn improve(shape: Shape, take layout: Layout, effort: u32, edit rng: Rng) -> Layout {
+// one, which can't be improved on, or when it has spent its effort. No swap breaks a ban.
+pub fn improve(
+  shape: Shape,
+  take layout: Layout,
+  effort: u32,
+  edit rng: Rng,
+  bans: Bans = Bans([]),
+) -> Layout {
   proved require has_shape(shape, layout)
   claim is_reseating(shape, old layout, result)
 
-  var search = Search(shape, layout, effort), unevenness = search.unevenness()
+  var search = Search(shape, layout, work_for(shape, effort, bans))
+  var unevenness = search.unevenness()
   var best = layout, lowest = unevenness, changed_panels = Set<Size>()
   var seat = Seat { panel: 0, place: 0 }
   while unevenness > 0 and search.work_left > 0 {
@@ -43,7 +56,7 @@ pub fn improve(shape: Shape, take layout: Layout, effort: u32, edit rng: Rng) ->
 
     seat = next_seat(shape, seat)
     if not search.is_crowded(seat) { continue }
-    (other, change) = search.best_swap(seat, edit rng) else continue
+    (other, change) = search.best_swap(seat, bans, edit rng) else continue
     if not should_accept(change, edit rng) { continue }
 
     search.swap(seat, other)
@@ -56,6 +69,18 @@ pub fn improve(shape: Shape, take layout: Layout, effort: u32, edit rng: Rng) ->
   }
 
   best
+}
+
+fn work_for(shape: Shape, effort: u32, bans: Bans) -> i128 {
+  meetings = i128(shape.meeting_count())
+  ban_count = bans.count()
+  more = if ban_count == 0 {
+    work_per_meeting * meetings
+  } else {
+    (meetings + ban_count) / inputs_per_work
+  }
+
+  i128(effort) * (base_work + more)
 }
 
 // Copies just the panels that differ, since copying them all at each gain would take quadratic
@@ -79,7 +104,7 @@ fn next_seat(shape: Shape, seat: Seat) -> Seat {
   Seat { panel: (seat.panel + 1) % shape.panel_count, place: 0 }
 }
 
-fn Search.new(shape: Shape, take layout: Layout, effort: u32) -> Search {
+fn Search.new(shape: Shape, take layout: Layout, work_left: i128) -> Search {
   proved require has_shape(shape, layout)
 
   tally = Tally.of(shape, layout)
@@ -89,7 +114,7 @@ fn Search.new(shape: Shape, take layout: Layout, effort: u32) -> Search {
     tally,
     share: shape.meeting_count() / shape.pair_count(),
     is_marked: List.filled(shape.item_count, false),
-    work_left: i128(effort) * (base_work + work_per_meeting * i128(shape.meeting_count())),
+    work_left,
   }
 }
 
@@ -123,7 +148,7 @@ fn Search.is_crowded(edit self, seat: Seat) -> Bool {
 }
 
 // Draws some other seats, and returns the best one to swap with and the change in unevenness.
-fn Search.best_swap(edit self, seat: Seat, edit rng: Rng) -> (Seat, Int)? {
+fn Search.best_swap(edit self, seat: Seat, bans: Bans, edit rng: Rng) -> (Seat, Int)? {
   proved require has_shape(@shape, @layout),
     is_seat(@layout, seat),
     @is_marked.size == @shape.item_count
@@ -140,12 +165,18 @@ fn Search.best_swap(edit self, seat: Seat, edit rng: Rng) -> (Seat, Int)? {
     other = Seat { panel: rng.below(@shape.panel_count), place: rng.below(@shape.panel_size) }
     change = @change_from_swap(seat, other) else continue
     if best is some((_, least)) and least <= change { continue }
+    if not @is_allowed(seat, other, bans) { continue }
     best = (other, change)
     if change < 0 { break }
   }
 
   for item in @layout[seat.panel] { @is_marked[item] = false }
   best
+}
+
+fn Search.is_allowed(self, a: Seat, b: Seat, bans: Bans) -> Bool {
+  bans.allows(a.panel, @layout[b.panel][b.place])
+    and bans.allows(b.panel, @layout[a.panel][a.place])
 }
 
 // It's none if the swap would repeat an item in a panel.

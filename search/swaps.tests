@@ -16,13 +16,23 @@ test "swaps keep panels fair, and never leave them less even" (small: Small, see
   expect plain.unevenness(shape, after) <= plain.unevenness(shape, before)
 }
 
+test "nor do they break a ban" (small: Small, seed: Int) {
+  shape = small.shape()
+  var rng = random.new(seed)
+  before = greedy.build(shape, edit rng)
+  listed = plain.draw_bans_kept_by(shape, before, edit rng)
+  after = improve(shape, before, 1, edit rng, Bans(listed))
+  expect plain.is_fair(shape, after) and plain.keeps(listed, after)
+  expect plain.unevenness(shape, after) <= plain.unevenness(shape, before)
+}
+
 test "a swap changes the counts just as was predicted" (small: Small, seed: Int) {
   shape = small.shape()
   var rng = random.new(seed)
   var search = Search(shape, greedy.build(shape, edit rng), 1)
   for _ in 0..5 {
     seat = Seat { panel: rng.below(shape.panel_count), place: rng.below(shape.panel_size) }
-    (other, change) = search.best_swap(seat, edit rng) else continue
+    (other, change) = search.best_swap(seat, Bans([]), edit rng) else continue
     before = plain.unevenness(shape, search.layout)
     expect search.unevenness() == before
     search.swap(seat, other)

@@ -112,6 +112,12 @@ test "small teams get the plain design's panels, reordered" {
   expect design.pairs().size == 360 and design.method == :search
 }
 
+test "large teams get an adjusted design, in which no pair meets twice" {
+  design = dealt(Shape(30, 4, 30), teams(30, 10), seed: each(0..10))
+  expect design.pairs().size == 180 and design.groups.size == 1
+  expect design.method == :adjusted(:search)
+}
+
 test "two teams that judge only each other are two groups" {
   design = dealt(Shape(24, 4, 24), teams(24, 12))
   expect design.items.all(item => design.panels.count(panel => panel.has(item)) == 4)
