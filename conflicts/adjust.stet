@@ -1,10 +1,11 @@
 // Makes a design keep its bans, and changes it no more than it has to.
-import random
+import random { Rng }
 import ../core/bans { Bans }
 import ../core/shape { Problem, Shape }
 import ../core/tally { Layout }
 import ../exact/catalog { Method }
 import ../search/swaps
+import ./joins
 import ./order
 import ./relay { Rota }
 import ./seating { Seating }
@@ -26,5 +27,16 @@ pub fn keep_bans(
   var seating = Seating(shape, reordered), rota = Rota(shape.panel_count, edit rng)
   seating.unseat_banned(bans, edit rng)
   shares.even_out(edit seating, bans, edit rota)
-  (:adjusted(method), swaps.improve(shape, seating.layout, effort, edit rng, bans))
+  (:adjusted(method), improve(shape, seating.layout, bans, effort, edit rng))
+}
+
+// Few groups matter more than even pair counts. Swaps can split a group, and bans can keep it from
+// being joined again, so then they're given up.
+fn improve(shape: Shape, take layout: Layout, bans: Bans, effort: u32, edit rng: Rng) -> Layout {
+  // A panel can merge only as many groups as it has seats.
+  fewest = max(1, shape.item_count - (shape.seat_count() - shape.panel_count))
+  before = joins.join_groups(shape, layout, bans, fewest, edit rng)
+  swapped = swaps.improve(shape, before.layout, effort, edit rng, bans)
+  after = joins.join_groups(shape, swapped, bans, before.groups.size, edit rng)
+  if after.groups.size <= before.groups.size { after.layout } else { before.layout }
 }

@@ -6,6 +6,8 @@ import ../core/shape { Shape, run_of_items }
 import ../core/tally { Layout }
 import ./pool { Fit, Pool }
 
+const run_length = 64
+
 type Order { panel_at: List<Size>, position_of: List<Size> }
 
 // The same panels, in an order where as few as possible break a ban.
@@ -31,11 +33,14 @@ fn Order.is_broken(self, position: Size, fit: Fit) -> Bool {
 // Mends at least one of the broken positions, unless no order has fewer. It tries each panel only
 // once for all of them, so one round takes about linear time, and usually mends most.
 fn Order.mend(edit self, broken: [Size], fit: Fit, edit rng: Rng) {
-  var fitting = @panel_at.filter(panel => not @is_broken(@position_of[panel], fit))
+  fitting = @panel_at.filter(panel => not @is_broken(@position_of[panel], fit))
 
   // Bans often follow the positions' order, in which one path could use up all panels of a kind.
-  rng.shuffle(edit fitting)
-  var settled = Pool(fitting), loose = Pool(broken.map(position => @panel_at[position]))
+  // Runs are shuffled whole, since that's several times faster than visiting memory at random.
+  var runs = fitting.chunks(run_length).list()
+  rng.shuffle(edit runs)
+  var settled = Pool(runs.flat_map(run => copy run))
+  var loose = Pool(broken.map(position => @panel_at[position]))
   for start in broken {
     (path, panel) = @find_path(start, fit, edit settled, edit loose) else continue
     vacated = @position_of[panel]

@@ -18,6 +18,11 @@ pub fn Rota.new(panel_count: Size, edit rng: Rng) -> Rota {
   Rota { panels, start: 0 }
 }
 
+pub fn Rota.end_with(edit self, panel: Size) {
+  at = @panels.find(panel) else panic("a rota has every panel")
+  @start = (at + 1) % @panels.size
+}
+
 fn Rota.index_after(self, steps: Size) -> Size {
   if @start + steps < @panels.size { @start + steps } else { @start + steps - @panels.size }
 }

@@ -11,10 +11,10 @@ import ./seats { Seat, can_swap, is_seat }
 const base_work = 500_000
 const work_per_meeting = 5
 
-// Bans can rule out even pair counts, and then all of the work is spent. So that this doesn't dwarf
-// a plain design that needed no search, a unit of effort then allows one pair for this many
-// meetings and bans.
-const inputs_per_work = 8
+// Bans can rule out even pair counts, and spending all of the work in vain would dwarf a plain
+// design that needed no search. So with bans it works in stints, and stops after one that removes
+// no more than one part in this many of the unevenness.
+const gain_parts = 200
 
 // How many swaps are compared for a seat.
 const candidates_per_seat = 16
@@ -43,16 +43,22 @@ pub fn improve(
   proved require has_shape(shape, layout)
   claim is_reseating(shape, old layout, result)
 
-  var search = Search(shape, layout, work_for(shape, effort, bans))
-  var unevenness = search.unevenness()
+  var search = Search(shape, layout, effort), unevenness = search.unevenness()
   var best = layout, lowest = unevenness, changed_panels = Set<Size>()
   var seat = Seat { panel: 0, place: 0 }
+  stint = if bans.count() == 0 { search.work_left } else { stint_of(shape, bans, effort) }
+  var stint_end = search.work_left - stint, before_stint = lowest
   while unevenness > 0 and search.work_left > 0 {
     invariant is_reseating(shape, old layout, search.layout)
     invariant is_reseating(shape, old layout, best)
     invariant every at, panel in best { changed_panels.has(at) or panel == search.layout[at] }
     invariant every at in changed_panels { at < best.size }
     invariant seat.panel < shape.panel_count and seat.place < shape.panel_size
+
+    if search.work_left <= stint_end {
+      if before_stint - lowest <= before_stint / gain_parts { break }
+      (stint_end, before_stint) = (search.work_left - stint, lowest)
+    }
 
     seat = next_seat(shape, seat)
     if not search.is_crowded(seat) { continue }
@@ -71,16 +77,9 @@ pub fn improve(
   best
 }
 
-fn work_for(shape: Shape, effort: u32, bans: Bans) -> i128 {
-  meetings = i128(shape.meeting_count())
-  ban_count = bans.count()
-  more = if ban_count == 0 {
-    work_per_meeting * meetings
-  } else {
-    (meetings + ban_count) / inputs_per_work
-  }
-
-  i128(effort) * (base_work + more)
+// At the usual effort, this is enough to look at every seat.
+fn stint_of(shape: Shape, bans: Bans, effort: u32) -> i128 {
+  i128(effort) * (base_work / 10 + (shape.meeting_count() + bans.count()) / 25)
 }
 
 // Copies just the panels that differ, since copying them all at each gain would take quadratic
@@ -104,7 +103,7 @@ fn next_seat(shape: Shape, seat: Seat) -> Seat {
   Seat { panel: (seat.panel + 1) % shape.panel_count, place: 0 }
 }
 
-fn Search.new(shape: Shape, take layout: Layout, work_left: i128) -> Search {
+fn Search.new(shape: Shape, take layout: Layout, effort: u32) -> Search {
   proved require has_shape(shape, layout)
 
   tally = Tally.of(shape, layout)
@@ -114,7 +113,7 @@ fn Search.new(shape: Shape, take layout: Layout, work_left: i128) -> Search {
     tally,
     share: shape.meeting_count() / shape.pair_count(),
     is_marked: List.filled(shape.item_count, false),
-    work_left,
+    work_left: i128(effort) * (base_work + work_per_meeting * i128(shape.meeting_count())),
   }
 }
 

@@ -124,6 +124,25 @@ test "two teams that judge only each other are two groups" {
   expect design.groups.size == 2 and design.unconnected() == span(12, 23)
 }
 
+test "a judge on each side with no conflicts is enough to join them" (seed: Int) {
+  listed = teams(24, 12).filter(ban => ban.panel % 12 != 5)
+  for size in 2..=4 {
+    for effort in [u32(0), 1] {
+      expect dealt(Shape(24, size, 24), listed, seed, effort).groups.size == 1
+    }
+  }
+}
+
+test "an adjusted design with no panels to spare has as few groups as its numbers allow" {
+  (size, count) = each((2, 36), (2, 35), (2, 30), (3, 18), (3, 15), (6, 7))
+  shape = Shape(36, size, count)
+  listed = block(span(0, count - 1), span(0, 35)).filter(ban => ban.panel % 3 == ban.item % 3)
+    + block([0], span(0, 23))
+  for seed in 0..10 {
+    expect dealt(shape, listed, seed, 1).groups.size == plain.fewest_groups(shape)
+  }
+}
+
 test "one judge's conflicts leave most of a plane" {
   design = dealt(Shape(57, 8, 57), block([0], span(0, 39)))
   expect design.items.all(item => design.panels.count(panel => panel.has(item)) == 8)
@@ -174,4 +193,14 @@ test "items that together can't have their shares are named" {
 test "of a set and the rest of the items, the smaller is named" {
   expect dealt(Shape(20, 2, 10), block(span(0, 8), span(0, 2))) fails :under_shares([0, 1, 2])
   expect dealt(Shape(20, 2, 10), block([0, 1], span(3, 19))) fails :over_shares([0, 1, 2])
+}
+
+test "more effort gives an adjusted design no more groups" (small: Small, seed: Int) {
+  shape = small.shape()
+  var rng = random.new(seed)
+  listed = plain.draw_bans_kept_by(shape, dealt(shape, [], rng.below(99), 0).panels, edit rng)
+  (hasty, careful) = (dealt(shape, listed, seed, 0), dealt(shape, listed, seed, 1))
+  if dealt(shape, [], seed, 0).panels == dealt(shape, [], seed, 1).panels {
+    expect careful.groups.size <= hasty.groups.size
+  }
 }
