@@ -1,5 +1,5 @@
 // Deals large designs, which take too long in an ordinary test.
-import panels { Design }
+import panels { Conflict, Design }
 
 fn dealt(item_count: Size, panel_size: Int, panel_count: Int) -> Design<Int> {
   start = Clock.monotonic()
@@ -7,6 +7,29 @@ fn dealt(item_count: Size, panel_size: Int, panel_count: Int) -> Design<Int> {
   Console.print(
     "{item_count} items, {panel_count} panels of {panel_size}: {Clock.monotonic() - start}"
   )
+  design
+}
+
+// `banned` gives a panel's conflicts. Without them, these designs take under a second, and a way of
+// keeping them that took quadratic time would take minutes.
+fn dealt_around(
+  item_count: Size,
+  panel_size: Int,
+  panel_count: Size,
+  banned: fn(Int) -> List<Int>,
+) -> Design<Int> {
+  var conflicts = List<Conflict<Int>>()
+  for panel in 0..panel_count {
+    conflicts.append(banned(panel).map(item => Conflict { panel, item }))
+  }
+
+  start = Clock.monotonic()
+  items = List.filled_by(item_count, item => item)
+  design = panels.deal(items, panel_size, panel_count, conflicts: conflicts)
+  took = Clock.monotonic() - start
+  Console.print("{item_count} items, {panel_count} panels, {conflicts.size} conflicts: {took}")
+  check(took < 60s, "a few conflicts for each panel to take seconds at most")
+  check(conflicts.all(each => not design.panels[each.panel].has(each.item)), "no broken conflict")
   design
 }
 
@@ -50,6 +73,43 @@ fn check_report(design: Design<Int>) {
   check(design.unconnected() == groups[1..].flat_map(group => group), "the rest to be unconnected")
 }
 
+fn check_conflicts() {
+  peers = dealt_around(100_000, 5, 100_000, panel => [panel])
+  check(
+    peers.pairs().size == 1_000_000 and peers.groups.size == 1,
+    "peers to meet once, in one group",
+  )
+  check(peers.method == :search, "the plain design's method")
+  check(
+    dealt_around(4_161, 65, 4_161, panel => [panel]).balance == :perfect(1),
+    "a reordered plane",
+  )
+  check(
+    dealt_around(7, 3, 700_000, panel => [panel / 100_000]).balance == :perfect(100_000),
+    "many panels of few items to be reordered",
+  )
+
+  apart = dealt_around(100_000, 5, 100_000, panel => if panel < 5 { [] } else { [0, 1, 2, 3, 4] })
+  check_report(apart)
+  check(
+    apart.unconnected() == [0, 1, 2, 3, 4],
+    "just the five that fill their panels to be cut off",
+  )
+  check(apart.pairs().size == 999_960, "no other pair to meet twice")
+
+  // Items 0 and 1 are forced into the same 499 panels.
+  triples =
+    dealt_around(999, 3, 166_167, panel => if panel < 499 { [] } else { [0, 1, panel % 999] })
+  check(triples.method == :adjusted(:triple_system), "an adjusted triple system")
+  check(triples.pairs().size >= 498_501 * 99 / 100, "most of it to be kept")
+
+  halves = dealt_around(4, 2, 600_000, panel => [panel / 300_000])
+  check(
+    halves.pairs().size == 4 and halves.groups.size == 1,
+    "items 0 and 1 to be linked by the rest",
+  )
+}
+
 fn main() {
   sparse = dealt(200_000, 5, 200_000)
   check(sparse.pairs().size == 2_000_000, "no pair to meet twice")
@@ -78,4 +138,6 @@ fn main() {
   few = dealt(1_048_576, 1_024, 3)
   check(few.method == :cut_down(:affine_plane), "part of a plane")
   check(few.pairs().size == 3 * 523_776, "no pair to meet twice")
+
+  check_conflicts()
 }
