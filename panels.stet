@@ -4,9 +4,8 @@ pub module
 
 import random
 import ./conflicts/adjust
-import ./conflicts/room
+import ./conflicts/request { Request }
 import ./core/audit
-import ./core/bans { Ban, Bans }
 import ./core/chains
 import ./core/counting { is_true_of }
 import ./core/evenness { least_squared_counts, squared_counts }
@@ -146,9 +145,8 @@ pub fn deal<T: Key + Copy + Owned>(
 
   shape = Shape(items.size, panel_size, panel_count)
   positions = positions_of(items)
-  bans = bans_of(conflicts, positions, shape)
-  Numbered { layout, balance, method, groups: found, tally } =
-    deal_positions(shape, bans, seed, effort)
+  request = Request(shape, conflicts.map(each => (each.panel, positions.get(each.item))))
+  Numbered { layout, balance, method, groups: found, tally } = deal_positions(request, seed, effort)
   connected = named(found, items)
   panels = named(layout, items)
   proof naming_keeps_groups(layout, found, items, panels, connected)
@@ -294,24 +292,26 @@ type Numbered {
 
 // Any call with a `proved require` belongs here and not in generic code, where each importer would
 // have to prove it again for its own type of item.
-fn deal_positions(shape: Shape, bans: Bans, seed: Int, effort: u32) -> Numbered fails Problem {
+fn deal_positions(request: Request, seed: Int, effort: u32) -> Numbered fails Problem {
+  spec asked = request.shape
+
   claim if succeeds {
-    has_shape(shape, result.layout) and has_even_appearances(shape.item_count, result.layout)
+    has_shape(asked, result.layout) and has_even_appearances(asked.item_count, result.layout)
   }
 
   claim if succeeds { result.tally.counts(result.layout) }
-  claim if succeeds { audit.is_balance_of(result.balance, shape, result.layout) }
+  claim if succeeds { audit.is_balance_of(result.balance, asked, result.layout) }
   claim if succeeds { are_groups(result.layout, result.groups) }
   claim if succeeds {
-    every item: Size { is_in_any(result.groups, item) == (item < shape.item_count) }
+    every item: Size { is_in_any(result.groups, item) == (item < asked.item_count) }
   }
 
   // The last check always passes, so no request reaches its panic.
   claim audit.is_fair never returned false
 
-  room.check(shape, bans)
+  shape = request.shape
   (plain_method, plain_layout) = arrange(shape, seed, effort)
-  (method, layout) = adjust.keep_bans(shape, bans, plain_method, plain_layout, seed, effort)
+  (method, layout) = adjust.keep_bans(shape, request.bans, plain_method, plain_layout, seed, effort)
   if not audit.is_fair(shape, layout) { panic("the panels that were built aren't fair") }
   tally = Tally.of(shape, layout)
   balance = audit.judge(shape, layout, tally)
@@ -392,21 +392,6 @@ fn positions_of<T: Key + Copy + Owned>(items: [T]) -> Map<T, Size> fails Problem
   }
 
   positions
-}
-
-fn bans_of<T: Key + Copy + Owned>(
-  conflicts: [Conflict<T>],
-  positions: Map<T, Size>,
-  shape: Shape,
-) -> Bans fails Problem {
-  var listed = List<Ban>()
-  for at, conflict in conflicts {
-    item = positions.get(conflict.item) else fail :unknown_conflict(at)
-    if not (0 <= conflict.panel < shape.panel_count) { fail :unknown_conflict(at) }
-    listed.push(Ban { panel: conflict.panel, item })
-  }
-
-  Bans(listed)
 }
 
 // Replaces each position with the item that's there.

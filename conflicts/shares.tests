@@ -4,7 +4,7 @@ import ../core/plain { Small }
 import ../core/shape { Shape, run_of_items }
 import ../core/tally { Layout }
 import ../search/greedy
-import ./room
+import ./request
 
 fn evened(shape: Shape, bans: Bans, seed: Int) -> Layout {
   var rng = random.new(seed)
@@ -17,7 +17,7 @@ fn evened(shape: Shape, bans: Bans, seed: Int) -> Layout {
 
 fn expect_fair_or_impossible(shape: Shape, listed: [Ban], seed: Int) {
   bans = Bans(listed)
-  room.check(shape, bans) catch _ {
+  request.check_room(shape, bans) catch _ {
     expect not plain.can_be_kept(shape, listed)
     return
   }
