@@ -4,7 +4,10 @@ pub module
 
 import random
 import ./conflicts/adjust
-import ./conflicts/request { Request }
+import ./conflicts/carrying { are_bans_of, naming_keeps_bans, naming_keeps_reason }
+import ./conflicts/reasons { has_room, is_reason }
+import ./conflicts/request { Request, check_room }
+import ./conflicts/terms { cannot_be_kept, is_first_reason, is_known, keeps_conflicts }
 import ./core/audit
 import ./core/chains
 import ./core/counting { is_true_of }
@@ -58,7 +61,7 @@ pub type Design<T: Key + Copy + Owned> {
 pub data Pair<T: Owned> { first: T, second: T, count: Int }
 
 // The panel at this position, counting from 0, mustn't hold this item.
-pub data Conflict<T: Owned> { panel: Int, item: T }
+pub type Conflict<T: Owned> = terms.Conflict<T>
 
 // Deals the items, which have to be distinct, into panels. No panel repeats an item, and the items'
 // appearances differ by at most one. The same arguments always give the same design.
@@ -77,17 +80,40 @@ pub fn deal<T: Key + Copy + Owned>(
   effort: u32 = 100,
   conflicts: [Conflict<T>] = [],
 ) -> Design<T> fails Problem {
-  claim succeeds
-    == (2 <= panel_size <= items.size <= 1 << 32
-      and 1 <= panel_count
-      and panel_size * panel_count <= 1 << 32
-      and has_no_repeats(items))
+  spec is_sound = 2 <= panel_size <= items.size <= 1 << 32
+    and 1 <= panel_count
+    and panel_size * panel_count <= 1 << 32
+    and has_no_repeats(items)
+
+  claim if conflicts.is_empty() { succeeds == is_sound }
+  claim if succeeds {
+    is_sound and every conflict in conflicts { is_known(conflict, items, panel_count) }
+  }
 
   claim if fails :panel_too_small { panel_size < 2 }
   claim if fails :too_few_items { items.size < panel_size }
   claim if fails :no_panels { panel_count < 1 }
   claim if fails :too_large { max(items.size, panel_size * panel_count) > 1 << 32 }
   claim if fails :repeated_item(at) { at < items.size and items[..at].has(items[at]) }
+
+  claim if fails :unknown_conflict(at) {
+    is_sound
+      and at < conflicts.size
+      and not is_known(conflicts[at], items, panel_count)
+      and every earlier in 0..at { is_known(conflicts[earlier], items, panel_count) }
+  }
+
+  // Conflicts are refused only if no fair dealing keeps them, and for a reason that's true.
+  claim if fails problem {
+    if problem is :restricted_panel(_) | :restricted_item(_) | :under_shares(_) | :over_shares(_) {
+      is_sound
+        and (every conflict in conflicts { is_known(conflict, items, panel_count) })
+        and cannot_be_kept(items, panel_size, panel_count, conflicts)
+        and is_first_reason(problem, items, panel_size, panel_count, conflicts)
+    }
+  }
+
+  claim if succeeds { keeps_conflicts(conflicts, result.panels) }
 
   claim if succeeds {
     result.items == items and is_design(items, panel_size, panel_count, result.panels)
@@ -146,7 +172,22 @@ pub fn deal<T: Key + Copy + Owned>(
   shape = Shape(items.size, panel_size, panel_count)
   positions = positions_of(items)
   request = Request(shape, conflicts.map(each => (each.panel, positions.get(each.item))))
-  Numbered { layout, balance, method, groups: found, tally } = deal_positions(request, seed, effort)
+  prove are_bans_of(request.bans, items, conflicts)
+  Numbered { layout, balance, method, groups: found, tally } = deal_positions(
+    request, seed, effort,
+  ) catch problem {
+    proof naming_keeps_reason(problem, shape, request.bans, items, conflicts)
+    fail problem
+  }
+
+  prove every group in found {
+    every at in group { is_in_any(found, at) and at < items.size }
+  }
+
+  prove every panel in layout {
+    every at in panel { at < items.size }
+  }
+
   connected = named(found, items)
   panels = named(layout, items)
   proof naming_keeps_groups(layout, found, items, panels, connected)
@@ -155,6 +196,7 @@ pub fn deal<T: Key + Copy + Owned>(
     conditions_are_necessary(items, panel_size, panel_count)
   }
 
+  proof naming_keeps_bans(request.bans, layout, items, conflicts, panels)
   proof naming_keeps_counts(layout, items, panels)
   prove every count: Int {
     (balance == :perfect(count)) == is_balanced(items, panels, count)
@@ -245,7 +287,9 @@ pub fn find_obstacle(item_count: Int, panel_size: Int, panel_count: Int) -> Obst
   claim if fails :too_few_items { item_count < panel_size }
   claim if fails :no_panels { panel_count < 1 }
   claim if fails :too_large { max(item_count, panel_size * panel_count) > 1 << 32 }
-  claim never fails :repeated_item(_)
+  claim if fails problem {
+    problem is :panel_too_small | :too_few_items | :no_panels | :too_large
+  }
 
   claim if succeeds and result is some(obstacle) {
     is_true_of(obstacle, item_count, panel_size, panel_count)
@@ -306,10 +350,18 @@ fn deal_positions(request: Request, seed: Int, effort: u32) -> Numbered fails Pr
     every item: Size { is_in_any(result.groups, item) == (item < asked.item_count) }
   }
 
+  claim if succeeds { request.bans.hold_in(result.layout) }
+  claim if fails problem {
+    is_reason(problem, asked, request.bans)
+      and ((problem is :restricted_panel(_) | :restricted_item(_)) or has_room(asked, request.bans))
+      and any panel: Size, item: Size { request.bans.forbids(panel, item) }
+  }
+
   // The last check always passes, so no request reaches its panic.
   claim audit.is_fair never returned false
 
   shape = request.shape
+  check_room(shape, request.bans)
   (plain_method, plain_layout) = arrange(shape, seed, effort)
   (method, layout) = adjust.keep_bans(shape, request.bans, plain_method, plain_layout, seed, effort)
   if not audit.is_fair(shape, layout) { panic("the panels that were built aren't fair") }

@@ -1,12 +1,14 @@
 // Makes a design keep its bans, and changes it no more than it has to.
 import random { Rng }
 import ../core/bans { Bans }
+import ../core/rules { has_even_appearances, has_shape }
 import ../core/shape { Problem, Shape }
 import ../core/tally { Layout }
 import ../exact/catalog { Method }
 import ../search/swaps
 import ./joins
 import ./order
+import ./reasons { has_room, is_fair_around, is_reason }
 import ./relay { Rota }
 import ./seating { Seating }
 import ./shares
@@ -19,6 +21,15 @@ pub fn keep_bans(
   seed: Int,
   effort: u32,
 ) -> (Method, Layout) fails Problem {
+  proved require has_shape(shape, plain), has_even_appearances(shape.item_count, plain)
+  proved require bans.are_within(shape), has_room(shape, bans)
+  claim if succeeds { is_fair_around(bans, shape, result.1) }
+  claim if bans.hold_in(old plain) { succeeds and result.1 == old plain }
+  claim if succeeds and result.0 is not :adjusted(_) { is_permutation(result.1, old plain) }
+  claim if fails problem {
+    (problem is :under_shares(_) | :over_shares(_)) and is_reason(problem, shape, bans)
+  }
+
   if bans.are_kept_by(plain) { return (method, plain) }
   var rng = random.stream(seed, 1)
   reordered = order.reordered(shape, plain, bans, edit rng)
@@ -33,6 +44,9 @@ pub fn keep_bans(
 // Few groups matter more than even pair counts. Swaps can split a group, and bans can keep it from
 // being joined again, so then they're given up.
 fn improve(shape: Shape, take layout: Layout, bans: Bans, effort: u32, edit rng: Rng) -> Layout {
+  proved require is_fair_around(bans, shape, layout), bans.are_within(shape)
+  claim is_fair_around(bans, shape, result)
+
   // A panel can merge only as many groups as it has seats.
   fewest = max(1, shape.item_count - (shape.seat_count() - shape.panel_count))
   before = joins.join_groups(shape, layout, bans, fewest, edit rng)

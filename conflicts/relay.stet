@@ -3,22 +3,37 @@
 // path, found without listing the items that each panel allows.
 import random { Rng }
 import ../core/bans { Bans }
-import ../core/shape { run_of_items }
-import ../search/seats { Seat }
+import ../core/rules { is_set_of_items }
+import ../core/shape { Count, max_count, run_of_items }
+import ../search/seats { Seat, is_seat }
+import ./reasons { are_cut_off }
 import ./seating { Seating }
+
+part proofs/relay
 
 // The order in which panels are looked at. Each search starts where the last one ended, so that it
 // doesn't begin with the panels that have been used up.
 pub type Rota { panels: List<Size>, start: Size }
+  claim @start < @panels.size <= max_count
+  claim every panel: Size { @panels.has(panel) == (panel < @panels.size) }
+
+pub spec fn Rota.panel_count(self) -> Int { @panels.size }
 
 // Bans often follow the panels' order, in which the two halves of a relay would be far apart.
-pub fn Rota.new(panel_count: Size, edit rng: Rng) -> Rota {
+pub fn Rota.new(panel_count: Count, edit rng: Rng) -> Rota {
+  claim result.panel_count() == panel_count
+
   var panels = run_of_items(0, panel_count)
   rng.shuffle(edit panels)
   Rota { panels, start: 0 }
 }
 
 pub fn Rota.end_with(edit self, panel: Size) {
+  proved require panel < @panel_count()
+  claim @panel_count() == (old self).panel_count()
+  claim never panics
+
+  prove @panels.has(panel)
   at = @panels.find(panel) else panic("a rota has every panel")
   @start = (at + 1) % @panels.size
 }
@@ -40,14 +55,46 @@ type Reach {
   unreached: List<Size>,
 }
 
+pub spec fn surplus(turns: [Int], limit: Int) -> Int {
+  claim result >= 0
+
+  turns.sum(count => max(0, count - limit))
+}
+
+pub spec fn is_cut(items: [Size], seating: Seating, limit: Int, bans: Bans) -> Bool {
+  is_set_of_items(items, seating.shape.item_count)
+    and are_cut_off(items, seating.layout, bans)
+    and every item, count in seating.turns {
+      if items.has(item) { count <= limit } else { count >= limit }
+    }
+}
+
 pub fn move_seat(edit seating: Seating, limit: Int, bans: Bans, edit rota: Rota) -> Outcome {
+  proved require bans.hold_in(seating.layout), rota.panel_count() == seating.shape.panel_count
+  claim bans.hold_in(seating.layout) and seating.shape == old seating.shape
+  claim rota.panel_count() == seating.shape.panel_count
+  claim every item, count in seating.turns { count <= max(limit, (old seating.turns)[item]) }
+  claim if result is :moved {
+    surplus(seating.turns, limit) < surplus(old seating.turns, limit)
+  }
+
+  claim if result is :cut_off(items) {
+    identical(seating, old seating) and is_cut(items, seating, limit, bans)
+  }
+
+  claim never panics
+  claim terminates
+
   var reach = Reach(seating, limit)
   needy = reach.search(seating, limit, bans, edit rota) else return :cut_off(reach.unreached)
-  reach.hand_over(edit seating, needy)
+  reach.hand_over(edit seating, needy, proof_only(limit), proof_only(bans))
   :moved
 }
 
 fn Reach.new(seating: Seating, limit: Int) -> Reach {
+  claim result.is_open(seating, limit)
+  claim every bans: Bans { result.has_relays(seating, limit, bans) }
+
   Reach {
     depths: seating.turns.map(turns => if turns > limit { some(Size(0)) } else { none }),
     seats: List.filled(seating.turns.size, Seat { panel: 0, place: 0 }),
@@ -58,10 +105,36 @@ fn Reach.new(seating: Seating, limit: Int) -> Reach {
 // Goes round the panels until it reaches an item that has fewer seats than the limit, or a whole
 // round reaches nothing new.
 fn Reach.search(edit self, seating: Seating, limit: Int, bans: Bans, edit rota: Rota) -> Size? {
+  proved require @has_relays(seating, limit, bans), @is_open(seating, limit)
+  proved require rota.panels.size == seating.layout.size
+  claim @has_relays(seating, limit, bans) and rota.panels == old rota.panels
+  claim if result is some(item) { @is_needy(item, seating, limit) }
+  claim if result is none {
+    @is_open(seating, limit) and are_cut_off(@unreached, seating.layout, bans)
+  }
+
+  claim never panics
+  claim terminates
+
   var offered = Set<Size>()
   loop {
+    invariant @has_relays(seating, limit, bans) and @is_open(seating, limit)
+    invariant every panel in offered { admits_none(@unreached, panel, seating, bans) }
+    invariant rota == old rota
+    decreases @unreached.size
+
     left = @unreached.size
+    spec before = @unreached
     for step in 0..rota.panels.size {
+      invariant @has_relays(seating, limit, bans) and @is_open(seating, limit)
+      invariant every done in offered { admits_none(@unreached, done, seating, bans) }
+      invariant rota == old rota and @unreached.size <= left
+      invariant if @unreached.size == left {
+        @unreached == before and every at, done in rota.panels {
+          if rota.steps_to(at) < step { is_closed(before, done, seating, bans) }
+        }
+      }
+
       panel = rota.panels[rota.index_after(step)]
       seat = @nearest_seat(seating, panel) else continue
       if not offered.add(panel) { continue }
@@ -76,8 +149,26 @@ fn Reach.search(edit self, seating: Seating, limit: Int, bans: Bans, edit rota: 
 
 // The seat of the panel's item with the least depth. A short relay changes less of the design.
 fn Reach.nearest_seat(self, seating: Seating, panel: Size) -> Seat? {
+  proved require panel < seating.layout.size, @depths.size == seating.shape.item_count
+  claim if result is some(seat) {
+    seat.panel == panel
+      and is_seat(seating.layout, seat)
+      and @depths[seating.layout[panel][seat.place]] is not none
+  }
+
+  claim if result is none {
+    every item in seating.layout[panel] { @depths[item] is none }
+  }
+
+  claim never panics
+
   var nearest: Seat? = none, least = Int.max_value()
   for place, item in seating.layout[panel] {
+    invariant if nearest is none {
+      least == Int.max_value()
+        and every seen in seating.layout[panel][..place] { @depths[seen] is none }
+    }
+
     depth = @depths[item] else continue
     if depth < least { (nearest, least) = (Seat { panel, place }, depth) }
   }
@@ -87,8 +178,31 @@ fn Reach.nearest_seat(self, seating: Seating, panel: Size) -> Seat? {
 
 // Reaches each item that could take the seat, and returns one that has fewer seats than the limit.
 fn Reach.offer(edit self, seat: Seat, seating: Seating, limit: Int, bans: Bans) -> Size? {
+  proved require @has_relays(seating, limit, bans), @is_open(seating, limit)
+  proved require is_seat(seating.layout, seat),
+    @depths[seating.layout[seat.panel][seat.place]] is not none
+  claim @has_relays(seating, limit, bans)
+  claim if result is some(item) { @is_needy(item, seating, limit) }
+  claim if result is none {
+    @is_open(seating, limit)
+      and admits_none(@unreached, seat.panel, seating, bans)
+      and (@unreached.size < old @unreached.size or @unreached == old @unreached)
+      and every item in @unreached { (old @unreached).has(item) }
+  }
+
+  claim never panics
+
   depth = @depths[seating.layout[seat.panel][seat.place]] else panic("the seat's item was reached")
-  for item in @unreached {
+  for at, item in @unreached {
+    invariant @has_relays(seating, limit, bans)
+    invariant every a, now in @depths {
+      if @unreached[..at].has(a) and can_take(a, seat.panel, seating, bans) {
+        now is some(steps) and steps == depth + 1 and seating.turns[a] >= limit
+      } else {
+        now == (old @depths)[a]
+      }
+    }
+
     if not seating.can_join(seat.panel, item, bans) { continue }
     @depths[item] = depth + 1
     @seats[item] = seat
@@ -100,12 +214,44 @@ fn Reach.offer(edit self, seat: Seat, seating: Seating, limit: Int, bans: Bans) 
 }
 
 // Follows the relay back from its last item.
-fn Reach.hand_over(self, edit seating: Seating, needy: Size) {
+fn Reach.hand_over(
+  self,
+  edit seating: Seating,
+  needy: Size,
+  limit: ProofOnly<Int>,
+  bans: ProofOnly<Bans>,
+) {
+  proved require @has_relays(seating, limit, bans),
+    @is_needy(needy, seating, limit),
+    bans.hold_in(seating.layout)
+  claim bans.hold_in(seating.layout) and seating.shape == old seating.shape
+  claim every item, count in seating.turns { count <= max(limit, (old seating.turns)[item]) }
+  claim surplus(seating.turns, limit) < surplus(old seating.turns, limit)
+  claim never panics
+  claim terminates
+
   var taker = needy
   while @depths[taker] != 0 {
+    invariant bans.hold_in(seating.layout) and seating.shape == old seating.shape
+    invariant taker < @depths.size and @depths[taker] is not none
+    invariant every a, count in seating.turns {
+      count == (old seating.turns)[a] + Int(a == needy) - Int(a == taker)
+    }
+
+    // The seats that have changed hands were all further from the start than the rest of the relay.
+    invariant every a, depth in @depths {
+      if depth is some(steps) and 0 < steps <= (@depths[taker] else 0) {
+        @has_step(a, steps, seating, bans)
+      }
+    }
+
+    decreases @depths[taker] else 0
+
     seat = @seats[taker]
     giver = seating.layout[seat.panel][seat.place]
     seating.give(seat, taker)
     taker = giver
   }
+
+  proof surplus_falls(old seating.turns, seating.turns, limit, taker, needy)
 }

@@ -1,19 +1,34 @@
 // Checks the conflicts of a request once, so that the other modules can rely on them.
 import ../core/bans { Ban, Bans }
+import ../core/necessity { count_left_out }
 import ../core/shape { Problem, Shape }
+import ./reasons { allowed_items, allowed_panels, has_room, is_reason }
 
 pub type Request { pub readonly shape: Shape, pub readonly bans: Bans }
+  claim @bans.are_within(@shape)
 
 // Each conflict is a panel's position and an item's, which is none if there's no such item.
 pub fn Request.new(shape: Shape, conflicts: [(Int, Size?)]) -> Request fails Problem {
-  bans = bans_of(shape, conflicts)
-  check_room(shape, bans)
-  Request { shape, bans }
-}
+  claim succeeds == every conflict in conflicts { is_within(shape, conflict) }
+  claim if fails problem {
+    problem is :unknown_conflict(at)
+      and at < conflicts.size
+      and not is_within(shape, conflicts[at])
+      and every earlier in 0..at { is_within(shape, conflicts[earlier]) }
+  }
 
-fn bans_of(shape: Shape, conflicts: [(Int, Size?)]) -> Bans fails Problem {
+  claim if succeeds {
+    result.shape == shape and every panel: Size, item: Size {
+      result.bans.forbids(panel, item) == conflicts.has((panel, some(item)))
+    }
+  }
+
   var listed = List<Ban>()
   for at, (panel, position) in conflicts {
+    invariant every p: Size, a: Size {
+      listed.has(Ban { panel: p, item: a }) == conflicts[..at].has((p, some(a)))
+    }
+
     item = position else fail :unknown_conflict(at)
     if not (0 <= panel < shape.panel_count and item < shape.item_count) {
       fail :unknown_conflict(at)
@@ -22,17 +37,36 @@ fn bans_of(shape: Shape, conflicts: [(Int, Size?)]) -> Bans fails Problem {
     listed.push(Ban { panel, item })
   }
 
-  Bans(listed)
+  Request { shape, bans: Bans(listed) }
+}
+
+pub spec fn is_within(shape: Shape, conflict: (Int, Size?)) -> Bool {
+  0 <= conflict.0 < shape.panel_count and conflict.1 is some(item) and item < shape.item_count
 }
 
 // Refuses bans that leave a single panel or a single item too little room.
 pub fn check_room(shape: Shape, bans: Bans) fails Problem {
+  proved require bans.are_within(shape)
+  claim if succeeds { has_room(shape, bans) }
+  claim succeeds or any panel: Size, item: Size { bans.forbids(panel, item) }
+  claim if fails problem {
+    (problem is :restricted_panel(_) | :restricted_item(_)) and is_reason(problem, shape, bans)
+  }
+
   for panel in 0..shape.panel_count {
     allowed = shape.item_count - bans.of_panel(panel).size
+    prove allowed == allowed_items(shape, bans, panel) by {
+      all = shape.items()
+      prove every item: Size { item >= all.size or all[item] == item }
+      prove every item in bans.of_panel(panel) { bans.forbids(panel, item) }
+      count_left_out(all, bans.of_panel(panel), item => not bans.forbids(panel, item))
+    }
+
     if allowed < shape.panel_size { fail :restricted_panel(panel) }
   }
 
   for item, banned in bans.counts_by_item(shape) {
+    prove shape.panel_count - banned == allowed_panels(shape, bans, item)
     if shape.panel_count - banned < shape.least_share() { fail :restricted_item(item) }
   }
 }

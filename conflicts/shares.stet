@@ -1,32 +1,89 @@
 // Brings every item to its share of the seats, or finds the items that keep any dealing from it.
 import ../core/bans { Bans }
-import ../core/shape { Problem }
-import ./relay { Rota }
+import ../core/rules { appearances, has_even_appearances, has_shape, is_set_of_items }
+import ../core/shape { Problem, Shape }
+import ./reasons {
+  all_have_at_least, all_have_at_most, cut_is_tight, fair_means_shares, is_reason, seats_of,
+  shares_balance,
+}
+import ./relay { Rota, is_cut }
 import ./seating { Seating }
 
-// The panels have to keep the bans, and still will.
+part proofs/shares
+
 pub fn even_out(edit seating: Seating, bans: Bans, edit rota: Rota) fails Problem {
+  proved require bans.hold_in(seating.layout), rota.panel_count() == seating.shape.panel_count
+  claim bans.hold_in(seating.layout) and seating.shape == old seating.shape
+  claim if succeeds {
+    has_even_appearances(seating.shape.item_count, seating.layout)
+  }
+
+  claim if fails problem {
+    (problem is :under_shares(_) | :over_shares(_)) and is_reason(problem, seating.shape, bans)
+  }
+
+  claim never panics
+  claim terminates
+
   shape = seating.shape
-  over = level(edit seating, shape.greatest_share(), bans, edit rota).map(cut_off => {
-    members = Set.of(cut_off)
-    shape.items().filter(item => not members.has(item))
-  })
+  var over: List<Size>? = none
+  if level(edit seating, shape.greatest_share(), bans, edit rota) is some(cut_off) {
+    rest = all_but(shape, cut_off)
+    proof rest_are_over(seating, bans, cut_off, rest)
+    over = rest
+  }
+
+  proof shares_balance(shape, seating.layout)
 
   // One set is often just the rest of the items, and the smaller says more about what to loosen.
   if level(edit seating, shape.least_share(), bans, edit rota) is some(under) {
+    proof cut_off_are_under(seating, bans, under)
     if over is some(items) and items.size < under.size { fail :over_shares(items) }
     fail :under_shares(under)
   }
 
   if over is some(items) { fail :over_shares(items) }
+  proof shares_balance(shape, seating.layout)
+  proof fair_means_shares(shape, seating.layout)
 }
 
 // Moves seats for as long as one item has more than the limit and another has fewer. If it gets
 // stuck, it returns the items that are cut off.
 fn level(edit seating: Seating, limit: Int, bans: Bans, edit rota: Rota) -> List<Size>? {
+  spec shape = old seating.shape
+
+  proved require bans.hold_in(seating.layout), rota.panel_count() == seating.shape.panel_count
+  claim bans.hold_in(seating.layout)
+    and seating.shape == shape
+    and rota.panel_count() == shape.panel_count
+  claim (result is none)
+    == (all_have_at_most(shape, seating.layout, limit)
+      or all_have_at_least(shape, seating.layout, limit))
+  claim if result is some(items) { is_cut(items, seating, limit, bans) }
+  claim every item, count in seating.turns { count <= max(limit, (old seating.turns)[item]) }
+  claim never panics
+  claim terminates
+
   while seating.turns.any(turns => turns > limit) and seating.turns.any(turns => turns < limit) {
+    invariant bans.hold_in(seating.layout)
+      and seating.shape == shape
+      and rota.panel_count() == shape.panel_count
+    invariant every item, count in seating.turns { count <= max(limit, (old seating.turns)[item]) }
+    decreases relay.surplus(seating.turns, limit)
+
     if relay.move_seat(edit seating, limit, bans, edit rota) is :cut_off(items) { return items }
   }
 
   none
+}
+
+fn all_but(shape: Shape, items: [Size]) -> List<Size> {
+  claim is_set_of_items(result, shape.item_count)
+  claim every item: Size {
+    result.has(item) == (item < shape.item_count and not items.has(item))
+  }
+
+  (all, members) = (shape.items(), Set.of(items))
+  prove every item: Size { item >= all.size or all[item] == item }
+  all.filter(item => not members.has(item))
 }

@@ -1,5 +1,6 @@
 // Which items each panel mustn't hold. It keeps no trace of the order that they were given in, or
 // of repeats, so no design can depend on those.
+import ./rules { is_increasing }
 import ./shape { Shape }
 import ./tally { Layout }
 
@@ -7,8 +8,27 @@ pub data Ban { panel: Size, item: Size }
 
 // Panels after the last one that has a ban have no list, so having no bans costs nothing.
 pub type Bans { by_panel: List<List<Size>> }
+  claim every items in @by_panel { is_increasing(items) }
+
+pub spec fn Bans.forbids(self, panel: Int, item: Size) -> Bool {
+  0 <= panel < @by_panel.size and @by_panel[panel].has(item)
+}
+
+pub spec fn Bans.hold_in(self, layout: [List<Size>]) -> Bool {
+  every panel, items in layout {
+    every item in items { not @forbids(panel, item) }
+  }
+}
+
+pub spec fn Bans.are_within(self, shape: Shape) -> Bool {
+  every panel: Size, item: Size { item < shape.item_count or not @forbids(panel, item) }
+}
 
 pub fn Bans.new(listed: [Ban]) -> Bans {
+  claim every panel: Size, item: Size {
+    result.forbids(panel, item) == listed.has(Ban { panel, item })
+  }
+
   var by_panel = List<List<Size>>()
   for ban in listed {
     by_panel.grow_to(ban.panel + 1, [])
@@ -24,8 +44,15 @@ pub fn Bans.new(listed: [Ban]) -> Bans {
 }
 
 pub fn Bans.count(self) -> i128 {
+  claim 0 <= result <= 1 << 96
+
   var total: i128 = 0
-  for items in @by_panel { total += items.size }
+  for done, items in @by_panel {
+    invariant 0 <= total <= done * (1 << 48)
+
+    total += items.size
+  }
+
   total
 }
 
@@ -35,15 +62,21 @@ pub fn Bans.of_panel(self, panel: Size) -> [Size] {
 }
 
 pub fn Bans.allows(self, panel: Size, item: Size) -> Bool {
+  claim result == not @forbids(panel, item)
+
   banned = @of_panel(panel)
   banned.get(banned.partition_point(other => other < item)) != item
 }
 
 pub fn Bans.allows_all(self, panel: Size, items: [Size]) -> Bool {
+  claim result == every item in items { not @forbids(panel, item) }
+
   items.all(item => @allows(panel, item))
 }
 
 pub fn Bans.are_kept_by(self, layout: Layout) -> Bool {
+  claim result == @hold_in(layout)
+
   for panel, items in layout {
     if not @allows_all(panel, items) { return false }
   }
@@ -53,9 +86,27 @@ pub fn Bans.are_kept_by(self, layout: Layout) -> Bool {
 
 // For each item, the number of panels that mustn't hold it.
 pub fn Bans.counts_by_item(self, shape: Shape) -> List<Int> {
+  proved require @are_within(shape)
+  claim result.size == shape.item_count
+  claim every item, count in result {
+    count == range_list(0, shape.panel_count).count(panel => @forbids(panel, item))
+  }
+
+  claim never panics
+
   var counts = List.filled(shape.item_count, 0)
   for panel in 0..shape.panel_count {
-    for item in @of_panel(panel) { counts[item] += 1 }
+    invariant every a, count in counts {
+      count == range_list(0, panel).count(done => @forbids(done, a))
+    }
+
+    spec before = counts
+    banned = @of_panel(panel)
+    for at, item in banned {
+      invariant every a, count in counts { count == before[a] + Int(banned[..at].has(a)) }
+
+      counts[item] += 1
+    }
   }
 
   counts

@@ -86,7 +86,9 @@ proof fn balance_needs_conditions<T: Key>(
   fisher(v, k, b, r, lambda)
 }
 
-spec fn overlap<T: Key>(chosen: [T], panel: [T]) -> Int { chosen.count(item => panel.has(item)) }
+pub spec fn overlap<T: Key>(chosen: [T], panel: [T]) -> Int {
+  chosen.count(item => panel.has(item))
+}
 
 spec fn total_overlap<T: Key>(chosen: [T], panels: [List<T>]) -> Int {
   panels.sum(panel => overlap(chosen, panel))
@@ -101,7 +103,7 @@ spec fn overlap_around<T: Key>(chosen: [T], panels: [List<T>], a: T) -> Int {
   panels.sum(panel => if panel.has(a) { overlap(chosen, panel) } else { 0 })
 }
 
-proof fn overlap_of_subset<T: Key>(items: [T], panel: [T]) {
+pub proof fn overlap_of_subset<T: Key>(items: [T], panel: [T]) {
   require has_no_repeats(items), has_no_repeats(panel), every item in panel { items.has(item) }
   decreases panel.size
   claim overlap(items, panel) == panel.size

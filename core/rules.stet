@@ -15,6 +15,12 @@ pub spec fn has_no_repeats<T: Exact + Equal>(items: [T]) -> Bool {
   }
 }
 
+pub spec fn is_increasing(positions: [Size]) -> Bool {
+  every j in 0..positions.size {
+    every i in 0..j { positions[i] < positions[j] }
+  }
+}
+
 // There are this many panels of this size, and each is made of different items.
 pub spec fn is_design<T: Key>(
   items: [T],
@@ -83,6 +89,11 @@ pub spec fn is_in_any<T: Key>(lists: [List<T>], item: T) -> Bool {
 }
 
 // The rest are about items that are known by their positions.
+
+// They're in order, and so none is there twice.
+pub spec fn is_set_of_items(items: [Size], item_count: Int) -> Bool {
+  is_increasing(items) and every item in items { item < item_count }
+}
 
 pub spec fn is_panel(shape: Shape, panel: [Size]) -> Bool {
   panel.size == shape.panel_size

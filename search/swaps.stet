@@ -42,6 +42,7 @@ pub fn improve(
 ) -> Layout {
   proved require has_shape(shape, layout)
   claim is_reseating(shape, old layout, result)
+  claim if bans.hold_in(old layout) { bans.hold_in(result) }
 
   var search = Search(shape, layout, effort), unevenness = search.unevenness()
   var best = layout, lowest = unevenness, changed_panels = Set<Size>()
@@ -51,6 +52,7 @@ pub fn improve(
   while unevenness > 0 and search.work_left > 0 {
     invariant is_reseating(shape, old layout, search.layout)
     invariant is_reseating(shape, old layout, best)
+    invariant if bans.hold_in(old layout) { bans.hold_in(search.layout) and bans.hold_in(best) }
     invariant every at, panel in best { changed_panels.has(at) or panel == search.layout[at] }
     invariant every at in changed_panels { at < best.size }
     invariant seat.panel < shape.panel_count and seat.place < shape.panel_size
@@ -141,6 +143,8 @@ fn added_penalty(surplus: Int) -> Int { surplus * max(surplus, -surplus) }
 // Whether the item has met someone in its panel repeatedly, and more than its share. While the
 // counts are uneven, some seat is crowded.
 fn Search.is_crowded(edit self, seat: Seat) -> Bool {
+  proved require @work_left > 0
+
   @work_left -= @shape.panel_size
   item = @layout[seat.panel][seat.place]
   @layout[seat.panel].any(other => other != item and @tally.get(item, other) > max(@share, 1))
@@ -151,20 +155,25 @@ fn Search.best_swap(edit self, seat: Seat, bans: Bans, edit rng: Rng) -> (Seat, 
   proved require has_shape(@shape, @layout),
     is_seat(@layout, seat),
     @is_marked.size == @shape.item_count
+  proved require @work_left > -@shape.panel_size
   claim @layout == old @layout
-  claim if result is some((other, _)) { can_swap(@layout, seat, other) }
+  claim if result is some((other, _)) {
+    can_swap(@layout, seat, other) and is_allowed(@layout, seat, other, bans)
+  }
 
   for item in @layout[seat.panel] { @is_marked[item] = true }
   var best: (Seat, Int)? = none
   for tried in 0..candidates_per_seat {
     invariant @work_left == old @work_left - tried * 4 * @shape.panel_size
-    invariant if best is some((chosen, _)) { can_swap(@layout, seat, chosen) }
+    invariant if best is some((chosen, _)) {
+      can_swap(@layout, seat, chosen) and is_allowed(@layout, seat, chosen, bans)
+    }
 
     @work_left -= 4 * @shape.panel_size
     other = Seat { panel: rng.below(@shape.panel_count), place: rng.below(@shape.panel_size) }
     change = @change_from_swap(seat, other) else continue
     if best is some((_, least)) and least <= change { continue }
-    if not @is_allowed(seat, other, bans) { continue }
+    if not is_allowed(@layout, seat, other, bans) { continue }
     best = (other, change)
     if change < 0 { break }
   }
@@ -173,9 +182,11 @@ fn Search.best_swap(edit self, seat: Seat, bans: Bans, edit rng: Rng) -> (Seat, 
   best
 }
 
-fn Search.is_allowed(self, a: Seat, b: Seat, bans: Bans) -> Bool {
-  bans.allows(a.panel, @layout[b.panel][b.place])
-    and bans.allows(b.panel, @layout[a.panel][a.place])
+fn is_allowed(layout: Layout, a: Seat, b: Seat, bans: Bans) -> Bool {
+  proved require is_seat(layout, a), is_seat(layout, b)
+  claim never panics
+
+  bans.allows(a.panel, layout[b.panel][b.place]) and bans.allows(b.panel, layout[a.panel][a.place])
 }
 
 // It's none if the swap would repeat an item in a panel.
@@ -217,6 +228,9 @@ fn Search.swap(edit self, a: Seat, b: Seat) {
   proved require has_shape(@shape, @layout), can_swap(@layout, a, b)
   claim is_reseating(@shape, old @layout, @layout)
   claim every at, panel in @layout { at == a.panel or at == b.panel or panel == (old @layout)[at] }
+  claim every bans: Bans {
+    if bans.hold_in(old @layout) and is_allowed(old @layout, a, b, bans) { bans.hold_in(@layout) }
+  }
 
   for seat in [a, b] { @count_meetings(seat, -1) }
   seats.swap_items(edit @layout, a, b)

@@ -1,0 +1,100 @@
+// Carries what's proved about bans over to the caller's conflicts. None of this is compiled.
+import ../core/bans { Bans }
+import ../core/naming { is_named, naming_keeps_counts }
+import ../core/rules { appearances, has_even_appearances, has_no_repeats, has_shape, is_design }
+import ../core/shape { Problem, Shape }
+import ./reasons { allowed_items, allowed_panels, is_reason, rules_out_fairness, seats_of }
+import ./terms {
+  Conflict, cannot_be_kept, is_barred, is_fair, is_first_reason, is_restricted_item,
+  is_restricted_panel, keeps_conflicts, seats_at,
+}
+
+pub spec fn are_bans_of<T: Key + Owned>(bans: Bans, items: [T], conflicts: [Conflict<T>]) -> Bool {
+  every panel: Size, at: Size {
+    at >= items.size or bans.forbids(panel, at) == is_barred(conflicts, panel, items[at])
+  }
+}
+
+pub proof fn naming_keeps_bans<T: Key + Owned>(
+  bans: Bans,
+  layout: [List<Size>],
+  items: [T],
+  conflicts: [Conflict<T>],
+  panels: [List<T>],
+) {
+  require are_bans_of(bans, items, conflicts),
+    is_named(layout, items, panels),
+    layout.size <= 1 << 32
+  claim bans.hold_in(layout) == keeps_conflicts(conflicts, panels)
+}
+
+pub proof fn naming_keeps_reason<T: Key + Owned>(
+  problem: Problem,
+  shape: Shape,
+  bans: Bans,
+  items: [T],
+  conflicts: [Conflict<T>],
+) {
+  spec k = shape.panel_size
+  spec b = shape.panel_count
+
+  require has_no_repeats(items), items.size == shape.item_count
+  require are_bans_of(bans, items, conflicts), is_reason(problem, shape, bans)
+  require (problem is :restricted_panel(_) | :restricted_item(_)) or reasons.has_room(shape, bans)
+
+  claim is_first_reason(problem, items, k, b, conflicts) and cannot_be_kept(items, k, b, conflicts)
+
+  prove every panel in 0..b {
+    is_restricted_panel(items, k, conflicts, panel) == (allowed_items(shape, bans, panel) < k)
+  } by {
+    all = shape.items()
+    prove every n in 0..=items.size {
+      items[..n].count(item => not is_barred(conflicts, panel, item))
+        == all[..n].count(at => not bans.forbids(panel, at))
+    }
+  }
+
+  prove every at in 0..items.size {
+    is_restricted_item(items, k, b, conflicts, at)
+      == (allowed_panels(shape, bans, Size(at)) < shape.least_share())
+  } by {
+    count_same(
+      range_list(0, b),
+      panel => not is_barred(conflicts, panel, items[at]),
+      panel => not bans.forbids(panel, Size(at)),
+    )
+  }
+
+  positions: [Size] = match problem {
+    :under_shares(named) | :over_shares(named) => named
+    else => []
+  }
+
+  prove every panels: List<List<T>> {
+    if is_design(items, k, b, panels) and keeps_conflicts(conflicts, panels) {
+      not is_fair(items, k, b, panels)
+        and (problem is not :under_shares(_)
+          or seats_at(items, positions, panels) < positions.size * shape.least_share())
+        and (problem is not :over_shares(_)
+          or seats_at(items, positions, panels) > positions.size * shape.greatest_share())
+    }
+  } by {
+    layout = numbered(items, panels)
+    numbering_names(shape, items, panels)
+    naming_keeps_bans(bans, layout, items, conflicts, panels)
+    naming_keeps_counts(layout, items, panels)
+    rules_out_fairness(problem, shape, bans, layout)
+    prove seats_at(items, positions, panels) == seats_of(layout, positions)
+  }
+}
+
+spec fn numbered<T: Key>(items: [T], panels: [List<T>]) -> [List<Size>] {
+  panels.map(panel => panel.map(item => Size.of(items.find(item) else 0) else 0))
+}
+
+proof fn numbering_names<T: Key>(shape: Shape, items: [T], panels: [List<T>]) {
+  require items.size == shape.item_count,
+    is_design(items, shape.panel_size, shape.panel_count, panels)
+  claim is_named(numbered(items, panels), items, panels)
+  claim has_shape(shape, numbered(items, panels))
+}
