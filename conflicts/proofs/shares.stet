@@ -6,6 +6,8 @@ proof fn cut_off_are_under(seating: Seating, bans: Bans, items: List<Size>) {
   require is_cut(items, seating, least, bans),
     not all_have_at_least(seating.shape, seating.layout, least)
 
+  require items.size <= Size.max_items()
+
   claim is_reason(:under_shares(items), seating.shape, bans)
 
   (shape, layout) = (seating.shape, seating.layout)
@@ -31,6 +33,8 @@ proof fn rest_are_over(seating: Seating, bans: Bans, items: [Size], rest: List<S
   require every item: Size {
     rest.has(item) == (item < seating.shape.item_count and not items.has(item))
   }
+
+  require rest.size <= Size.max_items()
 
   claim is_reason(:over_shares(rest), seating.shape, bans)
 
