@@ -1,7 +1,11 @@
 # Notes
 
 ## Open questions
-None.
+- Should speed or even pair counts win when an exact design with many more panels than items has to be
+  adjusted for conflicts? The ticket asks both for a search and for a few times the plain design's time,
+  but such a design is built in a few hundredths of a second. For now it searches while it's still
+  gaining, and the whole took 10 to 35 times as long (0.8 s for 166,167 triples). A lower `effort` cuts
+  the search's part.
 
 ## Rules that must always hold
 1. I get as many panels as I asked for, each of the size I asked for, and no panel repeats an item.
@@ -49,4 +53,4 @@ None.
 - If one set of items can't get its least shares and another must get more than its greatest, the smaller
   of the two that were found is named. It needn't be the smallest there is, but it's the same at any seed.
 - With a few conflicts for each panel, time and memory stay within a few times the plain design's, and
-  don't grow with the items times the panels.
+  don't grow with the items times the panels. The open question above has the exception.

@@ -20,9 +20,9 @@ fn main() {
 demo/main.stet also shows an uneven design and an unconnected one.
 
 ## Calls
-`deal(items, panel_size, panel_count, seed = 0, effort = 100)` returns a `Design`. Items can be of any
-type that can be a Map's key. The same arguments always give the same design, so pass a fresh `seed`
-for a fresh draw. `effort` is how long to search, as a percentage of the usual.
+`deal(items, panel_size, panel_count, seed = 0, effort = 100, conflicts = [])` returns a `Design`. Items
+can be of any type that can be a Map's key. The same arguments always give the same design, so pass a
+fresh `seed` for a fresh draw. `effort` is how long to search, as a percentage of the usual.
 
 | A design's | Is |
 |-|-|
@@ -32,15 +32,71 @@ for a fresh draw. `effort` is how long to search, as a percentage of the usual.
 | `pairs()` | Each pair that shares a panel, with its count |
 | `groups` | The items, split by which of them chains of comparisons connect, with the largest group first |
 | `unconnected()` | The items outside the largest group |
-| `method` | Which exact design made the panels, or `:search` if none did. It's `:cut_down(original)` or `:added_to(original)` if the design had panels left out or added |
+| `method` | Which exact design made the panels, or `:search` if none did. It's `:cut_down(original)` or `:added_to(original)` if the design had panels left out or added, and `:adjusted(original)` if items were moved for conflicts |
 
 `deal` fails with a `Problem` if an item is repeated, the panel size is under 2 or over the number of
-items, the panel count is under 1, or there would be more than 2^32 items or seats.
+items, the panel count is under 1, or there would be more than 2^32 items or seats. After those
+come the refusals of conflicts, below.
 
 `find_obstacle(item_count, panel_size, panel_count)` checks the counting conditions alone, which helps
 in choosing a panel count. The seats have to divide evenly among the items, an item's meetings have to
 divide evenly among the others, and unless a panel holds every item, there have to be at least as
 many panels as items.
+
+## Conflicts
+A `Conflict` names a panel, by its position from 0, and an item that it mustn't hold. In peer review,
+student i judges panel i, and mustn't get their own essay:
+
+```stet
+import contest/panels { Conflict }
+
+fn main() {
+  students: List<Text> = ["Ada", "Ben", "Cy", "Dee", "Eli", "Fay", "Gus"]
+  own_essays = List.filled_by(students.size, at => Conflict { panel: at, item: students[at] })
+  design = panels.deal(students, panel_size: 3, panel_count: 7, conflicts: own_essays)
+  for at, panel in design.panels { Console.print("{students[at]} judges {panel.join(", ")}") }
+
+  Console.print("{design.balance}")  // perfectly balanced: every pair shares 1 panel
+}
+```
+
+The order of the conflicts doesn't matter, and nor do repeats. The *plain design* is the one that the
+same arguments give without them.
+1. If it breaks no conflict, you get it unchanged.
+2. Otherwise, if any order of its panels breaks none, you get them in such an order, with the same
+   balance and method.
+3. Otherwise it's adjusted, and `method` is `:adjusted(original)`. Items are moved until no conflict is
+   broken and appearances differ by at most one, so a few conflicts leave most of an exact design as it
+   was. Then it searches for as few groups, and after that as even pair counts, as it can find.
+
+**What the next section promises about how even the pair counts are, and about the number and size of
+the groups, doesn't apply to an adjusted design.** So look at `unconnected()`: two teams that may only
+judge each other are two groups. The balance means what it always does, so it's `:not_found`, and not
+`:impossible`, if only your conflicts rule out perfect balance.
+
+Conflicts that can't be kept are refused with the first of these that applies, whatever the seed and
+effort. An item's least share is the seats divided by the items, rounded down, and its greatest share
+is that rounded up. Conflicts, panels and items are all named by their positions, from 0.
+
+| `Problem` | Names |
+|-|-|
+| `:unknown_conflict(at)` | The earliest conflict whose panel or item doesn't exist |
+| `:restricted_panel(at)` | The earliest panel that's allowed too few items to fill it |
+| `:restricted_item(at)` | The earliest item that's allowed in fewer panels than its least share |
+| `:under_shares(positions)` or `:over_shares(positions)` | Some items, in order, that together can't get their least shares, or must get more than their greatest. A smaller such set may exist |
+
+With a few conflicts for each panel, time and memory don't grow with the items times the panels.
+Reordering usually adds little, and adjusting takes a few times as long as the plain design. The
+exception is an exact design with many more panels than items, which is so quick to build that
+adjusting it, or reordering it when few panels fit each position, took 10 to 35 times as long.
+
+| Items | Panels | Conflicts | Took | Plain |
+|-|-|-|-|-|
+| 100,000 | 100,000 of 5 | Peer review, or teams of five | 0.5 s | 0.45 s |
+| 4,161 | 4,161 of 65, a plane | Peer review | 0.3 s | 0.3 s |
+| 100,000 | 100,000 of 5 | Two items are allowed only in the same five panels | 1.3 s | 0.45 s |
+| 999 | 166,167 of 3, a triple system | Two items are allowed only in the same 499 | 0.8 s | 0.06 s |
+| 4,000 | 2,000 of 2 | 4,000,000, which leave one fair dealing | 15 s | 0.002 s |
 
 ## How panels are made
 If the counting conditions are met, it looks for an exact design, and repeats it as needed:
@@ -87,6 +143,7 @@ These are proved of every design that `deal` returns, at any size:
   items' appearances differ by at most one. That's proved of each exact design, whether whole, cut down
   or added to, and of the greedy build, the swaps, the joining of groups and the build for too few
   panels. `deal` also checks it on every call, and that check is proved to pass.
+- No panel holds an item that it has a conflict with. The rest of this list holds with conflicts too.
 - `pair_count` is the number of panels that two items really share, and is none for anything but two
   different items of the design.
 - `pairs()` lists every pair that shares a panel and no other, once each, in the items' order and with
@@ -100,7 +157,10 @@ These are proved of every design that `deal` returns, at any size:
   obstacle from `find_obstacle`. It's `:not_found` only if the numbers meet the counting conditions.
 
 It's also proved that `deal` and `find_obstacle` refuse just the requests listed above, and that the
-`Problem` which they name is one that the request has. No call runs forever.
+`Problem` which they name is one that the request has. Conflicts that name real panels and items are
+refused only if no fair dealing at all keeps them, so that can't depend on the seed or the effort. The
+refusal is the first in its table that applies, and names the earliest conflict, panel or item. No
+call runs forever.
 
 **Where the proofs stop**
 - **Types of item.** Stet proves generic code one type at a time. The proofs cover Int, Text, and one
@@ -113,13 +173,15 @@ It's also proved that `deal` and `find_obstacle` refuse just the requests listed
 - **Time and memory.** Nothing proves how soon a call ends, or that it has enough memory.
 - **Libraries.** The proofs rely on the claims of Stet's std, graph and random.
 
-`stet prove` in a program that imports this package proves some of these again, which takes about 20
+`stet prove` in a program that imports this package proves some of these again, which takes about 40
 seconds the first time.
 
 **Only tested:** that the exact constructions are perfect and are used when they fit or nearly fit,
 `method`, how even the pair counts are, that no design is less even than the search's, that the groups
 are as few and the first as large as possible, the order within a group and among groups of equal
-size, which obstacle is named when there are several, what the seed does, and the words that a balance,
-a method or a problem is printed in. The tests compare designs of up to 300 items with slow, plain
-versions. test/large.stet deals larger ones, and works out the pairs and the groups again for up to
-100,000 items. test/importer.sh runs the example above from a new project.
+size, which obstacle is named when there are several, what the seed does, and the words that a
+balance, a method or a problem is printed in. So are, with conflicts: when the plain design is kept,
+reordered or adjusted, how much of it an adjusted design keeps, that their order and repeats don't
+matter, and that a refusal names the same set of items at any seed. The tests compare designs of up to
+300 items with slow, plain versions. test/large.stet deals larger ones, and works out the pairs and
+the groups again for up to 100,000 items. test/importer.sh runs the examples above from a new project.

@@ -32,7 +32,8 @@ type Search {
 }
 
 // Returns the most even layout that it came across. It stops when the pair counts differ by at most
-// one, which can't be improved on, or when it has spent its effort. No swap breaks a ban.
+// one, which can't be improved on, or when it has spent its effort or a stint gains too little. No
+// swap breaks a ban.
 pub fn improve(
   shape: Shape,
   take layout: Layout,

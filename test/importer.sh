@@ -1,5 +1,5 @@
 #!/bin/sh
-# Adds the package to a new project, runs README.md's example there, and proves a second program.
+# Adds the package to a new project, runs README.md's examples there, and proves another program.
 # An importer proves the package's `proved require` lines again, for its own type of item, which can
 # fail even though they're proved here.
 set -eu
@@ -11,10 +11,16 @@ cd "$project"
 
 stet new . tool empty
 stet add "$package" contest/panels
-awk '/^```/ { is_code = /stet/; next } is_code' "$package/README.md" > src/main.stet
-stet run > printed.txt
-test "$(wc -l < printed.txt)" -eq 8
-test "$(tail -n 1 printed.txt)" = "perfectly balanced: every pair shares 1 panel"
+for example in 1 2; do
+  awk -v wanted=$example '/^```/ { is_code = /stet/ && ++seen == wanted; next } is_code' \
+    "$package/README.md" > src/main.stet
+  stet run > printed.txt
+  test "$(wc -l < printed.txt)" -eq 8
+  test "$(tail -n 1 printed.txt)" = "perfectly balanced: every pair shares 1 panel"
+done
+
+# In peer review, all seven students judge, and none judges their own essay.
+test "$(grep ' judges ' printed.txt | grep -cv '^\([A-Za-z]*\) judges .*\1')" -eq 7
 
 cat > src/main.stet <<'PROGRAM'
 import contest/panels
@@ -23,7 +29,7 @@ data Film { id: u64, tags: List<Text>, prize: Text? }
 
 fn main() {
   films = List.filled_by(7, id => Film { id: u64(id), tags: [], prize: none })
-  design = panels.deal(films, 3, 7)
+  design = panels.deal(films, 3, 7, conflicts: [panels.Conflict { panel: 0, item: films[0] }])
   Console.print("{design.pairs().size} {design.unconnected().size}")
 }
 PROGRAM
