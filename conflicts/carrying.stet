@@ -1,7 +1,7 @@
 // Carries what's proved about bans over to the caller's conflicts. None of this is compiled.
 import ../core/bans { Bans }
 import ../core/naming { is_named, naming_keeps_counts }
-import ../core/rules { appearances, has_even_appearances, has_no_repeats, has_shape, is_design }
+import ../core/rules { has_no_repeats, is_design }
 import ../core/shape { Problem, Shape }
 import ./reasons { allowed_items, allowed_panels, is_reason, rules_out_fairness, seats_of }
 import ./terms {
@@ -46,23 +46,11 @@ pub proof fn naming_keeps_reason<T: Key + Owned>(
 
   prove every panel in 0..b {
     is_restricted_panel(items, k, conflicts, panel) == (allowed_items(shape, bans, panel) < k)
-  } by {
-    all = shape.items()
-    prove every n in 0..=items.size {
-      items[..n].count(item => not is_barred(conflicts, panel, item))
-        == all[..n].count(at => not bans.forbids(panel, at))
-    }
   }
 
   prove every at in 0..items.size {
     is_restricted_item(items, k, b, conflicts, at)
       == (allowed_panels(shape, bans, Size(at)) < shape.least_share())
-  } by {
-    count_same(
-      range_list(0, b),
-      panel => not is_barred(conflicts, panel, items[at]),
-      panel => not bans.forbids(panel, Size(at)),
-    )
   }
 
   positions: [Size] = match problem {
@@ -80,7 +68,6 @@ pub proof fn naming_keeps_reason<T: Key + Owned>(
     }
   } by {
     layout = numbered(items, panels)
-    numbering_names(shape, items, panels)
     naming_keeps_bans(bans, layout, items, conflicts, panels)
     naming_keeps_counts(layout, items, panels)
     rules_out_fairness(problem, shape, bans, layout)
@@ -90,11 +77,4 @@ pub proof fn naming_keeps_reason<T: Key + Owned>(
 
 spec fn numbered<T: Key>(items: [T], panels: [List<T>]) -> [List<Size>] {
   panels.map(panel => panel.map(item => Size.of(items.find(item) else 0) else 0))
-}
-
-proof fn numbering_names<T: Key>(shape: Shape, items: [T], panels: [List<T>]) {
-  require items.size == shape.item_count,
-    is_design(items, shape.panel_size, shape.panel_count, panels)
-  claim is_named(numbered(items, panels), items, panels)
-  claim has_shape(shape, numbered(items, panels))
 }

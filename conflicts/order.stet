@@ -95,7 +95,6 @@ fn Order.find_path(
 
   var path: List<Size> = [start]
   while path.last() is some(position) {
-    invariant are_below(path, count) and settled.is_within(count) and loose.is_within(count)
     decreases (settled.panel_count(), path.size)
 
     if loose.take_for(position, fit) is some(panel) { return (path, panel) }

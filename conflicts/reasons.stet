@@ -80,20 +80,11 @@ pub proof fn rules_out_fairness(
   prove every item: Size { item >= all.size or all[item] == item }
   fair_means_shares(shape, layout)
   match problem {
-    :restricted_panel(panel) => {
-      overlap_of_subset(all, layout[panel])
-      sum_le(all, item => Int(layout[panel].has(item)), item => Int(not bans.forbids(panel, item)))
-    }
+    :restricted_panel(panel) => overlap_of_subset(all, layout[panel])
     :restricted_item(item) => appears_where_allowed(bans, layout, item)
-    :under_shares(items) => if has_even_appearances(shape.item_count, layout) {
-      sum_bounds(
-        items,
-        item => appearances(layout, item),
-        shape.least_share(),
-        shape.greatest_share(),
-      )
-    }
-    :over_shares(items) => if has_even_appearances(shape.item_count, layout) {
+    :under_shares(items) | :over_shares(items) => if has_even_appearances(
+      shape.item_count, layout,
+    ) {
       sum_bounds(
         items,
         item => appearances(layout, item),
@@ -151,7 +142,6 @@ pub proof fn shares_balance(shape: Shape, layout: [List<Size>]) {
       b => appearances(layout, b),
       b => if b == a { least } else { appearances(layout, b) },
     )
-    sum_bounds(all, b => if b == a { least } else { appearances(layout, b) }, 0, least)
   }
 
   prove every a in all {
@@ -179,7 +169,6 @@ pub proof fn fair_means_shares(shape: Shape, layout: [List<Size>]) {
       and all_have_at_most(shape, layout, shape.greatest_share()))
 
   shares_balance(shape, layout)
-  prove shape.least_share() <= shape.greatest_share() <= shape.least_share() + 1
 }
 
 // None of these items can take a seat from any other item.
@@ -208,10 +197,10 @@ pub proof fn cut_is_tight(
   claim seats_of(other, items) <= seats_of(layout, items)
   claim seats_of(other, rest) >= seats_of(layout, rest)
 
-  prove has_no_repeats(items + rest)
   prove every item: Size { item >= shape.item_count or (items + rest).has(item) }
   prove every at in 0..layout.size { overlap(items, other[at]) <= overlap(items, layout[at]) } by {
     if every item in layout[at] { items.has(item) } {
+      // They fill this panel, and can do no more than fill the other.
       overlap_of_subset(items, layout[at])
       overlap_of_subset(items + rest, other[at])
     } else {
@@ -230,21 +219,11 @@ proof fn overlaps_bound_seats(items: [Size], layout: [List<Size>], other: [List<
   claim seats_of(other, items) <= seats_of(layout, items)
 
   count_seats_by_panel(items, layout)
+
+  // With both counted by panel, the sums compare term by term.
   count_seats_by_panel(items, other)
-  prove every n in 0..=layout.size {
-    other[..n].sum(panel => overlap(items, panel))
-      <= layout[..n].sum(panel => overlap(items, panel))
-  }
 }
 
 proof fn count_seats_by_panel(items: [Size], layout: [List<Size>]) {
   claim seats_of(layout, items) == layout.sum(panel => overlap(items, panel))
-
-  sum_by_rows_or_columns(
-    items,
-    layout,
-    (item, panel) => Int(panel.has(item)),
-    item => appearances(layout, item),
-    panel => overlap(items, panel),
-  )
 }

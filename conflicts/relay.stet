@@ -33,7 +33,6 @@ pub fn Rota.end_with(edit self, panel: Size) {
   claim @panel_count() == (old self).panel_count()
   claim never panics
 
-  prove @panels.has(panel)
   at = @panels.find(panel) else panic("a rota has every panel")
   @start = (at + 1) % @panels.size
 }
@@ -120,15 +119,11 @@ fn Reach.search(edit self, seating: Seating, limit: Int, bans: Bans, edit rota: 
   loop {
     invariant @has_relays(seating, limit, bans) and @is_open(seating, limit)
     invariant every panel in offered { admits_none(@unreached, panel, seating, bans) }
-    invariant rota == old rota
     decreases @unreached.size
 
     left = @unreached.size
     spec before = @unreached
     for step in 0..rota.panels.size {
-      invariant @has_relays(seating, limit, bans) and @is_open(seating, limit)
-      invariant every done in offered { admits_none(@unreached, done, seating, bans) }
-      invariant rota == old rota and @unreached.size <= left
       invariant if @unreached.size == left {
         @unreached == before and every at, done in rota.panels {
           if rota.steps_to(at) < step { is_closed(before, done, seating, bans) }
@@ -232,7 +227,6 @@ fn Reach.hand_over(
 
   var taker = needy
   while @depths[taker] != 0 {
-    invariant bans.hold_in(seating.layout) and seating.shape == old seating.shape
     invariant taker < @depths.size and @depths[taker] is not none
     invariant every a, count in seating.turns {
       count == (old seating.turns)[a] + Int(a == needy) - Int(a == taker)

@@ -25,10 +25,6 @@ pub fn Request.new(shape: Shape, conflicts: [(Int, Size?)]) -> Request fails Pro
 
   var listed = List<Ban>()
   for at, (panel, position) in conflicts {
-    invariant every p: Size, a: Size {
-      listed.has(Ban { panel: p, item: a }) == conflicts[..at].has((p, some(a)))
-    }
-
     item = position else fail :unknown_conflict(at)
     if not (0 <= panel < shape.panel_count and item < shape.item_count) {
       fail :unknown_conflict(at)
@@ -58,7 +54,6 @@ pub fn check_room(shape: Shape, bans: Bans) fails Problem {
     prove allowed == allowed_items(shape, bans, panel) by {
       all = shape.items()
       prove every item: Size { item >= all.size or all[item] == item }
-      prove every item in bans.of_panel(panel) { bans.forbids(panel, item) }
       count_left_out(all, bans.of_panel(panel), item => not bans.forbids(panel, item))
     }
 

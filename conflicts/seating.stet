@@ -68,11 +68,8 @@ pub fn Seating.unseat_banned(edit self, bans: Bans, edit rng: Rng) {
 
   // The seed breaks ties, so that the earliest items don't get all of the extra appearances.
   var items = @shape.items()
-  prove every item: Size { item >= items.size or items[item] == item }
   rng.shuffle(edit items)
   for panel in 0..@shape.panel_count {
-    invariant @shape == old @shape and bans.hold_in(@layout[..panel])
-
     for place in 0..@shape.panel_size {
       invariant @shape == old @shape and bans.hold_in(@layout[..panel])
       invariant every done in 0..place { not bans.forbids(panel, @layout[panel][done]) }
@@ -116,15 +113,4 @@ proof fn someone_can_join(shape: Shape, bans: Bans, panel: Size, held: [Size], p
   all = shape.items()
   prove every item: Size { item >= all.size or all[item] == item }
   overlap_of_subset(all, held)
-  count_differs_at(
-    all,
-    held[place],
-    item => not held.has(item),
-    item => not held.has(item) or item == held[place],
-  )
-  counts_overlap(
-    all,
-    item => not bans.forbids(panel, item),
-    item => not held.has(item) or item == held[place],
-  )
 }

@@ -3,8 +3,7 @@ import ../core/bans { Bans }
 import ../core/rules { appearances, has_even_appearances, has_shape, is_set_of_items }
 import ../core/shape { Problem, Shape }
 import ./reasons {
-  all_have_at_least, all_have_at_most, cut_is_tight, fair_means_shares, is_reason, seats_of,
-  shares_balance,
+  all_have_at_least, all_have_at_most, cut_is_tight, is_reason, seats_of, shares_balance,
 }
 import ./relay { Rota, is_cut }
 import ./seating { Seating }
@@ -44,7 +43,6 @@ pub fn even_out(edit seating: Seating, bans: Bans, edit rota: Rota) fails Proble
 
   if over is some(items) { fail :over_shares(items) }
   proof shares_balance(shape, seating.layout)
-  proof fair_means_shares(shape, seating.layout)
 }
 
 // Moves seats for as long as one item has more than the limit and another has fewer. If it gets
@@ -65,10 +63,6 @@ fn level(edit seating: Seating, limit: Int, bans: Bans, edit rota: Rota) -> List
   claim terminates
 
   while seating.turns.any(turns => turns > limit) and seating.turns.any(turns => turns < limit) {
-    invariant bans.hold_in(seating.layout)
-      and seating.shape == shape
-      and rota.panel_count() == shape.panel_count
-    invariant every item, count in seating.turns { count <= max(limit, (old seating.turns)[item]) }
     decreases relay.surplus(seating.turns, limit)
 
     if relay.move_seat(edit seating, limit, bans, edit rota) is :cut_off(items) { return items }
@@ -84,6 +78,5 @@ fn all_but(shape: Shape, items: [Size]) -> List<Size> {
   }
 
   (all, members) = (shape.items(), Set.of(items))
-  prove every item: Size { item >= all.size or all[item] == item }
   all.filter(item => not members.has(item))
 }

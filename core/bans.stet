@@ -47,11 +47,7 @@ pub fn Bans.count(self) -> i128 {
   claim 0 <= result <= 1 << 96
 
   var total: i128 = 0
-  for done, items in @by_panel {
-    invariant 0 <= total <= done * (1 << 48)
-
-    total += items.size
-  }
+  for items in @by_panel { total += items.size }
 
   total
 }

@@ -68,6 +68,4 @@ proof fn surplus_falls(before: [Int], after: [Int], limit: Int, giver: Size, tak
   require before[taker] < limit < before[giver]
   require every a, count in after { count == before[a] + Int(a == taker) - Int(a == giver) }
   claim surplus(after, limit) < surplus(before, limit)
-
-  prove after == before.with_item_at(giver, after[giver]).with_item_at(taker, after[taker])
 }

@@ -12,8 +12,6 @@ proof fn cut_off_are_under(seating: Seating, bans: Bans, items: List<Size>) {
 
   (shape, layout) = (seating.shape, seating.layout)
   all = shape.items()
-  prove every item: Size { item >= all.size or all[item] == item }
-  prove any item in items { appearances(layout, item) < least }
   one_tips_the_sum(layout, items, least)
   prove every other: List<List<Size>> {
     if has_shape(shape, other) and bans.hold_in(other) {
@@ -39,7 +37,6 @@ proof fn rest_are_over(seating: Seating, bans: Bans, items: [Size], rest: List<S
   claim is_reason(:over_shares(rest), seating.shape, bans)
 
   (shape, layout) = (seating.shape, seating.layout)
-  prove any item in rest { appearances(layout, item) > greatest }
   one_tips_the_sum(layout, rest, greatest)
   prove every other: List<List<Size>> {
     if has_shape(shape, other) and bans.hold_in(other) {
