@@ -1,11 +1,11 @@
 # Notes
 
 ## Open questions
-- Should speed or even pair counts win when an exact design with many more panels than items has to be
-  adjusted for conflicts? The ticket asks both for a search and for a few times the plain design's time,
-  but such a design is built in a few hundredths of a second. For now it searches while it's still
-  gaining, and the whole took 10 to 35 times as long (0.8 s for 166,167 triples). A lower `effort` cuts
-  the search's part.
+- What should a withdrawal do when the ticket's stand-ins would break rule 2 or rule 9? The ticket waives
+  neither, but its stand-in may have a conflict with the panel, and when the items with the fewest
+  appearances are already in the panel, it may end up two ahead of them. For now both rules win, as the
+  lines on withdrawals below say. So now and then a judge who never held the item gets a changed panel.
+  The other choices are to refuse such a withdrawal, or to waive rule 2 after one.
 
 ## Rules that must always hold
 1. I get as many panels as I asked for, each of the size I asked for, and no panel repeats an item.
@@ -16,11 +16,14 @@
 6. I'm told of every item that no chain of comparisons connects to the rest, and of no other.
 7. I never get less even pair counts, or more unconnected items, than the search alone would give me
    for the same arguments. The more even design is the one whose squared pair counts have the smaller sum.
-   This doesn't apply to a design that was adjusted for conflicts.
+   This doesn't apply to a design that was adjusted for conflicts, or that has had a withdrawal.
 8. Rules 1 to 6 hold for a design that was cut down, added to or dealt with conflicts, as for any other.
-9. No panel ever holds an item that it has a conflict with.
+   After a withdrawal they hold for the remaining items, so the label, pair counts and groups are those
+   of the panels that I get.
+9. No panel ever holds an item that it has a conflict with, even after a withdrawal.
 10. I'm told that my conflicts can't be kept only when no fair dealing at all keeps them, and the reason
     given is true. So whether I'm refused never depends on the seed or the effort.
+11. A withdrawn item is in no panel, pair or group.
 
 ## Other rules
 - With one panel more or one fewer than an exact design has, pair counts differ by at most one, at any
@@ -53,4 +56,18 @@
 - If one set of items can't get its least shares and another must get more than its greatest, the smaller
   of the two that were found is named. It needn't be the smallest there is, but it's the same at any seed.
 - With a few conflicts for each panel, time and memory stay within a few times the plain design's, and
-  don't grow with the items times the panels. The open question above has the exception.
+  don't grow with the items times the panels. The next rule is the exception.
+- Even pair counts win over speed. An adjusted design is searched for as long as it's still gaining, even
+  if it came from an exact design that took a small part of that time. A lower `effort` cuts the search.
+- A withdrawal gives a new design, and leaves the old one as it was. The remaining items keep their order.
+- Each panel that held the withdrawn item gets a stand-in in the same seat, in the panels' order and
+  counting the stand-ins already seated. Of the remaining items that aren't in the panel and have no
+  conflict with it, that's the one with the fewest appearances, then the smallest sum of pair counts with
+  the panel's other items, and then the earliest. All other seats stay as they are.
+- Only if those stand-ins would break rule 2 are others chosen, and only if no choice of stand-ins keeps
+  it do any other seats change.
+- After any number of withdrawals, `method` says so once, and names the method from before the first. The
+  rules above on how even the pair counts are, and on the number and size of the groups, no longer apply.
+- A withdrawal is refused if the item isn't in the design, or else if too few items would remain to fill
+  a panel, or else if no fair dealing of the remaining items keeps the conflicts. A refusal names items
+  by their positions in the design that I tried to withdraw from.
