@@ -202,3 +202,29 @@ pub fn is_true_of_shares(problem: Problem, shape: Shape, listed: [Ban]) -> Bool 
   if problem is :under_shares(_) { return most < items.size * (k * b / v) }
   fewest > items.size * ((k * b + v - 1) / v)
 }
+
+// Seats one of the remaining items in place of `gone` in each panel, or is none if a panel allows
+// none. The result needn't be fair.
+pub fn with_stand_ins(
+  remaining: [Size],
+  before: [List<Size>],
+  gone: Size,
+  listed: [Ban],
+) -> List<List<Size>>? {
+  var panels = copy before
+  for panel, held in before {
+    place = held.find(gone) else continue
+    ranked = remaining
+      .filter(item => not held.has(item) and not listed.has(Ban { panel, item }))
+      .map(
+        item => (
+          panels.count(each => each.has(item)),
+          held.filter(other => other != gone).sum(other => shared(panels, item, other)),
+          item,
+        )
+      )
+    panels[panel][place] = (try ranked.sorted().first()).2
+  }
+
+  panels
+}

@@ -82,7 +82,7 @@ fn take_least_met(edit waiting: List<Size>, panel: [Size], tally: Tally, edit rn
   waiting.swap_remove(best)
 }
 
-inline fn meetings_with(panel: [Size], item: Size, tally: Tally) -> Int {
+pub inline fn meetings_with(panel: [Size], item: Size, tally: Tally) -> Int {
   proved require not panel.has(item)
 
   var total = 0
