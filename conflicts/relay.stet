@@ -41,10 +41,25 @@ fn Rota.index_after(self, steps: Size) -> Size {
   if @start + steps < @panels.size { @start + steps } else { @start + steps - @panels.size }
 }
 
+// Which relays may be used.
+pub type Scope =
+  | any_relay
+  | among(Set<Seat>)  // Only these seats change hands.
+  | direct            // Only one seat changes hands.
+
+// Whether the seat may be taken from an item of this depth.
+fn Scope.allows(self, seat: Seat, depth: Size) -> Bool {
+  match self {
+    :any_relay => true
+    :among(seats) => seats.has(seat)
+    :direct => depth == 0
+  }
+}
+
 pub type Outcome =
   | moved
-  // These items can take no seat from the rest. They include all that have fewer than the limit,
-  // and none that has more.
+  // Within the scope, these items can take no seat from the rest. They include all that have fewer
+  // than the limit, and none that has more.
   | cut_off(List<Size>)
 
 type Reach {
@@ -68,7 +83,13 @@ pub spec fn is_cut(items: [Size], seating: Seating, limit: Int, bans: Bans) -> B
     }
 }
 
-pub fn move_seat(edit seating: Seating, limit: Int, bans: Bans, edit rota: Rota) -> Outcome {
+pub fn move_seat(
+  edit seating: Seating,
+  limit: Int,
+  bans: Bans,
+  scope: Scope,
+  edit rota: Rota,
+) -> Outcome {
   proved require bans.hold_in(seating.layout), rota.panel_count() == seating.shape.panel_count
   claim bans.hold_in(seating.layout) and seating.shape == old seating.shape
   claim rota.panel_count() == seating.shape.panel_count
@@ -78,14 +99,15 @@ pub fn move_seat(edit seating: Seating, limit: Int, bans: Bans, edit rota: Rota)
   }
 
   claim if result is :cut_off(items) {
-    identical(seating, old seating) and is_cut(items, seating, limit, bans)
+    identical(seating, old seating)
+      and if scope is :any_relay { is_cut(items, seating, limit, bans) }
   }
 
   claim never panics
   claim terminates
 
   var reach = Reach(seating, limit)
-  needy = reach.search(seating, limit, bans, edit rota) else return :cut_off(reach.unreached)
+  needy = reach.search(seating, limit, bans, scope, edit rota) else return :cut_off(reach.unreached)
   reach.hand_over(edit seating, needy, proof_only(limit), proof_only(bans))
   :moved
 }
@@ -103,12 +125,19 @@ fn Reach.new(seating: Seating, limit: Int) -> Reach {
 
 // Goes round the panels until it reaches an item that has fewer seats than the limit, or a whole
 // round reaches nothing new.
-fn Reach.search(edit self, seating: Seating, limit: Int, bans: Bans, edit rota: Rota) -> Size? {
+fn Reach.search(
+  edit self,
+  seating: Seating,
+  limit: Int,
+  bans: Bans,
+  scope: Scope,
+  edit rota: Rota,
+) -> Size? {
   proved require @has_relays(seating, limit, bans), @is_open(seating, limit)
   proved require rota.panels.size == seating.layout.size
   claim @has_relays(seating, limit, bans) and rota.panels == old rota.panels
   claim if result is some(item) { @is_needy(item, seating, limit) }
-  claim if result is none {
+  claim if result is none and scope is :any_relay {
     @is_open(seating, limit) and are_cut_off(@unreached, seating.layout, bans)
   }
 
@@ -124,14 +153,14 @@ fn Reach.search(edit self, seating: Seating, limit: Int, bans: Bans, edit rota: 
     left = @unreached.size
     spec before = @unreached
     for step in 0..rota.panels.size {
-      invariant if @unreached.size == left {
+      invariant if @unreached.size == left and scope is :any_relay {
         @unreached == before and every at, done in rota.panels {
           if rota.steps_to(at) < step { is_closed(before, done, seating, bans) }
         }
       }
 
       panel = rota.panels[rota.index_after(step)]
-      seat = @nearest_seat(seating, panel) else continue
+      seat = @nearest_seat(seating, panel, scope) else continue
       if not offered.add(panel) { continue }
       needy = @offer(seat, seating, limit, bans) else continue
       rota.start = rota.index_after(step + 1)
@@ -143,7 +172,7 @@ fn Reach.search(edit self, seating: Seating, limit: Int, bans: Bans, edit rota: 
 }
 
 // The seat of the panel's item with the least depth. A short relay changes less of the design.
-fn Reach.nearest_seat(self, seating: Seating, panel: Size) -> Seat? {
+fn Reach.nearest_seat(self, seating: Seating, panel: Size, scope: Scope) -> Seat? {
   proved require panel < seating.layout.size, @depths.size == seating.shape.item_count
   claim if result is some(seat) {
     seat.panel == panel
@@ -151,7 +180,7 @@ fn Reach.nearest_seat(self, seating: Seating, panel: Size) -> Seat? {
       and @depths[seating.layout[panel][seat.place]] is not none
   }
 
-  claim if result is none {
+  claim if result is none and scope is :any_relay {
     every item in seating.layout[panel] { @depths[item] is none }
   }
 
@@ -159,13 +188,14 @@ fn Reach.nearest_seat(self, seating: Seating, panel: Size) -> Seat? {
 
   var nearest: Seat? = none, least = Int.max_value()
   for place, item in seating.layout[panel] {
-    invariant if nearest is none {
+    invariant if nearest is none and scope is :any_relay {
       least == Int.max_value()
         and every seen in seating.layout[panel][..place] { @depths[seen] is none }
     }
 
     depth = @depths[item] else continue
-    if depth < least { (nearest, least) = (Seat { panel, place }, depth) }
+    seat = Seat { panel, place }
+    if depth < least and scope.allows(seat, depth) { (nearest, least) = (seat, depth) }
   }
 
   nearest

@@ -5,7 +5,7 @@ import ../core/shape { Problem, Shape }
 import ./reasons {
   all_have_at_least, all_have_at_most, cut_is_tight, is_reason, seats_of, shares_balance,
 }
-import ./relay { Rota, is_cut }
+import ./relay { Rota, Scope, is_cut }
 import ./seating { Seating }
 
 part proofs/shares
@@ -26,7 +26,7 @@ pub fn even_out(edit seating: Seating, bans: Bans, edit rota: Rota) fails Proble
 
   shape = seating.shape
   var over: List<Size>? = none
-  if level(edit seating, shape.greatest_share(), bans, edit rota) is some(cut_off) {
+  if level(edit seating, shape.greatest_share(), bans, :any_relay, edit rota) is some(cut_off) {
     rest = all_but(shape, cut_off)
     proof rest_are_over(seating, bans, cut_off, rest)
     over = rest
@@ -35,7 +35,7 @@ pub fn even_out(edit seating: Seating, bans: Bans, edit rota: Rota) fails Proble
   proof shares_balance(shape, seating.layout)
 
   // One set is often just the rest of the items, and the smaller says more about what to loosen.
-  if level(edit seating, shape.least_share(), bans, edit rota) is some(under) {
+  if level(edit seating, shape.least_share(), bans, :any_relay, edit rota) is some(under) {
     proof cut_off_are_under(seating, bans, under)
     if over is some(items) and items.size < under.size { fail :over_shares(items) }
     fail :under_shares(under)
@@ -45,9 +45,25 @@ pub fn even_out(edit seating: Seating, bans: Bans, edit rota: Rota) fails Proble
   proof shares_balance(shape, seating.layout)
 }
 
+// Brings the items as near to their shares as the scope's relays can.
+pub fn even_out_within(edit seating: Seating, bans: Bans, scope: Scope, edit rota: Rota) {
+  proved require bans.hold_in(seating.layout), rota.panel_count() == seating.shape.panel_count
+  claim bans.hold_in(seating.layout) and seating.shape == old seating.shape
+  claim rota.panel_count() == seating.shape.panel_count
+
+  _ = level(edit seating, seating.shape.greatest_share(), bans, scope, edit rota)
+  _ = level(edit seating, seating.shape.least_share(), bans, scope, edit rota)
+}
+
 // Moves seats for as long as one item has more than the limit and another has fewer. If it gets
 // stuck, it returns the items that are cut off.
-fn level(edit seating: Seating, limit: Int, bans: Bans, edit rota: Rota) -> List<Size>? {
+fn level(
+  edit seating: Seating,
+  limit: Int,
+  bans: Bans,
+  scope: Scope,
+  edit rota: Rota,
+) -> List<Size>? {
   spec shape = old seating.shape
 
   proved require bans.hold_in(seating.layout), rota.panel_count() == seating.shape.panel_count
@@ -57,7 +73,7 @@ fn level(edit seating: Seating, limit: Int, bans: Bans, edit rota: Rota) -> List
   claim (result is none)
     == (all_have_at_most(shape, seating.layout, limit)
       or all_have_at_least(shape, seating.layout, limit))
-  claim if result is some(items) { is_cut(items, seating, limit, bans) }
+  claim if result is some(items) and scope is :any_relay { is_cut(items, seating, limit, bans) }
   claim every item, count in seating.turns { count <= max(limit, (old seating.turns)[item]) }
   claim never panics
   claim terminates
@@ -65,7 +81,9 @@ fn level(edit seating: Seating, limit: Int, bans: Bans, edit rota: Rota) -> List
   while seating.turns.any(turns => turns > limit) and seating.turns.any(turns => turns < limit) {
     decreases relay.surplus(seating.turns, limit)
 
-    if relay.move_seat(edit seating, limit, bans, edit rota) is :cut_off(items) { return items }
+    if relay.move_seat(edit seating, limit, bans, scope, edit rota) is :cut_off(items) {
+      return items
+    }
   }
 
   none
