@@ -157,9 +157,15 @@ pub fn draw_bans_kept_by(shape: Shape, panels: [List<Size>], edit rng: Rng) -> L
   draw_bans(shape, edit rng).filter(ban => not panels[ban.panel].has(ban.item))
 }
 
-// Whether any fair dealing keeps the bans, by a flow through every seat that's allowed. Each item
-// sends its least share to the sink, and may send one of the seats that are left over.
+// Whether any fair dealing keeps the bans.
 pub fn can_be_kept(shape: Shape, listed: [Ban]) -> Bool {
+  unfillable_seats(shape, List.filled(shape.panel_count, []), listed) == 0
+}
+
+// How many seats can't be filled fairly while the items in `kept` stay in their panels, by a flow
+// through every seat that's allowed. Each item sends its least share to the sink, and may send one
+// of the seats that are left over.
+pub fn unfillable_seats(shape: Shape, kept: [List<Size>], listed: [Ban]) -> Int {
   (v, k, b) = (shape.item_count, shape.panel_size, shape.panel_count)
   (source, left_over, sink) = (v + b, v + b + 1, v + b + 2)
   banned = Set.of(listed)
@@ -168,16 +174,20 @@ pub fn can_be_kept(shape: Shape, listed: [Ban]) -> Bool {
     edges.extend([(item, sink, k * b / v), (item, left_over, 1)])
   }
 
-  for panel in 0..b {
-    edges.push((source, v + panel, k))
+  for panel, held in kept {
+    edges.push((source, v + panel, k - held.size))
     for item in 0..v {
-      if not banned.has(Ban { panel, item }) { edges.push((v + panel, item, 1)) }
+      if held.has(item) {
+        edges.push((source, item, 1))
+      } else if not banned.has(Ban { panel, item }) {
+        edges.push((v + panel, item, 1))
+      }
     }
   }
 
   network = Network.from_edges(sink + 1, edges.map(edge => (edge.0, edge.1)))
     else panic("every edge joins two nodes")
-  network.max_flow(source, sink, edges.map(edge => u32(edge.2))).total == k * b
+  k * b - Int(network.max_flow(source, sink, edges.map(edge => u32(edge.2))).total)
 }
 
 // Whether a refusal's items are in order, and really can't get their least shares or must get more
@@ -227,4 +237,14 @@ pub fn with_stand_ins(
   }
 
   panels
+}
+
+// The seats in which the panels differ, other than those that `gone` had.
+pub fn other_changes(before: [List<Size>], after: [List<Size>], gone: Size) -> Int {
+  var changes = 0
+  for panel, held in before {
+    for place, item in held { changes += Int(item != gone and after[panel][place] != item) }
+  }
+
+  changes
 }

@@ -1,0 +1,40 @@
+// Withdraws an item from finished panels, and keeps them fair.
+import random
+import ../conflicts/reasons { is_fair_around }
+import ../conflicts/relay { Rota }
+import ../conflicts/request { check_room }
+import ../conflicts/seating { Seating }
+import ../conflicts/shares
+import ../core/bans { Bans }
+import ../core/shape { Problem, Shape }
+import ../core/tally { Layout }
+import ./numbering
+import ./stand_ins
+
+// Finished panels, and the bans that they have to go on keeping.
+pub type Dealing { pub readonly shape: Shape, pub readonly bans: Bans, pub readonly layout: Layout }
+  claim is_fair_around(@bans, @shape, @layout) and @bans.are_within(@shape)
+
+pub fn Dealing.new(shape: Shape, take bans: Bans, take layout: Layout) -> Dealing {
+  proved require is_fair_around(bans, shape, layout), bans.are_within(shape)
+
+  Dealing { shape, bans, layout }
+}
+
+// The result, or the problem, has the items' new positions.
+pub fn Dealing.without(self, gone: Size) -> Dealing fails Problem {
+  shape = Shape(@shape.item_count - 1, @shape.panel_size, @shape.panel_count)
+  bans = numbering.remaining_bans(@bans, shape.panel_count, gone)
+  check_room(shape, bans)
+  (layout, seats) = stand_ins.fill(shape, bans, @layout, gone)
+
+  // A stand-in can end up two seats ahead of an item that was already in its panel, or is banned
+  // from it. Each of these moves nothing once the shares are even, and the least disruptive is
+  // first.
+  var rng = random.new(0)
+  var seating = Seating(shape, layout), rota = Rota(shape.panel_count, edit rng)
+  shares.even_out_within(edit seating, bans, :among(seats), edit rota)
+  shares.even_out_within(edit seating, bans, :direct, edit rota)
+  shares.even_out(edit seating, bans, edit rota)
+  Dealing { shape, bans, layout: seating.layout }
+}
