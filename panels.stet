@@ -28,6 +28,8 @@ import ./search/greedy
 import ./search/links
 import ./search/swaps
 import ./search/tree
+import ./withdrawal/dealing { Dealing }
+import ./withdrawal/numbering
 
 pub type Problem = shape.Problem
 pub type Obstacle = counting.Obstacle
@@ -44,6 +46,7 @@ pub type Design<T: Key + Copy + Owned> {
   pub readonly groups: List<List<T>>,
   positions: Map<T, Size>,
   tally: Tally,
+  dealing: Dealing,
 }
   // The private fields and the groups always agree with the items and the panels.
   claim every at, item in @items { @positions.get(item) == at }
@@ -172,14 +175,16 @@ pub fn deal<T: Key + Copy + Owned>(
   shape = Shape(items.size, panel_size, panel_count)
   positions = positions_of(items)
   request = Request(shape, conflicts.map(each => (each.panel, positions.get(each.item))))
-  prove are_bans_of(request.bans, items, conflicts)
-  Numbered { layout, balance, method, groups: found, tally } = deal_positions(
+  spec bans = request.bans
+  prove are_bans_of(bans, items, conflicts)
+  Numbered { dealing, balance, method, groups: found, tally } = deal_positions(
     request, seed, effort,
   ) catch problem {
-    proof naming_keeps_reason(problem, shape, request.bans, items, conflicts)
+    proof naming_keeps_reason(problem, shape, bans, items, conflicts)
     fail problem
   }
 
+  layout = dealing.layout
   prove every group in found {
     every at in group { is_in_any(found, at) and at < items.size }
   }
@@ -196,7 +201,7 @@ pub fn deal<T: Key + Copy + Owned>(
     conditions_are_necessary(items, panel_size, panel_count)
   }
 
-  proof naming_keeps_bans(request.bans, layout, items, conflicts, panels)
+  proof naming_keeps_bans(bans, layout, items, conflicts, panels)
   proof naming_keeps_counts(layout, items, panels)
   prove every count: Int {
     (balance == :perfect(count)) == is_balanced(items, panels, count)
@@ -204,7 +209,26 @@ pub fn deal<T: Key + Copy + Owned>(
     naming_keeps_balance(layout, items, panels, count)
   }
 
-  Design { items, panels, balance, method, groups: connected, positions, tally }
+  Design { items, panels, balance, method, groups: connected, positions, tally, dealing }
+}
+
+// Returns the design without this item. Each panel that held it gets a stand-in in the same seat:
+// the item with the fewest appearances, then the fewest meetings with the rest of the panel, and
+// then the earliest. Conflicts are still kept, and appearances still differ by at most one. Other
+// seats change only if no choice of stand-ins would do that.
+pub fn Design.withdraw(self, item: T) -> Design<T> fails Problem {
+  gone = @positions.get(item) else fail :unknown_item
+  Numbered { dealing, balance, method, groups: found, tally } = withdraw_position(
+    @dealing, @method, gone,
+  ) catch problem {
+    fail numbering.with_old_positions(problem, gone)
+  }
+
+  items = @items.filter(other => other != item)
+  positions = positions_of(items)
+  connected = named(found, items)
+  panels = named(dealing.layout, items)
+  Design { items, panels, balance, method, groups: connected, positions, tally, dealing }
 }
 
 // How many panels two items share. It's none unless they're two different items of this design.
@@ -327,7 +351,7 @@ pub fn find_obstacle(item_count: Int, panel_size: Int, panel_count: Int) -> Obst
 
 // A design in which each item is its position.
 type Numbered {
-  layout: Layout,
+  dealing: Dealing,
   balance: Balance,
   method: Method,
   groups: List<List<Size>>,
@@ -336,25 +360,30 @@ type Numbered {
 
 // Any call with a `proved require` belongs here and not in generic code, where each importer would
 // have to prove it again for its own type of item.
-fn deal_positions(request: Request, seed: Int, effort: u32) -> Numbered fails Problem {
-  spec asked = request.shape
+fn deal_positions(take request: Request, seed: Int, effort: u32) -> Numbered fails Problem {
+  spec asked = (old request).shape
+  spec bans = (old request).bans
 
   claim if succeeds {
-    has_shape(asked, result.layout) and has_even_appearances(asked.item_count, result.layout)
+    has_shape(asked, result.dealing.layout)
+      and has_even_appearances(asked.item_count, result.dealing.layout)
   }
 
-  claim if succeeds { result.tally.counts(result.layout) }
-  claim if succeeds { audit.is_balance_of(result.balance, asked, result.layout) }
-  claim if succeeds { are_groups(result.layout, result.groups) }
+  claim if succeeds { result.tally.counts(result.dealing.layout) }
+  claim if succeeds {
+    audit.is_balance_of(result.balance, asked, result.dealing.layout)
+  }
+
+  claim if succeeds { are_groups(result.dealing.layout, result.groups) }
   claim if succeeds {
     every item: Size { is_in_any(result.groups, item) == (item < asked.item_count) }
   }
 
-  claim if succeeds { request.bans.hold_in(result.layout) }
+  claim if succeeds { bans.hold_in(result.dealing.layout) }
   claim if fails problem {
-    is_reason(problem, asked, request.bans)
-      and ((problem is :restricted_panel(_) | :restricted_item(_)) or has_room(asked, request.bans))
-      and any panel: Size, item: Size { request.bans.forbids(panel, item) }
+    is_reason(problem, asked, bans)
+      and ((problem is :restricted_panel(_) | :restricted_item(_)) or has_room(asked, bans))
+      and any panel: Size, item: Size { bans.forbids(panel, item) }
   }
 
   // The last check always passes, so no request reaches its panic.
@@ -365,10 +394,22 @@ fn deal_positions(request: Request, seed: Int, effort: u32) -> Numbered fails Pr
   (plain_method, plain_layout) = arrange(shape, seed, effort)
   (method, layout) = adjust.keep_bans(shape, request.bans, plain_method, plain_layout, seed, effort)
   if not audit.is_fair(shape, layout) { panic("the panels that were built aren't fair") }
-  tally = Tally.of(shape, layout)
-  balance = audit.judge(shape, layout, tally)
-  found = groups.find(shape.item_count, layout)
-  Numbered { layout, balance, method, groups: found, tally }
+  report(Dealing(shape, request.bans, layout), method)
+}
+
+fn withdraw_position(before: Dealing, method: Method, gone: Size) -> Numbered fails Problem {
+  report(
+    before.without(gone),
+    if method is :after_withdrawal(_) { method } else { :after_withdrawal(method) },
+  )
+}
+
+// Works out all that's said of a design from its panels alone.
+fn report(take dealing: Dealing, take method: Method) -> Numbered {
+  tally = Tally.of(dealing.shape, dealing.layout)
+  balance = audit.judge(dealing.shape, dealing.layout, tally)
+  found = groups.find(dealing.shape.item_count, dealing.layout)
+  Numbered { dealing, balance, method, groups: found, tally }
 }
 
 fn arrange(shape: Shape, seed: Int, effort: u32) -> (Method, Layout) {

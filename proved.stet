@@ -22,4 +22,5 @@ fn use_design<T: Key + Copy + Owned>(items: [T], size: Int, count: Int) fails Pr
   _ = design.pair_count(items[0], items[1])
   _ = design.pairs()
   _ = design.unconnected()
+  _ = design.withdraw(items[0])
 }

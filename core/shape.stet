@@ -23,6 +23,7 @@ pub type Problem =
   | restricted_item(Size)     // This item is allowed in fewer panels than its least share.
   | under_shares(List<Size>)  // These items together can't get their least shares.
   | over_shares(List<Size>)   // These items together must get more than their greatest shares.
+  | unknown_item              // The item to withdraw isn't in the design.
 
 Problem is Shown {
   fn text(self) -> Text {
@@ -43,6 +44,7 @@ Problem is Shown {
       :over_shares(positions) =>
         "the items at positions {in_words(positions)} together must get more than their "
           + "greatest shares"
+      :unknown_item => "the item isn't in the design"
     }
   }
 }

@@ -21,11 +21,12 @@ pub type Method =
   | triple_system
   | affine_plane
   | projective_plane
-  | complement(Method)  // Each panel holds the items that one of that design's leaves out.
-  | cut_down(Method)    // That exact design, with some panels left out.
-  | added_to(Method)    // That exact design, and some more panels.
-  | search              // Built with no exact design.
-  | adjusted(Method)    // That design, with some items moved to keep the conflicts.
+  | complement(Method)        // Each panel holds the items that one of that design's leaves out.
+  | cut_down(Method)          // That exact design, with some panels left out.
+  | added_to(Method)          // That exact design, and some more panels.
+  | search                    // Built with no exact design.
+  | adjusted(Method)          // That design, with some items moved to keep the conflicts.
+  | after_withdrawal(Method)  // That design, with one or more items withdrawn.
 
 Method is Shown {
   fn text(self) -> Text {
@@ -39,6 +40,7 @@ Method is Shown {
       :added_to(original) => "{original.text()}, added to"
       :search => "a search"
       :adjusted(original) => "{original.text()}, adjusted for conflicts"
+      :after_withdrawal(original) => "{original.text()}, after a withdrawal"
     }
   }
 }

@@ -1,6 +1,7 @@
 // When an item is withdrawn, each later one moves down a position. `gone` is the position that the
 // withdrawn item had.
 import ../core/bans { Ban, Bans }
+import ../core/shape { Problem }
 
 // The new positions of the items that remain, in the same order.
 pub fn remaining(items: [Size], gone: Size) -> List<Size> {
@@ -14,6 +15,20 @@ pub fn remaining_bans(bans: Bans, panel_count: Size, gone: Size) -> Bans {
   }
 
   Bans(listed)
+}
+
+// A caller who's refused never gets the remaining items, and can only look them up among the old.
+pub fn with_old_positions(problem: Problem, gone: Size) -> Problem {
+  match problem {
+    :restricted_item(item) => :restricted_item(old_position(item, gone))
+    :under_shares(items) => :under_shares(items.map(item => old_position(item, gone)))
+    :over_shares(items) => :over_shares(items.map(item => old_position(item, gone)))
+    else => problem
+  }
+}
+
+fn old_position(item: Size, gone: Size) -> Size {
+  if item >= gone { item + 1 } else { item }
 }
 
 fn new_position(item: Size, gone: Size) -> Size {
