@@ -1,9 +1,20 @@
 // Withdrawing an item, as a caller sees it.
-import panels { Design, Problem, deal }
-import ../core/plain
+import panels { Conflict, Design, Pair, Problem, deal }
+import random
+import ../core/bans { Ban }
+import ../core/plain { Small }
+import ../core/shape { Shape }
 
-fn dealt(item_count: Size, panel_size: Int, panel_count: Int) -> Design<Size> {
-  deal(List.filled_by(item_count, at => Size(at)), panel_size, panel_count)
+fn dealt(
+  item_count: Size,
+  panel_size: Int,
+  panel_count: Int,
+  listed: [Ban] = [],
+  seed: Int = 0,
+  effort: u32 = 100,
+) -> Design<Size> {
+  conflicts = listed.map(ban => Conflict { panel: ban.panel, item: ban.item })
+  deal(List.filled_by(item_count, at => Size(at)), panel_size, panel_count, seed, effort, conflicts)
 }
 
 // Each panel that held the item, with the item that's now in its seat. No other seat has changed.
@@ -99,4 +110,117 @@ test "the earliest item is the first that was given, whatever its value" {
   expect design.items == names[1..6]
   expect design.panels
     == dealt(7, 3, 7).withdraw(0).withdraw(6).panels.map(panel => panel.map(at => names[at]))
+}
+
+test "a stand-in has no conflict with its panel, in a later withdrawal too" {
+  // Without these, the first panel gets item 2 and the third gets item 1.
+  design = dealt(7, 3, 7, [Ban { panel: 0, item: 2 }, Ban { panel: 2, item: 1 }])
+  expect design.panels == dealt(7, 3, 7).panels
+  expect design.withdraw(0).panels[0] == [3, 1, 5]
+  expect not design.withdraw(0).withdraw(6).panels[2].has(1)
+}
+
+test "a refusal names an item by its position in the design that it's still in" {
+  // Item 3 may have one seat, which is its share among four items but not among three.
+  design = dealt(4, 2, 3, [Ban { panel: 0, item: 3 }, Ban { panel: 1, item: 3 }])
+  expect design.withdraw(each(0, 1, 2)) fails :restricted_item(3)
+  expect design.withdraw(3).balance == :perfect(1)
+}
+
+test "withdrawals follow the plain rule wherever it's fair, until none can be made" (
+  small: Small,
+  seed: Int,
+) {
+  expect_true_withdrawals(small.shape(), seed)
+}
+
+// These are the likeliest to have unfair stand-ins, or to become perfectly balanced.
+test "so do withdrawals from each design of a few items" {
+  items = each(2..=8)
+  for size in 2..=items {
+    for count in 1..=21 { expect_true_withdrawals(Shape(items, size, count), count) }
+  }
+}
+
+fn expect_true_withdrawals(whole: Shape, seed: Int) {
+  (v, k, b) = (whole.item_count, whole.panel_size, whole.panel_count)
+  var rng = random.new(seed)
+  for listed in [List<Ban>(), plain.draw_bans(whole, edit rng), plain.draw_bans(whole, edit rng)] {
+    first = dealt(v, k, b, listed, seed, 0) catch _ { continue }
+    var design = first
+    while design.items.size > k {
+      gone = design.items[rng.below(design.items.size)]
+      design = checked_withdrawal(design, gone, listed) else break
+      expect design.method == :after_withdrawal(first.method)
+      expect design.withdraw(gone) fails :unknown_item
+    }
+
+    if design.items.size == k { expect design.withdraw(design.items[0]) fails :too_few_items }
+  }
+}
+
+// None if it's refused. The plain answers know the items by their positions among those that
+// remain.
+fn checked_withdrawal(before: Design<Size>, gone: Size, listed: [Ban]) -> Design<Size>? {
+  items = before.items.filter(item => item != gone)
+  shape = Shape(items.size, before.panels[0].size, before.panels.size)
+  bans = listed.filter_map(ban => items.find(ban.item).map(item => Ban { ..ban, item }))
+  after = before.withdraw(gone) catch problem {
+    expect not plain.can_be_kept(shape, bans)
+    match problem {
+      :restricted_panel(panel) =>
+        expect items.size - bans.count(ban => ban.panel == panel) < shape.panel_size
+      :restricted_item(at) => expect shape.panel_count
+          - listed.count(ban => ban.item == before.items[at])
+        < shape.least_share()
+      :under_shares(named) => expect plain.is_true_of_shares(
+        :under_shares(positions_in(items, named.map(at => before.items[at]))),
+        shape,
+        bans,
+      )
+      :over_shares(named) => expect plain.is_true_of_shares(
+        :over_shares(positions_in(items, named.map(at => before.items[at]))),
+        shape,
+        bans,
+      )
+      else => fail problem
+    }
+
+    return none
+  }
+
+  layout = after.panels.map(panel => positions_in(items, panel))
+  expect after.items == items and plain.is_fair(shape, layout) and plain.keeps(listed, after.panels)
+  by_rule = plain.with_stand_ins(items, before.panels, gone, listed)
+    else panic("a panel allows no stand-in")
+  if plain.is_fair(shape, by_rule.map(panel => positions_in(items, panel))) {
+    expect after.panels == by_rule
+  }
+
+  expect after.groups.map(group => positions_in(items, group)) == plain.groups(items.size, layout)
+  var pairs = List<Pair<Size>>()
+  for at, first in items {
+    expect after.pair_count(first, gone) is none
+    for second in items[at + 1..] {
+      count = plain.shared(after.panels, first, second)
+      expect after.pair_count(first, second) == count
+      if count > 0 { pairs.push(Pair { first, second, count }) }
+    }
+  }
+
+  expect after.pairs() == pairs
+
+  counts = Set.of(plain.pair_counts(shape, layout)).keys()
+  obstacle = panels.find_obstacle(shape.item_count, shape.panel_size, shape.panel_count)
+  match after.balance {
+    :perfect(count) => expect counts == [count]
+    :impossible(reason) => expect counts.size > 1 and obstacle == reason
+    :not_found => expect counts.size > 1 and obstacle is none
+  }
+
+  after
+}
+
+fn positions_in(items: [Size], some_items: [Size]) -> List<Size> {
+  some_items.map(item => items.find(item) else panic("item {item} was withdrawn"))
 }
