@@ -33,13 +33,29 @@ fn dealt_around(
   design
 }
 
+fn withdrawn(design: Design<Int>, item: Int) -> Design<Int> {
+  start = Clock.monotonic()
+  after = design.withdraw(item)
+  took = Clock.monotonic() - start
+  Console.print("  item {item} withdrew, changing {changed_panels(design, after)} panels: {took}")
+  check(took < 10s, "a withdrawal to take seconds at most")
+  after
+}
+
+fn changed_panels(before: Design<Int>, after: Design<Int>) -> Int {
+  var changed = 0
+  for at, panel in before.panels { changed += Int(panel != after.panels[at]) }
+  changed
+}
+
 fn check(holds: Bool, expectation: Str) {
   if not holds { panic("expected {expectation}") }
 }
 
 // Counts the pairs and follows the chains again, from the panels alone.
 fn check_report(design: Design<Int>) {
-  var counts = Map<(Int, Int), Int>(), neighbors = List.filled(design.items.size, List<Int>())
+  end = design.items[design.items.size - 1] + 1
+  var counts = Map<(Int, Int), Int>(), neighbors = List.filled(end, List<Int>())
   for panel in design.panels {
     for a in panel {
       neighbors[a].extend(panel)
@@ -55,7 +71,7 @@ fn check_report(design: Design<Int>) {
     "the panels' own pair counts",
   )
 
-  var groups = List<List<Int>>(), is_reached = List.filled(design.items.size, false)
+  var groups = List<List<Int>>(), is_reached = List.filled(end, false)
   for start in design.items {
     var group = List<Int>(), waiting: List<Int> = [start]
     while waiting.pop() is some(item) {
@@ -110,6 +126,37 @@ fn check_conflicts() {
   )
 }
 
+fn check_withdrawals() {
+  before = dealt(100_000, 5, 100_000)
+  after = withdrawn(before, 0)
+  check_report(after)
+  check(changed_panels(before, after) == 5, "five panels to change")
+  check(
+    after.pairs().size == 1_000_000 and after.groups.size == 1,
+    "the rest to meet once, in one group",
+  )
+
+  many = dealt(7, 3, 700_000)
+  check(changed_panels(many, withdrawn(many, 0)) == 300_000, "only the item's panels to change")
+
+  // Nearly a million items tie to stand in, and each has a thousand others to be compared with.
+  few = dealt(1_048_576, 1_024, 3)
+  check(changed_panels(few, withdrawn(few, few.panels[0][0])) == 1, "one panel to change")
+
+  // Item 1 may stand in nowhere, so all 50,000 of its new seats have to come from other panels.
+  free = dealt(4, 2, 300_000)
+  barred = dealt_around(
+    4,
+    2,
+    300_000,
+    panel => if free.panels[panel].has(0) and not free.panels[panel].has(1) { [1] } else { [] },
+  )
+  check(
+    changed_panels(barred, withdrawn(barred, 0)) == 200_000,
+    "no more panels to change than must",
+  )
+}
+
 fn main() {
   sparse = dealt(200_000, 5, 200_000)
   check(sparse.pairs().size == 2_000_000, "no pair to meet twice")
@@ -140,4 +187,5 @@ fn main() {
   check(few.pairs().size == 3 * 523_776, "no pair to meet twice")
 
   check_conflicts()
+  check_withdrawals()
 }
