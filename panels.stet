@@ -15,6 +15,7 @@ import ./core/evenness { least_squared_counts, squared_counts }
 import ./core/groups
 import ./core/naming { is_named, naming_keeps_balance, naming_keeps_counts, naming_keeps_groups }
 import ./core/necessity { conditions_are_necessary, meets_conditions }
+import ./core/numbering
 import ./core/rules {
   appearances, are_connected, are_groups, cannot_be_balanced, has_even_appearances, has_no_repeats,
   has_shape, is_balanced, is_design, is_in_any, meetings,
@@ -29,7 +30,6 @@ import ./search/links
 import ./search/swaps
 import ./search/tree
 import ./withdrawal/dealing { Dealing }
-import ./withdrawal/numbering
 
 pub type Problem = shape.Problem
 pub type Obstacle = counting.Obstacle

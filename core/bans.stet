@@ -1,5 +1,6 @@
 // Which items each panel mustn't hold. It keeps no trace of the order that they were given in, or
 // of repeats, so no design can depend on those.
+import ./numbering { remaining }
 import ./rules { is_increasing }
 import ./shape { Shape }
 import ./tally { Layout }
@@ -41,6 +42,11 @@ pub fn Bans.new(listed: [Ban]) -> Bans {
   }
 
   Bans { by_panel }
+}
+
+// The bans of the items that remain when the one at this position is withdrawn.
+pub fn Bans.without(self, gone: Size) -> Bans {
+  Bans { by_panel: @by_panel.map(items => remaining(items, gone)) }
 }
 
 pub fn Bans.count(self) -> i128 {

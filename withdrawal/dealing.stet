@@ -8,7 +8,6 @@ import ../conflicts/shares
 import ../core/bans { Bans }
 import ../core/shape { Problem, Shape }
 import ../core/tally { Layout }
-import ./numbering
 import ./stand_ins
 
 // Finished panels, and the bans that they have to go on keeping.
@@ -24,7 +23,7 @@ pub fn Dealing.new(shape: Shape, take bans: Bans, take layout: Layout) -> Dealin
 // The result, or the problem, has the items' new positions.
 pub fn Dealing.without(self, gone: Size) -> Dealing fails Problem {
   shape = Shape(@shape.item_count - 1, @shape.panel_size, @shape.panel_count)
-  bans = numbering.remaining_bans(@bans, shape.panel_count, gone)
+  bans = @bans.without(gone)
   check_room(shape, bans)
   (layout, seats) = stand_ins.fill(shape, bans, @layout, gone)
 

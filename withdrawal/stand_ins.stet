@@ -1,10 +1,10 @@
 // Gives each of a withdrawn item's seats to a stand-in.
 import ../core/bans { Bans }
+import ../core/numbering { remaining }
 import ../core/shape { Shape }
 import ../core/tally { Layout, Tally }
 import ../search/greedy { meetings_with }
 import ../search/seats { Seat }
-import ./numbering { remaining }
 
 // Returns the new panels and the stand-ins' seats. `before` has the items' old positions, while the
 // shape, the bans and the result are of the items that remain.

@@ -2,7 +2,6 @@ import random
 import ../conflicts/request
 import ../core/plain { Small }
 import ../search/greedy
-import ./numbering
 
 test "a stand-in has the fewest seats, then the fewest meetings, and then is the earliest" {
   // Item 4 goes, so no position changes.
@@ -19,7 +18,7 @@ test "stand-ins are those of the plain rule, whatever the bans" (small: Small, s
   before = greedy.build(whole, edit rng)
   for gone in whole.items() {
     listed = if gone % 2 == 0 { [] } else { plain.draw_bans_kept_by(whole, before, edit rng) }
-    bans = numbering.remaining_bans(Bans(listed), shape.panel_count, gone)
+    bans = Bans(listed).without(gone)
     request.check_room(shape, bans) catch _ { continue }
 
     items = whole.items().filter(item => item != gone)

@@ -1,20 +1,10 @@
 // When an item is withdrawn, each later one moves down a position. `gone` is the position that the
 // withdrawn item had.
-import ../core/bans { Ban, Bans }
-import ../core/shape { Problem }
+import ./shape { Problem }
 
 // The new positions of the items that remain, in the same order.
 pub fn remaining(items: [Size], gone: Size) -> List<Size> {
   items.filter(item => item != gone).map(item => new_position(item, gone))
-}
-
-pub fn remaining_bans(bans: Bans, panel_count: Size, gone: Size) -> Bans {
-  var listed = List<Ban>()
-  for panel in 0..panel_count {
-    for item in remaining(bans.of_panel(panel), gone) { listed.push(Ban { panel, item }) }
-  }
-
-  Bans(listed)
 }
 
 // A caller who's refused never gets the remaining items, and can only look them up among the old.
