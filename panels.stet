@@ -4,10 +4,14 @@ pub module
 
 import random
 import ./conflicts/adjust
-import ./conflicts/carrying { are_bans_of, naming_keeps_bans, naming_keeps_reason }
-import ./conflicts/reasons { has_room, is_reason }
+import ./conflicts/carrying {
+  are_bans_of, naming_keeps_bans, naming_keeps_fairness, naming_keeps_reason,
+}
+import ./conflicts/reasons { is_refusal }
 import ./conflicts/request { Request, check_room }
-import ./conflicts/terms { cannot_be_kept, is_first_reason, is_known, keeps_conflicts }
+import ./conflicts/terms {
+  cannot_be_kept, is_fair, is_first_reason, is_known, is_same_problem, keeps_conflicts,
+}
 import ./core/audit
 import ./core/chains
 import ./core/counting { is_true_of }
@@ -47,6 +51,9 @@ pub type Design<T: Key + Copy + Owned> {
   positions: Map<T, Size>,
   tally: Tally,
   dealing: Dealing,
+
+  // The conflicts that it was dealt with. The code only needs them as the dealing's bans.
+  conflicts: ProofOnly<List<Conflict<T>>>,
 }
   // The private fields and the groups always agree with the items and the panels.
   claim every at, item in @items { @positions.get(item) == at }
@@ -59,6 +66,8 @@ pub type Design<T: Key + Copy + Owned> {
   }
   claim @groups.size >= 1 and are_groups(@panels, @groups)
   claim every item: T { is_in_any(@groups, item) == @items.has(item) }
+  claim @items.size == @dealing.shape.item_count and is_named(@dealing.layout, @items, @panels)
+  claim are_bans_of(@dealing.bans, @items, @conflicts)
 
 // Two items, in the order that they were given, and the number of panels that they share.
 pub data Pair<T: Owned> { first: T, second: T, count: Int }
@@ -93,6 +102,7 @@ pub fn deal<T: Key + Copy + Owned>(
     is_sound and every conflict in conflicts { is_known(conflict, items, panel_count) }
   }
 
+  claim never fails :unknown_item
   claim if fails :panel_too_small { panel_size < 2 }
   claim if fails :too_few_items { items.size < panel_size }
   claim if fails :no_panels { panel_count < 1 }
@@ -116,7 +126,9 @@ pub fn deal<T: Key + Copy + Owned>(
     }
   }
 
-  claim if succeeds { keeps_conflicts(conflicts, result.panels) }
+  claim if succeeds {
+    keeps_conflicts(conflicts, result.panels) and result.conflicts == conflicts
+  }
 
   claim if succeeds {
     result.items == items and is_design(items, panel_size, panel_count, result.panels)
@@ -209,7 +221,17 @@ pub fn deal<T: Key + Copy + Owned>(
     naming_keeps_balance(layout, items, panels, count)
   }
 
-  Design { items, panels, balance, method, groups: connected, positions, tally, dealing }
+  Design {
+    items,
+    panels,
+    balance,
+    method,
+    groups: connected,
+    positions,
+    tally,
+    dealing,
+    conflicts: proof_only(conflicts),
+  }
 }
 
 // Returns the design without this item. Each panel that held it gets a stand-in in the same seat:
@@ -217,18 +239,123 @@ pub fn deal<T: Key + Copy + Owned>(
 // then the earliest. Conflicts are still kept, and appearances still differ by at most one. Other
 // seats change only if no choice of stand-ins would do that.
 pub fn Design.withdraw(self, item: T) -> Design<T> fails Problem {
+  spec rest = @items.filter(other => other != item)
+  spec panel_size = @panels[0].size
+  spec panel_count = @panels.size
+
+  claim (fails :unknown_item) == not @items.has(item)
+  claim (fails :too_few_items) == (@items.has(item) and rest.size < panel_size)
+
+  // Otherwise it's refused only if no fair dealing keeps the conflicts, and for a reason that's
+  // true.
+  claim if fails problem {
+    (problem is :unknown_item | :too_few_items)
+      or (not @conflicts.is_empty()
+        and cannot_be_kept(rest, panel_size, panel_count, @conflicts)
+        and any reason: Problem {
+          is_first_reason(reason, rest, panel_size, panel_count, @conflicts)
+            and is_same_problem(reason, rest, problem, @items)
+        })
+  }
+
+  // With the type's claims, this keeps the item out of the pairs and the groups too.
+  claim if succeeds {
+    result.items == rest and is_fair(rest, panel_size, panel_count, result.panels)
+  }
+
+  claim if succeeds {
+    not is_in_any(result.panels, item) and not is_in_any(result.groups, item)
+  }
+
+  claim if succeeds {
+    result.conflicts == @conflicts and keeps_conflicts(@conflicts, result.panels)
+  }
+
+  claim if succeeds {
+    every count: Int {
+      (result.balance == :perfect(count)) == is_balanced(rest, result.panels, count)
+    }
+  }
+
+  claim if succeeds and result.balance is :impossible(obstacle) {
+    cannot_be_balanced(rest, panel_size, panel_count)
+      and is_true_of(obstacle, rest.size, panel_size, panel_count)
+  }
+
+  claim if succeeds and result.balance is :not_found {
+    meets_conditions(rest.size, panel_size, panel_count)
+  }
+
+  claim never panics except [Tally.add, greedy.meetings_with]
+  claim terminates
+
   gone = @positions.get(item) else fail :unknown_item
+  items = @items.filter(other => other != item)
+  spec bans = @dealing.bans.without(gone)
+  prove panel_size == @dealing.shape.panel_size and panel_count == @dealing.shape.panel_count
+  proof numbering.one_is_left_out(@items, gone, items)
+  prove are_bans_of(bans, items, @conflicts)
   Numbered { dealing, balance, method, groups: found, tally } = withdraw_position(
     @dealing, @method, gone,
   ) catch problem {
-    fail numbering.with_old_positions(problem, gone)
+    prove problem is :too_few_items
+        or (is_first_reason(problem, items, panel_size, panel_count, @conflicts)
+          and cannot_be_kept(items, panel_size, panel_count, @conflicts)) by {
+      if problem is not :too_few_items {
+        naming_keeps_reason(
+          problem,
+          Shape { ..@dealing.shape, item_count: items.size },
+          bans,
+          items,
+          @conflicts,
+        )
+      }
+    }
+
+    refusal = numbering.with_old_positions(problem, gone)
+    prove problem is :too_few_items or is_same_problem(problem, items, refusal, @items)
+    fail refusal
   }
 
-  items = @items.filter(other => other != item)
+  layout = dealing.layout
+  prove every group in found {
+    every at in group { is_in_any(found, at) and at < items.size }
+  }
+
+  prove every panel in layout {
+    every at in panel { at < items.size }
+  }
+
   positions = positions_of(items)
   connected = named(found, items)
-  panels = named(dealing.layout, items)
-  Design { items, panels, balance, method, groups: connected, positions, tally, dealing }
+  panels = named(layout, items)
+  proof naming_keeps_groups(layout, found, items, panels, connected)
+  prove is_in_any(connected, items[0])
+  prove dealing.shape.panel_size == panel_size and dealing.shape.panel_count == panel_count
+  proof naming_keeps_fairness(dealing.shape, layout, items, panels)
+  prove if balance is :impossible(_) { cannot_be_balanced(items, panel_size, panel_count) } by {
+    conditions_are_necessary(items, panel_size, panel_count)
+  }
+
+  proof naming_keeps_bans(bans, layout, items, @conflicts, panels)
+  proof naming_keeps_counts(layout, items, panels)
+  prove every count: Int {
+    (balance == :perfect(count)) == is_balanced(items, panels, count)
+  } by {
+    naming_keeps_balance(layout, items, panels, count)
+  }
+
+  Design {
+    items,
+    panels,
+    balance,
+    method,
+    groups: connected,
+    positions,
+    tally,
+    dealing,
+    conflicts: @conflicts,
+  }
 }
 
 // How many panels two items share. It's none unless they're two different items of this design.
@@ -357,6 +484,12 @@ type Numbered {
   groups: List<List<Size>>,
   tally: Tally,
 }
+  claim @tally.counts(@dealing.layout)
+  claim audit.is_balance_of(@balance, @dealing.shape, @dealing.layout)
+  claim are_groups(@dealing.layout, @groups)
+  claim every item: Size {
+    is_in_any(@groups, item) == (item < @dealing.shape.item_count)
+  }
 
 // Any call with a `proved require` belongs here and not in generic code, where each importer would
 // have to prove it again for its own type of item.
@@ -365,25 +498,11 @@ fn deal_positions(take request: Request, seed: Int, effort: u32) -> Numbered fai
   spec bans = (old request).bans
 
   claim if succeeds {
-    has_shape(asked, result.dealing.layout)
-      and has_even_appearances(asked.item_count, result.dealing.layout)
+    result.dealing.shape == asked and identical(result.dealing.bans, bans)
   }
 
-  claim if succeeds { result.tally.counts(result.dealing.layout) }
-  claim if succeeds {
-    audit.is_balance_of(result.balance, asked, result.dealing.layout)
-  }
-
-  claim if succeeds { are_groups(result.dealing.layout, result.groups) }
-  claim if succeeds {
-    every item: Size { is_in_any(result.groups, item) == (item < asked.item_count) }
-  }
-
-  claim if succeeds { bans.hold_in(result.dealing.layout) }
   claim if fails problem {
-    is_reason(problem, asked, bans)
-      and ((problem is :restricted_panel(_) | :restricted_item(_)) or has_room(asked, bans))
-      and any panel: Size, item: Size { bans.forbids(panel, item) }
+    is_refusal(problem, asked, bans) and any panel: Size, item: Size { bans.forbids(panel, item) }
   }
 
   // The last check always passes, so no request reaches its panic.
@@ -398,6 +517,8 @@ fn deal_positions(take request: Request, seed: Int, effort: u32) -> Numbered fai
 }
 
 fn withdraw_position(before: Dealing, method: Method, gone: Size) -> Numbered fails Problem {
+  require gone < before.shape.item_count
+
   report(
     before.without(gone),
     if method is :after_withdrawal(_) { method } else { :after_withdrawal(method) },

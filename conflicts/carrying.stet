@@ -1,7 +1,7 @@
 // Carries what's proved about bans over to the caller's conflicts. None of this is compiled.
 import ../core/bans { Bans }
 import ../core/naming { is_named, naming_keeps_counts }
-import ../core/rules { has_no_repeats, is_design }
+import ../core/rules { has_even_appearances, has_no_repeats, has_shape, is_design }
 import ../core/shape { Problem, Shape }
 import ./reasons { allowed_items, allowed_panels, is_reason, rules_out_fairness, seats_of }
 import ./terms {
@@ -26,6 +26,19 @@ pub proof fn naming_keeps_bans<T: Key + Owned>(
     is_named(layout, items, panels),
     layout.size <= 1 << 32
   claim bans.hold_in(layout) == keeps_conflicts(conflicts, panels)
+}
+
+pub proof fn naming_keeps_fairness<T: Key>(
+  shape: Shape,
+  layout: [List<Size>],
+  items: [T],
+  panels: [List<T>],
+) {
+  require has_no_repeats(items), items.size == shape.item_count, is_named(layout, items, panels)
+  require has_shape(shape, layout), has_even_appearances(shape.item_count, layout)
+  claim is_fair(items, shape.panel_size, shape.panel_count, panels)
+
+  naming_keeps_counts(layout, items, panels)
 }
 
 pub proof fn naming_keeps_reason<T: Key + Owned>(

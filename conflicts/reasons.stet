@@ -67,6 +67,12 @@ pub spec fn is_reason(problem: Problem, shape: Shape, bans: Bans) -> Bool {
   }
 }
 
+// The reason is true, and isn't about shares if a single panel or item has too little room.
+pub spec fn is_refusal(problem: Problem, shape: Shape, bans: Bans) -> Bool {
+  is_reason(problem, shape, bans)
+    and ((problem is :restricted_panel(_) | :restricted_item(_)) or has_room(shape, bans))
+}
+
 pub proof fn rules_out_fairness(
   problem: Problem,
   shape: Shape,

@@ -2,7 +2,7 @@
 import random { Rng }
 import ../core/bans { Bans }
 import ../core/necessity { overlap_of_subset }
-import ../core/rules { appearances, has_shape, is_panel }
+import ../core/rules { appearances, has_no_repeats, has_shape, is_panel }
 import ../core/shape { Shape }
 import ../core/tally { Layout }
 import ../search/seats { Seat, is_seat }
@@ -21,7 +21,21 @@ pub fn Seating.new(shape: Shape, take layout: Layout) -> Seating {
   claim result.shape == shape and result.layout == old layout
   claim never panics
 
-  var turns = List.filled(shape.item_count, 0)
+  turns = count_turns(shape.item_count, layout)
+  Seating { shape, layout, turns }
+}
+
+// Each item's number of seats.
+pub fn count_turns(item_count: Size, layout: Layout) -> List<Int> {
+  proved require every panel in layout {
+    has_no_repeats(panel) and every item in panel { item < item_count }
+  }
+
+  claim result.size == item_count
+    and every item, count in result { count == appearances(layout, item) }
+  claim never panics
+
+  var turns = List.filled(item_count, 0)
   for at, panel in layout {
     for place, item in panel {
       invariant every a, count in turns {
@@ -32,7 +46,7 @@ pub fn Seating.new(shape: Shape, take layout: Layout) -> Seating {
     }
   }
 
-  Seating { shape, layout, turns }
+  turns
 }
 
 pub fn Seating.can_join(self, panel: Size, item: Size, bans: Bans) -> Bool {

@@ -21,6 +21,7 @@ pub fn even_out(edit seating: Seating, bans: Bans, edit rota: Rota) fails Proble
     (problem is :under_shares(_) | :over_shares(_)) and is_reason(problem, seating.shape, bans)
   }
 
+  claim succeeds or any panel: Size, item: Size { bans.forbids(panel, item) }
   claim never panics
   claim terminates
 
@@ -28,6 +29,7 @@ pub fn even_out(edit seating: Seating, bans: Bans, edit rota: Rota) fails Proble
   var over: List<Size>? = none
   if level(edit seating, shape.greatest_share(), bans, :any_relay, edit rota) is some(cut_off) {
     rest = all_but(shape, cut_off)
+    proof only_bans_cut_off(seating, bans, cut_off, shape.greatest_share())
     proof rest_are_over(seating, bans, cut_off, rest)
     over = rest
   }
@@ -36,6 +38,7 @@ pub fn even_out(edit seating: Seating, bans: Bans, edit rota: Rota) fails Proble
 
   // One set is often just the rest of the items, and the smaller says more about what to loosen.
   if level(edit seating, shape.least_share(), bans, :any_relay, edit rota) is some(under) {
+    proof only_bans_cut_off(seating, bans, under, shape.least_share())
     proof cut_off_are_under(seating, bans, under)
     if over is some(items) and items.size < under.size { fail :over_shares(items) }
     fail :under_shares(under)

@@ -102,3 +102,19 @@ pub spec fn is_first_reason<T: Key + Owned>(
       else => false
     }
 }
+
+// The two problems say the same of the same items, though each has its own list of them.
+pub spec fn is_same_problem<T: Key>(a: Problem, a_items: [T], b: Problem, b_items: [T]) -> Bool {
+  match (a, b) {
+    (:restricted_panel(x), :restricted_panel(y)) => x == y
+    (:restricted_item(x), :restricted_item(y)) => is_same_item(x, a_items, y, b_items)
+    (:under_shares(xs), :under_shares(ys)) | (:over_shares(xs), :over_shares(ys)) => xs.size
+        == ys.size
+      and every at, x in xs { is_same_item(x, a_items, ys[at], b_items) }
+    else => false
+  }
+}
+
+spec fn is_same_item<T: Key>(a: Size, a_items: [T], b: Size, b_items: [T]) -> Bool {
+  a < a_items.size and b < b_items.size and a_items[a] == b_items[b]
+}

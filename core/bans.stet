@@ -1,8 +1,8 @@
 // Which items each panel mustn't hold. It keeps no trace of the order that they were given in, or
 // of repeats, so no design can depend on those.
-import ./numbering { remaining }
+import ./numbering { old_position, remaining }
 import ./rules { is_increasing }
-import ./shape { Shape }
+import ./shape { Shape, max_count }
 import ./tally { Layout }
 
 pub data Ban { panel: Size, item: Size }
@@ -46,6 +46,16 @@ pub fn Bans.new(listed: [Ban]) -> Bans {
 
 // The bans of the items that remain when the one at this position is withdrawn.
 pub fn Bans.without(self, gone: Size) -> Bans {
+  claim every panel: Size, item: Size {
+    if item < max_count {
+      result.forbids(panel, item) == @forbids(panel, old_position(item, gone))
+    }
+  }
+
+  claim every panel: Size, item: Size {
+    if result.forbids(panel, item) { @forbids(panel, old_position(item, gone)) }
+  }
+
   Bans { by_panel: @by_panel.map(items => remaining(items, gone)) }
 }
 

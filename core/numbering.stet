@@ -1,9 +1,17 @@
 // When an item is withdrawn, each later one moves down a position. `gone` is the position that the
 // withdrawn item had.
+import ./rules { has_no_repeats, is_increasing }
 import ./shape { Problem }
 
 // The new positions of the items that remain, in the same order.
 pub fn remaining(items: [Size], gone: Size) -> List<Size> {
+  claim every item in result { items.has(old_position(item, gone)) }
+  claim every item in items { item == gone or result.has(new_position(item, gone)) }
+  claim if is_increasing(items) { is_increasing(result) }
+  claim if has_no_repeats(items) {
+    has_no_repeats(result) and result.size == items.size - Int(items.has(gone))
+  }
+
   items.filter(item => item != gone).map(item => new_position(item, gone))
 }
 
@@ -17,10 +25,17 @@ pub fn with_old_positions(problem: Problem, gone: Size) -> Problem {
   }
 }
 
-fn old_position(item: Size, gone: Size) -> Size {
+pub fn old_position(item: Size, gone: Size) -> Size {
   if item >= gone { item + 1 } else { item }
 }
 
 fn new_position(item: Size, gone: Size) -> Size {
   if item > gone { item - 1 } else { item }
+}
+
+pub proof fn one_is_left_out<T: Key>(items: [T], gone: Size, rest: [T]) {
+  require has_no_repeats(items), gone < items.size, items.size <= 1 << 32
+  require rest == items.filter(item => item != items[gone])
+  claim rest.size == items.size - 1 and has_no_repeats(rest) and not rest.has(items[gone])
+  claim every at in 0..rest.size { rest[at] == items[old_position(at, gone)] }
 }

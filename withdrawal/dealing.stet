@@ -1,13 +1,14 @@
 // Withdraws an item from finished panels, and keeps them fair.
 import random
-import ../conflicts/reasons { is_fair_around }
+import ../conflicts/reasons { is_fair_around, is_refusal }
 import ../conflicts/relay { Rota }
 import ../conflicts/request { check_room }
 import ../conflicts/seating { Seating }
 import ../conflicts/shares
 import ../core/bans { Bans }
 import ../core/shape { Problem, Shape }
-import ../core/tally { Layout }
+import ../core/tally { Layout, Tally }
+import ../search/greedy
 import ./stand_ins
 
 // Finished panels, and the bans that they have to go on keeping.
@@ -22,6 +23,29 @@ pub fn Dealing.new(shape: Shape, take bans: Bans, take layout: Layout) -> Dealin
 
 // The result, or the problem, has the items' new positions.
 pub fn Dealing.without(self, gone: Size) -> Dealing fails Problem {
+  proved require gone < @shape.item_count
+  claim (fails :too_few_items) == (@shape.item_count == @shape.panel_size)
+  claim if succeeds {
+    result.shape == Shape { ..@shape, item_count: @shape.item_count - 1 }
+      and identical(result.bans, @bans.without(gone))
+  }
+
+  claim if fails problem {
+    problem is :too_few_items
+      or is_refusal(
+        problem,
+        Shape { ..@shape, item_count: @shape.item_count - 1 },
+        @bans.without(gone),
+      )
+  }
+
+  claim if fails problem {
+    problem is :too_few_items or any panel: Size, item: Size { @bans.forbids(panel, item) }
+  }
+
+  claim never panics except [Tally.add, greedy.meetings_with]
+  claim terminates
+
   shape = Shape(@shape.item_count - 1, @shape.panel_size, @shape.panel_count)
   bans = @bans.without(gone)
   check_room(shape, bans)

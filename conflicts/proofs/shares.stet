@@ -47,6 +47,25 @@ proof fn rest_are_over(seating: Seating, bans: Bans, items: [Size], rest: List<S
   }
 }
 
+// With no bans, an item that's cut off would be in every panel that an item with more seats is in.
+proof fn only_bans_cut_off(seating: Seating, bans: Bans, items: [Size], limit: Int) {
+  require is_cut(items, seating, limit, bans)
+  require not all_have_at_least(seating.shape, seating.layout, limit)
+  require not all_have_at_most(seating.shape, seating.layout, limit)
+  claim any panel: Size, item: Size { bans.forbids(panel, item) }
+
+  layout = seating.layout
+  prove every short: Size, over: Size {
+    if items.has(short)
+        and not items.has(over)
+        and every panel in 0..layout.size { not bans.forbids(panel, short) } {
+      appearances(layout, over) <= appearances(layout, short)
+    }
+  } by {
+    sum_le(layout, panel => Int(panel.has(over)), panel => Int(panel.has(short)))
+  }
+}
+
 proof fn one_tips_the_sum(layout: [List<Size>], items: [Size], share: Int) {
   spec some_have_less = any item in items { appearances(layout, item) < share }
   spec some_have_more = any item in items { appearances(layout, item) > share }
