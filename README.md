@@ -17,7 +17,7 @@ fn main() {
 }
 ```
 
-demo/main.stet also shows an uneven design and an unconnected one.
+demo/main.stet also shows an uneven design, an unconnected one and a withdrawal.
 
 ## Calls
 `deal(items, panel_size, panel_count, seed = 0, effort = 100, conflicts = [])` returns a `Design`. Items
@@ -32,7 +32,8 @@ fresh `seed` for a fresh draw. `effort` is how long to search, as a percentage o
 | `pairs()` | Each pair that shares a panel, with its count |
 | `groups` | The items, split by which of them chains of comparisons connect, with the largest group first |
 | `unconnected()` | The items outside the largest group |
-| `method` | Which exact design made the panels, or `:search` if none did. It's `:cut_down(original)` or `:added_to(original)` if the design had panels left out or added, and `:adjusted(original)` if items were moved for conflicts |
+| `method` | Which exact design made the panels, or `:search` if none did. It's `:cut_down(original)` or `:added_to(original)` if the design had panels left out or added, and `:adjusted(original)` if items were moved for conflicts. After any number of withdrawals, it's `:after_withdrawal(original)` |
+| `withdraw(item)` | A new design without that item, as Withdrawals describes |
 
 `deal` fails with a `Problem` if an item is repeated, the panel size is under 2 or over the number of
 items, the panel count is under 1, or there would be more than 2^32 items or seats. After those
@@ -69,8 +70,8 @@ same arguments give without them.
    broken and appearances differ by at most one, so a few conflicts leave most of an exact design as it
    was. Then it searches for as few groups, and after that as even pair counts, as it can find.
 
-**What the next section promises about how even the pair counts are, and about the number and size of
-the groups, doesn't apply to an adjusted design.** So look at `unconnected()`: two teams that may only
+**What "How panels are made" promises about how even the pair counts are, and about the number and size
+of the groups, doesn't apply to an adjusted design.** So look at `unconnected()`: two teams that may only
 judge each other are two groups. The balance means what it always does, so it's `:not_found`, and not
 `:impossible`, if only your conflicts rule out perfect balance.
 
@@ -88,7 +89,8 @@ is that rounded up. Conflicts, panels and items are all named by their positions
 With a few conflicts for each panel, time and memory don't grow with the items times the panels.
 Reordering usually adds little, and adjusting takes a few times as long as the plain design. The
 exception is an exact design with many more panels than items, which is so quick to build that
-adjusting it, or reordering it when few panels fit each position, took 10 to 35 times as long.
+adjusting it, or reordering it when few panels fit each position, took 10 to 35 times as long. Even
+pair counts win over speed there, so lower `effort` to wait less.
 
 | Items | Panels | Conflicts | Took | Plain |
 |-|-|-|-|-|
@@ -97,6 +99,48 @@ adjusting it, or reordering it when few panels fit each position, took 10 to 35 
 | 100,000 | 100,000 of 5 | Two items are allowed only in the same five panels | 1.3 s | 0.45 s |
 | 999 | 166,167 of 3, a triple system | Two items are allowed only in the same 499 | 0.8 s | 0.06 s |
 | 4,000 | 2,000 of 2 | 4,000,000, which leave one fair dealing | 15 s | 0.002 s |
+
+## Withdrawals
+If an entry drops out after the panels have gone out, `withdraw` returns a new design without it. The
+old design stays as it was, the remaining items keep their order, and you can withdraw another.
+
+```stet
+import contest/panels
+
+fn main() {
+  entries: List<Text> = ["bagel", "brioche", "challah", "focaccia", "pretzel", "rye", "scone"]
+  before = panels.deal(entries, panel_size: 3, panel_count: 7)
+  after = before.withdraw("bagel")
+  for at, panel in after.panels {
+    if panel != before.panels[at] { Console.print("judge {at + 1} now has {panel.join(", ")}") }
+  }
+
+  Console.print("{after.method}")  // a triple system, after a withdrawal
+}
+```
+
+Each panel that held the item gets a stand-in in the same seat, and the other seats stay as they are.
+Those panels are taken in order, counting the stand-ins already seated. Of the remaining items that
+aren't in the panel and have no conflict with it, the stand-in is the one with the fewest appearances.
+A tie goes to the one whose pair counts with the panel's other items have the smallest sum, and then
+to the earliest.
+
+Appearances still differ by at most one. Where those stand-ins would break that, others are chosen.
+If no choice of stand-ins would do, as when an item that needs another seat is already in every panel
+that has one free, other seats change too. That's rare without conflicts, but **compare the panels, as
+above, to see which judges to tell.**
+
+The balance, the pair counts and the groups are worked out afresh, for the remaining items. **What the
+next section promises about how even the pair counts are, and about the number and size of the groups,
+doesn't apply after a withdrawal.** So look at `unconnected()` again.
+
+`withdraw` fails with `:unknown_item` if the item isn't in the design, or else with `:too_few_items` if
+too few would remain to fill a panel. Otherwise it fails only if no fair dealing of the remaining items
+keeps the conflicts, with one of the refusals in the table above. That names items by their positions
+in the `items` of the design that you tried to withdraw from.
+
+Time grows with the number of meetings. A withdrawal took 0.1 s from 100,000 items in 100,000 panels of
+5, 3.5 s from the plane of 10,303, and 7 s from a million items in 2,000,000 panels of 5.
 
 ## How panels are made
 If the counting conditions are met, it looks for an exact design, and repeats it as needed:
@@ -162,6 +206,12 @@ refused only if no fair dealing at all keeps them, so that can't depend on the s
 refusal is the first in its table that applies, and names the earliest conflict, panel or item. No
 call runs forever.
 
+The list above is also proved of every design that `withdraw` returns, for the remaining items and the
+conflicts that were first given. Its items are the old ones in order, less the withdrawn one, which is
+in no panel, pair or group. `withdraw` always ends, refuses just what's listed under Withdrawals, and
+gives a reason that's true. Which stand-ins it picks, and that it leaves the other seats alone, is only
+tested.
+
 **Where the proofs stop**
 - **Types of item.** Stet proves generic code one type at a time. The proofs cover Int, Text, and one
   record, tuple, variant and list, which proved.stet names. Other types run the same code, unproved.
@@ -169,7 +219,8 @@ call runs forever.
   So is `deal`, except in nine functions that its claim lists, where no kind of panic is ruled out.
   Eight, including the search's main loop, add up pair counts and scores. Scoring is tested for
   overflow at the largest counts allowed. The other looks for a finite field, and is tested for every
-  order that a plane, or part of one, can have within the limits.
+  order that a plane, or part of one, can have within the limits. `withdraw` is proved never to
+  panic except in two of the eight.
 - **Time and memory.** Nothing proves how soon a call ends, or that it has enough memory.
 - **Libraries.** The proofs rely on the claims of Stet's std, graph and random.
 
@@ -182,6 +233,8 @@ are as few and the first as large as possible, the order within a group and amon
 size, which obstacle is named when there are several, what the seed does, and the words that a
 balance, a method or a problem is printed in. So are, with conflicts: when the plain design is kept,
 reordered or adjusted, how much of it an adjusted design keeps, that their order and repeats don't
-matter, and that a refusal names the same set of items at any seed. The tests compare designs of up to
-300 items with slow, plain versions. test/large.stet deals larger ones, and works out the pairs and
-the groups again for up to 100,000 items. test/importer.sh runs the examples above from a new project.
+matter, and that a refusal names the same set of items at any seed. So is, for a withdrawal, that other
+seats change only if no choice of stand-ins is fair. The tests compare designs of up to 300 items with
+slow, plain versions. test/large.stet deals larger ones and withdraws from them, and works out the pairs
+and the groups again for up to 100,000 items. test/importer.sh runs the examples above from a new
+project.

@@ -1,4 +1,5 @@
-// Deals a baking contest's entries to its judges, for three different numbers of judges.
+// Deals a baking contest's entries to its judges, for three different numbers of judges, and then
+// withdraws one.
 import panels
 
 fn report(entries: [Text], judge_count: Int) {
@@ -15,4 +16,8 @@ fn report(entries: [Text], judge_count: Int) {
 fn main() {
   entries: List<Text> = ["bagel", "brioche", "challah", "focaccia", "pretzel", "rye", "scone"]
   for judge_count in [7, 4, 2] { report(entries, judge_count) }
+
+  design = panels.deal(entries, 3, 7).withdraw("bagel")
+  Console.print("without bagel: {design.method}")
+  for at, panel in design.panels { Console.print("  judge {at + 1}: {panel.join(", ")}") }
 }
