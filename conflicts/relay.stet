@@ -276,6 +276,4 @@ fn Reach.hand_over(
     seating.give(seat, taker)
     taker = giver
   }
-
-  proof surplus_falls(old seating.turns, seating.turns, limit, taker, needy)
 }

@@ -62,10 +62,3 @@ spec fn Reach.is_needy(self, item: Size, seating: Seating, limit: Int) -> Bool {
     and @depths[item] is not none
     and seating.turns[item] < limit
 }
-
-proof fn surplus_falls(before: [Int], after: [Int], limit: Int, giver: Size, taker: Size) {
-  require after.size == before.size, giver < before.size, taker < before.size
-  require before[taker] < limit < before[giver]
-  require every a, count in after { count == before[a] + Int(a == taker) - Int(a == giver) }
-  claim surplus(after, limit) < surplus(before, limit)
-}

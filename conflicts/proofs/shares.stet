@@ -53,17 +53,6 @@ proof fn only_bans_cut_off(seating: Seating, bans: Bans, items: [Size], limit: I
   require not all_have_at_least(seating.shape, seating.layout, limit)
   require not all_have_at_most(seating.shape, seating.layout, limit)
   claim any panel: Size, item: Size { bans.forbids(panel, item) }
-
-  layout = seating.layout
-  prove every short: Size, over: Size {
-    if items.has(short)
-        and not items.has(over)
-        and every panel in 0..layout.size { not bans.forbids(panel, short) } {
-      appearances(layout, over) <= appearances(layout, short)
-    }
-  } by {
-    sum_le(layout, panel => Int(panel.has(over)), panel => Int(panel.has(short)))
-  }
 }
 
 proof fn one_tips_the_sum(layout: [List<Size>], items: [Size], share: Int) {
