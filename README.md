@@ -184,9 +184,7 @@ request that's too large for the machine.
 ## What's proved
 These are proved of every design that `deal` returns, at any size:
 - There are as many panels as you asked for, each is of the right size and repeats no item, and the
-  items' appearances differ by at most one. That's proved of each exact design, whether whole, cut down
-  or added to, and of the greedy build, the swaps, the joining of groups and the build for too few
-  panels. `deal` also checks it on every call, and that check is proved to pass.
+  items' appearances differ by at most one.
 - No panel holds an item that it has a conflict with. The rest of this list holds with conflicts too.
 - `pair_count` is the number of panels that two items really share, and is none for anything but two
   different items of the design.
@@ -201,16 +199,15 @@ These are proved of every design that `deal` returns, at any size:
   obstacle from `find_obstacle`. It's `:not_found` only if the numbers meet the counting conditions.
 
 It's also proved that `deal` and `find_obstacle` refuse just the requests listed above, and that the
-`Problem` which they name is one that the request has. Conflicts that name real panels and items are
-refused only if no fair dealing at all keeps them, so that can't depend on the seed or the effort. The
-refusal is the first in its table that applies, and names the earliest conflict, panel or item. No
-call runs forever.
+`Problem` which they name is one that the request has. A dealing is *fair* if it meets the first rule in
+this list. Conflicts that name real panels and items are refused only if no fair dealing at all keeps
+them, so that can't depend on the seed or the effort. The refusal is the first in its table that
+applies, and names the earliest conflict, panel or item. No call runs forever.
 
 The list above is also proved of every design that `withdraw` returns, for the remaining items and the
 conflicts that were first given. Its items are the old ones in order, less the withdrawn one, which is
 in no panel, pair or group. `withdraw` always ends, refuses just what's listed under Withdrawals, and
-gives a reason that's true. Which stand-ins it picks, and that it leaves the other seats alone, is only
-tested.
+gives a reason that's true. Nothing is proved about how many panels a withdrawal changes.
 
 **Where the proofs stop**
 - **Types of item.** Stet proves generic code one type at a time. The proofs cover Int, Text, and one
@@ -227,14 +224,20 @@ tested.
 `stet prove` in a program that imports this package proves some of these again, which takes about 40
 seconds the first time.
 
-**Only tested:** that the exact constructions are perfect and are used when they fit or nearly fit,
-`method`, how even the pair counts are, that no design is less even than the search's, that the groups
-are as few and the first as large as possible, the order within a group and among groups of equal
-size, which obstacle is named when there are several, what the seed does, and the words that a
-balance, a method or a problem is printed in. So are, with conflicts: when the plain design is kept,
-reordered or adjusted, how much of it an adjusted design keeps, that their order and repeats don't
-matter, and that a refusal names the same set of items at any seed. So is, for a withdrawal, that other
-seats change only if no choice of stand-ins is fair. The tests compare designs of up to 300 items with
-slow, plain versions. test/large.stet deals larger ones and withdraws from them, and works out the pairs
-and the groups again for up to 100,000 items. test/importer.sh runs the examples above from a new
-project.
+**Only tested**
+- **Even pair counts.** The exact designs are perfect, and are used when they fit or nearly fit. Pair
+  counts are as even as "How panels are made" says, and no less even than the search alone would give.
+- **Few groups.** The groups are as few, and the first as large, as the numbers allow.
+- **Conflicts.** When the plain design is kept, reordered or adjusted, and how much of it an adjusted
+  design keeps. Their order and repeats don't matter, and a refusal names the same items at any seed.
+- **Withdrawals.** Which stand-ins are picked, and that other seats change only if no choice of
+  stand-ins is fair.
+- **Details.** `method`, what the seed does, the order within a group and among groups of equal size,
+  which obstacle is named when there are several, and the words that anything is printed in.
+
+The first two don't hold for a design that was adjusted for conflicts or has had a withdrawal. Its pair
+counts and groups are proved to be truly reported, but a more even or better connected design may exist.
+
+The tests compare designs of up to 300 items with slow, plain versions. test/large.stet deals larger
+ones and withdraws from them, and works out the pairs and the groups again for up to 100,000 items.
+test/importer.sh runs the examples above from a new project.
