@@ -56,3 +56,70 @@ README.md or NOTES.md allows each of these, but it could hurt a user.
    and 70,760 pairs meet more than once. At effort 0 it took 8 s, and 74,309 do.
 6. **A mistaken panel size can use up the memory.** 20,000 items in one panel of 20,000 took 1.6 GB, so
    100,000 would need about 40 GB, which I didn't run. Such a request is within the limits.
+
+## 2027-01-08, of 6de841d
+The same code again, where the review above didn't look. Two bugs, both in designs that were adjusted
+for conflicts. No panic, and nothing untrue in a label. Items, seeds and times are as above.
+
+### Tried, from an importer's project
+- How often each item gets the extra appearance, over 300 or 1,000 seeds, in about 40 contests.
+- How many of an exact design's panels are left after one judge's conflicts, in about 25 shapes.
+- Fifteen types of item, such as odd text, optionals, i128, Box, Frozen and a recursive variant. Each
+  was dealt and withdrawn just as its positions are, and that importer's `stet release` passes.
+- 70 designs with up to 4 million conflicts (bids, categories, teams and ranges), which took 13 s at
+  most, and withdrawals from those and from 18 large plain designs, which took 2 s at most.
+- 5,300 withdrawals, against a minimum-cost flow for the fewest other seats that have to change. None
+  changed another seat when no other had to.
+- Triple systems of 75 to 400 items, their complements up to 49, and planes of orders 37 to 81.
+
+### Bug 1: with conflicts, an entry's place in the list decides whether it gets an extra appearance
+**Input.** 100 items in 16 panels of 5. Panels 0 to 8 can't hold items 0 to 49. Deal it with each seed
+from 0 to 999. There are 80 seats, so an item that doesn't get the extra appearance isn't judged at all.
+
+**Right answer.** Items 0 to 49 have the same conflicts, so they should be judged about equally often.
+NOTES.md says that the seed decides which items get the extra appearance, and README.md that a fresh
+seed gives a fresh draw. Without the conflicts, each item is judged at 772 to 832 of the seeds.
+
+**What it did.** Items 0 to 6 were judged at every seed, and each of items 24 to 49 at under 390.
+
+| Item | 0 to 6 | 10 | 15 | 20 | 24 to 49 |
+|-|-|-|-|-|-|
+| Seeds at which it's judged, of 1,000 | 1,000 | 996 | 871 | 550 | 342 to 387 |
+
+Effort 0 gives the same counts. If the conflicts name items 50 to 99 instead, the first of those are
+favored in the same way. So a list in order of name or of arrival favors the same entrants at every
+draw, and no single design shows it.
+
+It also happens when everyone is judged and all teams are alike. Deal 40 items in 24 panels of 8, where
+panel p can't hold item i if i / 10 == p / 6. Each of items 0 to 9 gets a fifth appearance at 920 or
+more of the 1,000 seeds, and each of items 33 to 39 at under 430. An even draw gives 800.
+
+### Bug 2: three conflicts can replace most or all of a small exact design
+**Input.** 19 items in 57 panels of 16, where panel 0 can't hold items 0, 1 and 2.
+
+**Right answer.** Most of the plain design's panels. README.md and NOTES.md both say that a few
+conflicts leave most of an exact design as it was, and make no exception for effort or size.
+
+**What it did.** Only 13 of the 57 panels are left, in any position and with their seats in any order,
+and the design isn't perfect. In the table, panel 0 has the only conflicts.
+
+| Items | Panels | Can't hold | Panels left | At effort 0 | Half or fewer left, seeds 0 to 99 |
+|-|-|-|-|-|-|
+| 19 | 57 of 16 | 0 to 2 | 13 | 53 | 49 of the 92 that were adjusted |
+| 7 | 7 of 4 | 0 to 2 | 0 | 4 | 82 of 82 |
+| 13 | 13 of 4 | 0 to 5 | 1 | 9 | 33 of 41 |
+
+The harm is small, since the new pair counts are more even than at effort 0, and in the last two rows
+they're perfect. The owner may prefer these designs, and correct the sentence.
+
+### For the owner to decide
+README.md or NOTES.md allows each of these. The numbers go on from the review above.
+
+7. **A lower effort can take much longer,** though README.md twice says to lower it to wait less. 10,303
+   items in 10,503 panels of 102 took 2 s at the usual effort and 37 s at effort 0. Nor can a caller
+   tell which to use: 4,161 items in 4,761 panels of 65 took 126 s, against 5 s at effort 0, and both
+   were a plane, added to, with nearly the same pair counts.
+8. **A withdrawal can change more seats than it has to.** Deal 29 items in 40 panels of 5, where panel p
+   may hold only the seven items from p * 29 / 40 on, wrapping round to 0. Withdraw 9: six seats that
+   never held it change, where three would do. Of the 404 withdrawals that had to change other seats,
+   all with conflicts, 82 changed more than the fewest. README.md says that this isn't proved.
