@@ -1,11 +1,7 @@
 # Notes
 
 ## Open questions
-- What should a withdrawal do when the ticket's stand-ins would break rule 2 or rule 9? The ticket waives
-  neither, but its stand-in may have a conflict with the panel, and when the items with the fewest
-  appearances are already in the panel, it may end up two ahead of them. For now both rules win, as the
-  lines on withdrawals below say. So now and then a judge who never held the item gets a changed panel.
-  The other choices are to refuse such a withdrawal, or to waive rule 2 after one.
+None.
 
 ## Rules that must always hold
 1. I get as many panels as I asked for, each of the size I asked for, and no panel repeats an item.
@@ -64,8 +60,9 @@
   counting the stand-ins already seated. Of the remaining items that aren't in the panel and have no
   conflict with it, that's the one with the fewest appearances, then the smallest sum of pair counts with
   the panel's other items, and then the earliest. All other seats stay as they are.
-- Only if those stand-ins would break rule 2 are others chosen, and only if no choice of stand-ins keeps
-  it do any other seats change.
+- Rules 2 and 9 win over that choice of stand-ins, even if a judge who never held the item gets a changed
+  panel, or the withdrawal is refused. Only if those stand-ins would break rule 2 are others chosen, and
+  only if no choice of stand-ins keeps it do any other seats change.
 - After any number of withdrawals, `method` says so once, and names the method from before the first. The
   rules above on how even the pair counts are, and on the number and size of the groups, no longer apply.
 - A withdrawal is refused if the item isn't in the design, or else if too few items would remain to fill
