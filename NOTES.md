@@ -44,8 +44,9 @@ None.
 - The plain design is the one that the same arguments give without conflicts. I get it unchanged if it
   breaks no conflict, or else reordered if any order of its panels breaks none, with the same method.
 - Otherwise it's adjusted, for as few groups and then as even pair counts as the search can find, and
-  `method` says so. A few conflicts leave most of an exact design as it was. The rules above on how even
-  the pair counts are, and on the number and size of the groups, don't apply to an adjusted design.
+  `method` says so. The search may replace any panel, even of an exact design with only a few conflicts.
+  The rules above on how even the pair counts are, and on the number and size of the groups, don't apply
+  to an adjusted design.
 - The design doesn't depend on the order of the conflicts, or on one being repeated.
 - Refusals of the items and the numbers come before those of conflicts, which come in README.md's order.
   The earliest conflict, panel or item at fault is named.

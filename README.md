@@ -67,8 +67,9 @@ same arguments give without them.
 2. Otherwise, if any order of its panels breaks none, you get them in such an order, with the same
    balance and method.
 3. Otherwise it's adjusted, and `method` is `:adjusted(original)`. Items are moved until no conflict is
-   broken and appearances differ by at most one, so a few conflicts leave most of an exact design as it
-   was. Then it searches for as few groups, and after that as even pair counts, as it can find.
+   broken and appearances differ by at most one. Then it searches for as few groups, and after that as
+   even pair counts, as it can find. The search may replace any panel, even of an exact design with only
+   a few conflicts.
 
 **What "How panels are made" promises about how even the pair counts are, and about the number and size
 of the groups, doesn't apply to an adjusted design.** So look at `unconnected()`: two teams that may only
@@ -228,8 +229,8 @@ seconds the first time.
 - **Even pair counts.** The exact designs are perfect, and are used when they fit or nearly fit. Pair
   counts are as even as "How panels are made" says, and no less even than the search alone would give.
 - **Few groups.** The groups are as few, and the first as large, as the numbers allow.
-- **Conflicts.** When the plain design is kept, reordered or adjusted, and how much of it an adjusted
-  design keeps. Their order and repeats don't matter, and a refusal names the same items at any seed.
+- **Conflicts.** When the plain design is kept, reordered or adjusted. Their order and repeats don't
+  matter, and a refusal names the same items at any seed.
 - **Withdrawals.** Which stand-ins are picked, and that other seats change only if no choice of
   stand-ins is fair.
 - **Details.** `method`, what the seed does, the order within a group and among groups of equal size,

@@ -1,4 +1,4 @@
-// Makes a design keep its bans, and changes it no more than it has to.
+// Makes a design keep its bans, by reordering its panels if that's enough, or else by moving items.
 import random { Rng }
 import ../core/bans { Bans }
 import ../core/rules { has_even_appearances, has_shape }

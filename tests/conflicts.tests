@@ -153,6 +153,15 @@ test "so they do at any seed, with no search" (seed: Int) {
   expect dealt(Shape(57, 8, 57), block([0], span(0, 39)), seed, 0).pairs().size >= 1_596 - 112
 }
 
+test "the search may replace any panel, for more even pair counts" {
+  small = dealt(Shape(7, 4, 7), block([0], span(0, 2)))
+  expect small.panels[0].sorted() == span(3, 6) and small.balance == :perfect(2)
+
+  (shape, listed) = (Shape(19, 16, 57), block([0], span(0, 2)))
+  expect plain.squared_counts(shape, dealt(shape, listed).panels)
+    < plain.squared_counts(shape, dealt(shape, listed, effort: 0).panels)
+}
+
 test "conflicts that rule out perfect balance don't make it impossible" {
   design = dealt(Shape(4, 2, 6), block([0, 1, 2], [0]) + block([3, 4, 5], [1]))
   expect design.items.all(item => design.panels.count(panel => panel.has(item)) == 3)
