@@ -1,6 +1,8 @@
 // Who gets an extra appearance, over many seeds.
 import panels { Conflict, deal }
-import ../core/shape { Shape }
+import random { Rng }
+import ../core/plain
+import ../core/shape { Shape, run_of_items }
 
 fn conflicts_where(shape: Shape, is_barred: fn(Int, Int) -> Bool) -> List<Conflict<Size>> {
   var conflicts = List<Conflict<Size>>()
@@ -39,4 +41,47 @@ test "teams that are alike get as many extra appearances" {
     each((Shape(40, 8, 24), 6, 730, 870), (Shape(30, 4, 33), 11, 320, 480))
   conflicts = conflicts_where(shape, (panel, item) => item / 10 == panel / judges)
   expect extras(shape, conflicts, effort: 0).all(count => low <= count <= high)
+}
+
+// The shapes are searched for, cut down, added to and too small to connect their items. Two counts
+// of the same chance differ by 22 at most in the standard deviation, so 110 is five of those.
+test "no order of the items or the judges changes an item's chance" {
+  shape = each(
+    Shape(12, 2, 4),
+    Shape(11, 2, 7),
+    Shape(13, 3, 5),
+    Shape(10, 3, 5),
+    Shape(14, 4, 9),
+    Shape(8, 5, 6),
+    Shape(7, 3, 6),
+    Shape(7, 3, 8),
+    Shape(9, 3, 7),
+    Shape(9, 3, 14),
+  )
+  var rng = random.new(each(0..3))
+  conflicts = hard_conflicts(shape, edit rng)
+  before = extras(shape, conflicts, effort: 0)
+
+  // Item i moves to items[i], and judge j to judges[j].
+  var items = shape.items().reversed(), judges = run_of_items(0, shape.panel_count).reversed()
+  for _ in 0..2 {
+    moved = conflicts.map(each => Conflict { panel: judges[each.panel], item: items[each.item] })
+    after = extras(shape, moved, effort: 0)
+    for item, count in before { expect (after[items[item]] - count).abs() <= 110 }
+
+    rng.shuffle(edit items)
+    rng.shuffle(edit judges)
+  }
+}
+
+// Draws conflicts that can be kept, and for which most plain designs have to be adjusted.
+fn hard_conflicts(shape: Shape, edit rng: Rng) -> List<Conflict<Size>> {
+  loop {
+    listed = plain.draw_bans(shape, edit rng)
+    if not plain.can_be_kept(shape, listed) { continue }
+    conflicts = listed.map(ban => Conflict { panel: ban.panel, item: ban.item })
+    designs = run_of_items(0, 10)
+      .map(seed => deal(shape.items(), shape.panel_size, shape.panel_count, seed, 0, conflicts))
+    if designs.count(design => design.method is :adjusted(_)) > 5 { return conflicts }
+  }
 }
