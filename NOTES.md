@@ -1,7 +1,12 @@
 # Notes
 
 ## Open questions
-None.
+- Should rule 12 cover withdrawals? A tie between stand-ins goes to the earliest item, which so gets the
+  extra appearance. The ticket keeps that choice of stand-ins, so for now rule 12 is about dealing alone.
+- May designs that were added to change, to close the last gap in rule 12? Both parts of one are drawn from
+  the same seed, so how they overlap depends a little on the items' order, and with it whether conflicts
+  need the design adjusted. With 7 items in 9 panels of 3, that moved an item's chance by up to 1 in 100.
+  Drawing the parts apart would change designs without conflicts, which the ticket keeps, so it's left.
 
 ## Rules that must always hold
 1. I get as many panels as I asked for, each of the size I asked for, and no panel repeats an item.
@@ -20,6 +25,8 @@ None.
 10. I'm told that my conflicts can't be kept only when no fair dealing at all keeps them, and the reason
     given is true. So whether I'm refused never depends on the seed or the effort.
 11. A withdrawn item is in no panel, pair or group.
+12. An item's chance of being dealt an extra appearance never depends on the order in which I list the
+    items or the judges. Only the conflicts and the seed decide who gets one.
 
 ## Other rules
 - With one panel more or one fewer than an exact design has, pair counts differ by at most one, at any
@@ -40,7 +47,6 @@ None.
   43 items in 43 panels of 7, are reported as `:not_found`.
 - If the numbers break several counting conditions, the first in README.md's order is named.
 - Two judges may get the same panel, even in a perfect design, and even when that could be avoided.
-- Which items get the extra appearance, when the seats don't divide evenly, is decided by the seed.
 - The plain design is the one that the same arguments give without conflicts. I get it unchanged if it
   breaks no conflict, or else reordered if any order of its panels breaks none, with the same method.
 - Otherwise it's adjusted, for as few groups and then as even pair counts as the search can find, and

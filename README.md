@@ -71,6 +71,10 @@ same arguments give without them.
    even pair counts, as it can find. The search may replace any panel, even of an exact design with only
    a few conflicts.
 
+When the seats don't divide evenly, the conflicts and the seed decide which items get an extra
+appearance. Items are moved under numbers that are drawn by lot, so no place in your list of items or
+among the panels is favored. NOTES.md has one small exception, for an exact design that was added to.
+
 **What "How panels are made" promises about how even the pair counts are, and about the number and size
 of the groups, doesn't apply to an adjusted design.** So look at `unconnected()`: two teams that may only
 judge each other are two groups. The balance means what it always does, so it's `:not_found`, and not
@@ -231,6 +235,8 @@ seconds the first time.
 - **Few groups.** The groups are as few, and the first as large, as the numbers allow.
 - **Conflicts.** When the plain design is kept, reordered or adjusted. Their order and repeats don't
   matter, and a refusal names the same items at any seed.
+- **An even draw.** The order of the items and the judges doesn't change an item's chance of an extra
+  appearance. That's counted over 1,000 seeds, so a very small bias wouldn't show.
 - **Withdrawals.** Which stand-ins are picked, and that other seats change only if no choice of
   stand-ins is fair.
 - **Details.** `method`, what the seed does, the order within a group and among groups of equal size,

@@ -7,8 +7,9 @@ import ../core/tally { Layout }
 import ../exact/catalog { Method }
 import ../search/swaps
 import ./joins
+import ./lots { Lots }
 import ./order
-import ./reasons { has_room, is_fair_around, is_reason }
+import ./reasons { has_room, is_fair_around, is_reason, panels_have_room }
 import ./relay { Rota }
 import ./seating { Seating }
 import ./shares
@@ -35,10 +36,27 @@ pub fn keep_bans(
   reordered = order.reordered(shape, plain, bans, edit rng)
   if bans.are_kept_by(reordered) { return (method, reordered) }
 
-  var seating = Seating(shape, reordered), rota = Rota(shape.panel_count, edit rng)
-  seating.unseat_banned(bans, edit rng)
+  // Moving items decides who gets an extra appearance, so it mustn't see the caller's order.
+  lots = Lots(shape, edit rng)
+  moved = move_items(shape, lots.hide(plain), lots.hide_bans(bans), effort, edit rng)
+
+  // This moves no seat. If the shares aren't even, it names the items in the caller's numbers.
+  var seating = Seating(shape, lots.restore(moved)), rota = Rota(shape.panel_count, edit rng)
   shares.even_out(edit seating, bans, edit rota)
-  (:adjusted(method), improve(shape, seating.layout, bans, effort, edit rng))
+  (:adjusted(method), seating.layout)
+}
+
+// Keeps the bans, with shares that are as near to even as they allow.
+fn move_items(shape: Shape, plain: Layout, bans: Bans, effort: u32, edit rng: Rng) -> Layout {
+  proved require has_shape(shape, plain), bans.are_within(shape)
+  proved require panels_have_room(shape, bans, shape.panel_count)
+  claim has_shape(shape, result) and bans.hold_in(result)
+
+  var seating = Seating(shape, order.reordered(shape, plain, bans, edit rng))
+  var rota = Rota(shape.panel_count, edit rng)
+  seating.unseat_banned(bans)
+  shares.even_out(edit seating, bans, edit rota) catch _ { return seating.layout }
+  improve(shape, seating.layout, bans, effort, edit rng)
 }
 
 // Few groups matter more than even pair counts. Swaps can split a group, and bans can keep it from

@@ -1,7 +1,7 @@
 // Says what each refusal of bans means, and proves that it rules out every fair dealing. None of
 // this is compiled.
 import ../core/bans { Bans }
-import ../core/necessity { appearances_add_up, overlap, overlap_of_subset }
+import ../core/necessity { appearances_add_up, count_left_out, overlap, overlap_of_subset }
 import ../core/rules {
   appearances, has_even_appearances, has_no_repeats, has_shape, is_set_of_items,
 }
@@ -15,6 +15,15 @@ pub spec fn is_fair_around(bans: Bans, shape: Shape, layout: [List<Size>]) -> Bo
 
 pub spec fn allowed_items(shape: Shape, bans: Bans, panel: Int) -> Int {
   shape.items().count(item => not bans.forbids(panel, item))
+}
+
+pub proof fn unbanned_are_allowed(shape: Shape, bans: Bans, panel: Size) {
+  require bans.are_within(shape)
+  claim allowed_items(shape, bans, panel) == shape.item_count - bans.of_panel(panel).size
+
+  all = shape.items()
+  prove every item: Size { item >= all.size or all[item] == item }
+  count_left_out(all, bans.of_panel(panel), item => not bans.forbids(panel, item))
 }
 
 pub spec fn allowed_panels(shape: Shape, bans: Bans, item: Size) -> Int {

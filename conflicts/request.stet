@@ -1,8 +1,7 @@
 // Checks the conflicts of a request once, so that the other modules can rely on them.
 import ../core/bans { Ban, Bans }
-import ../core/necessity { count_left_out }
 import ../core/shape { Problem, Shape }
-import ./reasons { allowed_items, allowed_panels, has_room, is_reason }
+import ./reasons { allowed_panels, has_room, is_reason, unbanned_are_allowed }
 
 pub type Request { pub readonly shape: Shape, pub readonly bans: Bans }
   claim @bans.are_within(@shape)
@@ -51,12 +50,7 @@ pub fn check_room(shape: Shape, bans: Bans) fails Problem {
 
   for panel in 0..shape.panel_count {
     allowed = shape.item_count - bans.of_panel(panel).size
-    prove allowed == allowed_items(shape, bans, panel) by {
-      all = shape.items()
-      prove every item: Size { item >= all.size or all[item] == item }
-      count_left_out(all, bans.of_panel(panel), item => not bans.forbids(panel, item))
-    }
-
+    proof unbanned_are_allowed(shape, bans, panel)
     if allowed < shape.panel_size { fail :restricted_panel(panel) }
   }
 

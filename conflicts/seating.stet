@@ -1,5 +1,4 @@
 // Panels that are being adjusted, along with each item's number of seats.
-import random { Rng }
 import ../core/bans { Bans }
 import ../core/necessity { overlap_of_subset }
 import ../core/rules { appearances, has_no_repeats, has_shape, is_panel }
@@ -75,14 +74,12 @@ pub fn Seating.give(edit self, seat: Seat, item: Size) {
 
 // Gives each banned item's seat to the allowed item that has the fewest. That may leave some items
 // with more or less than their shares.
-pub fn Seating.unseat_banned(edit self, bans: Bans, edit rng: Rng) {
+pub fn Seating.unseat_banned(edit self, bans: Bans) {
   proved require panels_have_room(@shape, bans, @shape.panel_count)
   claim bans.hold_in(@layout) and @shape == old @shape
   claim never panics
 
-  // The seed breaks ties, so that the earliest items don't get all of the extra appearances.
-  var items = @shape.items()
-  rng.shuffle(edit items)
+  items = @shape.items()
   for panel in 0..@shape.panel_count {
     for place in 0..@shape.panel_size {
       invariant @shape == old @shape and bans.hold_in(@layout[..panel])

@@ -9,7 +9,7 @@ test "banned items lose their seats, and no others do" (small: Small, seed: Int)
   before = greedy.build(shape, edit rng)
   listed = plain.draw_bans_kept_by(shape, greedy.build(shape, edit rng), edit rng)
   var seating = Seating(shape, before)
-  seating.unseat_banned(Bans(listed), edit rng)
+  seating.unseat_banned(Bans(listed))
   after = seating.layout
   expect plain.keeps(listed, after) and after.all(panel => Set.of(panel).size == shape.panel_size)
   expect seating.turns == shape.items().map(item => Int(after.count(panel => panel.has(item))))
@@ -18,8 +18,8 @@ test "banned items lose their seats, and no others do" (small: Small, seed: Int)
   }
 }
 
-test "a freed seat goes to the allowed item with the fewest" (seed: Int) {
-  var seating = Seating(Shape(5, 2, 2), [[0, 1], [1, 2]]), rng = random.new(seed)
-  seating.unseat_banned(Bans([Ban { panel: 0, item: 0 }, Ban { panel: 0, item: 3 }]), edit rng)
+test "a freed seat goes to the allowed item with the fewest" {
+  var seating = Seating(Shape(5, 2, 2), [[0, 1], [1, 2]])
+  seating.unseat_banned(Bans([Ban { panel: 0, item: 0 }, Ban { panel: 0, item: 3 }]))
   expect seating.layout == [[4, 1], [1, 2]]
 }

@@ -11,7 +11,7 @@ fn evened(shape: Shape, bans: Bans, seed: Int) -> Layout {
   var rng = random.new(seed)
   var seating = Seating(shape, greedy.build(shape, edit rng))
   var rota = Rota(shape.panel_count, edit rng)
-  seating.unseat_banned(bans, edit rng)
+  seating.unseat_banned(bans)
   even_out(edit seating, bans, edit rota)
   seating.layout
 }

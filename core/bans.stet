@@ -1,7 +1,7 @@
 // Which items each panel mustn't hold. It keeps no trace of the order that they were given in, or
 // of repeats, so no design can depend on those.
 import ./numbering { old_position, remaining }
-import ./rules { is_increasing }
+import ./rules { has_no_repeats, is_increasing }
 import ./shape { Shape, max_count }
 import ./tally { Layout }
 
@@ -57,6 +57,22 @@ pub fn Bans.without(self, gone: Size) -> Bans {
   }
 
   Bans { by_panel: @by_panel.map(items => remaining(items, gone)) }
+}
+
+// The new panel at each position has the bans of the old one that's listed there, and each item
+// gets the number that's listed at its own.
+pub fn Bans.renumbered(self, old_panels: [Size], new_items: [Size]) -> Bans {
+  proved require has_no_repeats(new_items)
+  proved require every panel: Size, item: Size {
+    item < new_items.size or not @forbids(panel, item)
+  }
+
+  claim result.by_panel.size == old_panels.size
+  claim every at, panel in old_panels {
+    is_permutation(result.of_panel(at), @of_panel(panel).map(item => new_items[item]))
+  }
+
+  Bans { by_panel: old_panels.map(panel => @of_panel(panel).map(item => new_items[item]).sorted()) }
 }
 
 pub fn Bans.count(self) -> i128 {
