@@ -1,5 +1,6 @@
 // Times designs in which few of the panels fit each position, so that reordering them is hard.
 import panels { Conflict, Design }
+import random
 
 // Five conflicts for each panel, from the ticket's generator.
 fn five_each(item_count: Size, panel_count: Size) -> List<Conflict<Int>> {
@@ -38,7 +39,37 @@ fn check(holds: Bool, expectation: Str) {
   if not holds { panic("expected {expectation}") }
 }
 
+// Tries each way in which a few conflicts can fall: at random, on the same items for a whole run of
+// judges, and so that some order of the plain design keeps them, however few do.
+fn check_patterns(item_count: Size, panel_size: Int, panel_count: Size, per_panel: Size) {
+  var rng = random.new(0), items = List.filled_by(item_count, item => item)
+  var shuffled = panels.deal(items, panel_size, panel_count, effort: 0).panels
+  rng.shuffle(edit shuffled)
+
+  var scattered = List<Conflict<Int>>(), in_runs = List<Conflict<Int>>()
+  var planted = List<Conflict<Int>>()
+  for panel, held in shuffled {
+    first = panel * 8 / panel_count * per_panel
+    left_out = items.filter(item => not held.has(item))
+    scattered.append(rng.sample(items, per_panel).map(item => Conflict { panel, item }))
+    in_runs.append(items[first..first + per_panel].map(item => Conflict { panel, item }))
+    planted.append(rng.sample(left_out, per_panel).map(item => Conflict { panel, item }))
+  }
+
+  _ = dealt(item_count, panel_size, panel_count, scattered)
+  _ = dealt(item_count, panel_size, panel_count, in_runs)
+  reordered = dealt(item_count, panel_size, panel_count, planted)
+  check(reordered.panels.sorted() == shuffled.sorted(), "the plain design's panels")
+}
+
 fn main() {
+  check_patterns(57, 49, 22_800, 4)
+  check_patterns(57, 49, 22_800, 6)
+  check_patterns(49, 42, 28_000, 5)
+  check_patterns(100, 80, 5_000, 6)
+  check_patterns(60, 30, 20_000, 7)
+  check_patterns(57, 8, 114_000, 5)
+  check_patterns(1_000, 8, 30_000, 8)
   _ = dealt(57, 49, 22_800, five_each(57, 22_800))
   _ = dealt(60, 50, 20_000, five_each(60, 20_000))
 }
