@@ -9,7 +9,11 @@ import ./pool { Fit, Pool }
 
 const run_length = 64
 
-type Order { panel_at: List<Size>, position_of: List<Size> }
+type Order {
+  panel_at: List<Size>,
+  position_of: List<Size>,
+  needs_sieve: Bool = false,  // Once one round has had too many piles, the next would too.
+}
 
 spec fn Order.is_of(self, panel_count: Size) -> Bool {
   is_permutation(@panel_at, range_list(0, panel_count).map(panel => Size(panel)))
@@ -67,14 +71,21 @@ fn Order.mend(edit self, broken: [Size], fit: Fit, edit rng: Rng) {
   rng.shuffle(edit runs)
   var settled = Pool(runs.flat_map(run => copy run))
   var loose = Pool(broken.map(position => @panel_at[position]))
+  if @needs_sieve {
+    settled.sift(fit)
+    loose.sift(fit)
+  }
+
   for start in broken {
     invariant @is_of(fit.layout.size)
-    invariant settled.is_within(fit.layout.size) and loose.is_within(fit.layout.size)
+    invariant settled.is_within(fit.shape) and loose.is_within(fit.shape)
 
     (path, panel) = @find_path(start, fit, edit settled, edit loose) else continue
     vacated = @position_of[panel]
     for position in reverse path { @swap(position, vacated) }
   }
+
+  @needs_sieve = settled.has_sieve() or loose.has_sieve()
 }
 
 // Finds positions of which each can take the next one's panel, and a loose panel for the last.
@@ -87,8 +98,11 @@ fn Order.find_path(
 ) -> (List<Size>, Size)? {
   spec count = fit.layout.size
 
-  proved require @is_of(count), start < count, settled.is_within(count), loose.is_within(count)
-  claim settled.is_within(count) and loose.is_within(count)
+  proved require @is_of(count),
+    start < count,
+    settled.is_within(fit.shape),
+    loose.is_within(fit.shape)
+  claim settled.is_within(fit.shape) and loose.is_within(fit.shape)
   claim if result is some((positions, panel)) { are_below(positions, count) and panel < count }
   claim never panics
   claim terminates

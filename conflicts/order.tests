@@ -29,3 +29,17 @@ test "nor with any bans at all on four separate panels" {
     expect_best_order(Shape(8, 2, 4), layout, listed, edit rng)
   }
 }
+
+test "nor when so few panels fit each position that they're sifted" {
+  shape = Shape(21, 16, 3_000)
+  var rng = random.new(0)
+  layout = greedy.build(shape, edit rng)
+  var listed = List<Ban>()
+  for panel, items in layout.reversed() {
+    left_out = shape.items_except(items)
+    listed.append(rng.sample(left_out, 4).map(item => Ban { panel, item }))
+  }
+
+  after = reordered(shape, layout, Bans(listed), edit rng)
+  expect after.sorted() == layout.sorted() and plain.keeps(listed, after)
+}

@@ -5,14 +5,26 @@ import ../core/shape { run_of_items }
 import ../search/greedy
 
 test "a pool hands out each panel once, whenever one fits" (small: Small, seed: Int) {
-  shape = small.shape()
+  expect_fitting_panels(small.shape(), seed, sift_at: none)
+}
+
+test "so it does once they've moved to a sieve" (small: Small, seed: Int) {
+  expect_fitting_panels(small.shape(), seed, sift_at: seed.floor_mod(small.count))
+}
+
+test "and when they fill several of its blocks" {
+  expect_fitting_panels(Shape(9, each(3, 6), each(63, 64, 65, 128, 200)), each(0..4), each(0, 20))
+}
+
+fn expect_fitting_panels(shape: Shape, seed: Int, sift_at: Int?) {
   var rng = random.new(seed), left = run_of_items(0, shape.panel_count)
   layout = greedy.build(shape, edit rng)
   listed = plain.draw_bans(shape, edit rng)
   bans = Bans(listed)
   fit = Fit(shape, layout, bans)
   var pool = Pool(left)
-  for _ in 0..2 * shape.panel_count {
+  for turn in 0..2 * shape.panel_count {
+    if sift_at == turn { pool.sift(fit) }
     position = rng.below(shape.panel_count)
     banned = listed.filter(ban => ban.panel == position)
     fitting = left.filter(panel => not banned.any(ban => layout[panel].has(ban.item)))
