@@ -1,4 +1,5 @@
-// Times designs in which few of the panels fit each position, so that reordering them is hard.
+// Times designs with many more panels than items, and a few conflicts for each that are hard to
+// keep.
 import panels { Conflict, Design }
 import random
 
@@ -21,10 +22,11 @@ fn dealt(
   panel_size: Int,
   panel_count: Int,
   conflicts: [Conflict<Int>],
+  seed: Int = 0,
 ) -> Design<Int> {
   start = Clock.monotonic()
   items = List.filled_by(item_count, item => item)
-  design = panels.deal(items, panel_size, panel_count, effort: 0, conflicts: conflicts)
+  design = panels.deal(items, panel_size, panel_count, seed, 0, conflicts)
   took = Clock.monotonic() - start
   Console.print("{item_count} items, {panel_count} panels of {panel_size}: {took}")
   check(took < 10s, "a few conflicts for each panel to take under ten seconds")
@@ -62,7 +64,19 @@ fn check_patterns(item_count: Size, panel_size: Int, panel_count: Size, per_pane
   check(reordered.panels.sorted() == shuffled.sorted(), "the plain design's panels")
 }
 
+// Four of nine items are allowed in just enough panels, so that most of their seats have to be
+// relayed by way of each other.
+fn check_confined(panel_count: Size) {
+  var conflicts = List<Conflict<Int>>()
+  for panel in panel_count * 4 / 9..panel_count {
+    for item in 0..4 { conflicts.push(Conflict { panel, item }) }
+  }
+
+  for seed in 0..4 { _ = dealt(9, 3, panel_count, conflicts, seed) }
+}
+
 fn main() {
+  check_confined(216_000)
   check_patterns(57, 49, 22_800, 4)
   check_patterns(57, 49, 22_800, 6)
   check_patterns(49, 42, 28_000, 5)
