@@ -13,7 +13,7 @@ part proofs/relay
 
 // The order in which panels are looked at. Each search starts where the last one ended, so that it
 // doesn't begin with the panels that have been used up.
-pub type Rota { panels: List<Size>, start: Size }
+pub type Rota { panels: List<Size>, start: Size, rng: Rng, steps_left: Size }
   claim @start < @panels.size <= max_count
   claim every panel: Size { @panels.has(panel) == (panel < @panels.size) }
 
@@ -25,7 +25,19 @@ pub fn Rota.new(panel_count: Count, edit rng: Rng) -> Rota {
 
   var panels = run_of_items(0, panel_count)
   rng.shuffle(edit panels)
-  Rota { panels, start: 0 }
+  Rota { panels, start: 0, rng, steps_left: 4 * panel_count + 1_000_000 }
+}
+
+fn Rota.count_steps(edit self, steps: Size) { @steps_left = max(0, @steps_left - steps) }
+
+// Searches use up the panels that they pass, which can leave those for the first step of a relay
+// all in one stretch, just behind the start. Every search would then take a whole round, so the
+// order is drawn again after a few rounds, once they've taken long enough to matter.
+fn Rota.refresh(edit self) {
+  claim @panel_count() == (old self).panel_count()
+  claim never panics
+
+  if @steps_left == 0 { self = Rota(@panels.size, edit @rng) }
 }
 
 pub fn Rota.end_with(edit self, panel: Size) {
@@ -106,6 +118,7 @@ pub fn move_seat(
   claim never panics
   claim terminates
 
+  rota.refresh()
   var reach = Reach(seating, limit)
   needy = reach.search(seating, limit, bans, scope, edit rota) else return :cut_off(reach.unreached)
   reach.hand_over(edit seating, needy, proof_only(limit), proof_only(bans))
@@ -164,10 +177,12 @@ fn Reach.search(
       if not offered.add(panel) { continue }
       needy = @offer(seat, seating, limit, bans) else continue
       rota.start = rota.index_after(step + 1)
+      rota.count_steps(step + 1)
       return needy
     }
 
     if @unreached.size == left { return none }
+    rota.count_steps(rota.panels.size)
   }
 }
 

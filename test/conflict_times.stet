@@ -66,17 +66,18 @@ fn check_patterns(item_count: Size, panel_size: Int, panel_count: Size, per_pane
 
 // Four of nine items are allowed in just enough panels, so that most of their seats have to be
 // relayed by way of each other.
-fn check_confined(panel_count: Size) {
+fn check_confined(panel_count: Size, seeds: Size) {
   var conflicts = List<Conflict<Int>>()
   for panel in panel_count * 4 / 9..panel_count {
     for item in 0..4 { conflicts.push(Conflict { panel, item }) }
   }
 
-  for seed in 0..4 { _ = dealt(9, 3, panel_count, conflicts, seed) }
+  for seed in 0..seeds { _ = dealt(9, 3, panel_count, conflicts, seed) }
 }
 
 fn main() {
-  check_confined(216_000)
+  check_confined(216_000, seeds: 4)
+  check_confined(108_000, seeds: 10)
   check_patterns(57, 49, 22_800, 4)
   check_patterns(57, 49, 22_800, 6)
   check_patterns(49, 42, 28_000, 5)
