@@ -1,5 +1,6 @@
 // Contests whose conflicts make it hard to connect every item.
 import panels { Conflict, Design, deal }
+import random
 import ../core/plain
 import ../core/shape { Shape }
 
@@ -30,6 +31,34 @@ test "five categories are connected by one judge from each who may cross" {
       seed,
       (panel, item) => item / items == panel / judges or panel % judges == 0,
     )
+    expect design.unconnected().is_empty()
+  }
+}
+
+// These have just one seat more than it takes to connect every item.
+test "so is any number of categories, whichever of the others those judges may cross to" {
+  (size, judges, categories) = (each(2..=5), each(3, 6), each(2, 4, 9))
+  items = judges * (size - 1)
+  shape = Shape(categories * items, size, categories * judges)
+  reach = each(1, categories)
+  for seed in 0..5 {
+    design = dealt_where(shape, seed, (panel, item) => {
+      steps = (item / items - panel / judges).floor_mod(categories)
+      steps == 0 or (panel % judges == 0 and steps <= reach)
+    })
+
+    expect design.unconnected().is_empty()
+  }
+}
+
+test "conflicts that a connected design keeps leave one group, with no seat to spare" {
+  (size, count, percent) = (each(2..=5), each(6, 12, 24), each(15, 30, 60))
+  shape = Shape(count * (size - 1) + 1, size, count)
+  for seed in 0..5 {
+    hidden = deal(shape.items(), size, count, seed + 5).panels
+    var rng = random.new(seed)
+    design =
+      dealt_where(shape, seed, (panel, item) => hidden[panel].has(item) or rng.below(100) < percent)
     expect design.unconnected().is_empty()
   }
 }
