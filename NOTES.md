@@ -53,6 +53,9 @@
   `method` says so. The search may replace any panel, even of an exact design with only a few conflicts.
   The rules above on how even the pair counts are, and on the number and size of the groups, don't apply
   to an adjusted design.
+- Categories that a few judges may cross come out as one group at the usual effort, given the seats for it.
+  More effort looks harder for fewer groups, unless the conflicts plainly force them. The fewest possible
+  groups aren't promised.
 - The design doesn't depend on the order of the conflicts, or on one being repeated.
 - Refusals of the items and the numbers come before those of conflicts, which come in README.md's order.
   The earliest conflict, panel or item at fault is named.

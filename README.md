@@ -80,6 +80,13 @@ of the groups, doesn't apply to an adjusted design.** So look at `unconnected()`
 judge each other are two groups. The balance means what it always does, so it's `:not_found`, and not
 `:impossible`, if only your conflicts rule out perfect balance.
 
+The search for fewer groups usually connects all that can be, as with categories that a few judges may
+cross, but **it doesn't promise the fewest groups that your conflicts allow.** It's likeliest to miss
+when there's hardly a seat to spare, and judges are allowed very few items or categories form a long
+chain. If items are unconnected, try another `seed` or a higher `effort`, which looks for longer. If
+that doesn't help, add panels or let more judges cross. Where the conflicts plainly force the groups,
+as with categories that no judge crosses, this search stops at once.
+
 Conflicts that can't be kept are refused with the first of these that applies, whatever the seed and
 effort. An item's least share is the seats divided by the items, rounded down, and its greatest share
 is that rounded up. Conflicts, panels and items are all named by their positions, from 0.

@@ -67,8 +67,8 @@ fn improve(shape: Shape, take layout: Layout, bans: Bans, effort: u32, edit rng:
 
   // A panel can merge only as many groups as it has seats.
   fewest = max(1, shape.item_count - (shape.seat_count() - shape.panel_count))
-  before = joins.join_groups(shape, layout, bans, fewest, edit rng)
+  before = joins.join_groups(shape, layout, bans, fewest, effort, edit rng)
   swapped = swaps.improve(shape, before.layout, effort, edit rng, bans)
-  after = joins.join_groups(shape, swapped, bans, before.groups.size, edit rng)
+  after = joins.join_groups(shape, swapped, bans, before.groups.size, effort, edit rng)
   if after.groups.size <= before.groups.size { after.layout } else { before.layout }
 }

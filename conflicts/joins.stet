@@ -1,26 +1,28 @@
 // Joins separate groups without breaking a ban. The swaps of search/links.stet may all be banned,
-// so this gives one seat to an item of another group, and lets relays restore the shares.
-import graph { UnionFind }
+// so this looks for one that isn't, or else gives a seat away and lets relays restore the shares.
 import random { Rng }
 import ../core/bans { Bans }
 import ../core/groups
-import ../core/rules { has_shape, is_in_any }
+import ../core/rules { has_shape }
 import ../core/shape { Shape }
 import ../core/tally { Layout }
-import ../search/seats { Seat, is_seat }
-import ./reasons { is_fair_around, rules_out_fairness }
+import ../search/seats { Seat, can_swap }
+import ./reasons { is_fair_around }
 import ./relay { Rota }
 import ./seating { Seating }
 import ./shares
+import ./spares { Spare }
 
 pub data Joined { layout: Layout, groups: List<List<Size>> }
 
-// Tries to leave no more groups than the goal. A try is kept only if it leaves fewer groups.
+// Tries to leave no more groups than the goal. It goes on from any try that adds no group, since it
+// can take many to bring a spare seat where it's needed. But it only keeps those that led to fewer.
 pub fn join_groups(
   shape: Shape,
   take layout: Layout,
   bans: Bans,
   goal: Int,
+  effort: u32,
   edit rng: Rng,
 ) -> Joined {
   proved require is_fair_around(bans, shape, layout), bans.are_within(shape)
@@ -28,103 +30,82 @@ pub fn join_groups(
   claim never panics
   claim terminates
 
-  var best = Joined.of(shape, layout), failures = 0
-  while best.groups.size > goal and failures < patience(shape) {
-    invariant is_fair_around(bans, shape, best.layout) and best.covers(shape) and failures >= 0
-    decreases (best.groups.size, patience(shape) - failures)
+  tries = patience(shape, bans, effort)
+  var best = Joined.of(shape, layout), latest: Layout? = none, failures = 0
+  while best.groups.size > goal and failures < tries {
+    invariant is_fair_around(bans, shape, best.layout) and failures >= 0
+    invariant if latest is some(reached) { is_fair_around(bans, shape, reached) }
+    decreases (best.groups.size, tries - failures)
 
-    (seat, outsider) = best.draw_link(shape, bans, edit rng) else break
-    var seating = Seating(shape, best.layout), rota = Rota(shape.panel_count, edit rng)
-    seating.give(seat, outsider)
-
-    // Otherwise the first relay would often just give the seat back.
-    rota.end_with(seat.panel)
-    shares.even_out(edit seating, bans, edit rota) catch problem {
-      proof rules_out_fairness(problem, shape, bans, best.layout)
-      panic("a fair dealing keeps the bans")
+    // Every other try takes the surest step, and the rest keep it from going round in circles.
+    is_bold = failures % 2 == 1
+    failures += 1
+    current = latest else best.layout
+    spare = spares.draw(shape, current, bans, may_pass: is_bold, edit rng) else break
+    swapped = if is_bold { none } else { swap_away(shape, current, bans, spare, edit rng) }
+    changed = (swapped else give_away(shape, current, bans, spare, edit rng)) else continue
+    tried = Joined.of(shape, changed)
+    if tried.groups.size < best.groups.size {
+      (best, latest, failures) = (tried, none, 0)
+    } else if tried.groups.size == best.groups.size {
+      latest = tried.layout
     }
-
-    tried = Joined.of(shape, seating.layout)
-    if tried.groups.size < best.groups.size { (best, failures) = (tried, 0) } else { failures += 1 }
   }
 
   best
 }
 
-// How many tries in a row may fail. Each takes a few passes over the seats, so a large design gets
-// fewer.
-fn patience(shape: Shape) -> Int { (1_000_000 / shape.seat_count()).clamp(4, 32) }
-
-spec fn Joined.covers(self, shape: Shape) -> Bool {
-  every item: Size { is_in_any(@groups, item) == (item < shape.item_count) }
+// How many tries in a row may gain nothing. Each takes a few passes over the seats and the bans, so
+// a large design gets fewer.
+fn patience(shape: Shape, bans: Bans, effort: u32) -> Int {
+  cost = shape.seat_count() + bans.count() / 32
+  (1_000_000 / shape.seat_count()).clamp(4, 32) + Int(i128(effort) * 5_000 / cost) + effort / 50
 }
 
 fn Joined.of(shape: Shape, take layout: Layout) -> Joined {
   proved require has_shape(shape, layout)
-  claim result.layout == old layout and result.covers(shape)
+  claim result.layout == old layout
 
   found = groups.find(shape.item_count, layout)
   Joined { layout, groups: found }
 }
 
-// Draws a seat that its group can spare, and an item of another group that may take it.
-fn Joined.draw_link(self, shape: Shape, bans: Bans, edit rng: Rng) -> (Seat, Size)? {
-  proved require has_shape(shape, @layout), @covers(shape), bans.are_within(shape)
-  claim if result is some((seat, item)) {
-    is_seat(@layout, seat)
-      and item < shape.item_count
-      and not bans.forbids(seat.panel, item)
-      and not @layout[seat.panel].has(item)
-  }
-
+// Swaps the seat with a taker's. If the taker is of another group, that always joins the two.
+fn swap_away(shape: Shape, layout: Layout, bans: Bans, spare: Spare, edit rng: Rng) -> Layout? {
+  proved require is_fair_around(bans, shape, layout), spare.is_in(shape, layout, bans)
+  claim if result is some(swapped) { is_fair_around(bans, shape, swapped) }
   claim never panics
 
-  prove is_in_any(@groups, Size(0))
-  var group_of = List.filled(shape.item_count, Size(0))
-  for at, group in @groups {
-    for item in group { group_of[item] = at }
-  }
-
-  var closed = List<Size>(), open = List<Size>()
-  for panel, items in @layout {
-    invariant every earlier in open + closed { earlier < panel }
-
-    ours = group_of[items[0]]
-    outsiders = shape.item_count - @groups[ours].size
-    prove every item in bans.of_panel(panel) {
-      bans.forbids(panel, item) and item < shape.item_count
-    }
-
-    is_open = bans.of_panel(panel).count(item => group_of[item] != ours) < outsiders
-    if is_open { open.push(panel) } else { closed.push(panel) }
-  }
-
-  // The seat that closes a ring is the spare one, so the panels that allow an outsider go last.
-  var sets = UnionFind(), spare_seats = Map<Size, Seat>()
-  for panel in closed {
-    for item in @layout[panel] { _ = sets.union(@layout[panel][0], item) }
-  }
-
-  rng.shuffle(edit open)
-  for panel in open {
-    invariant every _, spare in spare_seats { is_seat(@layout, spare) }
-
-    items = @layout[panel]
-    kept = rng.below(items.size)
+  giver = layout[spare.seat.panel][spare.seat.place]
+  takers = Set.of(spare.takers)
+  var partners = List<Seat>()
+  for panel, items in layout {
+    if not bans.allows(panel, giver) or items.has(giver) { continue }
     for place, item in items {
-      invariant every _, spare in spare_seats { is_seat(@layout, spare) }
-
-      if place != kept and not sets.union(items[kept], item) {
-        spare_seats[group_of[item]] = Seat { panel, place }
+      invariant every seat in partners {
+        can_swap(layout, spare.seat, seat)
+          and not bans.forbids(seat.panel, giver)
+          and not bans.forbids(spare.seat.panel, layout[seat.panel][seat.place])
       }
+
+      if takers.has(item) { partners.push(Seat { panel, place }) }
     }
   }
 
-  if spare_seats.is_empty() { return none }
-  drawn = rng.below(spare_seats.size)
-  (ours, seat) = (spare_seats.key_at(drawn), spare_seats.value_at(drawn))
-  others = shape.items_except(@layout[seat.panel])
-  prove every item in others { others.has(item) and item < shape.item_count }
-  outsiders = others.filter(item => group_of[item] != ours and bans.allows(seat.panel, item))
-  (seat, try rng.choice(outsiders))
+  partner = try rng.choice(partners)
+  var swapped = copy layout
+  seats.swap_items(edit swapped, spare.seat, partner)
+  swapped
+}
+
+// Gives the seat to a taker. It's none if no relays can restore the shares after that.
+fn give_away(shape: Shape, layout: Layout, bans: Bans, spare: Spare, edit rng: Rng) -> Layout? {
+  proved require is_fair_around(bans, shape, layout), spare.is_in(shape, layout, bans)
+  claim if result is some(given) { is_fair_around(bans, shape, given) }
+  claim never panics
+
+  var seating = Seating(shape, layout), rota = Rota(shape.panel_count, edit rng)
+  seating.give(spare.seat, try rng.choice(spare.takers))
+  shares.even_out_within(edit seating, bans, :all_but(spare.seat), edit rota)
+  if shares.are_even(seating) { seating.layout } else { none }
 }

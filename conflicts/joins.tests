@@ -8,7 +8,7 @@ test "joining keeps the bans and the shares, and never adds a group" (small: Sma
   var rng = random.new(seed)
   before = greedy.build(shape, edit rng)
   listed = plain.draw_bans_kept_by(shape, before, edit rng)
-  after = join_groups(shape, before, Bans(listed), 1, edit rng)
+  after = join_groups(shape, before, Bans(listed), 1, 0, edit rng)
   expect plain.is_fair(shape, after.layout) and plain.keeps(listed, after.layout)
   expect after.groups == plain.groups(shape.item_count, after.layout)
   expect after.layout == before or after.groups.size < plain.groups(shape.item_count, before).size
@@ -21,5 +21,5 @@ test "two rings are joined through the only panels that allow it" (seed: Int) {
     .flat_map(panel => shape.items().map(item => Ban { panel, item }))
     .filter(ban => ban.panel / 20 != ban.item / 20 and ban.panel % 20 != 7)
   var rng = random.new(seed)
-  expect join_groups(shape, rings, Bans(listed), 1, edit rng).groups.size == 1
+  expect join_groups(shape, rings, Bans(listed), 1, 0, edit rng).groups.size == 1
 }

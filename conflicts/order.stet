@@ -2,7 +2,7 @@
 // graph's matchings would need a list of the pairs that fit, which is nearly every pair.
 import random { Rng }
 import ../core/bans { Bans }
-import ../core/rules { has_shape, is_reseating }
+import ../core/rules { are_below, has_shape, is_reseating }
 import ../core/shape { Shape, run_of_items }
 import ../core/tally { Layout }
 import ./pool { Fit, Pool }
@@ -21,10 +21,6 @@ spec fn Order.is_of(self, panel_count: Size) -> Bool {
     and @position_of.size == panel_count
     and are_below(@panel_at, panel_count)
     and are_below(@position_of, panel_count)
-}
-
-spec fn are_below(numbers: [Size], limit: Int) -> Bool {
-  every number in numbers { number < limit }
 }
 
 // The same panels, in an order where as few as possible break a ban.

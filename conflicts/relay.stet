@@ -40,15 +40,6 @@ fn Rota.refresh(edit self) {
   if @steps_left == 0 { self = Rota(@panels.size, edit @rng) }
 }
 
-pub fn Rota.end_with(edit self, panel: Size) {
-  proved require panel < @panel_count()
-  claim @panel_count() == (old self).panel_count()
-  claim never panics
-
-  at = @panels.find(panel) else panic("a rota has every panel")
-  @start = (at + 1) % @panels.size
-}
-
 fn Rota.index_after(self, steps: Size) -> Size {
   if @start + steps < @panels.size { @start + steps } else { @start + steps - @panels.size }
 }
@@ -57,6 +48,7 @@ fn Rota.index_after(self, steps: Size) -> Size {
 pub type Scope =
   | any_relay
   | among(Set<Seat>)  // Only these seats change hands.
+  | all_but(Seat)     // Any other seat may change hands.
   | direct            // Only one seat changes hands.
 
 // Whether the seat may be taken from an item of this depth.
@@ -64,6 +56,7 @@ fn Scope.allows(self, seat: Seat, depth: Size) -> Bool {
   match self {
     :any_relay => true
     :among(seats) => seats.has(seat)
+    :all_but(kept) => seat != kept
     :direct => depth == 0
   }
 }

@@ -3,7 +3,8 @@ import ../core/bans { Bans }
 import ../core/rules { appearances, has_even_appearances, has_shape, is_set_of_items }
 import ../core/shape { Problem, Shape }
 import ./reasons {
-  all_have_at_least, all_have_at_most, cut_is_tight, is_reason, seats_of, shares_balance,
+  all_have_at_least, all_have_at_most, cut_is_tight, fair_means_shares, is_reason, seats_of,
+  shares_balance,
 }
 import ./relay { Rota, Scope, is_cut }
 import ./seating { Seating }
@@ -56,6 +57,15 @@ pub fn even_out_within(edit seating: Seating, bans: Bans, scope: Scope, edit rot
 
   _ = level(edit seating, seating.shape.greatest_share(), bans, scope, edit rota)
   _ = level(edit seating, seating.shape.least_share(), bans, scope, edit rota)
+}
+
+pub fn are_even(seating: Seating) -> Bool {
+  claim result == has_even_appearances(seating.shape.item_count, seating.layout)
+  claim never panics
+
+  shape = seating.shape
+  proof fair_means_shares(shape, seating.layout)
+  seating.turns.all(turns => shape.least_share() <= turns <= shape.greatest_share())
 }
 
 // Moves seats for as long as one item has more than the limit and another has fewer. If it gets

@@ -90,6 +90,10 @@ pub spec fn is_in_any<T: Key>(lists: [List<T>], item: T) -> Bool {
 
 // The rest are about items that are known by their positions.
 
+pub spec fn are_below(numbers: [Size], limit: Int) -> Bool {
+  every number in numbers { number < limit }
+}
+
 // They're in order, and so none is there twice.
 pub spec fn is_set_of_items(items: [Size], item_count: Int) -> Bool {
   is_increasing(items) and every item in items { item < item_count }

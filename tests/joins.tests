@@ -62,3 +62,32 @@ test "conflicts that a connected design keeps leave one group, with no seat to s
     expect design.unconnected().is_empty()
   }
 }
+
+// A spare seat has to be passed along this chain, which can take a try for each category.
+test "more effort looks harder" {
+  shape = Shape(360, 3, 180)
+  var split = List<Int>()
+  for effort in [u32(0), 100] {
+    designs = List.filled_by(
+      6,
+      seed => dealt_where(shape, seed, (panel, item) => {
+        item / 6 == panel / 3 or (panel % 3 == 0 and item / 6 == panel / 3 + 1)
+      }, effort),
+    )
+    split.push(designs.count(design => design.groups.size > 1))
+  }
+
+  expect split[0] > 0 and split[1] == 0
+}
+
+// Looking for as long as this effort allows would take days.
+test "categories that no judge crosses are given up on at once, at any effort" {
+  (judges, groups) = each((6, 5), (5, 15))
+  design = dealt_where(
+    Shape(90, 4, 5 * judges),
+    each(0..5),
+    (panel, item) => item / 18 == panel / judges,
+    u32.max_value(),
+  )
+  expect design.groups.size == groups
+}
