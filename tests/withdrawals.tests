@@ -89,6 +89,31 @@ test "the groups are found again" {
   expect before.withdraw(3).groups == [[0, 4], [1, 5], [2, 6]]
 }
 
+test "other stand-ins are chosen if the first choices would split the only group" {
+  before = dealt(7, 2, 6, each(List<Ban>(), [Ban { panel: 1, item: 3 }]))
+  expect before.panels == [[4, 0], [5, 1], [2, 6], [3, 4], [3, 5], [6, 0]]
+  after = before.withdraw(0)
+  expect stand_ins(before, after, 0) == [(0, 2), (5, 1)] and after.groups.size == 1
+}
+
+test "but no other seat changes for the sake of a group" {
+  before = dealt(7, 2, 6, [Ban { panel: 0, item: 2 }])
+  expect before.panels == dealt(7, 2, 6).panels
+  after = before.withdraw(0)
+  expect stand_ins(before, after, 0) == [(0, 1), (5, 2)] and after.unconnected() == [2, 6]
+}
+
+test "120 entries stay one group, and only one of them needs other stand-ins for that" {
+  before = dealt(120, 5, 30)
+  after = before.withdraw(30)
+  expect stand_ins(before, after, 30).map(seat => seat.0) == [14, 27]
+  expect after.unconnected().is_empty()
+  for gone in before.items.filter(item => item != 30) {
+    rest = before.items.filter(item => item != gone)
+    expect plain.with_stand_ins(rest, before.panels, gone, []) == before.withdraw(gone).panels
+  }
+}
+
 test "a plane's stand-ins are all different" {
   before = dealt(57, 8, 57)
   after = before.withdraw(10)
