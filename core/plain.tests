@@ -239,6 +239,23 @@ pub fn with_stand_ins(
   panels
 }
 
+// Whether any stand-ins at all are fair, keep the bans and connect the remaining items.
+pub fn can_stay_connected(remaining: [Size], panels: [List<Size>], gone: Size, listed: [Ban]) -> Bool {
+  panel = panels.find_where(held => held.has(gone)) else {
+    turns = remaining.map(item => panels.count(held => held.has(item))).sorted()
+    return turns[turns.size - 1] - turns[0] <= 1 and reached(panels, remaining[0]) == remaining
+  }
+
+  for item in remaining {
+    if panels[panel].has(item) or listed.has(Ban { panel, item }) { continue }
+    var filled = copy panels
+    filled[panel] = panels[panel].map(held => if held == gone { item } else { held })
+    if can_stay_connected(remaining, filled, gone, listed) { return true }
+  }
+
+  false
+}
+
 // The seats in which the panels differ, other than those that `gone` had.
 pub fn other_changes(before: [List<Size>], after: [List<Size>], gone: Size) -> Int {
   var changes = 0

@@ -152,7 +152,7 @@ test "a refusal names an item by its position in the design that it's still in" 
   expect design.withdraw(3).balance == :perfect(1)
 }
 
-test "withdrawals follow the plain rule wherever it's fair, until none can be made" (
+test "withdrawals follow the plain rule wherever it's fair and splits nothing, until none can be made" (
   small: Small,
   seed: Int,
 ) {
@@ -164,6 +164,27 @@ test "so do withdrawals from each design of a few items" {
   items = each(2..=8)
   for size in 2..=items {
     for count in 1..=21 { expect_true_withdrawals(Shape(items, size, count), count) }
+  }
+}
+
+// With hardly a seat to spare, many an item is the only link between parts of its design.
+test "one group stays one, whichever item goes, unless the conflicts leave no stand-ins for that" {
+  (size, count, spare) = (each(2..=4), each(2..=9), each(0..=3))
+  shape = Shape(count * (size - 1) + 1 - spare, size, count) catch _ { return }
+  for seed in 0..8 {
+    var rng = random.new(seed)
+    original = dealt(shape.item_count, size, count, [], seed, 0).panels
+    for round in 0..4 {
+      listed = if round == 0 { [] } else { plain.draw_bans_kept_by(shape, original, edit rng) }
+      before = dealt(shape.item_count, size, count, listed, seed, 0)
+      if before.items.size == size { return }
+      for gone in before.items {
+        after = checked_withdrawal(before, gone, listed) else continue
+        if before.groups.size == 1 and after.groups.size > 1 {
+          expect not plain.can_stay_connected(after.items, before.panels, gone, listed)
+        }
+      }
+    }
   }
 }
 
@@ -218,9 +239,16 @@ fn checked_withdrawal(before: Design<Size>, gone: Size, listed: [Ban]) -> Design
   expect after.items == items and plain.is_fair(shape, layout) and plain.keeps(listed, after.panels)
   by_rule = plain.with_stand_ins(items, before.panels, gone, listed)
     else panic("a panel allows no stand-in")
-  if plain.is_fair(shape, by_rule.map(panel => positions_in(items, panel))) {
-    expect after.panels == by_rule
+  numbered = by_rule.map(panel => positions_in(items, panel))
+  is_rescued = before.groups.size == 1
+    and plain.groups(items.size, numbered).size > 1
+    and after.groups.size == 1
+  if plain.is_fair(shape, numbered) {
+    expect plain.other_changes(before.panels, after.panels, gone) == 0
+    expect is_rescued or after.panels == by_rule
   }
+
+  if listed.is_empty() and before.groups.size == 1 { expect after.groups.size == 1 }
 
   expect after.groups.map(group => positions_in(items, group)) == plain.groups(items.size, layout)
   var pairs = List<Pair<Size>>()
