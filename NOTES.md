@@ -27,6 +27,7 @@
 11. A withdrawn item is in no panel, pair or group.
 12. An item's chance of being dealt an extra appearance never depends on the order in which I list the
     items or the judges. Only the conflicts and the seed decide who gets one.
+13. Without conflicts, a withdrawal from a design that is one group leaves one group.
 
 ## Other rules
 - With one panel more or one fewer than an exact design has, pair counts differ by at most one, at any
@@ -71,8 +72,11 @@
   conflict with it, that's the one with the fewest appearances, then the smallest sum of pair counts with
   the panel's other items, and then the earliest. All other seats stay as they are.
 - Rules 2 and 9 win over that choice of stand-ins, even if a judge who never held the item gets a changed
-  panel, or the withdrawal is refused. Only if those stand-ins would break rule 2 are others chosen, and
-  only if no choice of stand-ins keeps it do any other seats change.
+  panel, or the withdrawal is refused. Other stand-ins are chosen if those would break rule 2, and only
+  if no choice of stand-ins keeps it do any other seats change.
+- The only other reason to choose others is that the design is one group, and they would split it. Then any
+  that keep one group, rule 2 and rule 9 will do. If conflicts leave none that can be found, the first
+  choices stay. No other seat changes for the sake of a group.
 - After any number of withdrawals, `method` says so once, and names the method from before the first. The
   rules above on how even the pair counts are, and on the number and size of the groups, no longer apply.
 - A withdrawal is refused if the item isn't in the design, or else if too few items would remain to fill

@@ -142,9 +142,15 @@ If no choice of stand-ins would do, as when an item that needs another seat is a
 that has one free, other seats change too. That's rare without conflicts, but **compare the panels, as
 above, to see which judges to tell.**
 
+If the design is one group and the stand-ins would split it, others are chosen that keep one group, even
+appearances and the conflicts. Without conflicts there always are some. **With conflicts there may be
+none, and the search for them is limited, so it can miss some.** Then the first choices stay, and the
+design splits. No other seat changes for the sake of a group.
+
 The balance, the pair counts and the groups are worked out afresh, for the remaining items. **What the
 next section promises about how even the pair counts are, and about the number and size of the groups,
-doesn't apply after a withdrawal.** So look at `unconnected()` again.
+doesn't apply after a withdrawal.** So look at `unconnected()` again, if there are conflicts or there were
+several groups.
 
 `withdraw` fails with `:unknown_item` if the item isn't in the design, or else with `:too_few_items` if
 too few would remain to fill a panel. Otherwise it fails only if no fair dealing of the remaining items
@@ -245,7 +251,8 @@ seconds the first time.
 - **An even draw.** The order of the items and the judges doesn't change an item's chance of an extra
   appearance. That's counted over 1,000 seeds, so a very small bias wouldn't show.
 - **Withdrawals.** Which stand-ins are picked, and that other seats change only if no choice of
-  stand-ins is fair.
+  stand-ins is fair. One group stays one without conflicts, and with them in each small design where
+  any stand-ins allow it.
 - **Details.** `method`, what the seed does, the order within a group and among groups of equal size,
   which obstacle is named when there are several, and the words that anything is printed in.
 

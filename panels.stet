@@ -238,6 +238,9 @@ pub fn deal<T: Key + Copy + Owned>(
 // the item with the fewest appearances, then the fewest meetings with the rest of the panel, and
 // then the earliest. Conflicts are still kept, and appearances still differ by at most one. Other
 // seats change only if no choice of stand-ins would do that.
+//
+// If those stand-ins would split a design that's one group, others are chosen that don't. With
+// conflicts there may be none, or none may be found.
 pub fn Design.withdraw(self, item: T) -> Design<T> fails Problem {
   spec rest = @items.filter(other => other != item)
   spec panel_size = @panels[0].size

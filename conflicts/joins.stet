@@ -6,9 +6,9 @@ import ../core/groups
 import ../core/rules { has_shape }
 import ../core/shape { Shape }
 import ../core/tally { Layout }
-import ../search/seats { Seat, can_swap }
+import ../search/seats { Seat, is_seat }
 import ./reasons { is_fair_around }
-import ./relay { Rota }
+import ./relay { Rota, Scope }
 import ./seating { Seating }
 import ./shares
 import ./spares { Spare }
@@ -17,6 +17,7 @@ pub data Joined { layout: Layout, groups: List<List<Size>> }
 
 // Tries to leave no more groups than the goal. It goes on from any try that adds no group, since it
 // can take many to bring a spare seat where it's needed. But it only keeps those that led to fewer.
+// Only the scope's seats change hands.
 pub fn join_groups(
   shape: Shape,
   take layout: Layout,
@@ -24,6 +25,7 @@ pub fn join_groups(
   goal: Int,
   effort: u32,
   edit rng: Rng,
+  scope: Scope = :any_relay,
 ) -> Joined {
   proved require is_fair_around(bans, shape, layout), bans.are_within(shape)
   claim is_fair_around(bans, shape, result.layout)
@@ -41,9 +43,9 @@ pub fn join_groups(
     is_bold = failures % 2 == 1
     failures += 1
     current = latest else best.layout
-    spare = spares.draw(shape, current, bans, may_pass: is_bold, edit rng) else break
-    swapped = if is_bold { none } else { swap_away(shape, current, bans, spare, edit rng) }
-    changed = (swapped else give_away(shape, current, bans, spare, edit rng)) else continue
+    spare = spares.draw(shape, current, bans, scope, may_pass: is_bold, edit rng) else break
+    swapped = if is_bold { none } else { swap_away(shape, current, bans, scope, spare, edit rng) }
+    changed = (swapped else give_away(shape, current, bans, scope, spare, edit rng)) else continue
     tried = Joined.of(shape, changed)
     if tried.groups.size < best.groups.size {
       (best, latest, failures) = (tried, none, 0)
@@ -58,7 +60,7 @@ pub fn join_groups(
 // How many tries in a row may gain nothing. Each takes a few passes over the seats and the bans, so
 // a large design gets fewer.
 fn patience(shape: Shape, bans: Bans, effort: u32) -> Int {
-  cost = shape.seat_count() + bans.count() / 32
+  cost = 500 + shape.seat_count() + bans.count() / 32
   (1_000_000 / shape.seat_count()).clamp(4, 32) + Int(i128(effort) * 5_000 / cost) + effort / 50
 }
 
@@ -71,27 +73,21 @@ fn Joined.of(shape: Shape, take layout: Layout) -> Joined {
 }
 
 // Swaps the seat with a taker's. If the taker is of another group, that always joins the two.
-fn swap_away(shape: Shape, layout: Layout, bans: Bans, spare: Spare, edit rng: Rng) -> Layout? {
+fn swap_away(
+  shape: Shape,
+  layout: Layout,
+  bans: Bans,
+  scope: Scope,
+  spare: Spare,
+  edit rng: Rng,
+) -> Layout? {
   proved require is_fair_around(bans, shape, layout), spare.is_in(shape, layout, bans)
   claim if result is some(swapped) { is_fair_around(bans, shape, swapped) }
   claim never panics
 
   giver = layout[spare.seat.panel][spare.seat.place]
-  takers = Set.of(spare.takers)
-  var partners = List<Seat>()
-  for panel, items in layout {
-    if not bans.allows(panel, giver) or items.has(giver) { continue }
-    for place, item in items {
-      invariant every seat in partners {
-        can_swap(layout, spare.seat, seat)
-          and not bans.forbids(seat.panel, giver)
-          and not bans.forbids(spare.seat.panel, layout[seat.panel][seat.place])
-      }
-
-      if takers.has(item) { partners.push(Seat { panel, place }) }
-    }
-  }
-
+  partners = seats_of(spare.takers, layout, scope)
+    .filter(seat => bans.allows(seat.panel, giver) and not layout[seat.panel].has(giver))
   partner = try rng.choice(partners)
   var swapped = copy layout
   seats.swap_items(edit swapped, spare.seat, partner)
@@ -99,13 +95,48 @@ fn swap_away(shape: Shape, layout: Layout, bans: Bans, spare: Spare, edit rng: R
 }
 
 // Gives the seat to a taker. It's none if no relays can restore the shares after that.
-fn give_away(shape: Shape, layout: Layout, bans: Bans, spare: Spare, edit rng: Rng) -> Layout? {
+fn give_away(
+  shape: Shape,
+  layout: Layout,
+  bans: Bans,
+  scope: Scope,
+  spare: Spare,
+  edit rng: Rng,
+) -> Layout? {
   proved require is_fair_around(bans, shape, layout), spare.is_in(shape, layout, bans)
   claim if result is some(given) { is_fair_around(bans, shape, given) }
   claim never panics
 
+  // A taker needs room for another seat, or one to pass on. Either kind may be very few.
   var seating = Seating(shape, layout), rota = Rota(shape.panel_count, edit rng)
-  seating.give(spare.seat, try rng.choice(spare.takers))
-  shares.even_out_within(edit seating, bans, :all_but(spare.seat), edit rota)
+  with_room = rng.choice(spare.takers.filter(item => seating.turns[item] < shape.greatest_share()))
+  with_seat =
+    rng.choice(seats_of(spare.takers, layout, scope)).map(seat => layout[seat.panel][seat.place])
+  taker = try (if rng.below(2) == 0 { with_room else with_seat } else { with_seat else with_room })
+  seating.give(spare.seat, taker)
+  shares.even_out_within(edit seating, bans, others_than(spare.seat, scope), edit rota)
   if shares.are_even(seating) { seating.layout } else { none }
+}
+
+// Otherwise the first relay would often just give the seat back.
+fn others_than(seat: Seat, scope: Scope) -> Scope {
+  if scope is :among(allowed) { :among(allowed.difference(Set.of([seat]))) } else { :all_but(seat) }
+}
+
+// The seats in the scope that these items have.
+fn seats_of(items: [Size], layout: Layout, scope: Scope) -> List<Seat> {
+  claim every seat in result {
+    is_seat(layout, seat) and items.has(layout[seat.panel][seat.place])
+  }
+
+  wanted = Set.of(items)
+  var found = List<Seat>()
+  for panel, held in layout {
+    for place, item in held {
+      seat = Seat { panel, place }
+      if wanted.has(item) and scope.has(seat) { found.push(seat) }
+    }
+  }
+
+  found
 }

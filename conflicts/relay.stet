@@ -61,6 +61,9 @@ fn Scope.allows(self, seat: Seat, depth: Size) -> Bool {
   }
 }
 
+// Whether the seat may change hands at all.
+pub fn Scope.has(self, seat: Seat) -> Bool { @allows(seat, 0) }
+
 pub type Outcome =
   | moved
   // Within the scope, these items can take no seat from the rest. They include all that have fewer

@@ -6,6 +6,7 @@ import ../core/rules { are_below, has_shape }
 import ../core/shape { Shape, run_of_items }
 import ../core/tally { Layout }
 import ../search/seats { Seat, is_seat }
+import ./relay { Scope }
 
 // The seat closes a ring of comparisons, so no group splits if its item loses it.
 pub data Spare { seat: Seat, takers: List<Size> }
@@ -23,17 +24,25 @@ pub spec fn Spare.is_in(self, shape: Shape, layout: [List<Size>], bans: Bans) ->
 // only pieces of each group, and giving a spare seat to another piece moves its ring to where it
 // runs through an open panel. So it looks again, with the pieces in place of the groups.
 //
-// It's none if no panel is left that allows another piece, and then no dealing has fewer groups.
-// The shares can keep the first seat that's found from ever changing hands, so with `may_pass` it
-// sometimes looks further.
-pub fn draw(shape: Shape, layout: Layout, bans: Bans, may_pass: Bool, edit rng: Rng) -> Spare? {
+// It's none if no panel is left that allows another piece, and then no dealing that changes only
+// the scope's seats has fewer groups. The shares can keep the first seat that's found from ever
+// changing hands, so with `may_pass` it sometimes looks further.
+pub fn draw(
+  shape: Shape,
+  layout: Layout,
+  bans: Bans,
+  scope: Scope,
+  may_pass: Bool,
+  edit rng: Rng,
+) -> Spare? {
   proved require has_shape(shape, layout), bans.are_within(shape)
   claim if result is some(spare) { spare.is_in(shape, layout, bans) }
   claim never panics
   claim terminates
 
-  var panels = run_of_items(0, layout.size), found: Spare? = none
-  var piece_of = sets_of(shape, layout, panels).labels(shape.item_count)
+  (fixed, movable) = fixed_sets(shape, layout, scope)
+  var panels = movable, found: Spare? = none
+  var piece_of = with_panels(shape, layout, fixed, panels).labels(shape.item_count)
   loop {
     invariant are_below(panels, layout.size) and are_labels(shape, piece_of)
     invariant if found is some(spare) { spare.is_in(shape, layout, bans) }
@@ -41,10 +50,11 @@ pub fn draw(shape: Shape, layout: Layout, bans: Bans, may_pass: Bool, edit rng: 
 
     var (open, closed) = split(shape, layout, bans, panels, piece_of)
     if open.is_empty() { return found }
-    var sets = sets_of(shape, layout, closed)
+    var sets = with_panels(shape, layout, fixed, closed)
     smaller_pieces = sets.labels(shape.item_count)
     rng.shuffle(edit open)
-    if rng.choice(spare_seats(shape, layout, open, piece_of, edit sets, edit rng)) is some(seat) {
+    seats = spare_seats(shape, layout, scope, open, piece_of, edit sets, edit rng)
+    if rng.choice(seats) is some(seat) {
       found = Spare { seat, takers: outsiders(shape, layout, bans, seat.panel, piece_of) }
       if not may_pass or rng.below(2) == 0 { return found }
     }
@@ -58,11 +68,33 @@ spec fn are_labels(shape: Shape, piece_of: [Size]) -> Bool {
   piece_of.size == shape.item_count and are_below(piece_of, shape.item_count)
 }
 
-fn sets_of(shape: Shape, layout: Layout, panels: [Size]) -> UnionFind {
+// What the seats outside the scope connect, and the panels that have a seat inside it.
+fn fixed_sets(shape: Shape, layout: Layout, scope: Scope) -> (UnionFind, List<Size>) {
+  proved require has_shape(shape, layout)
+  claim are_below(result.1, layout.size)
+  claim never panics
+
+  var sets = UnionFind(), movable = List<Size>()
+  for panel, items in layout {
+    fixed = fixed_places(shape, scope, panel)
+    for place in fixed { _ = sets.union(items[fixed[0]], items[place]) }
+    if fixed.size < items.size { movable.push(panel) }
+  }
+
+  (sets, movable)
+}
+
+fn fixed_places(shape: Shape, scope: Scope, panel: Size) -> List<Size> {
+  claim are_below(result, shape.panel_size)
+
+  run_of_items(0, shape.panel_size).filter(place => not scope.has(Seat { panel, place }))
+}
+
+fn with_panels(shape: Shape, layout: Layout, fixed: UnionFind, panels: [Size]) -> UnionFind {
   proved require has_shape(shape, layout), are_below(panels, layout.size)
   claim never panics
 
-  var sets = UnionFind()
+  var sets = copy fixed
   for panel in panels {
     for item in layout[panel] { _ = sets.union(layout[panel][0], item) }
   }
@@ -106,6 +138,7 @@ fn split(
 fn spare_seats(
   shape: Shape,
   layout: Layout,
+  scope: Scope,
   panels: [Size],
   piece_of: [Size],
   edit sets: UnionFind,
@@ -118,15 +151,16 @@ fn spare_seats(
 
   var by_piece = Map<Size, Seat>()
   for panel in panels {
-    invariant every _, seat in by_piece { is_seat(layout, seat) }
+    invariant every _, spare in by_piece { is_seat(layout, spare) }
 
     items = layout[panel]
-    kept = rng.below(items.size)
+    kept = fixed_places(shape, scope, panel).first() else rng.below(items.size)
     for place, item in items {
-      invariant every _, seat in by_piece { is_seat(layout, seat) }
+      invariant every _, spare in by_piece { is_seat(layout, spare) }
 
-      if place != kept and not sets.union(items[kept], item) {
-        by_piece[piece_of[item]] = Seat { panel, place }
+      seat = Seat { panel, place }
+      if place != kept and scope.has(seat) and not sets.union(items[kept], item) {
+        by_piece[piece_of[item]] = seat
       }
     }
   }

@@ -240,7 +240,12 @@ pub fn with_stand_ins(
 }
 
 // Whether any stand-ins at all are fair, keep the bans and connect the remaining items.
-pub fn can_stay_connected(remaining: [Size], panels: [List<Size>], gone: Size, listed: [Ban]) -> Bool {
+pub fn can_stay_connected(
+  remaining: [Size],
+  panels: [List<Size>],
+  gone: Size,
+  listed: [Ban],
+) -> Bool {
   panel = panels.find_where(held => held.has(gone)) else {
     turns = remaining.map(item => panels.count(held => held.has(item))).sorted()
     return turns[turns.size - 1] - turns[0] <= 1 and reached(panels, remaining[0]) == remaining

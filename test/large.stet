@@ -139,6 +139,14 @@ fn check_withdrawals() {
   many = dealt(7, 3, 700_000)
   check(changed_panels(many, withdrawn(many, 0)) == 300_000, "only the item's panels to change")
 
+  // One chain runs through all of these, and the first choice of stand-ins splits it half the time.
+  chain = dealt(200_000, 2, 199_999)
+  for item in 0..6 {
+    mended = withdrawn(chain, item)
+    check(mended.groups.size == 1, "the chain to be mended")
+    check(changed_panels(chain, mended) <= 2, "only the item's panels to change")
+  }
+
   // Nearly a million items tie to stand in, and each has a thousand others to be compared with.
   few = dealt(1_048_576, 1_024, 3)
   check(changed_panels(few, withdrawn(few, few.panels[0][0])) == 1, "one panel to change")

@@ -1,15 +1,20 @@
-// Withdraws an item from finished panels, and keeps them fair.
+// Withdraws an item from finished panels, and keeps them fair and in one group if they were.
 import random
+import ../conflicts/joins
 import ../conflicts/reasons { is_fair_around, is_refusal }
 import ../conflicts/relay { Rota }
 import ../conflicts/request { check_room }
 import ../conflicts/seating { Seating }
 import ../conflicts/shares
 import ../core/bans { Bans }
+import ../core/groups
+import ../core/rules { has_shape }
 import ../core/shape { Problem, Shape }
 import ../core/tally { Layout, Tally }
 import ../search/greedy
 import ./stand_ins
+
+const usual_effort = 100
 
 // Finished panels, and the bans that they have to go on keeping.
 pub type Dealing { pub readonly shape: Shape, pub readonly bans: Bans, pub readonly layout: Layout }
@@ -59,5 +64,23 @@ pub fn Dealing.without(self, gone: Size) -> Dealing fails Problem {
   shares.even_out_within(edit seating, bans, :among(seats), edit rota)
   shares.even_out_within(edit seating, bans, :direct, edit rota)
   shares.even_out(edit seating, bans, edit rota)
-  Dealing { shape, bans, layout: seating.layout }
+
+  // Stand-ins can split a group, and then only they may change to mend it. Without bans, each of
+  // the new groups has a stand-in that it can spare, so swapping those always does.
+  if is_one_group(shape, seating.layout) or not is_one_group(@shape, @layout) {
+    return Dealing { shape, bans, layout: seating.layout }
+  }
+
+  joined = joins.join_groups(shape, seating.layout, bans, 1, usual_effort, edit rng, :among(seats))
+  Dealing {
+    shape,
+    bans,
+    layout: if joined.groups.size == 1 { joined.layout } else { seating.layout },
+  }
+}
+
+fn is_one_group(shape: Shape, layout: Layout) -> Bool {
+  proved require has_shape(shape, layout)
+
+  groups.find(shape.item_count, layout).size == 1
 }
