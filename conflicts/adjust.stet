@@ -33,7 +33,7 @@ pub fn keep_bans(
 
   if bans.are_kept_by(plain) { return (method, plain) }
   var rng = random.stream(seed, 1)
-  reordered = order.reordered(shape, plain, bans, edit rng)
+  reordered = order.reordered(shape, plain, bans, edit rng, needs_all: true)
   if bans.are_kept_by(reordered) { return (method, reordered) }
 
   // Moving items decides who gets an extra appearance, so it mustn't see the caller's order.

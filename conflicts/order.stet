@@ -23,8 +23,15 @@ spec fn Order.is_of(self, panel_count: Size) -> Bool {
     and are_below(@position_of, panel_count)
 }
 
-// The same panels, in an order where as few as possible break a ban.
-pub fn reordered(shape: Shape, layout: Layout, bans: Bans, edit rng: Rng) -> Layout {
+// The same panels, in an order where as few as possible break a ban. With `needs_all`, it stops
+// once it knows that some panel has to.
+pub fn reordered(
+  shape: Shape,
+  layout: Layout,
+  bans: Bans,
+  edit rng: Rng,
+  needs_all: Bool = false,
+) -> Layout {
   proved require has_shape(shape, layout), bans.are_within(shape)
   claim is_permutation(result, layout) and is_reseating(shape, layout, result)
   claim never panics
@@ -38,7 +45,7 @@ pub fn reordered(shape: Shape, layout: Layout, bans: Bans, edit rng: Rng) -> Lay
     invariant order.is_of(layout.size) and are_below(broken, layout.size)
     decreases broken.size
 
-    order.mend(broken, fit, edit rng)
+    order.mend(broken, fit, needs_all, edit rng)
     still_broken = broken.filter(position => order.is_broken(position, fit))
     if still_broken.size == broken.size { break }
     broken = still_broken
@@ -54,7 +61,7 @@ fn Order.is_broken(self, position: Size, fit: Fit) -> Bool {
 
 // Mends at least one of the broken positions, unless no order has fewer. It tries each panel only
 // once for all of them, so one round takes about linear time, and usually mends most.
-fn Order.mend(edit self, broken: [Size], fit: Fit, edit rng: Rng) {
+fn Order.mend(edit self, broken: [Size], fit: Fit, needs_all: Bool, edit rng: Rng) {
   proved require @is_of(fit.layout.size), are_below(broken, fit.layout.size)
   claim @is_of(fit.layout.size)
   claim never panics
@@ -76,7 +83,12 @@ fn Order.mend(edit self, broken: [Size], fit: Fit, edit rng: Rng) {
     invariant @is_of(fit.layout.size)
     invariant settled.is_within(fit.shape) and loose.is_within(fit.shape)
 
-    (path, panel) = @find_path(start, fit, edit settled, edit loose) else continue
+    (path, panel) = @find_path(start, fit, edit settled, edit loose) else {
+      // The first search has every panel to choose from, so if it fails, no order mends them all.
+      if needs_all and start == broken[0] { return }
+      continue
+    }
+
     vacated = @position_of[panel]
     for position in reverse path { @swap(position, vacated) }
   }

@@ -8,6 +8,8 @@ fn expect_best_order(shape: Shape, layout: Layout, listed: [Ban], edit rng: Rng)
   broken = Set.of(listed.filter(ban => after[ban.panel].has(ban.item)).map(ban => ban.panel))
   expect after.sorted() == layout.sorted()
   expect layout.size - broken.size == plain.most_that_fit(listed, layout)
+  expect plain.keeps(listed, reordered(shape, layout, Bans(listed), edit rng, needs_all: true))
+    == broken.is_empty()
 }
 
 test "no order has fewer panels that break a ban" (small: Small, seed: Int) {
