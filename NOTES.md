@@ -62,8 +62,9 @@
   The earliest conflict, panel or item at fault is named.
 - If one set of items can't get its least shares and another must get more than its greatest, the smaller
   of the two that were found is named. It needn't be the smallest there is, but it's the same at any seed.
-- With a few conflicts for each panel, time and memory stay within a few times the plain design's, and
-  don't grow with the items times the panels. The next rule is the exception.
+- With a few conflicts for each panel, time and memory grow with the meetings, and not with the items times
+  the panels, so twice the panels take about twice as long. That can be many times a quick plain design's
+  time. README.md has two exceptions, where very few panels fit each position.
 - Even pair counts win over speed. An adjusted design is searched for as long as it's still gaining, even
   if it came from an exact design that took a small part of that time. A lower `effort` cuts the search.
 - A withdrawal gives a new design, and leaves the old one as it was. The remaining items keep their order.

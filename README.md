@@ -98,18 +98,28 @@ is that rounded up. Conflicts, panels and items are all named by their positions
 | `:restricted_item(at)` | The earliest item that's allowed in fewer panels than its least share |
 | `:under_shares(positions)` or `:over_shares(positions)` | Some items, in order, that together can't get their least shares, or must get more than their greatest. A smaller such set may exist |
 
-With a few conflicts for each panel, time and memory don't grow with the items times the panels.
-Reordering usually adds little, and adjusting takes a few times as long as the plain design. The
-exception is an exact design with many more panels than items, which is so quick to build that
-adjusting it, or reordering it when few panels fit each position, took 10 to 35 times as long. Even
-pair counts win over speed there, so lower `effort` to wait less.
+With a few conflicts for each panel, time and memory grow with the meetings, as the plain design's do,
+and not with the items times the panels. So twice the panels take about twice as long. Reordering usually
+adds little. Adjusting took up to ten times as long as a large plain design that was searched for, and
+up to 70 times as long as an exact one, which is very quick to build. Even pair counts win over speed
+there, and a lower `effort` cuts the search for them short. There are two exceptions, both where a panel
+holds most of the items, so that very few panels fit each position:
+- Up to about 2,000 such panels can take a second or so, however quick the plain design is.
+- Beyond about 100,000, the search for an order starts to grow with the square of the panels.
 
 | Items | Panels | Conflicts | Took | Plain |
 |-|-|-|-|-|
-| 100,000 | 100,000 of 5 | Peer review, or teams of five | 0.5 s | 0.45 s |
-| 4,161 | 4,161 of 65, a plane | Peer review | 0.3 s | 0.3 s |
-| 100,000 | 100,000 of 5 | Two items are allowed only in the same five panels | 1.3 s | 0.45 s |
-| 999 | 166,167 of 3, a triple system | Two items are allowed only in the same 499 | 0.8 s | 0.06 s |
+| 100,000 | 100,000 of 5 | Peer review, or teams of five | 0.4 s | 0.4 s |
+| 4,161 | 4,161 of 65, a plane | Peer review | 0.25 s | 0.25 s |
+| 100,000 | 100,000 of 5 | Two items are allowed only in the same five panels | 1.2 s | 0.4 s |
+| 100,000 | 100,000 of 5 | Five items are, so they can't be connected | 2.8 s | 0.4 s |
+| 999 | 166,167 of 3, a triple system | Two items are allowed only in the same 499 | 0.6 s | 0.05 s |
+| 9 | 240,000 of 3, a triple system | Each half of the panels bars three items | 3.3 s, or 0.9 s at effort 0 | 0.05 s |
+| 57 | 22,800 of 49 | Five at random for each panel | 3 s, or 0.5 s at effort 0 | 0.1 s |
+| 57 | 45,600 of 49 | The same, at effort 0 | 1 s | 0.2 s |
+| 57 | 228,000 of 49 | The same, at effort 0 | 8 s | 1 s |
+| 57 | 228,000 of 49 | Five for each, which can only just be kept by reordering | 16 s | 1 s |
+| 3,000 | 1,000 of 4 | 2,800,000, in 20 categories that one judge from each may cross | 0.9 s | 0.001 s |
 | 4,000 | 2,000 of 2 | 4,000,000, which leave one fair dealing | 15 s | 0.002 s |
 
 ## Withdrawals
@@ -247,7 +257,8 @@ seconds the first time.
   counts are as even as "How panels are made" says, and no less even than the search alone would give.
 - **Few groups.** The groups are as few, and the first as large, as the numbers allow.
 - **Conflicts.** When the plain design is kept, reordered or adjusted. Their order and repeats don't
-  matter, and a refusal names the same items at any seed.
+  matter, and a refusal names the same items at any seed. Categories that a few judges cross come out as
+  one group.
 - **An even draw.** The order of the items and the judges doesn't change an item's chance of an extra
   appearance. That's counted over 1,000 seeds, so a very small bias wouldn't show.
 - **Withdrawals.** Which stand-ins are picked, and that other seats change only if no choice of
@@ -261,4 +272,5 @@ counts and groups are proved to be truly reported, but a more even or better con
 
 The tests compare designs of up to 300 items with slow, plain versions. test/large.stet deals larger
 ones and withdraws from them, and works out the pairs and the groups again for up to 100,000 items.
-test/importer.sh runs the examples above from a new project.
+test/conflict_times.stet times conflicts that are hard to keep, and test/importer.sh runs the examples
+above from a new project. slow/draws.stet counts extra appearances at the usual effort, and is run by hand.
