@@ -114,7 +114,8 @@ pub fn move_seat(
   claim never panics
   claim terminates
 
-  rota.refresh()
+  // A withdrawal's stand-ins are picked by the rota's first order, however large the design.
+  if scope is not :among(_) { rota.refresh() }
   var reach = Reach(seating, limit)
   needy = reach.search(seating, limit, bans, scope, edit rota) else return :cut_off(reach.unreached)
   reach.hand_over(edit seating, needy, proof_only(limit), proof_only(bans))

@@ -14,6 +14,7 @@ import ../core/tally { Layout, Tally }
 import ../search/greedy
 import ./stand_ins
 
+// `withdraw` takes no effort, so it looks for one group as hard as `deal` does by default.
 const usual_effort = 100
 
 // Finished panels, and the bans that they have to go on keeping.
