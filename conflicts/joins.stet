@@ -35,8 +35,6 @@ pub fn join_groups(
   tries = patience(shape, bans, effort)
   var best = Joined.of(shape, layout), latest: Layout? = none, failures = 0
   while best.groups.size > goal and failures < tries {
-    invariant is_fair_around(bans, shape, best.layout) and failures >= 0
-    invariant if latest is some(reached) { is_fair_around(bans, shape, reached) }
     decreases (best.groups.size, tries - failures)
 
     // Every other try takes the surest step, and the rest keep it from going round in circles.

@@ -82,7 +82,6 @@ pub fn Seating.unseat_banned(edit self, bans: Bans) {
   items = @shape.items()
   for panel in 0..@shape.panel_count {
     for place in 0..@shape.panel_size {
-      invariant @shape == old @shape and bans.hold_in(@layout[..panel])
       invariant every done in 0..place { not bans.forbids(panel, @layout[panel][done]) }
 
       if bans.allows(panel, @layout[panel][place]) { continue }

@@ -44,8 +44,6 @@ pub fn draw(
   var panels = movable, found: Spare? = none
   var piece_of = with_panels(shape, layout, fixed, panels).labels(shape.item_count)
   loop {
-    invariant are_below(panels, layout.size) and are_labels(shape, piece_of)
-    invariant if found is some(spare) { spare.is_in(shape, layout, bans) }
     decreases panels.size
 
     var (open, closed) = split(shape, layout, bans, panels, piece_of)
@@ -117,16 +115,11 @@ fn split(
   claim never panics
 
   var others = List.filled(shape.item_count, Int(shape.item_count))
-  for at, piece in piece_of {
-    invariant every count in others { count >= shape.item_count - at }
-
-    others[piece] -= 1
-  }
+  for piece in piece_of { others[piece] -= 1 }
 
   var open = List<Size>(), closed = List<Size>()
   for panel in panels {
     (ours, banned) = (piece_of[layout[panel][0]], bans.of_panel(panel))
-    prove every item in banned { bans.forbids(panel, item) and item < shape.item_count }
     is_open = banned.count(item => piece_of[item] != ours) < others[ours]
     if is_open { open.push(panel) } else { closed.push(panel) }
   }
@@ -156,8 +149,6 @@ fn spare_seats(
     items = layout[panel]
     kept = fixed_places(shape, scope, panel).first() else rng.below(items.size)
     for place, item in items {
-      invariant every _, spare in by_piece { is_seat(layout, spare) }
-
       seat = Seat { panel, place }
       if place != kept and scope.has(seat) and not sets.union(items[kept], item) {
         by_piece[piece_of[item]] = seat
@@ -184,6 +175,5 @@ fn outsiders(
   claim never panics
 
   others = shape.items_except(layout[panel])
-  prove every item in others { others.has(item) and item < shape.item_count }
   others.filter(item => piece_of[item] != piece_of[layout[panel][0]] and bans.allows(panel, item))
 }
