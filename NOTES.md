@@ -1,14 +1,9 @@
 # Notes
 
-## Open questions
-- Should rule 12 cover withdrawals? A tie between stand-ins goes to the earliest item, which so gets the
-  extra appearance. The ticket keeps that choice of stand-ins, so for now rule 12 is about dealing alone.
-- May designs that were added to change, to close the last gap in rule 12? Both parts of one are drawn from
-  the same seed, so how they overlap depends a little on the items' order, and with it whether conflicts
-  need the design adjusted. With 7 items in 9 panels of 3, that moved an item's chance by up to 1 in 100.
-  Drawing the parts apart would change designs without conflicts, which the ticket keeps, so it's left.
-
 ## Rules that must always hold
+These cover every design, including one that was cut down, added to or dealt with conflicts. After a
+withdrawal, they hold for the remaining items and the new panels.
+
 1. I get as many panels as I asked for, each of the size I asked for, and no panel repeats an item.
 2. No item appears in two more panels than another does.
 3. A design is called perfectly balanced only when every pair shares the same number of panels.
@@ -18,16 +13,17 @@
 7. I never get less even pair counts, or more unconnected items, than the search alone would give me
    for the same arguments. The more even design is the one whose squared pair counts have the smaller sum.
    This doesn't apply to a design that was adjusted for conflicts, or that has had a withdrawal.
-8. Rules 1 to 6 hold for a design that was cut down, added to or dealt with conflicts, as for any other.
-   After a withdrawal they hold for the remaining items, so the label, pair counts and groups are those
-   of the panels that I get.
-9. No panel ever holds an item that it has a conflict with, even after a withdrawal.
-10. I'm told that my conflicts can't be kept only when no fair dealing at all keeps them, and the reason
-    given is true. So whether I'm refused never depends on the seed or the effort.
-11. A withdrawn item is in no panel, pair or group.
-12. An item's chance of being dealt an extra appearance never depends on the order in which I list the
-    items or the judges. Only the conflicts and the seed decide who gets one.
-13. Without conflicts, a withdrawal from a design that is one group leaves one group.
+8. No panel ever holds an item that it has a conflict with.
+9. I'm told that my conflicts can't be kept only when no fair dealing at all keeps them, and the reason
+   given is true. So whether I'm refused never depends on the seed or the effort.
+10. A withdrawn item is in no panel, pair or group.
+11. Without conflicts, a withdrawal from a design that is one group leaves one group.
+12. An item's chance of being dealt an extra appearance doesn't depend on the order in which I list the
+    items or the judges. Only the conflicts and the seed decide who gets one. This is about dealing alone,
+    since a tie between stand-ins goes to the earliest item. It has one small exception, for conflicts in
+    an exact design that was added to. Both parts of that are drawn from the same seed, so the items' order
+    has a slight effect on how they overlap, and so on whether the design has to be adjusted. With 7 items
+    in 9 panels of 3, that moved an item's chance by up to 1 in 100.
 
 ## Other rules
 - With one panel more or one fewer than an exact design has, pair counts differ by at most one, at any

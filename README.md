@@ -73,7 +73,8 @@ same arguments give without them.
 
 When the seats don't divide evenly, the conflicts and the seed decide which items get an extra
 appearance. Items are moved under numbers that are drawn by lot, so no place in your list of items or
-among the panels is favored. NOTES.md has one small exception, for an exact design that was added to.
+among the panels is favored. The one small exception is an exact design that was added to, where the
+items' order moved a chance by up to 1 in 100, with 7 items in 9 panels of 3.
 
 **What "How panels are made" promises about how even the pair counts are, and about the number and size
 of the groups, doesn't apply to an adjusted design.** So look at `unconnected()`: two teams that may only
