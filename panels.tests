@@ -1,4 +1,4 @@
-import ./core/plain { Small }
+import ./test/support/model { Small }
 import ./exact/combinations
 import ./proved { Entrant, Entry }
 
@@ -160,12 +160,12 @@ test "so is each small design that meets the counting conditions" {
 
 fn expect_true_report(shape: Shape, seed: Int) {
   design = deal(shape.items(), shape.panel_size, shape.panel_count, seed, effort: 1)
-  expect plain.is_fair(shape, design.panels)
+  expect model.is_fair(shape, design.panels)
 
   var pairs = List<Pair<Size>>()
   for first in design.items {
     for second in design.items[first + 1..] {
-      count = plain.shared(design.panels, first, second)
+      count = model.shared(design.panels, first, second)
       expect design.pair_count(first, second) == count and design.pair_count(second, first) == count
       if count > 0 { pairs.push(Pair { first, second, count }) }
     }
@@ -173,7 +173,7 @@ fn expect_true_report(shape: Shape, seed: Int) {
 
   expect design.pairs() == pairs
 
-  counts = Set.of(plain.pair_counts(shape, design.panels)).keys()
+  counts = Set.of(model.pair_counts(shape, design.panels)).keys()
   obstacle = find_obstacle(shape.item_count, shape.panel_size, shape.panel_count)
   match design.balance {
     :perfect(count) => expect counts == [count] and obstacle is none
@@ -227,10 +227,10 @@ test "the groups are exactly what chains of comparisons connect" (small: Small, 
   shape = small.shape()
   design = deal(shape.items(), shape.panel_size, shape.panel_count, seed, effort: 1)
   expect design.groups.flat_map(group => group).sorted() == design.items
-  expect design.groups.size == plain.fewest_groups(shape)
-  expect design.groups[0].size == plain.largest_group(shape)
+  expect design.groups.size == model.fewest_groups(shape)
+  expect design.groups[0].size == model.largest_group(shape)
   for group in design.groups {
-    expect group == plain.reached(design.panels, group[0]) and group.size <= design.groups[0].size
+    expect group == model.reached(design.panels, group[0]) and group.size <= design.groups[0].size
   }
 
   expect design.unconnected().sorted()
@@ -241,8 +241,8 @@ test "hundreds of items, with about enough panels to connect them, are truly rep
   (size, count) = each((2, 100), (2, 260), (2, 299), (3, 140), (3, 150), (7, 49), (7, 80))
   shape = Shape(300, size, count)
   design = deal(shape.items(), size, count, effort: each(0, 1))
-  expected = plain.groups(300, design.panels)
-  expect design.groups == expected and expected.size == plain.fewest_groups(shape)
+  expected = model.groups(300, design.panels)
+  expect design.groups == expected and expected.size == model.fewest_groups(shape)
   expect design.unconnected() == expected[1..].flat_map(group => group)
 }
 
@@ -259,7 +259,7 @@ test "too few panels leave items unconnected" {
 test "more effort gives more even pair counts" {
   shape = Shape(30, 5, 40)
   scores = [u32(0), 1, 20].map(
-    effort => plain.unevenness(shape, deal(numbers(30), 5, 40, 0, effort).panels)
+    effort => model.unevenness(shape, deal(numbers(30), 5, 40, 0, effort).panels)
   )
   expect scores[0] > scores[1] > scores[2]
 }
@@ -284,14 +284,14 @@ test "an exact design is used whenever one fits, and is truly named" {
     for count in counts.first_items(2) {
       design = deal(numbers(items), size, count, effort: 0)
       expect design.method == promised_method(items, size, count)
-      expect design.method == :search or plain.is_perfect(Shape(items, size, count), design.panels)
+      expect design.method == :search or model.is_perfect(Shape(items, size, count), design.panels)
     }
   }
 }
 
 // README.md's list of designs, for numbers that meet the counting conditions.
 fn promised_method(items: Int, size: Int, count: Int) -> Method {
-  if count % plain.possible_panels(items, size) == 0 { return :all_combinations }
+  if count % model.possible_panels(items, size) == 0 { return :all_combinations }
   if family_of(items, size) is some(family) { return family }
   if family_of(items, items - size) is some(family) { :complement(family) } else { :search }
 }
@@ -299,7 +299,7 @@ fn promised_method(items: Int, size: Int, count: Int) -> Method {
 fn family_of(items: Int, size: Int) -> Method? {
   if size == 3 { return :triple_system }
   for q in 2..=size {
-    if not plain.is_prime_power(q) { continue }
+    if not model.is_prime_power(q) { continue }
     if (items, size) == (q * q, q) { return :affine_plane }
     if (items, size) == (q * q + q + 1, q + 1) { return :projective_plane }
   }
@@ -369,7 +369,7 @@ test "an exact design with one panel too many is cut down" (seed: Int) {
       shape = Shape(items, size, copies * count - 1)
       design = deal(shape.items(), size, shape.panel_count, seed, effort: 0)
       expect design.method == :cut_down(promised_method(items, size, copies * count))
-      expect plain.is_fair(shape, design.panels) and plain.is_level(shape, design.panels)
+      expect model.is_fair(shape, design.panels) and model.is_level(shape, design.panels)
       expect design.unconnected().is_empty()
     }
   }
@@ -392,7 +392,7 @@ test "an exact design with one panel too few is added to" (seed: Int) {
       shape = Shape(items, size, copies * count + 1)
       design = deal(shape.items(), size, shape.panel_count, seed, effort: 0)
       expect design.method == :added_to(promised_method(items, size, copies * count))
-      expect plain.is_fair(shape, design.panels) and plain.is_level(shape, design.panels)
+      expect model.is_fair(shape, design.panels) and model.is_level(shape, design.panels)
     }
   }
 }
@@ -411,7 +411,7 @@ test "the search's design is kept where adding to an exact one would be less eve
 test "a tie goes to the exact design" {
   design = deal(numbers(7), 3, 12)
   expect spread_of(design) == [(1, 6), (2, 15)] and design.method == :added_to(:triple_system)
-  expect plain.is_level(Shape(7, 3, 12), search(Shape(7, 3, 12), 0, 100))
+  expect model.is_level(Shape(7, 3, 12), search(Shape(7, 3, 12), 0, 100))
 }
 
 test "the largest exact design is added to, unless the search is more even" {
@@ -423,12 +423,12 @@ test "the largest exact design is added to, unless the search is more even" {
     searched = search(shape, seed, effort)
     added = deal(shape.items(), size, exact).panels
       + deal(shape.items(), size, left_over, seed, effort).panels
-    if plain.squared_counts(shape, searched) < plain.squared_counts(shape, added) {
+    if model.squared_counts(shape, searched) < model.squared_counts(shape, added) {
       expect design.method == :search and design.panels == searched
     } else {
       expect design.method == :added_to(promised_method(items, size, exact))
-      expect plain.is_perfect(Shape(items, size, exact), design.panels[..exact])
-      expect plain.squared_counts(shape, design.panels) == plain.squared_counts(shape, added)
+      expect model.is_perfect(Shape(items, size, exact), design.panels[..exact])
+      expect model.squared_counts(shape, design.panels) == model.squared_counts(shape, added)
     }
   }
 }
@@ -449,8 +449,8 @@ test "nor is any design for a few items" {
 fn expect_no_worse_than_search(shape: Shape, seed: Int, effort: u32) {
   design = deal(shape.items(), shape.panel_size, shape.panel_count, seed, effort)
   searched = search(shape, seed, effort)
-  expect plain.squared_counts(shape, design.panels) <= plain.squared_counts(shape, searched)
-  expect design.groups[0].size >= plain.groups(shape.item_count, searched)[0].size
+  expect model.squared_counts(shape, design.panels) <= model.squared_counts(shape, searched)
+  expect design.groups[0].size >= model.groups(shape.item_count, searched)[0].size
 }
 
 test "a prime power's square of items is level in any number of panels" {
@@ -460,8 +460,8 @@ test "a prime power's square of items is level in any number of panels" {
     shape = Shape(q * q, q, count)
     design = deal(shape.items(), q, count, seed: count, effort: 0)
     spread = spread_of(design)
-    expect spread[spread.size - 1].0 - spread[0].0 <= 1 and plain.is_fair(shape, design.panels)
-    expect design.groups.size == plain.fewest_groups(shape)
+    expect spread[spread.size - 1].0 - spread[0].0 <= 1 and model.is_fair(shape, design.panels)
+    expect design.groups.size == model.fewest_groups(shape)
     if count < plane - 1 {
       expect design.method == :cut_down(:affine_plane)
     } else if 0 < count % plane < plane - 1 {
@@ -503,9 +503,9 @@ test "any panels that are too few have the largest group, the fewest groups and 
     for count in 1..(items - 1).ceil_div(size - 1) {
       shape = Shape(items, size, count)
       design = deal(shape.items(), size, count, seed: count, effort: 0)
-      expect plain.is_fair(shape, design.panels) and design.pairs().all(pair => pair.count == 1)
-      expect design.groups.size == plain.fewest_groups(shape)
-      expect design.groups[0].size == plain.largest_group(shape)
+      expect model.is_fair(shape, design.panels) and design.pairs().all(pair => pair.count == 1)
+      expect design.groups.size == model.fewest_groups(shape)
+      expect design.groups[0].size == model.largest_group(shape)
     }
   }
 }
@@ -521,8 +521,8 @@ fn largest_group_of_any(shape: Shape, panels: Layout, first: Size) -> Int {
   max_depth 8
 
   if panels.size == shape.panel_count {
-    if not plain.is_fair(shape, panels) { return 0 }
-    return plain.groups(shape.item_count, panels)[0].size
+    if not model.is_fair(shape, panels) { return 0 }
+    return model.groups(shape.item_count, panels)[0].size
   }
 
   var largest = 0

@@ -1,17 +1,17 @@
 import random
 import ../core/bans { Ban }
-import ../core/plain { Small }
+import ../test/support/model { Small }
 import ../search/greedy
 
 test "joining keeps the bans and the shares, and never adds a group" (small: Small, seed: Int) {
   shape = small.shape()
   var rng = random.new(seed)
   before = greedy.build(shape, edit rng)
-  listed = plain.draw_bans_kept_by(shape, before, edit rng)
+  listed = model.draw_bans_kept_by(shape, before, edit rng)
   after = join_groups(shape, before, Bans(listed), 1, 0, edit rng)
-  expect plain.is_fair(shape, after.layout) and plain.keeps(listed, after.layout)
-  expect after.groups == plain.groups(shape.item_count, after.layout)
-  expect after.layout == before or after.groups.size < plain.groups(shape.item_count, before).size
+  expect model.is_fair(shape, after.layout) and model.keeps(listed, after.layout)
+  expect after.groups == model.groups(shape.item_count, after.layout)
+  expect after.layout == before or after.groups.size < model.groups(shape.item_count, before).size
 }
 
 test "two rings are joined through the only panels that allow it" (seed: Int) {

@@ -1,14 +1,14 @@
 import random
 import ../core/bans { Ban }
-import ../core/plain { Small }
+import ../test/support/model { Small }
 import ../search/greedy
 
 fn expect_best_order(shape: Shape, layout: Layout, listed: [Ban], edit rng: Rng) {
   after = reordered(shape, layout, Bans(listed), edit rng)
   broken = Set.of(listed.filter(ban => after[ban.panel].has(ban.item)).map(ban => ban.panel))
   expect after.sorted() == layout.sorted()
-  expect layout.size - broken.size == plain.most_that_fit(listed, layout)
-  expect plain.keeps(listed, reordered(shape, layout, Bans(listed), edit rng, needs_all: true))
+  expect layout.size - broken.size == model.most_that_fit(listed, layout)
+  expect model.keeps(listed, reordered(shape, layout, Bans(listed), edit rng, needs_all: true))
     == broken.is_empty()
 }
 
@@ -17,7 +17,7 @@ test "no order has fewer panels that break a ban" (small: Small, seed: Int) {
   var rng = random.new(seed)
   layout = greedy.build(shape, edit rng)
   for _ in 0..10 {
-    expect_best_order(shape, layout, plain.draw_bans(shape, edit rng), edit rng)
+    expect_best_order(shape, layout, model.draw_bans(shape, edit rng), edit rng)
   }
 }
 
@@ -43,5 +43,5 @@ test "nor when so few panels fit each position that they're sifted" {
   }
 
   after = reordered(shape, layout, Bans(listed), edit rng)
-  expect after.sorted() == layout.sorted() and plain.keeps(listed, after)
+  expect after.sorted() == layout.sorted() and model.keeps(listed, after)
 }

@@ -1,6 +1,6 @@
 import random
 import ../core/bans { Ban }
-import ../core/plain { Small }
+import ../test/support/model { Small }
 import ../core/shape { run_of_items }
 import ../search/greedy
 
@@ -19,7 +19,7 @@ test "and when they fill several of its blocks" {
 fn expect_fitting_panels(shape: Shape, seed: Int, sift_at: Int?) {
   var rng = random.new(seed), left = run_of_items(0, shape.panel_count)
   layout = greedy.build(shape, edit rng)
-  listed = plain.draw_bans(shape, edit rng)
+  listed = model.draw_bans(shape, edit rng)
   bans = Bans(listed)
   fit = Fit(shape, layout, bans)
   var pool = Pool(left)

@@ -1,17 +1,17 @@
 import random
 import ../core/bans { Ban }
-import ../core/plain { Small }
+import ../test/support/model { Small }
 import ../search/greedy
 
 test "banned items lose their seats, and no others do" (small: Small, seed: Int) {
   shape = small.shape()
   var rng = random.new(seed)
   before = greedy.build(shape, edit rng)
-  listed = plain.draw_bans_kept_by(shape, greedy.build(shape, edit rng), edit rng)
+  listed = model.draw_bans_kept_by(shape, greedy.build(shape, edit rng), edit rng)
   var seating = Seating(shape, before)
   seating.unseat_banned(Bans(listed))
   after = seating.layout
-  expect plain.keeps(listed, after) and after.all(panel => Set.of(panel).size == shape.panel_size)
+  expect model.keeps(listed, after) and after.all(panel => Set.of(panel).size == shape.panel_size)
   expect seating.turns == shape.items().map(item => Int(after.count(panel => panel.has(item))))
   for panel, items in before {
     expect items.all(item => after[panel].has(item) or listed.has(Ban { panel, item }))

@@ -1,6 +1,6 @@
 import random
 import ../core/bans { Ban }
-import ../core/plain { Small }
+import ../test/support/model { Small }
 import ../core/shape { Shape, run_of_items }
 import ../core/tally { Layout }
 import ../search/greedy
@@ -19,18 +19,18 @@ fn evened(shape: Shape, bans: Bans, seed: Int) -> Layout {
 fn expect_fair_or_impossible(shape: Shape, listed: [Ban], seed: Int) {
   bans = Bans(listed)
   request.check_room(shape, bans) catch _ {
-    expect not plain.can_be_kept(shape, listed)
+    expect not model.can_be_kept(shape, listed)
     return
   }
 
   layout = evened(shape, bans, seed) catch problem {
-    expect not plain.can_be_kept(shape, listed) and plain.is_true_of_shares(problem, shape, listed)
+    expect not model.can_be_kept(shape, listed) and model.is_true_of_shares(problem, shape, listed)
     expect evened(shape, bans, 0) fails same and same == problem
     return
   }
 
-  expect plain.is_fair(shape, layout) and plain.keeps(listed, layout)
-  expect plain.can_be_kept(shape, listed)
+  expect model.is_fair(shape, layout) and model.keeps(listed, layout)
+  expect model.can_be_kept(shape, listed)
 }
 
 test "shares are evened out unless no dealing could, and a refusal is true" (
@@ -39,7 +39,7 @@ test "shares are evened out unless no dealing could, and a refusal is true" (
 ) {
   var rng = random.new(seed)
   for _ in 0..10 {
-    expect_fair_or_impossible(small.shape(), plain.draw_bans(small.shape(), edit rng), seed)
+    expect_fair_or_impossible(small.shape(), model.draw_bans(small.shape(), edit rng), seed)
   }
 }
 

@@ -1,4 +1,4 @@
-import ./plain
+import ../test/support/model
 
 const fano: Layout = [[0, 1, 3], [1, 2, 4], [2, 3, 5], [3, 4, 6], [4, 5, 0], [5, 6, 1], [6, 0, 2]]
 
@@ -18,12 +18,12 @@ test "each kind of unfair layout is rejected" {
   expect not is_fair(shape, [[0, 1], [1, 2], [0, 2]])
 }
 
-test "it agrees with the plain check on every layout of three pairs" {
+test "it agrees with the model on every layout of three pairs" {
   shape = Shape(each(2..=4), 2, 3)
   for code in 0..4096 {
     seats = List.filled_by(6, seat => Size((code >> (2 * seat)) & 3))
     layout: Layout = [copy seats[..2], copy seats[2..4], copy seats[4..]]
-    expect is_fair(shape, layout) == plain.is_fair(shape, layout)
+    expect is_fair(shape, layout) == model.is_fair(shape, layout)
   }
 }
 

@@ -1,6 +1,6 @@
 import random
 import ../search/greedy
-import ./plain { Small }
+import ../test/support/model { Small }
 
 test "the sum is of the squared pair counts, and least when they're level" (
   small: Small,
@@ -10,8 +10,8 @@ test "the sum is of the squared pair counts, and least when they're level" (
   var rng = random.new(seed)
   layout = greedy.build(shape, edit rng)
   total = squared_counts(shape, layout)
-  expect total == plain.squared_counts(shape, layout) and total >= least_squared_counts(shape)
-  expect (total == least_squared_counts(shape)) == plain.is_level(shape, layout)
+  expect total == model.squared_counts(shape, layout) and total >= least_squared_counts(shape)
+  expect (total == least_squared_counts(shape)) == model.is_level(shape, layout)
 }
 
 test "the least sum is exact for the largest shapes" {

@@ -1,4 +1,4 @@
-import ./plain
+import ../test/support/model
 
 type Item = Int where 0 <= it < 60
 
@@ -14,5 +14,5 @@ test "any panels give the groups that chains reach, with ties in the items' orde
   drawn: List<(Item, Item, Item)>,
 ) {
   layout: Layout = drawn.map(((a, b, c)) => [Size(a), Size(b), Size(c)])
-  expect find(60, layout) == plain.groups(60, layout)
+  expect find(60, layout) == model.groups(60, layout)
 }

@@ -14,7 +14,7 @@ test "a pair is counted once for each panel that it shares, in either order" {
   expect tally.get(0, 2) == 1 and tally.get(0, 3) == 0
 }
 
-test "both kinds of storage follow a plain table" (steps: List<(Item, Item, Bool)>) {
+test "both kinds of storage follow a simple table" (steps: List<(Item, Item, Bool)>) {
   var tally = Tally(each(dense, sparse)), model = [[0; 5]; 5]
   for (a, b, is_joining) in steps {
     if a == b { continue }

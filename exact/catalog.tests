@@ -1,12 +1,12 @@
 import random
-import ../core/plain
+import ../test/support/model
 
 // Also checks that the design is perfect.
 fn method_for(item_count: Int, panel_size: Int, panel_count: Int) -> Method? {
   shape = Shape(item_count, panel_size, panel_count)
   var rng = random.new(0)
   (method, layout) = try build(shape, edit rng)
-  expect plain.is_perfect(shape, layout)
+  expect model.is_perfect(shape, layout)
   method
 }
 

@@ -1,11 +1,11 @@
 import ../core/counting
-import ../core/plain
+import ../test/support/model
 import ../core/shape { Shape }
 
 test "every number of items gets a perfect system" {
   items = each(3..=50)
   layout = build(items)
-  expect plain.is_perfect(Shape(items, 3, layout.size), layout)
+  expect model.is_perfect(Shape(items, 3, layout.size), layout)
 }
 
 test "the counting conditions allow just the multiples of its size" {

@@ -1,15 +1,15 @@
 import random
 import ../core/groups
-import ../core/plain { Small }
+import ../test/support/model { Small }
 import ../core/shape { Shape }
 import ./greedy
 
 fn expect_joined(shape: Shape, before: Layout) {
   var layout = copy before
   join_groups(shape, edit layout)
-  expect plain.is_fair(shape, layout)
-  expect groups.find(shape.item_count, layout).size == plain.fewest_groups(shape)
-  expect plain.unevenness(shape, layout) <= plain.unevenness(shape, before)
+  expect model.is_fair(shape, layout)
+  expect groups.find(shape.item_count, layout).size == model.fewest_groups(shape)
+  expect model.unevenness(shape, layout) <= model.unevenness(shape, before)
 }
 
 test "rings are joined into one" {

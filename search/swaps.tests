@@ -1,5 +1,5 @@
 import random
-import ../core/plain { Small }
+import ../test/support/model { Small }
 import ./greedy
 
 fn improved(shape: Shape, seed: Int) -> Layout {
@@ -12,18 +12,18 @@ test "swaps keep panels fair, and never leave them less even" (small: Small, see
   var rng = random.new(seed)
   before = greedy.build(shape, edit rng)
   after = improve(shape, before, 1, edit rng)
-  expect plain.is_fair(shape, after)
-  expect plain.unevenness(shape, after) <= plain.unevenness(shape, before)
+  expect model.is_fair(shape, after)
+  expect model.unevenness(shape, after) <= model.unevenness(shape, before)
 }
 
 test "nor do they break a ban" (small: Small, seed: Int) {
   shape = small.shape()
   var rng = random.new(seed)
   before = greedy.build(shape, edit rng)
-  listed = plain.draw_bans_kept_by(shape, before, edit rng)
+  listed = model.draw_bans_kept_by(shape, before, edit rng)
   after = improve(shape, before, 1, edit rng, Bans(listed))
-  expect plain.is_fair(shape, after) and plain.keeps(listed, after)
-  expect plain.unevenness(shape, after) <= plain.unevenness(shape, before)
+  expect model.is_fair(shape, after) and model.keeps(listed, after)
+  expect model.unevenness(shape, after) <= model.unevenness(shape, before)
 }
 
 test "a swap changes the counts just as was predicted" (small: Small, seed: Int) {
@@ -33,29 +33,29 @@ test "a swap changes the counts just as was predicted" (small: Small, seed: Int)
   for _ in 0..5 {
     seat = Seat { panel: rng.below(shape.panel_count), place: rng.below(shape.panel_size) }
     (other, change) = search.best_swap(seat, Bans([]), edit rng) else continue
-    before = plain.unevenness(shape, search.layout)
+    before = model.unevenness(shape, search.layout)
     expect search.unevenness() == before
     search.swap(seat, other)
-    expect plain.unevenness(shape, search.layout) == before + change
+    expect model.unevenness(shape, search.layout) == before + change
   }
 
-  counts = plain.pair_counts(shape, search.layout).sorted()
+  counts = model.pair_counts(shape, search.layout).sorted()
   expect (search.unevenness() == 0) == (counts[counts.size - 1] - counts[0] <= 1)
 }
 
 test "swaps find small perfect designs" {
   shape = each(Shape(8, 4, 14), Shape(10, 4, 15), Shape(11, 5, 11))
-  expect Set.of(plain.pair_counts(shape, improved(shape, each(0..3)))).size == 1
+  expect Set.of(model.pair_counts(shape, improved(shape, each(0..3)))).size == 1
 }
 
 test "no pair meets twice when there's room to avoid it" {
   shape = each(Shape(60, 4, 200), Shape(200, 5, 200))
-  expect plain.pair_counts(shape, improved(shape, 0)).max() == 1
+  expect model.pair_counts(shape, improved(shape, 0)).max() == 1
 }
 
 test "pairs that meet many times each are evened out too" {
   shape = each(Shape(9, 4, 100), Shape(10, 5, 91))
-  counts = plain.pair_counts(shape, improved(shape, each(0..3))).sorted()
+  counts = model.pair_counts(shape, improved(shape, each(0..3))).sorted()
   expect counts[counts.size - 1] - counts[0] == 1
 }
 

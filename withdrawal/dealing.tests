@@ -1,5 +1,5 @@
 import ../core/bans { Ban }
-import ../core/plain { Small }
+import ../test/support/model { Small }
 import ../search/greedy
 
 // The last item goes, so that no position changes.
@@ -17,7 +17,7 @@ test "another seat changes if no stand-in is fair" {
   // Item 2 needs another seat, and it's already in the only panel that has one free.
   before: Layout = [[0, 1], [0, 1], [2, 3]]
   after = without_last(4, before)
-  expect plain.is_fair(Shape(3, 2, 3), after) and plain.other_changes(before, after, 3) == 1
+  expect model.is_fair(Shape(3, 2, 3), after) and model.other_changes(before, after, 3) == 1
 }
 
 test "a panel that allows no stand-in is refused" {
@@ -47,16 +47,16 @@ fn expect_least_change(whole: Shape, seed: Int) {
   gone = whole.item_count - 1
   kept = layout.map(panel => panel.filter(item => item != gone))
   for round in 0..6 {
-    drawn = if round == 0 { [] } else { plain.draw_bans_kept_by(whole, layout, edit rng) }
+    drawn = if round == 0 { [] } else { model.draw_bans_kept_by(whole, layout, edit rng) }
     listed = drawn.filter(ban => ban.item != gone)
     after = without_last(whole.item_count, layout, drawn) catch _ {
-      expect not plain.can_be_kept(shape, listed)
+      expect not model.can_be_kept(shape, listed)
       continue
     }
 
-    expect plain.is_fair(shape, after) and plain.keeps(listed, after)
-    changes = plain.other_changes(layout, after, gone)
-    needed = plain.unfillable_seats(shape, kept, listed)
+    expect model.is_fair(shape, after) and model.keeps(listed, after)
+    changes = model.other_changes(layout, after, gone)
+    needed = model.unfillable_seats(shape, kept, listed)
     expect (changes == 0) == (needed == 0)
     if listed.is_empty() { expect changes == needed }
   }

@@ -1,8 +1,8 @@
 // Contests whose conflicts make it hard to connect every item.
 import panels { Conflict, Design, deal }
 import random
-import ../core/plain
-import ../core/shape { Shape }
+import ../support/model
+import ../../core/shape { Shape }
 
 fn dealt_where(
   shape: Shape,
@@ -18,7 +18,7 @@ fn dealt_where(
   }
 
   design = deal(shape.items(), shape.panel_size, shape.panel_count, seed, effort, conflicts)
-  expect plain.is_fair(shape, design.panels)
+  expect model.is_fair(shape, design.panels)
   expect conflicts.all(each => not design.panels[each.panel].has(each.item))
   design
 }

@@ -1,9 +1,9 @@
 // Dealing with conflicts, as a caller sees it.
 import panels { Conflict, Design, deal }
 import random
-import ../core/bans { Ban }
-import ../core/plain { Small }
-import ../core/shape { Shape }
+import ../../core/bans { Ban }
+import ../support/model { Small }
+import ../../core/shape { Shape }
 
 fn span(first: Size, last: Size) -> List<Size> {
   List.filled_by(last - first + 1, at => Size(first + at))
@@ -23,13 +23,13 @@ fn teams(count: Size, size: Size) -> List<Ban> {
 fn dealt(shape: Shape, listed: [Ban], seed: Int = 0, effort: u32 = 100) -> Design<Size> {
   conflicts = listed.map(ban => Conflict { panel: ban.panel, item: ban.item })
   design = deal(shape.items(), shape.panel_size, shape.panel_count, seed, effort, conflicts)
-  expect plain.is_fair(shape, design.panels) and plain.keeps(listed, design.panels)
-  expect design.groups == plain.groups(shape.item_count, design.panels)
+  expect model.is_fair(shape, design.panels) and model.keeps(listed, design.panels)
+  expect design.groups == model.groups(shape.item_count, design.panels)
 
-  counts = plain.pair_counts(shape, design.panels)
+  counts = model.pair_counts(shape, design.panels)
   expect design.pairs().map(pair => pair.count) == counts.filter(count => count > 0)
   expect design.pairs()
-    .all(pair => pair.count == plain.shared(design.panels, pair.first, pair.second))
+    .all(pair => pair.count == model.shared(design.panels, pair.first, pair.second))
 
   different = Set.of(counts).keys()
   obstacle = panels.find_obstacle(shape.item_count, shape.panel_size, shape.panel_count)
@@ -50,14 +50,14 @@ test "the plain design is kept, else reordered, else adjusted, else refused" (
   var rng = random.new(seed)
   original = dealt(shape, [], seed, 0)
   for _ in 0..5 {
-    listed = plain.draw_bans(shape, edit rng)
+    listed = model.draw_bans(shape, edit rng)
     design = dealt(shape, listed, seed, 0) catch problem {
-      expect not plain.can_be_kept(shape, listed)
+      expect not model.can_be_kept(shape, listed)
       expect dealt(shape, listed, 0, 1) fails same and same == problem
       continue
     }
 
-    if plain.most_that_fit(listed, original.panels) < shape.panel_count {
+    if model.most_that_fit(listed, original.panels) < shape.panel_count {
       expect design.method == :adjusted(original.method)
     } else {
       expect design.panels.sorted() == original.panels.sorted()
@@ -65,14 +65,14 @@ test "the plain design is kept, else reordered, else adjusted, else refused" (
     }
   }
 
-  kept = plain.draw_bans_kept_by(shape, original.panels, edit rng)
+  kept = model.draw_bans_kept_by(shape, original.panels, edit rng)
   expect dealt(shape, kept, seed, 0).panels == original.panels
 }
 
 test "the order of conflicts and their repeats change nothing" (small: Small, seed: Int) {
   shape = small.shape()
   var rng = random.new(seed)
-  listed = plain.draw_bans_kept_by(shape, dealt(shape, [], rng.below(99), 0).panels, edit rng)
+  listed = model.draw_bans_kept_by(shape, dealt(shape, [], rng.below(99), 0).panels, edit rng)
   var jumbled = listed + listed.first_items(40)
   rng.shuffle(edit jumbled)
   expect dealt(shape, jumbled, seed, 1).panels == dealt(shape, listed, seed, 1).panels
@@ -139,7 +139,7 @@ test "an adjusted design with no panels to spare has as few groups as its number
   listed = block(span(0, count - 1), span(0, 35)).filter(ban => ban.panel % 3 == ban.item % 3)
     + block([0], span(0, 23))
   for seed in 0..10 {
-    expect dealt(shape, listed, seed, 1).groups.size == plain.fewest_groups(shape)
+    expect dealt(shape, listed, seed, 1).groups.size == model.fewest_groups(shape)
   }
 }
 
@@ -158,8 +158,8 @@ test "the search may replace any panel, for more even pair counts" {
   expect small.panels[0].sorted() == span(3, 6) and small.balance == :perfect(2)
 
   (shape, listed) = (Shape(19, 16, 57), block([0], span(0, 2)))
-  expect plain.squared_counts(shape, dealt(shape, listed).panels)
-    < plain.squared_counts(shape, dealt(shape, listed, effort: 0).panels)
+  expect model.squared_counts(shape, dealt(shape, listed).panels)
+    < model.squared_counts(shape, dealt(shape, listed, effort: 0).panels)
 }
 
 test "conflicts that rule out perfect balance don't make it impossible" {
@@ -207,7 +207,7 @@ test "of a set and the rest of the items, the smaller is named" {
 test "more effort gives an adjusted design no more groups" (small: Small, seed: Int) {
   shape = small.shape()
   var rng = random.new(seed)
-  listed = plain.draw_bans_kept_by(shape, dealt(shape, [], rng.below(99), 0).panels, edit rng)
+  listed = model.draw_bans_kept_by(shape, dealt(shape, [], rng.below(99), 0).panels, edit rng)
   (hasty, careful) = (dealt(shape, listed, seed, 0), dealt(shape, listed, seed, 1))
   if dealt(shape, [], seed, 0).panels == dealt(shape, [], seed, 1).panels {
     expect careful.groups.size <= hasty.groups.size

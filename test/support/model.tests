@@ -1,8 +1,8 @@
-// Slow, obvious answers for the tests, written from the spec. They call none of the package's code.
+// The slow model: obvious answers, written from the spec. It calls none of the package's code.
 import graph { Network }
 import random { Rng }
-import ./bans { Ban }
-import ./shape { Problem, Shape }
+import ../../core/bans { Ban }
+import ../../core/shape { Problem, Shape }
 
 // Generates every kind of small shape, from panels of two to panels that hold every item.
 pub data Small { size: Int, spare_items: Int, count: Int }

@@ -1,8 +1,8 @@
 // Who gets an extra appearance, over many seeds.
 import panels { Conflict, deal }
 import random { Rng }
-import ../core/plain
-import ../core/shape { Shape, run_of_items }
+import ../support/model
+import ../../core/shape { Shape, run_of_items }
 
 fn conflicts_where(shape: Shape, is_barred: fn(Int, Int) -> Bool) -> List<Conflict<Size>> {
   var conflicts = List<Conflict<Size>>()
@@ -77,8 +77,8 @@ test "no order of the items or the judges changes an item's chance" {
 // Draws conflicts that can be kept, and for which most plain designs have to be adjusted.
 fn hard_conflicts(shape: Shape, edit rng: Rng) -> List<Conflict<Size>> {
   loop {
-    listed = plain.draw_bans(shape, edit rng)
-    if not plain.can_be_kept(shape, listed) { continue }
+    listed = model.draw_bans(shape, edit rng)
+    if not model.can_be_kept(shape, listed) { continue }
     conflicts = listed.map(ban => Conflict { panel: ban.panel, item: ban.item })
     designs = run_of_items(0, 10)
       .map(seed => deal(shape.items(), shape.panel_size, shape.panel_count, seed, 0, conflicts))

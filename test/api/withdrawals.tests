@@ -1,9 +1,9 @@
 // Withdrawing an item, as a caller sees it.
 import panels { Conflict, Design, Pair, Problem, deal }
 import random
-import ../core/bans { Ban }
-import ../core/plain { Small }
-import ../core/shape { Shape }
+import ../../core/bans { Ban }
+import ../support/model { Small }
+import ../../core/shape { Shape }
 
 fn dealt(
   item_count: Size,
@@ -19,7 +19,7 @@ fn dealt(
 
 // Each panel that held the item, with the item that's now in its seat. No other seat has changed.
 fn stand_ins(before: Design<Size>, after: Design<Size>, gone: Size) -> List<(Int, Size)> {
-  expect plain.other_changes(before.panels, after.panels, gone) == 0
+  expect model.other_changes(before.panels, after.panels, gone) == 0
   var found = List<(Int, Size)>()
   for panel, held in before.panels {
     if held.find(gone) is some(place) { found.push((panel, after.panels[panel][place])) }
@@ -110,7 +110,7 @@ test "120 entries stay one group, and only one of them needs other stand-ins for
   expect after.unconnected().is_empty()
   for gone in before.items.filter(item => item != 30) {
     rest = before.items.filter(item => item != gone)
-    expect plain.with_stand_ins(rest, before.panels, gone, []) == before.withdraw(gone).panels
+    expect model.with_stand_ins(rest, before.panels, gone, []) == before.withdraw(gone).panels
   }
 }
 
@@ -152,7 +152,7 @@ test "a refusal names an item by its position in the design that it's still in" 
   expect design.withdraw(3).balance == :perfect(1)
 }
 
-test "withdrawals follow the plain rule wherever it's fair and splits nothing, until none can be made" (
+test "withdrawals follow the model wherever it's fair and splits nothing, until none can be made" (
   small: Small,
   seed: Int,
 ) {
@@ -175,13 +175,13 @@ test "one group stays one, whichever item goes, unless the conflicts leave no st
     var rng = random.new(seed)
     original = dealt(shape.item_count, size, count, [], seed, 0).panels
     for round in 0..4 {
-      listed = if round == 0 { [] } else { plain.draw_bans_kept_by(shape, original, edit rng) }
+      listed = if round == 0 { [] } else { model.draw_bans_kept_by(shape, original, edit rng) }
       before = dealt(shape.item_count, size, count, listed, seed, 0)
       if before.items.size == size { return }
       for gone in before.items {
         after = checked_withdrawal(before, gone, listed) else continue
         if before.groups.size == 1 and after.groups.size > 1 {
-          expect not plain.can_stay_connected(after.items, before.panels, gone, listed)
+          expect not model.can_stay_connected(after.items, before.panels, gone, listed)
         }
       }
     }
@@ -191,7 +191,7 @@ test "one group stays one, whichever item goes, unless the conflicts leave no st
 fn expect_true_withdrawals(whole: Shape, seed: Int) {
   (v, k, b) = (whole.item_count, whole.panel_size, whole.panel_count)
   var rng = random.new(seed)
-  for listed in [List<Ban>(), plain.draw_bans(whole, edit rng), plain.draw_bans(whole, edit rng)] {
+  for listed in [List<Ban>(), model.draw_bans(whole, edit rng), model.draw_bans(whole, edit rng)] {
     first = dealt(v, k, b, listed, seed, 0) catch _ { continue }
     var design = first
     while design.items.size > k {
@@ -205,26 +205,25 @@ fn expect_true_withdrawals(whole: Shape, seed: Int) {
   }
 }
 
-// None if it's refused. The plain answers know the items by their positions among those that
-// remain.
+// None if it's refused. The model knows the items by their positions among those that remain.
 fn checked_withdrawal(before: Design<Size>, gone: Size, listed: [Ban]) -> Design<Size>? {
   items = before.items.filter(item => item != gone)
   shape = Shape(items.size, before.panels[0].size, before.panels.size)
   bans = listed.filter_map(ban => items.find(ban.item).map(item => Ban { ..ban, item }))
   after = before.withdraw(gone) catch problem {
-    expect not plain.can_be_kept(shape, bans)
+    expect not model.can_be_kept(shape, bans)
     match problem {
       :restricted_panel(panel) =>
         expect items.size - bans.count(ban => ban.panel == panel) < shape.panel_size
       :restricted_item(at) => expect shape.panel_count
           - listed.count(ban => ban.item == before.items[at])
         < shape.least_share()
-      :under_shares(named) => expect plain.is_true_of_shares(
+      :under_shares(named) => expect model.is_true_of_shares(
         :under_shares(positions_in(items, named.map(at => before.items[at]))),
         shape,
         bans,
       )
-      :over_shares(named) => expect plain.is_true_of_shares(
+      :over_shares(named) => expect model.is_true_of_shares(
         :over_shares(positions_in(items, named.map(at => before.items[at]))),
         shape,
         bans,
@@ -236,26 +235,26 @@ fn checked_withdrawal(before: Design<Size>, gone: Size, listed: [Ban]) -> Design
   }
 
   layout = after.panels.map(panel => positions_in(items, panel))
-  expect after.items == items and plain.is_fair(shape, layout) and plain.keeps(listed, after.panels)
-  by_rule = plain.with_stand_ins(items, before.panels, gone, listed)
+  expect after.items == items and model.is_fair(shape, layout) and model.keeps(listed, after.panels)
+  by_rule = model.with_stand_ins(items, before.panels, gone, listed)
     else panic("a panel allows no stand-in")
   numbered = by_rule.map(panel => positions_in(items, panel))
   is_rescued = before.groups.size == 1
-    and plain.groups(items.size, numbered).size > 1
+    and model.groups(items.size, numbered).size > 1
     and after.groups.size == 1
-  if plain.is_fair(shape, numbered) {
-    expect plain.other_changes(before.panels, after.panels, gone) == 0
+  if model.is_fair(shape, numbered) {
+    expect model.other_changes(before.panels, after.panels, gone) == 0
     expect is_rescued or after.panels == by_rule
   }
 
   if listed.is_empty() and before.groups.size == 1 { expect after.groups.size == 1 }
 
-  expect after.groups.map(group => positions_in(items, group)) == plain.groups(items.size, layout)
+  expect after.groups.map(group => positions_in(items, group)) == model.groups(items.size, layout)
   var pairs = List<Pair<Size>>()
   for at, first in items {
     expect after.pair_count(first, gone) is none
     for second in items[at + 1..] {
-      count = plain.shared(after.panels, first, second)
+      count = model.shared(after.panels, first, second)
       expect after.pair_count(first, second) == count
       if count > 0 { pairs.push(Pair { first, second, count }) }
     }
@@ -263,7 +262,7 @@ fn checked_withdrawal(before: Design<Size>, gone: Size, listed: [Ban]) -> Design
 
   expect after.pairs() == pairs
 
-  counts = Set.of(plain.pair_counts(shape, layout)).keys()
+  counts = Set.of(model.pair_counts(shape, layout)).keys()
   obstacle = panels.find_obstacle(shape.item_count, shape.panel_size, shape.panel_count)
   match after.balance {
     :perfect(count) => expect counts == [count]
