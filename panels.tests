@@ -1,6 +1,7 @@
-import ./test/support/model { Small }
 import ./exact/combinations
 import ./proved { Entrant, Entry }
+import ./test/support/model { Small }
+import ./test/support/reports { checked_deal }
 
 fn numbers(count: Size) -> List<Size> { List.filled_by(count, at => Size(at)) }
 
@@ -142,7 +143,7 @@ fn expect_same_as_positions<T: Key + Copy + Owned>(drawn: [T], small: Small, see
 }
 
 test "any design is fair, and its counts and label are true" (small: Small, seed: Int) {
-  expect_true_report(small.shape(), seed)
+  _ = checked_deal(small.shape(), [], seed, effort: 1)
 }
 
 // Generated shapes seldom meet the counting conditions.
@@ -151,34 +152,10 @@ test "so is each small design that meets the counting conditions" {
     for size in 2..=items {
       for count in 1..=36 {
         if find_obstacle(items, size, count) is none {
-          expect_true_report(Shape(items, size, count), 0)
+          _ = checked_deal(Shape(items, size, count), [], 0, effort: 1)
         }
       }
     }
-  }
-}
-
-fn expect_true_report(shape: Shape, seed: Int) {
-  design = deal(shape.items(), shape.panel_size, shape.panel_count, seed, effort: 1)
-  expect model.is_fair(shape, design.panels)
-
-  var pairs = List<Pair<Size>>()
-  for first in design.items {
-    for second in design.items[first + 1..] {
-      count = model.shared(design.panels, first, second)
-      expect design.pair_count(first, second) == count and design.pair_count(second, first) == count
-      if count > 0 { pairs.push(Pair { first, second, count }) }
-    }
-  }
-
-  expect design.pairs() == pairs
-
-  counts = Set.of(model.pair_counts(shape, design.panels)).keys()
-  obstacle = find_obstacle(shape.item_count, shape.panel_size, shape.panel_count)
-  match design.balance {
-    :perfect(count) => expect counts == [count] and obstacle is none
-    :impossible(reason) => expect counts.size > 1 and obstacle == reason
-    :not_found => expect counts.size > 1 and obstacle is none
   }
 }
 
@@ -247,7 +224,7 @@ test "hundreds of items, with about enough panels to connect them, are truly rep
 }
 
 test "pairs are truly reported when too few meet for a full table" {
-  expect_true_report(Shape(120, each(2, 4), 50), 0)
+  _ = checked_deal(Shape(120, each(2, 4), 50), [], 0, effort: 1)
 }
 
 test "too few panels leave items unconnected" {
@@ -483,7 +460,7 @@ test "part of an affine plane is used for any number of judges" {
 
 test "a design that was cut down or added to is truly reported" (seed: Int) {
   for (items, size, count) in [(16, 4, 3), (16, 4, 18), (16, 4, 19), (16, 4, 30), (13, 9, 16)] {
-    expect_true_report(Shape(items, size, count), seed)
+    _ = checked_deal(Shape(items, size, count), [], seed, effort: 1)
   }
 }
 

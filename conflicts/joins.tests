@@ -1,7 +1,7 @@
 import random
-import ../core/bans { Ban }
-import ../test/support/model { Small }
 import ../search/greedy
+import ../test/support/contests { bans_where }
+import ../test/support/model { Small }
 
 test "joining keeps the bans and the shares, and never adds a group" (small: Small, seed: Int) {
   shape = small.shape()
@@ -17,9 +17,7 @@ test "joining keeps the bans and the shares, and never adds a group" (small: Sma
 test "two rings are joined through the only panels that allow it" (seed: Int) {
   shape = Shape(40, 2, 40)
   rings: Layout = shape.items().map(at => [at, at / 20 * 20 + (at + 1) % 20])
-  listed = shape.items()
-    .flat_map(panel => shape.items().map(item => Ban { panel, item }))
-    .filter(ban => ban.panel / 20 != ban.item / 20 and ban.panel % 20 != 7)
+  listed = bans_where(shape, (panel, item) => panel / 20 != item / 20 and panel % 20 != 7)
   var rng = random.new(seed)
   expect join_groups(shape, rings, Bans(listed), 1, 0, edit rng).groups.size == 1
 }

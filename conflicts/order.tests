@@ -1,7 +1,8 @@
 import random
 import ../core/bans { Ban }
-import ../test/support/model { Small }
 import ../search/greedy
+import ../test/support/contests { bans_by_panel, bans_where }
+import ../test/support/model { Small }
 
 fn expect_best_order(shape: Shape, layout: Layout, listed: [Ban], edit rng: Rng) {
   after = reordered(shape, layout, Bans(listed), edit rng)
@@ -22,13 +23,12 @@ test "no order has fewer panels that break a ban" (small: Small, seed: Int) {
 }
 
 test "nor with any bans at all on four separate panels" {
+  shape = Shape(8, 2, 4)
   layout: Layout = [[0, 4], [1, 5], [2, 6], [3, 7]]
   var rng = random.new(0)
   for bits in 0..1 << 16 {
-    listed = run_of_items(0, 16)
-      .filter(bit => (bits >> bit) % 2 == 1)
-      .map(bit => Ban { panel: bit / 4, item: bit % 4 })
-    expect_best_order(Shape(8, 2, 4), layout, listed, edit rng)
+    listed = bans_where(shape, (panel, item) => item < 4 and (bits >> (4 * panel + item)) % 2 == 1)
+    expect_best_order(shape, layout, listed, edit rng)
   }
 }
 
@@ -36,12 +36,8 @@ test "nor when so few panels fit each position that they're sifted" {
   shape = Shape(21, 16, 3_000)
   var rng = random.new(0)
   layout = greedy.build(shape, edit rng)
-  var listed = List<Ban>()
-  for panel, items in layout.reversed() {
-    left_out = shape.items_except(items)
-    listed.append(rng.sample(left_out, 4).map(item => Ban { panel, item }))
-  }
-
+  reversed = layout.reversed()
+  listed = bans_by_panel(shape, panel => rng.sample(shape.items_except(reversed[panel]), 4))
   after = reordered(shape, layout, Bans(listed), edit rng)
   expect after.sorted() == layout.sorted() and model.keeps(listed, after)
 }

@@ -1,8 +1,8 @@
 import random
-import ../core/bans { Ban }
-import ../test/support/model { Small }
 import ../core/shape { run_of_items }
 import ../search/greedy
+import ../test/support/contests { bans_by_panel }
+import ../test/support/model { Small }
 
 test "a pool hands out each panel once, whenever one fits" (small: Small, seed: Int) {
   expect_fitting_panels(small.shape(), seed, sift_at: none)
@@ -39,9 +39,9 @@ fn expect_fitting_panels(shape: Shape, seed: Int, sift_at: Int?) {
 
 test "panels that hold a widely banned item share one pile" {
   layout: Layout = [[1, 0], [2, 0], [3, 0]]
-  bans = Bans(run_of_items(0, 3)
-    .flat_map(panel => [Ban { panel, item: 0 }, Ban { panel, item: panel + 1 }]))
-  fit = Fit(Shape(4, 2, 3), layout, bans)
+  shape = Shape(4, 2, 3)
+  bans = Bans(bans_by_panel(shape, panel => [0, panel + 1]))
+  fit = Fit(shape, layout, bans)
   var pool = Pool([0, 1, 2])
   for position in 0..3 { expect pool.take_for(position, fit) is none }
   expect pool.piles.keys() == [[0]]

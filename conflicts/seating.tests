@@ -1,7 +1,7 @@
 import random
 import ../core/bans { Ban }
-import ../test/support/model { Small }
 import ../search/greedy
+import ../test/support/model { Small }
 
 test "banned items lose their seats, and no others do" (small: Small, seed: Int) {
   shape = small.shape()

@@ -1,10 +1,11 @@
 import random
 import ../core/bans { Ban }
-import ../test/support/model { Small }
 import ../core/shape { Shape, run_of_items }
 import ../core/tally { Layout }
 import ../search/greedy
 import ../search/seats { Seat }
+import ../test/support/contests { bans_where }
+import ../test/support/model { Small }
 import ./request
 
 fn evened(shape: Shape, bans: Bans, seed: Int) -> Layout {
@@ -47,9 +48,8 @@ test "so it is with any bans at all on the smallest shapes" {
   shape = each(Shape(4, 2, 4), Shape(5, 2, 3), Shape(5, 3, 3), Shape(3, 2, 5), Shape(7, 3, 2))
   cells = shape.item_count * shape.panel_count
   for bits in 0..1 << cells {
-    listed = run_of_items(0, cells)
-      .filter(bit => (bits >> bit) % 2 == 1)
-      .map(bit => Ban { panel: bit / shape.item_count, item: bit % shape.item_count })
+    listed =
+      bans_where(shape, (panel, item) => (bits >> (panel * shape.item_count + item)) % 2 == 1)
     expect_fair_or_impossible(shape, listed, bits)
   }
 }
@@ -58,13 +58,7 @@ test "a relay can run through every panel" (seed: Int) {
   // Panel p may hold only items 2p to 2p + 2, and each starts one item too far along.
   shape = Shape(40, 2, 20)
   panels = run_of_items(0, 20)
-  bans = Bans(
-    panels.flat_map(
-      panel => shape.items()
-        .filter(item => not (2 * panel <= item <= 2 * panel + 2))
-        .map(item => Ban { panel, item })
-    )
-  )
+  bans = Bans(bans_where(shape, (panel, item) => not (2 * panel <= item <= 2 * panel + 2)))
   var seating = Seating(shape, panels.map(panel => run_of_items(min(2 * panel + 1, 38), 2)))
   var rng = random.new(seed), rota = Rota(20, edit rng)
   even_out(edit seating, bans, edit rota)

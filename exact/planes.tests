@@ -1,5 +1,5 @@
-import ../test/support/model
 import ../core/shape { Shape }
+import ../test/support/model
 
 test "both planes of each small order are perfect" {
   q = each(2, 3, 4, 5, 7, 8, 9, 11, 13, 16)

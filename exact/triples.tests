@@ -1,6 +1,6 @@
 import ../core/counting
-import ../test/support/model
 import ../core/shape { Shape }
+import ../test/support/model
 
 test "every number of items gets a perfect system" {
   items = each(3..=50)

@@ -1,7 +1,7 @@
 import random
 import ../core/groups
-import ../test/support/model { Small }
 import ../core/shape { Shape }
+import ../test/support/model { Small }
 import ./greedy
 
 fn expect_joined(shape: Shape, before: Layout) {

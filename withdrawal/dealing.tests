@@ -1,6 +1,6 @@
 import ../core/bans { Ban }
-import ../test/support/model { Small }
 import ../search/greedy
+import ../test/support/model { Small }
 
 // The last item goes, so that no position changes.
 fn without_last(item_count: Size, layout: Layout, listed: [Ban] = []) -> Layout {

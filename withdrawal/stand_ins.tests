@@ -1,7 +1,7 @@
 import random
 import ../conflicts/request
-import ../test/support/model { Small }
 import ../search/greedy
+import ../test/support/model { Small }
 
 test "a stand-in has the fewest seats, then the fewest meetings, and then is the earliest" {
   // Item 4 goes, so no position changes.

@@ -1,37 +1,14 @@
 // Who gets an extra appearance, over many seeds.
-import panels { Conflict, deal }
 import random { Rng }
-import ../support/model
+import ../../core/bans { Ban }
 import ../../core/shape { Shape, run_of_items }
-
-fn conflicts_where(shape: Shape, is_barred: fn(Int, Int) -> Bool) -> List<Conflict<Size>> {
-  var conflicts = List<Conflict<Size>>()
-  for panel in 0..shape.panel_count {
-    for item in shape.items() {
-      if is_barred(panel, item) { conflicts.push(Conflict { panel, item }) }
-    }
-  }
-
-  conflicts
-}
-
-// For each item, at how many of the seeds from 0 to 999 it gets an extra appearance.
-fn extras(shape: Shape, conflicts: [Conflict<Size>], effort: u32 = 100) -> List<Int> {
-  var totals = List.filled(shape.item_count, -1_000 * shape.least_share())
-  for seed in 0..1_000 {
-    design = deal(shape.items(), shape.panel_size, shape.panel_count, seed, effort, conflicts)
-    for panel in design.panels {
-      for item in panel { totals[item] += 1 }
-    }
-  }
-
-  totals
-}
+import ../support/contests { bans_where, dealt, extras }
+import ../support/model
 
 test "items with the same conflicts are judged about equally often" {
   (shape, half) = (Shape(100, 5, 16), each(0, 1))
-  conflicts = conflicts_where(shape, (panel, item) => panel <= 8 and item / 50 == half)
-  counts = extras(shape, conflicts)[50 * half..50 * half + 50].sorted()
+  listed = bans_where(shape, (panel, item) => panel <= 8 and item / 50 == half)
+  counts = extras(shape, listed)[50 * half..50 * half + 50].sorted()
   expect counts[49] - counts[0] <= 130
 }
 
@@ -39,8 +16,8 @@ test "items with the same conflicts are judged about equally often" {
 test "teams that are alike get as many extra appearances" {
   (shape, judges, low, high) =
     each((Shape(40, 8, 24), 6, 730, 870), (Shape(30, 4, 33), 11, 320, 480))
-  conflicts = conflicts_where(shape, (panel, item) => item / 10 == panel / judges)
-  expect extras(shape, conflicts, effort: 0).all(count => low <= count <= high)
+  listed = bans_where(shape, (panel, item) => item / 10 == panel / judges)
+  expect extras(shape, listed, effort: 0).all(count => low <= count <= high)
 }
 
 // The shapes are searched for, cut down, added to and too small to connect their items. Two counts
@@ -59,13 +36,13 @@ test "no order of the items or the judges changes an item's chance" {
     Shape(9, 3, 14),
   )
   var rng = random.new(each(0..3))
-  conflicts = hard_conflicts(shape, edit rng)
-  before = extras(shape, conflicts, effort: 0)
+  listed = hard_bans(shape, edit rng)
+  before = extras(shape, listed, effort: 0)
 
   // Item i moves to items[i], and judge j to judges[j].
   var items = shape.items().reversed(), judges = run_of_items(0, shape.panel_count).reversed()
   for _ in 0..2 {
-    moved = conflicts.map(each => Conflict { panel: judges[each.panel], item: items[each.item] })
+    moved = listed.map(ban => Ban { panel: judges[ban.panel], item: items[ban.item] })
     after = extras(shape, moved, effort: 0)
     for item, count in before { expect (after[items[item]] - count).abs() <= 110 }
 
@@ -74,14 +51,12 @@ test "no order of the items or the judges changes an item's chance" {
   }
 }
 
-// Draws conflicts that can be kept, and for which most plain designs have to be adjusted.
-fn hard_conflicts(shape: Shape, edit rng: Rng) -> List<Conflict<Size>> {
+// Draws bans that can be kept, and for which most plain designs have to be adjusted.
+fn hard_bans(shape: Shape, edit rng: Rng) -> List<Ban> {
   loop {
     listed = model.draw_bans(shape, edit rng)
     if not model.can_be_kept(shape, listed) { continue }
-    conflicts = listed.map(ban => Conflict { panel: ban.panel, item: ban.item })
-    designs = run_of_items(0, 10)
-      .map(seed => deal(shape.items(), shape.panel_size, shape.panel_count, seed, 0, conflicts))
-    if designs.count(design => design.method is :adjusted(_)) > 5 { return conflicts }
+    designs = List.filled_by(10, seed => dealt(shape, listed, seed, effort: 0))
+    if designs.count(design => design.method is :adjusted(_)) > 5 { return listed }
   }
 }

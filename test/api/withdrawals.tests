@@ -1,21 +1,11 @@
 // Withdrawing an item, as a caller sees it.
-import panels { Conflict, Design, Pair, Problem, deal }
+import panels { Design, Problem, deal }
 import random
 import ../../core/bans { Ban }
-import ../support/model { Small }
 import ../../core/shape { Shape }
-
-fn dealt(
-  item_count: Size,
-  panel_size: Int,
-  panel_count: Int,
-  listed: [Ban] = [],
-  seed: Int = 0,
-  effort: u32 = 100,
-) -> Design<Size> {
-  conflicts = listed.map(ban => Conflict { panel: ban.panel, item: ban.item })
-  deal(List.filled_by(item_count, at => Size(at)), panel_size, panel_count, seed, effort, conflicts)
-}
+import ../support/contests { dealt }
+import ../support/model { Small }
+import ../support/reports { expect_true_report, positions_in }
 
 // Each panel that held the item, with the item that's now in its seat. No other seat has changed.
 fn stand_ins(before: Design<Size>, after: Design<Size>, gone: Size) -> List<(Int, Size)> {
@@ -40,7 +30,7 @@ fn pairs_by_count(design: Design<Size>) -> List<Int> {
 }
 
 test "a withdrawal gives a new design, and leaves the old one as it was" {
-  first = dealt(7, 3, 7)
+  first = dealt(Shape(7, 3, 7))
   second = first.withdraw(0)
   expect second.panels
     == [[2, 1, 5], [5, 2, 3], [5, 6, 4], [3, 1, 6], [4, 1, 3], [1, 6, 2], [3, 2, 4]]
@@ -55,7 +45,7 @@ test "a withdrawal gives a new design, and leaves the old one as it was" {
 }
 
 test "another item can be withdrawn, but only one that's in the design" {
-  design = dealt(7, 3, 7).withdraw(0).withdraw(6)
+  design = dealt(Shape(7, 3, 7)).withdraw(0).withdraw(6)
   expect design.panels
     == [[2, 1, 5], [5, 2, 3], [5, 1, 4], [3, 1, 5], [4, 1, 3], [1, 4, 2], [3, 2, 4]]
   expect design.items == [1, 2, 3, 4, 5] and design.method == :after_withdrawal(:triple_system)
@@ -64,7 +54,7 @@ test "another item can be withdrawn, but only one that's in the design" {
 }
 
 test "a withdrawal can make a design perfectly balanced" {
-  before = dealt(5, 2, 6)
+  before = dealt(Shape(5, 2, 6))
   expect before.panels == [[3, 2], [0, 4], [1, 4], [2, 0], [1, 3], [0, 1]]
   after = before.withdraw(4)
   expect after.panels == [[3, 2], [0, 3], [1, 2], [2, 0], [1, 3], [0, 1]]
@@ -72,14 +62,14 @@ test "a withdrawal can make a design perfectly balanced" {
 }
 
 test "enough items have to remain to fill a panel" {
-  design = dealt(4, 3, 4).withdraw(3)
+  design = dealt(Shape(4, 3, 4)).withdraw(3)
   expect design.panels.all(panel => panel.sorted() == [0, 1, 2]) and design.balance == :perfect(4)
   expect design.withdraw(2) fails :too_few_items
   expect design.withdraw(3) fails :unknown_item
 }
 
 test "the groups are found again" {
-  before = dealt(7, 2, 3)
+  before = dealt(Shape(7, 2, 3))
   expect before.panels == [[4, 0], [5, 1], [2, 6]]
   after = before.withdraw(0)
   expect after.panels == [[4, 3], [5, 1], [2, 6]]
@@ -90,21 +80,21 @@ test "the groups are found again" {
 }
 
 test "other stand-ins are chosen if the first choices would split the only group" {
-  before = dealt(7, 2, 6, each(List<Ban>(), [Ban { panel: 1, item: 3 }]))
+  before = dealt(Shape(7, 2, 6), each(List<Ban>(), [Ban { panel: 1, item: 3 }]))
   expect before.panels == [[4, 0], [5, 1], [2, 6], [3, 4], [3, 5], [6, 0]]
   after = before.withdraw(0)
   expect stand_ins(before, after, 0) == [(0, 2), (5, 1)] and after.groups.size == 1
 }
 
 test "but no other seat changes for the sake of a group" {
-  before = dealt(7, 2, 6, [Ban { panel: 0, item: 2 }])
-  expect before.panels == dealt(7, 2, 6).panels
+  before = dealt(Shape(7, 2, 6), [Ban { panel: 0, item: 2 }])
+  expect before.panels == dealt(Shape(7, 2, 6)).panels
   after = before.withdraw(0)
   expect stand_ins(before, after, 0) == [(0, 1), (5, 2)] and after.unconnected() == [2, 6]
 }
 
 test "120 entries stay one group, and only one of them needs other stand-ins for that" {
-  before = dealt(120, 5, 30)
+  before = dealt(Shape(120, 5, 30))
   after = before.withdraw(30)
   expect stand_ins(before, after, 30).map(seat => seat.0) == [14, 27]
   expect after.unconnected().is_empty()
@@ -115,7 +105,7 @@ test "120 entries stay one group, and only one of them needs other stand-ins for
 }
 
 test "a plane's stand-ins are all different" {
-  before = dealt(57, 8, 57)
+  before = dealt(Shape(57, 8, 57))
   after = before.withdraw(10)
   expect stand_ins(before, after, 10)
     == [(16, 1), (25, 0), (28, 2), (31, 4), (39, 3), (41, 6), (42, 9), (43, 5)]
@@ -123,7 +113,7 @@ test "a plane's stand-ins are all different" {
 }
 
 test "only the five panels that held one of 120 entries change" {
-  before = dealt(120, 5, 120)
+  before = dealt(Shape(120, 5, 120))
   after = before.withdraw(0)
   expect stand_ins(before, after, 0) == [(12, 2), (46, 4), (62, 5), (78, 9), (103, 7)]
   expect pairs_by_count(after) == [1_200]
@@ -134,20 +124,20 @@ test "the earliest item is the first that was given, whatever its value" {
   design = deal(names, 3, 7).withdraw("g").withdraw("a")
   expect design.items == names[1..6]
   expect design.panels
-    == dealt(7, 3, 7).withdraw(0).withdraw(6).panels.map(panel => panel.map(at => names[at]))
+    == dealt(Shape(7, 3, 7)).withdraw(0).withdraw(6).panels.map(panel => panel.map(at => names[at]))
 }
 
 test "a stand-in has no conflict with its panel, in a later withdrawal too" {
   // Without these, the first panel gets item 2 and the third gets item 1.
-  design = dealt(7, 3, 7, [Ban { panel: 0, item: 2 }, Ban { panel: 2, item: 1 }])
-  expect design.panels == dealt(7, 3, 7).panels
+  design = dealt(Shape(7, 3, 7), [Ban { panel: 0, item: 2 }, Ban { panel: 2, item: 1 }])
+  expect design.panels == dealt(Shape(7, 3, 7)).panels
   expect design.withdraw(0).panels[0] == [3, 1, 5]
   expect not design.withdraw(0).withdraw(6).panels[2].has(1)
 }
 
 test "a refusal names an item by its position in the design that it's still in" {
   // Item 3 may have one seat, which is its share among four items but not among three.
-  design = dealt(4, 2, 3, [Ban { panel: 0, item: 3 }, Ban { panel: 1, item: 3 }])
+  design = dealt(Shape(4, 2, 3), [Ban { panel: 0, item: 3 }, Ban { panel: 1, item: 3 }])
   expect design.withdraw(each(0, 1, 2)) fails :restricted_item(3)
   expect design.withdraw(3).balance == :perfect(1)
 }
@@ -173,10 +163,10 @@ test "one group stays one, whichever item goes, unless the conflicts leave no st
   shape = Shape(count * (size - 1) + 1 - spare, size, count) catch _ { return }
   for seed in 0..8 {
     var rng = random.new(seed)
-    original = dealt(shape.item_count, size, count, [], seed, 0).panels
+    original = dealt(shape, [], seed, 0).panels
     for round in 0..4 {
       listed = if round == 0 { [] } else { model.draw_bans_kept_by(shape, original, edit rng) }
-      before = dealt(shape.item_count, size, count, listed, seed, 0)
+      before = dealt(shape, listed, seed, 0)
       if before.items.size == size { return }
       for gone in before.items {
         after = checked_withdrawal(before, gone, listed) else continue
@@ -189,19 +179,20 @@ test "one group stays one, whichever item goes, unless the conflicts leave no st
 }
 
 fn expect_true_withdrawals(whole: Shape, seed: Int) {
-  (v, k, b) = (whole.item_count, whole.panel_size, whole.panel_count)
   var rng = random.new(seed)
   for listed in [List<Ban>(), model.draw_bans(whole, edit rng), model.draw_bans(whole, edit rng)] {
-    first = dealt(v, k, b, listed, seed, 0) catch _ { continue }
+    first = dealt(whole, listed, seed, 0) catch _ { continue }
     var design = first
-    while design.items.size > k {
+    while design.items.size > whole.panel_size {
       gone = design.items[rng.below(design.items.size)]
       design = checked_withdrawal(design, gone, listed) else break
       expect design.method == :after_withdrawal(first.method)
       expect design.withdraw(gone) fails :unknown_item
     }
 
-    if design.items.size == k { expect design.withdraw(design.items[0]) fails :too_few_items }
+    if design.items.size == whole.panel_size {
+      expect design.withdraw(design.items[0]) fails :too_few_items
+    }
   }
 }
 
@@ -234,8 +225,9 @@ fn checked_withdrawal(before: Design<Size>, gone: Size, listed: [Ban]) -> Design
     return none
   }
 
-  layout = after.panels.map(panel => positions_in(items, panel))
-  expect after.items == items and model.is_fair(shape, layout) and model.keeps(listed, after.panels)
+  expect after.items == items and items.all(item => after.pair_count(item, gone) is none)
+  expect_true_report(after, shape, listed)
+
   by_rule = model.with_stand_ins(items, before.panels, gone, listed)
     else panic("a panel allows no stand-in")
   numbered = by_rule.map(panel => positions_in(items, panel))
@@ -248,31 +240,5 @@ fn checked_withdrawal(before: Design<Size>, gone: Size, listed: [Ban]) -> Design
   }
 
   if listed.is_empty() and before.groups.size == 1 { expect after.groups.size == 1 }
-
-  expect after.groups.map(group => positions_in(items, group)) == model.groups(items.size, layout)
-  var pairs = List<Pair<Size>>()
-  for at, first in items {
-    expect after.pair_count(first, gone) is none
-    for second in items[at + 1..] {
-      count = model.shared(after.panels, first, second)
-      expect after.pair_count(first, second) == count
-      if count > 0 { pairs.push(Pair { first, second, count }) }
-    }
-  }
-
-  expect after.pairs() == pairs
-
-  counts = Set.of(model.pair_counts(shape, layout)).keys()
-  obstacle = panels.find_obstacle(shape.item_count, shape.panel_size, shape.panel_count)
-  match after.balance {
-    :perfect(count) => expect counts == [count]
-    :impossible(reason) => expect counts.size > 1 and obstacle == reason
-    :not_found => expect counts.size > 1 and obstacle is none
-  }
-
   after
-}
-
-fn positions_in(items: [Size], some_items: [Size]) -> List<Size> {
-  some_items.map(item => items.find(item) else panic("item {item} was withdrawn"))
 }
