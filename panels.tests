@@ -1,5 +1,6 @@
 import ./exact/combinations
 import ./proved { Entrant, Entry }
+import ./test/support/contests { fingerprint }
 import ./test/support/model { Small }
 import ./test/support/reports { checked_deal }
 
@@ -282,13 +283,6 @@ fn family_of(items: Int, size: Int) -> Method? {
   }
 
   none
-}
-
-// Changes if any item takes another seat.
-fn fingerprint(panels: [List<Size>]) -> Int {
-  var print = 0
-  for item in panels.flat_map(panel => panel) { print = (print * 1_009 + item) % 1_000_000_007 }
-  print
 }
 
 // A caller may keep just a draw's arguments, and deal it again later.

@@ -4,7 +4,7 @@ import panels { Design }
 import random
 import ../core/bans { Ban }
 import ../core/shape { Shape }
-import ./support/contests { bans_by_panel, bans_where, dealt }
+import ./support/contests { bans_by_panel, bans_where, dealt, fingerprint }
 import ./support/scripts { check, timed_deal }
 
 // Five conflicts for each panel, drawn by the MINSTD generator from a seed of 1.
@@ -50,9 +50,22 @@ fn confined(panel_count: Size, seed: Int) -> Design<Size> {
   quick_deal(shape, listed, seed)
 }
 
+// These are too large for api/answers.tests.
+fn check_answers() {
+  shape = Shape(57, 49, 22_800)
+  full = quick_deal(shape, five_each(shape))
+  method = "the complement of a projective plane, adjusted for conflicts"
+  check("{full.method}" == method, method)
+  check(fingerprint(full.panels) == 673906604, "the same seats as ever, with five conflicts each")
+
+  apart = confined(108_000, 0)
+  check(apart.unconnected() == [0, 1, 2, 3], "just the confined items to be unconnected")
+  check(fingerprint(apart.panels) == 901813290, "the same seats as ever, with confined items")
+}
+
 fn main() {
   for seed in 0..4 { _ = confined(216_000, seed) }
-  for seed in 0..10 { _ = confined(108_000, seed) }
+  for seed in 1..10 { _ = confined(108_000, seed) }
   check_patterns(Shape(57, 49, 22_800), 4)
   check_patterns(Shape(57, 49, 22_800), 6)
   check_patterns(Shape(49, 42, 28_000), 5)
@@ -60,7 +73,7 @@ fn main() {
   check_patterns(Shape(60, 30, 20_000), 7)
   check_patterns(Shape(57, 8, 114_000), 5)
   check_patterns(Shape(1_000, 8, 30_000), 8)
-  for shape in [Shape(57, 49, 22_800), Shape(60, 50, 20_000)] {
-    _ = quick_deal(shape, five_each(shape))
-  }
+  searched = Shape(60, 50, 20_000)
+  _ = quick_deal(searched, five_each(searched))
+  check_answers()
 }

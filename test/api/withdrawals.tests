@@ -96,7 +96,7 @@ test "but no other seat changes for the sake of a group" {
 test "120 entries stay one group, and only one of them needs other stand-ins for that" {
   before = dealt(Shape(120, 5, 30))
   after = before.withdraw(30)
-  expect stand_ins(before, after, 30).map(seat => seat.0) == [14, 27]
+  expect stand_ins(before, after, 30) == [(14, 1), (27, 0)]
   expect after.unconnected().is_empty()
   for gone in before.items.filter(item => item != 30) {
     rest = before.items.filter(item => item != gone)

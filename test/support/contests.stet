@@ -35,3 +35,10 @@ pub fn extras(shape: Shape, listed: [Ban], effort: u32 = 100) -> List<Int> {
 
   totals
 }
+
+// Changes if any item takes another seat.
+pub fn fingerprint(layout: [List<Size>]) -> Int {
+  var print = 0
+  for item in layout.flat_map(panel => panel) { print = (print * 1_009 + item) % 1_000_000_007 }
+  print
+}
