@@ -17,9 +17,11 @@ import ./core/chains
 import ./core/counting { is_true_of }
 import ./core/evenness { least_squared_counts, squared_counts }
 import ./core/groups
+import ./core/method
 import ./core/naming { is_named, naming_keeps_balance, naming_keeps_counts, naming_keeps_groups }
 import ./core/necessity { conditions_are_necessary, meets_conditions }
 import ./core/numbering
+import ./core/problem
 import ./core/rules {
   appearances, are_connected, are_groups, cannot_be_balanced, has_even_appearances, has_no_repeats,
   has_shape, is_balanced, is_design, is_in_any, meetings,
@@ -35,10 +37,10 @@ import ./search/swaps
 import ./search/tree
 import ./withdrawal/dealing { Dealing }
 
-pub type Problem = shape.Problem
+pub type Problem = problem.Problem
 pub type Obstacle = counting.Obstacle
 pub type Balance = audit.Balance
-pub type Method = catalog.Method
+pub type Method = method.Method
 
 pub type Design<T: Key + Copy + Owned> {
   pub readonly items: List<T>,
@@ -582,7 +584,7 @@ fn search(shape: Shape, seed: Int, effort: u32) -> Layout {
 
   var rng = random.new(seed)
   var layout = swaps.improve(shape, greedy.build(shape, edit rng), effort, edit rng)
-  links.join_groups(shape, edit layout)
+  links.join_by_swaps(shape, edit layout)
   layout
 }
 

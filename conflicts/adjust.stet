@@ -1,10 +1,12 @@
 // Makes a design keep its bans, by reordering its panels if that's enough, or else by moving items.
 import random { Rng }
 import ../core/bans { Bans }
+import ../core/method { Method }
+import ../core/problem { Problem }
 import ../core/rules { has_even_appearances, has_shape }
-import ../core/shape { Problem, Shape }
+import ../core/shape { Shape }
 import ../core/tally { Layout }
-import ../exact/catalog { Method }
+import ../exact/catalog
 import ../search/swaps
 import ./joins
 import ./lots { Lots }
@@ -56,19 +58,25 @@ fn move_items(shape: Shape, plain: Layout, bans: Bans, effort: u32, edit rng: Rn
   var rota = Rota(shape.panel_count, edit rng)
   seating.unseat_banned(bans)
   shares.even_out(edit seating, bans, edit rota) catch _ { return seating.layout }
-  improve(shape, seating.layout, bans, effort, edit rng)
+  join_and_swap(shape, seating.layout, bans, effort, edit rng)
 }
 
 // Few groups matter more than even pair counts. Swaps can split a group, and bans can keep it from
 // being joined again, so then they're given up.
-fn improve(shape: Shape, take layout: Layout, bans: Bans, effort: u32, edit rng: Rng) -> Layout {
+fn join_and_swap(
+  shape: Shape,
+  take layout: Layout,
+  bans: Bans,
+  effort: u32,
+  edit rng: Rng,
+) -> Layout {
   proved require is_fair_around(bans, shape, layout), bans.are_within(shape)
   claim is_fair_around(bans, shape, result)
 
   // A panel can merge only as many groups as it has seats.
   fewest = max(1, shape.item_count - (shape.seat_count() - shape.panel_count))
-  before = joins.join_groups(shape, layout, bans, fewest, effort, edit rng)
+  before = joins.join_around_bans(shape, layout, bans, fewest, effort, edit rng)
   swapped = swaps.improve(shape, before.layout, effort, edit rng, bans)
-  after = joins.join_groups(shape, swapped, bans, before.groups.size, effort, edit rng)
+  after = joins.join_around_bans(shape, swapped, bans, before.groups.size, effort, edit rng)
   if after.groups.size <= before.groups.size { after.layout } else { before.layout }
 }

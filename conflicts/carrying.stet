@@ -1,12 +1,13 @@
 // Carries what's proved about bans over to the caller's conflicts. None of this is compiled.
 import ../core/bans { Bans }
 import ../core/naming { is_named, naming_keeps_counts }
+import ../core/problem { Problem }
 import ../core/rules { has_even_appearances, has_no_repeats, has_shape, is_design }
-import ../core/shape { Problem, Shape }
-import ./reasons { allowed_items, allowed_panels, is_reason, rules_out_fairness, seats_of }
+import ../core/shape { Shape }
+import ./reasons { allowed_items, allowed_panels, is_reason, rules_out_fairness, seat_total }
 import ./terms {
   Conflict, cannot_be_kept, is_barred, is_fair, is_first_reason, is_restricted_item,
-  is_restricted_panel, keeps_conflicts, seats_at,
+  is_restricted_panel, keeps_conflicts, seat_total_at,
 }
 
 pub spec fn are_bans_of<T: Key + Owned>(bans: Bans, items: [T], conflicts: [Conflict<T>]) -> Bool {
@@ -75,16 +76,16 @@ pub proof fn naming_keeps_reason<T: Key + Owned>(
     if is_design(items, k, b, panels) and keeps_conflicts(conflicts, panels) {
       not is_fair(items, k, b, panels)
         and (problem is not :under_shares(_)
-          or seats_at(items, positions, panels) < positions.size * shape.least_share())
+          or seat_total_at(items, positions, panels) < positions.size * shape.least_share())
         and (problem is not :over_shares(_)
-          or seats_at(items, positions, panels) > positions.size * shape.greatest_share())
+          or seat_total_at(items, positions, panels) > positions.size * shape.greatest_share())
     }
   } by {
     layout = numbered(items, panels)
     naming_keeps_bans(bans, layout, items, conflicts, panels)
     naming_keeps_counts(layout, items, panels)
     rules_out_fairness(problem, shape, bans, layout)
-    prove seats_at(items, positions, panels) == seats_of(layout, positions)
+    prove seat_total_at(items, positions, panels) == seat_total(layout, positions)
   }
 }
 

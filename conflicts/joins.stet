@@ -18,7 +18,7 @@ pub data Joined { layout: Layout, groups: List<List<Size>> }
 // Tries to leave no more groups than the goal. It goes on from any try that adds no group, since it
 // can take many to bring a spare seat where it's needed. But it only keeps those that led to fewer.
 // Only the scope's seats change hands.
-pub fn join_groups(
+pub fn join_around_bans(
   shape: Shape,
   take layout: Layout,
   bans: Bans,
@@ -84,7 +84,7 @@ fn swap_away(
   claim never panics
 
   giver = layout[spare.seat.panel][spare.seat.place]
-  partners = seats_of(spare.takers, layout, scope)
+  partners = seats_held_by(spare.takers, layout, scope)
     .filter(seat => bans.allows(seat.panel, giver) and not layout[seat.panel].has(giver))
   partner = try rng.choice(partners)
   var swapped = copy layout
@@ -108,8 +108,8 @@ fn give_away(
   // A taker needs room for another seat, or one to pass on. Either kind may be very few.
   var seating = Seating(shape, layout), rota = Rota(shape.panel_count, edit rng)
   with_room = rng.choice(spare.takers.filter(item => seating.turns[item] < shape.greatest_share()))
-  with_seat =
-    rng.choice(seats_of(spare.takers, layout, scope)).map(seat => layout[seat.panel][seat.place])
+  with_seat = rng.choice(seats_held_by(spare.takers, layout, scope))
+    .map(seat => layout[seat.panel][seat.place])
   taker = try (if rng.below(2) == 0 { with_room else with_seat } else { with_seat else with_room })
   seating.give(spare.seat, taker)
   shares.even_out_within(edit seating, bans, others_than(spare.seat, scope), edit rota)
@@ -122,7 +122,7 @@ fn others_than(seat: Seat, scope: Scope) -> Scope {
 }
 
 // The seats in the scope that these items have.
-fn seats_of(items: [Size], layout: Layout, scope: Scope) -> List<Seat> {
+fn seats_held_by(items: [Size], layout: Layout, scope: Scope) -> List<Seat> {
   claim every seat in result {
     is_seat(layout, seat) and items.has(layout[seat.panel][seat.place])
   }

@@ -2,8 +2,9 @@
 // however it likes, and still can't favor a place in the caller's lists.
 import random { Rng }
 import ../core/bans { Bans }
+import ../core/numbering { numbers_from }
 import ../core/rules { has_shape }
-import ../core/shape { Count, Shape, run_of_items }
+import ../core/shape { Count, Shape }
 import ../core/shuffling { recast }
 import ../core/tally { Layout }
 import ./reasons { allowed_items, panels_have_room, unbanned_are_allowed }
@@ -19,7 +20,7 @@ type Draw { lot_of: List<Size>, owner_of: List<Size> }
 fn Draw.new(count: Count, edit rng: Rng) -> Draw {
   claim result.lot_of.size == count
 
-  var owner_of = run_of_items(0, count), lot_of = run_of_items(0, count)
+  var owner_of = numbers_from(0, count), lot_of = numbers_from(0, count)
   rng.shuffle(edit owner_of)
   for lot, owner in owner_of { lot_of[owner] = lot }
   Draw { lot_of, owner_of }

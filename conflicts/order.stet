@@ -2,8 +2,9 @@
 // graph's matchings would need a list of the pairs that fit, which is nearly every pair.
 import random { Rng }
 import ../core/bans { Bans }
+import ../core/numbering { numbers_from }
 import ../core/rules { are_below, has_shape, is_reseating }
-import ../core/shape { Shape, run_of_items }
+import ../core/shape { Shape }
 import ../core/tally { Layout }
 import ./pool { Fit, Pool }
 
@@ -38,7 +39,7 @@ pub fn reordered(
   claim terminates
 
   fit = Fit(shape, layout, bans)
-  positions = run_of_items(0, layout.size)
+  positions = numbers_from(0, layout.size)
   var order = Order { panel_at: positions, position_of: positions }
   var broken = positions.filter(position => order.is_broken(position, fit))
   while not broken.is_empty() {

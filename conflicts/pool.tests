@@ -1,5 +1,5 @@
 import random
-import ../core/shape { run_of_items }
+import ../core/numbering { numbers_from }
 import ../search/greedy
 import ../test/support/contests { bans_by_panel }
 import ../test/support/model { Small }
@@ -17,7 +17,7 @@ test "and when they fill several of its blocks" {
 }
 
 fn expect_fitting_panels(shape: Shape, seed: Int, sift_at: Int?) {
-  var rng = random.new(seed), left = run_of_items(0, shape.panel_count)
+  var rng = random.new(seed), left = numbers_from(0, shape.panel_count)
   layout = greedy.build(shape, edit rng)
   listed = model.draw_bans(shape, edit rng)
   bans = Bans(listed)

@@ -2,10 +2,11 @@
 // this is compiled.
 import ../core/bans { Bans }
 import ../core/necessity { appearances_add_up, count_left_out, overlap, overlap_of_subset }
+import ../core/problem { Problem }
 import ../core/rules {
   appearances, has_even_appearances, has_no_repeats, has_shape, is_set_of_items,
 }
-import ../core/shape { Problem, Shape }
+import ../core/shape { Shape }
 
 pub spec fn is_fair_around(bans: Bans, shape: Shape, layout: [List<Size>]) -> Bool {
   has_shape(shape, layout)
@@ -47,7 +48,7 @@ pub spec fn has_room(shape: Shape, bans: Bans) -> Bool {
     and items_have_room(shape, bans, shape.item_count)
 }
 
-pub spec fn seats_of(layout: [List<Size>], items: [Size]) -> Int {
+pub spec fn seat_total(layout: [List<Size>], items: [Size]) -> Int {
   items.sum(item => appearances(layout, item))
 }
 
@@ -63,13 +64,13 @@ pub spec fn is_reason(problem: Problem, shape: Shape, bans: Bans) -> Bool {
     :under_shares(items) => is_set_of_items(items, shape.item_count)
       and every layout: List<List<Size>> {
         if has_shape(shape, layout) and bans.hold_in(layout) {
-          seats_of(layout, items) < items.size * shape.least_share()
+          seat_total(layout, items) < items.size * shape.least_share()
         }
       }
     :over_shares(items) => is_set_of_items(items, shape.item_count)
       and every layout: List<List<Size>> {
         if has_shape(shape, layout) and bans.hold_in(layout) {
-          seats_of(layout, items) > items.size * shape.greatest_share()
+          seat_total(layout, items) > items.size * shape.greatest_share()
         }
       }
     else => false
@@ -209,8 +210,8 @@ pub proof fn cut_is_tight(
     rest.has(item) == (item < shape.item_count and not items.has(item))
   }
 
-  claim seats_of(other, items) <= seats_of(layout, items)
-  claim seats_of(other, rest) >= seats_of(layout, rest)
+  claim seat_total(other, items) <= seat_total(layout, items)
+  claim seat_total(other, rest) >= seat_total(layout, rest)
 
   prove every item: Size { item >= shape.item_count or (items + rest).has(item) }
   prove every at in 0..layout.size { overlap(items, other[at]) <= overlap(items, layout[at]) } by {
@@ -231,7 +232,7 @@ pub proof fn cut_is_tight(
 proof fn overlaps_bound_seats(items: [Size], layout: [List<Size>], other: [List<Size>]) {
   require layout.size == other.size
   require every at in 0..layout.size { overlap(items, other[at]) <= overlap(items, layout[at]) }
-  claim seats_of(other, items) <= seats_of(layout, items)
+  claim seat_total(other, items) <= seat_total(layout, items)
 
   count_seats_by_panel(items, layout)
 
@@ -240,5 +241,5 @@ proof fn overlaps_bound_seats(items: [Size], layout: [List<Size>], other: [List<
 }
 
 proof fn count_seats_by_panel(items: [Size], layout: [List<Size>]) {
-  claim seats_of(layout, items) == layout.sum(panel => overlap(items, panel))
+  claim seat_total(layout, items) == layout.sum(panel => overlap(items, panel))
 }

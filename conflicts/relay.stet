@@ -3,8 +3,9 @@
 // path, found without listing the items that each panel allows.
 import random { Rng }
 import ../core/bans { Bans }
+import ../core/numbering { numbers_from }
 import ../core/rules { is_set_of_items }
-import ../core/shape { Count, max_count, run_of_items }
+import ../core/shape { Count, max_count }
 import ../search/seats { Seat, is_seat }
 import ./reasons { are_cut_off }
 import ./seating { Seating }
@@ -23,7 +24,7 @@ pub spec fn Rota.panel_count(self) -> Int { @panels.size }
 pub fn Rota.new(panel_count: Count, edit rng: Rng) -> Rota {
   claim result.panel_count() == panel_count
 
-  var panels = run_of_items(0, panel_count)
+  var panels = numbers_from(0, panel_count)
   rng.shuffle(edit panels)
   Rota { panels, start: 0, rng, steps_left: 4 * panel_count + 1_000_000 }
 }

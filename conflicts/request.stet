@@ -1,6 +1,7 @@
 // Checks the conflicts of a request once, so that the other modules can rely on them.
 import ../core/bans { Ban, Bans }
-import ../core/shape { Problem, Shape }
+import ../core/problem { Problem }
+import ../core/shape { Shape }
 import ./reasons { allowed_panels, has_room, is_reason, unbanned_are_allowed }
 
 pub type Request { pub readonly shape: Shape, pub readonly bans: Bans }

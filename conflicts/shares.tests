@@ -1,6 +1,7 @@
 import random
 import ../core/bans { Ban }
-import ../core/shape { Shape, run_of_items }
+import ../core/numbering { numbers_from }
+import ../core/shape { Shape }
 import ../core/tally { Layout }
 import ../search/greedy
 import ../search/seats { Seat }
@@ -57,9 +58,9 @@ test "so it is with any bans at all on the smallest shapes" {
 test "a relay can run through every panel" (seed: Int) {
   // Panel p may hold only items 2p to 2p + 2, and each starts one item too far along.
   shape = Shape(40, 2, 20)
-  panels = run_of_items(0, 20)
+  panels = numbers_from(0, 20)
   bans = Bans(bans_where(shape, (panel, item) => not (2 * panel <= item <= 2 * panel + 2)))
-  var seating = Seating(shape, panels.map(panel => run_of_items(min(2 * panel + 1, 38), 2)))
+  var seating = Seating(shape, panels.map(panel => numbers_from(min(2 * panel + 1, 38), 2)))
   var rng = random.new(seed), rota = Rota(20, edit rng)
   even_out(edit seating, bans, edit rota)
   expect seating.layout.flat_map(panel => panel.sorted()) == shape.items()

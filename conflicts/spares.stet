@@ -2,8 +2,9 @@
 import graph { UnionFind }
 import random { Rng }
 import ../core/bans { Bans }
+import ../core/numbering { numbers_from }
 import ../core/rules { are_below, has_shape }
-import ../core/shape { Shape, run_of_items }
+import ../core/shape { Shape }
 import ../core/tally { Layout }
 import ../search/seats { Seat, is_seat }
 import ./relay { Scope }
@@ -85,7 +86,7 @@ fn fixed_sets(shape: Shape, layout: Layout, scope: Scope) -> (UnionFind, List<Si
 fn fixed_places(shape: Shape, scope: Scope, panel: Size) -> List<Size> {
   claim are_below(result, shape.panel_size)
 
-  run_of_items(0, shape.panel_size).filter(place => not scope.has(Seat { panel, place }))
+  numbers_from(0, shape.panel_size).filter(place => not scope.has(Seat { panel, place }))
 }
 
 fn with_panels(shape: Shape, layout: Layout, fixed: UnionFind, panels: [Size]) -> UnionFind {

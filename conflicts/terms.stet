@@ -1,6 +1,7 @@
-// Conflicts, and the terms that deal's claims use for them, taken from the ticket's words.
+// Conflicts, and the terms that the public claims use for them. These speak of the caller's items,
+// while reasons.stet says the same of bans, which know only the items' positions.
+import ../core/problem { Problem }
 import ../core/rules { appearances, is_design, is_set_of_items }
-import ../core/shape { Problem }
 
 // The panel at this position, counting from 0, mustn't hold this item.
 pub data Conflict<T: Owned> { panel: Int, item: T }
@@ -61,7 +62,7 @@ pub spec fn is_restricted_item<T: Key + Owned>(
       < k * b / items.size
 }
 
-pub spec fn seats_at<T: Key>(items: [T], positions: [Size], panels: [List<T>]) -> Int {
+pub spec fn seat_total_at<T: Key>(items: [T], positions: [Size], panels: [List<T>]) -> Int {
   positions.sum(at => if at < items.size { appearances(panels, items[at]) } else { 0 })
 }
 
@@ -91,12 +92,12 @@ pub spec fn is_first_reason<T: Key + Owned>(
       :restricted_item(at) => is_restricted_item(items, k, b, conflicts, at)
       :under_shares(positions) => is_set_of_items(positions, v) and every panels: List<List<T>> {
         if is_design(items, k, b, panels) and keeps_conflicts(conflicts, panels) {
-          seats_at(items, positions, panels) < positions.size * (k * b / v)
+          seat_total_at(items, positions, panels) < positions.size * (k * b / v)
         }
       }
       :over_shares(positions) => is_set_of_items(positions, v) and every panels: List<List<T>> {
         if is_design(items, k, b, panels) and keeps_conflicts(conflicts, panels) {
-          seats_at(items, positions, panels) > positions.size * (k * b).ceil_div(v)
+          seat_total_at(items, positions, panels) > positions.size * (k * b).ceil_div(v)
         }
       }
       else => false

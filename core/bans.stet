@@ -1,5 +1,6 @@
-// Which items each panel mustn't hold. It keeps no trace of the order that they were given in, or
-// of repeats, so no design can depend on those.
+// Which items each panel mustn't hold. A conflict is what the caller gives: it names an item by its
+// value, and may name one that doesn't exist. A ban is a conflict that has been checked, and names
+// the item by its position. conflicts/request.stet makes the bans, and later steps see only those.
 import ./numbering { old_position, remaining }
 import ./rules { has_no_repeats, is_increasing }
 import ./shape { Shape, max_count }
@@ -7,6 +8,7 @@ import ./tally { Layout }
 
 pub data Ban { panel: Size, item: Size }
 
+// It keeps no trace of the bans' order or of repeats, so no design can depend on those.
 // Panels after the last one that has a ban have no list, so having no bans costs nothing.
 pub type Bans { by_panel: List<List<Size>> }
   claim every items in @by_panel { is_increasing(items) }

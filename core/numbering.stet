@@ -1,7 +1,14 @@
-// When an item is withdrawn, each later one moves down a position. `gone` is the position that the
-// withdrawn item had.
+// Items, panels and the places in a panel are all numbered by their positions, from 0. When an item
+// is withdrawn, each later one moves down a position. `gone` is the position that it had.
+import ./problem { Problem }
 import ./rules { has_no_repeats, is_increasing }
-import ./shape { Problem }
+
+pub fn numbers_from(first: Size, count: Size) -> List<Size> {
+  claim result.size == count and every at, item in result { item == first + at }
+  claim every a: Size { result.has(a) == (first <= a < first + count) }
+
+  List.filled_by(count, at => Size(first + at))
+}
 
 // The new positions of the items that remain, in the same order.
 pub fn remaining(items: [Size], gone: Size) -> List<Size> {

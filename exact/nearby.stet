@@ -1,10 +1,11 @@
 // Uses an exact design for a panel count that it doesn't quite fit.
 import random { Rng }
+import ../core/method { Method }
 import ../core/rules { are_panels, has_equal_appearances, has_even_appearances, has_shape }
 import ../core/shape { Shape, max_count }
 import ../core/shuffling
 import ../core/tally { Layout }
-import ./catalog { Method }
+import ./catalog
 import ./field { Field }
 import ./planes
 

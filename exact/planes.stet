@@ -1,6 +1,6 @@
 // Finite planes. The items are points and the panels are lines, so every pair meets once.
+import ../core/numbering { numbers_from }
 import ../core/rules { appearances, are_panels, has_no_repeats, is_regular }
-import ../core/shape { run_of_items }
 import ../core/tally { Layout }
 import ./field { Field, one_sum_gives, sums_are_elements }
 
@@ -50,7 +50,7 @@ pub fn projective(field: Field) -> Layout {
 
   var lines = affine(field)
   q = field.order
-  horizon = run_of_items(q * q, q + 1)
+  horizon = numbers_from(q * q, q + 1)
   spec before = lines
   for at, edit line in lines { line.push(horizon[at / q]) }
 
@@ -83,7 +83,7 @@ fn add_parallels(edit lines: Layout, field: Field, slope: Size, count: Size) {
       if slope < field.order {
         sloping_line(field, slope, offset)
       } else {
-        run_of_items(offset * field.order, field.order)
+        numbers_from(offset * field.order, field.order)
       }
     )
   }

@@ -12,7 +12,7 @@ type Group { first_seat: Seat, spare_seats: List<Seat> = [] }
 
 // Leaves as few groups as the shape allows. Swapping a spare seat's item with one from another
 // group joins the two. It only makes pairs that had never met, so the pair counts get no less even.
-pub fn join_groups(shape: Shape, edit layout: Layout) {
+pub fn join_by_swaps(shape: Shape, edit layout: Layout) {
   proved require has_shape(shape, layout)
   claim is_reseating(shape, old layout, layout)
   claim never panics

@@ -6,7 +6,7 @@ import ./greedy
 
 fn expect_joined(shape: Shape, before: Layout) {
   var layout = copy before
-  join_groups(shape, edit layout)
+  join_by_swaps(shape, edit layout)
   expect model.is_fair(shape, layout)
   expect groups.find(shape.item_count, layout).size == model.fewest_groups(shape)
   expect model.unevenness(shape, layout) <= model.unevenness(shape, before)

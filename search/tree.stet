@@ -1,6 +1,7 @@
 // Builds panels that are too few to connect every item, with as large a group as they can have.
+import ../core/numbering { numbers_from }
 import ../core/rules { appearances, has_even_appearances, has_shape, is_panel }
-import ../core/shape { Shape, run_of_items }
+import ../core/shape { Shape }
 import ../core/tally { Layout }
 
 // Whether some items get a second seat, but too few do to link every panel. With no second seats,
@@ -27,7 +28,7 @@ pub fn build(shape: Shape) -> Layout {
 
     is_linked = 1 <= dealt <= second_seats
     newcomers = shape.panel_size - Int(is_linked)
-    var panel = run_of_items(seated, newcomers)
+    var panel = numbers_from(seated, newcomers)
     if is_linked { panel.push(dealt - 1) }
     seated += newcomers
     layout.push(panel)

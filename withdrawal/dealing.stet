@@ -8,8 +8,9 @@ import ../conflicts/seating { Seating }
 import ../conflicts/shares
 import ../core/bans { Bans }
 import ../core/groups
+import ../core/problem { Problem }
 import ../core/rules { has_shape }
-import ../core/shape { Problem, Shape }
+import ../core/shape { Shape }
 import ../core/tally { Layout, Tally }
 import ../search/greedy
 import ./stand_ins
@@ -72,7 +73,8 @@ pub fn Dealing.without(self, gone: Size) -> Dealing fails Problem {
     return Dealing { shape, bans, layout: seating.layout }
   }
 
-  joined = joins.join_groups(shape, seating.layout, bans, 1, usual_effort, edit rng, :among(seats))
+  joined =
+    joins.join_around_bans(shape, seating.layout, bans, 1, usual_effort, edit rng, :among(seats))
   Dealing {
     shape,
     bans,

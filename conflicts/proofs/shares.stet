@@ -15,7 +15,7 @@ proof fn cut_off_are_under(seating: Seating, bans: Bans, items: List<Size>) {
   one_tips_the_sum(layout, items, least)
   prove every other: List<List<Size>> {
     if has_shape(shape, other) and bans.hold_in(other) {
-      seats_of(other, items) <= seats_of(layout, items)
+      seat_total(other, items) <= seat_total(layout, items)
     }
   } by {
     cut_is_tight(shape, bans, items, all.filter(item => not items.has(item)), layout, other)
@@ -40,7 +40,7 @@ proof fn rest_are_over(seating: Seating, bans: Bans, items: [Size], rest: List<S
   one_tips_the_sum(layout, rest, greatest)
   prove every other: List<List<Size>> {
     if has_shape(shape, other) and bans.hold_in(other) {
-      seats_of(other, rest) >= seats_of(layout, rest)
+      seat_total(other, rest) >= seat_total(layout, rest)
     }
   } by {
     cut_is_tight(shape, bans, items, rest, layout, other)
@@ -61,8 +61,8 @@ proof fn one_tips_the_sum(layout: [List<Size>], items: [Size], share: Int) {
 
   decreases items.size
 
-  claim some_have_more or seats_of(layout, items) <= items.size * share - Int(some_have_less)
-  claim some_have_less or seats_of(layout, items) >= items.size * share + Int(some_have_more)
+  claim some_have_more or seat_total(layout, items) <= items.size * share - Int(some_have_less)
+  claim some_have_less or seat_total(layout, items) >= items.size * share + Int(some_have_more)
 
   if items.size > 0 { one_tips_the_sum(layout, items[..items.size - 1], share) }
 }

@@ -2,14 +2,13 @@
 import panels { Conflict, deal }
 import random
 import ../../core/bans { Ban }
+import ../../core/numbering { numbers_from }
 import ../../core/shape { Shape }
 import ../support/contests { bans_where, block }
 import ../support/model { Small }
 import ../support/reports { checked_deal }
 
-fn span(first: Size, last: Size) -> List<Size> {
-  List.filled_by(last - first + 1, at => Size(first + at))
-}
+fn span(first: Size, last: Size) -> List<Size> { numbers_from(first, last - first + 1) }
 
 // Panel i can't hold any item of item i's team.
 fn teams(count: Size, size: Size) -> List<Ban> {

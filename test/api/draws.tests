@@ -1,7 +1,8 @@
 // Who gets an extra appearance, over many seeds.
 import random { Rng }
 import ../../core/bans { Ban }
-import ../../core/shape { Shape, run_of_items }
+import ../../core/numbering { numbers_from }
+import ../../core/shape { Shape }
 import ../support/contests { bans_where, dealt, extras }
 import ../support/model
 
@@ -40,7 +41,8 @@ test "no order of the items or the judges changes an item's chance" {
   before = extras(shape, listed, effort: 0)
 
   // Item i moves to items[i], and judge j to judges[j].
-  var items = shape.items().reversed(), judges = run_of_items(0, shape.panel_count).reversed()
+  var items = shape.items().reversed()
+  var judges = numbers_from(0, shape.panel_count).reversed()
   for _ in 0..2 {
     moved = listed.map(ban => Ban { panel: judges[ban.panel], item: items[ban.item] })
     after = extras(shape, moved, effort: 0)

@@ -2,11 +2,12 @@
 // own position, and a conflict can be listed as a `Ban`.
 import panels { Conflict, Design }
 import ../../core/bans { Ban }
-import ../../core/shape { Shape, run_of_items }
+import ../../core/numbering { numbers_from }
+import ../../core/shape { Shape }
 
 // Lists the items that `banned` gives for each panel.
 pub fn bans_by_panel(shape: Shape, banned: fn(Size) -> List<Size>) -> List<Ban> {
-  run_of_items(0, shape.panel_count).flat_map(panel => block([panel], banned(panel)))
+  numbers_from(0, shape.panel_count).flat_map(panel => block([panel], banned(panel)))
 }
 
 // Asks about each panel and item, so it's too slow for a large design.

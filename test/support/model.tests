@@ -2,7 +2,8 @@
 import graph { Network }
 import random { Rng }
 import ../../core/bans { Ban }
-import ../../core/shape { Problem, Shape }
+import ../../core/problem { Problem }
+import ../../core/shape { Shape }
 
 // Generates every kind of small shape, from panels of two to panels that hold every item.
 pub data Small { size: Int, spare_items: Int, count: Int }
