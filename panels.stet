@@ -2,40 +2,30 @@
 
 pub module
 
-import random
-import ./conflicts/adjust
 import ./conflicts/carrying {
   are_bans_of, naming_keeps_bans, naming_keeps_fairness, naming_keeps_reason,
 }
-import ./conflicts/reasons { is_refusal }
-import ./conflicts/request { Request, check_room }
+import ./conflicts/request { Request }
 import ./conflicts/terms {
   cannot_be_kept, is_fair, is_first_reason, is_known, is_same_problem, keeps_conflicts,
 }
 import ./core/audit
 import ./core/chains
 import ./core/counting { is_true_of }
-import ./core/evenness { least_squared_counts, squared_counts }
-import ./core/groups
 import ./core/method
 import ./core/naming { is_named, naming_keeps_balance, naming_keeps_counts, naming_keeps_groups }
 import ./core/necessity { conditions_are_necessary, meets_conditions }
 import ./core/numbering
 import ./core/problem
 import ./core/rules {
-  appearances, are_connected, are_groups, cannot_be_balanced, has_even_appearances, has_no_repeats,
-  has_shape, is_balanced, is_design, is_in_any, meetings,
+  appearances, are_connected, are_groups, cannot_be_balanced, has_no_repeats, is_balanced,
+  is_design, is_in_any, meetings,
 }
 import ./core/shape { Shape }
-import ./core/shuffling
-import ./core/tally { Layout, Tally }
-import ./exact/catalog
-import ./exact/nearby
+import ./core/tally { Tally }
+import ./design/numbered { Numbered }
 import ./search/greedy
-import ./search/links
 import ./search/swaps
-import ./search/tree
-import ./withdrawal/dealing { Dealing }
 
 pub type Problem = problem.Problem
 pub type Obstacle = counting.Obstacle
@@ -51,8 +41,7 @@ pub type Design<T: Key + Copy + Owned> {
   // The items, split by which of them chains of comparisons connect. The largest group is first.
   pub readonly groups: List<List<T>>,
   positions: Map<T, Size>,
-  tally: Tally,
-  dealing: Dealing,
+  numbered: Numbered,
 
   // The conflicts that it was dealt with. The code only needs them as the dealing's bans.
   conflicts: ProofOnly<List<Conflict<T>>>,
@@ -62,14 +51,15 @@ pub type Design<T: Key + Copy + Owned> {
   claim every item, at in @positions { at < @items.size and @items[at] == item }
   claim every low: Size, high: Size {
     if low < high {
-      @tally.get(low, high)
+      @numbered.tally.get(low, high)
         == if high < @items.size { meetings(@panels, @items[low], @items[high]) } else { 0 }
     }
   }
   claim @groups.size >= 1 and are_groups(@panels, @groups)
   claim every item: T { is_in_any(@groups, item) == @items.has(item) }
-  claim @items.size == @dealing.shape.item_count and is_named(@dealing.layout, @items, @panels)
-  claim are_bans_of(@dealing.bans, @items, @conflicts)
+  claim @items.size == @numbered.dealing.shape.item_count
+    and is_named(@numbered.dealing.layout, @items, @panels)
+  claim are_bans_of(@numbered.dealing.bans, @items, @conflicts)
 
 // Two items, in the order that they were given, and the number of panels that they share.
 pub data Pair<T: Owned> { first: T, second: T, count: Int }
@@ -191,14 +181,14 @@ pub fn deal<T: Key + Copy + Owned>(
   request = Request(shape, conflicts.map(each => (each.panel, positions.get(each.item))))
   spec bans = request.bans
   prove are_bans_of(bans, items, conflicts)
-  Numbered { dealing, balance, method, groups: found, tally } = deal_positions(
-    request, seed, effort,
-  ) catch problem {
+  numbered = Numbered.deal(request, seed, effort) catch problem {
     proof naming_keeps_reason(problem, shape, bans, items, conflicts)
     fail problem
   }
 
-  layout = dealing.layout
+  layout = numbered.dealing.layout
+  found = numbered.groups
+  balance = numbered.balance
   prove every group in found {
     every at in group { is_in_any(found, at) and at < items.size }
   }
@@ -227,11 +217,10 @@ pub fn deal<T: Key + Copy + Owned>(
     items,
     panels,
     balance,
-    method,
+    method: numbered.method,
     groups: connected,
     positions,
-    tally,
-    dealing,
+    numbered,
     conflicts: proof_only(conflicts),
   }
 }
@@ -296,20 +285,19 @@ pub fn Design.withdraw(self, item: T) -> Design<T> fails Problem {
 
   gone = @positions.get(item) else fail :unknown_item
   items = @items.filter(other => other != item)
-  spec bans = @dealing.bans.without(gone)
-  prove panel_size == @dealing.shape.panel_size and panel_count == @dealing.shape.panel_count
+  spec bans = @numbered.dealing.bans.without(gone)
+  prove panel_size == @numbered.dealing.shape.panel_size
+    and panel_count == @numbered.dealing.shape.panel_count
   proof numbering.one_is_left_out(@items, gone, items)
   prove are_bans_of(bans, items, @conflicts)
-  Numbered { dealing, balance, method, groups: found, tally } = withdraw_position(
-    @dealing, @method, gone,
-  ) catch problem {
+  numbered = @numbered.without(gone) catch problem {
     prove problem is :too_few_items
         or (is_first_reason(problem, items, panel_size, panel_count, @conflicts)
           and cannot_be_kept(items, panel_size, panel_count, @conflicts)) by {
       if problem is not :too_few_items {
         naming_keeps_reason(
           problem,
-          Shape { ..@dealing.shape, item_count: items.size },
+          Shape { ..@numbered.dealing.shape, item_count: items.size },
           bans,
           items,
           @conflicts,
@@ -322,7 +310,9 @@ pub fn Design.withdraw(self, item: T) -> Design<T> fails Problem {
     fail refusal
   }
 
-  layout = dealing.layout
+  layout = numbered.dealing.layout
+  found = numbered.groups
+  balance = numbered.balance
   prove every group in found {
     every at in group { is_in_any(found, at) and at < items.size }
   }
@@ -336,8 +326,9 @@ pub fn Design.withdraw(self, item: T) -> Design<T> fails Problem {
   panels = named(layout, items)
   proof naming_keeps_groups(layout, found, items, panels, connected)
   prove is_in_any(connected, items[0])
-  prove dealing.shape.panel_size == panel_size and dealing.shape.panel_count == panel_count
-  proof naming_keeps_fairness(dealing.shape, layout, items, panels)
+  prove numbered.dealing.shape.panel_size == panel_size
+    and numbered.dealing.shape.panel_count == panel_count
+  proof naming_keeps_fairness(numbered.dealing.shape, layout, items, panels)
   prove if balance is :impossible(_) { cannot_be_balanced(items, panel_size, panel_count) } by {
     conditions_are_necessary(items, panel_size, panel_count)
   }
@@ -354,11 +345,10 @@ pub fn Design.withdraw(self, item: T) -> Design<T> fails Problem {
     items,
     panels,
     balance,
-    method,
+    method: numbered.method,
     groups: connected,
     positions,
-    tally,
-    dealing,
+    numbered,
     conflicts: @conflicts,
   }
 }
@@ -372,7 +362,7 @@ pub fn Design.pair_count(self, a: T, b: T) -> Int? {
 
   first = try @positions.get(a)
   second = try @positions.get(b)
-  if first == second { none } else { @tally.get(first, second) }
+  if first == second { none } else { @numbered.tally.get(first, second) }
 }
 
 // Lists the pairs that share a panel, in the items' order. Every other pair's count is zero.
@@ -403,7 +393,7 @@ pub fn Design.pairs(self) -> List<Pair<T>> {
   claim never panics
   claim terminates
 
-  @tally.met_pairs()
+  @numbered.tally.met_pairs()
     .map(((low, high, count)) => Pair { first: @items[low], second: @items[high], count })
 }
 
@@ -479,113 +469,6 @@ pub fn find_obstacle(item_count: Int, panel_size: Int, panel_count: Int) -> Obst
   }
 
   counting.find_obstacle(shape)
-}
-
-// A design in which each item is its position.
-type Numbered {
-  dealing: Dealing,
-  balance: Balance,
-  method: Method,
-  groups: List<List<Size>>,
-  tally: Tally,
-}
-  claim @tally.counts(@dealing.layout)
-  claim audit.is_balance_of(@balance, @dealing.shape, @dealing.layout)
-  claim are_groups(@dealing.layout, @groups)
-  claim every item: Size {
-    is_in_any(@groups, item) == (item < @dealing.shape.item_count)
-  }
-
-// Any call with a `proved require` belongs here and not in generic code, where each importer would
-// have to prove it again for its own type of item.
-fn deal_positions(take request: Request, seed: Int, effort: u32) -> Numbered fails Problem {
-  spec asked = (old request).shape
-  spec bans = (old request).bans
-
-  claim if succeeds {
-    result.dealing.shape == asked and identical(result.dealing.bans, bans)
-  }
-
-  claim if fails problem {
-    is_refusal(problem, asked, bans) and any panel: Size, item: Size { bans.forbids(panel, item) }
-  }
-
-  // The last check always passes, so no request reaches its panic.
-  claim audit.is_fair never returned false
-
-  shape = request.shape
-  check_room(shape, request.bans)
-  (plain_method, plain_layout) = arrange(shape, seed, effort)
-  (method, layout) = adjust.keep_bans(shape, request.bans, plain_method, plain_layout, seed, effort)
-  if not audit.is_fair(shape, layout) { panic("the panels that were built aren't fair") }
-  report(Dealing(shape, request.bans, layout), method)
-}
-
-fn withdraw_position(before: Dealing, method: Method, gone: Size) -> Numbered fails Problem {
-  require gone < before.shape.item_count
-
-  report(
-    before.without(gone),
-    if method is :after_withdrawal(_) { method } else { :after_withdrawal(method) },
-  )
-}
-
-// Works out all that's said of a design from its panels alone.
-fn report(take dealing: Dealing, take method: Method) -> Numbered {
-  tally = Tally.of(dealing.shape, dealing.layout)
-  balance = audit.judge(dealing.shape, dealing.layout, tally)
-  found = groups.find(dealing.shape.item_count, dealing.layout)
-  Numbered { dealing, balance, method, groups: found, tally }
-}
-
-fn arrange(shape: Shape, seed: Int, effort: u32) -> (Method, Layout) {
-  claim has_shape(shape, result.1) and has_even_appearances(shape.item_count, result.1)
-
-  var rng = random.new(seed)
-  if catalog.build(shape, edit rng) is some(exact) { return exact }
-  if nearby.less_one_panel(shape, edit rng) is some(cut) { return cut }
-  var (method, layout) =
-    nearby.largest_below(shape, edit rng) else return arrange_few(shape, seed, effort)
-
-  // The exact design treats all pairs alike, so the whole is just as even as the panels left over.
-  rest = Shape { ..shape, panel_count: shape.panel_count - layout.size }
-  (_, extra) = arrange_few(rest, seed, effort)
-  could_be_beaten = squared_counts(rest, extra) > least_squared_counts(rest)
-  layout.append(extra)
-  if could_be_beaten {
-    searched = search(shape, seed, effort)
-    if squared_counts(shape, searched) < squared_counts(shape, layout) {
-      return (:search, searched)
-    }
-  }
-
-  (:added_to(method), layout)
-}
-
-// Deals fewer panels than any exact design has.
-fn arrange_few(shape: Shape, seed: Int, effort: u32) -> (Method, Layout) {
-  claim has_shape(shape, result.1) and has_even_appearances(shape.item_count, result.1)
-
-  var rng = random.new(seed)
-  if nearby.part_of_plane(shape, edit rng) is some(lines) {
-    return (:cut_down(:affine_plane), lines)
-  }
-
-  if tree.fits(shape) {
-    return (:search, shuffling.shuffled(shape, tree.build(shape), edit rng))
-  }
-
-  (:search, search(shape, seed, effort))
-}
-
-// It starts from the seed, so that its panels don't depend on what was tried before it.
-fn search(shape: Shape, seed: Int, effort: u32) -> Layout {
-  claim has_shape(shape, result) and has_even_appearances(shape.item_count, result)
-
-  var rng = random.new(seed)
-  var layout = swaps.improve(shape, greedy.build(shape, edit rng), effort, edit rng)
-  links.join_by_swaps(shape, edit layout)
-  layout
 }
 
 fn positions_of<T: Key + Copy + Owned>(items: [T]) -> Map<T, Size> fails Problem {

@@ -1,3 +1,5 @@
+import ./core/tally { Layout }
+import ./design/choice { search }
 import ./exact/combinations
 import ./proved { Entrant, Entry }
 import ./test/support/contests { fingerprint }
