@@ -2,9 +2,7 @@
 
 pub module
 
-import ./conflicts/carrying {
-  are_bans_of, naming_keeps_bans, naming_keeps_fairness, naming_keeps_reason,
-}
+import ./conflicts/carrying { are_bans_of, naming_keeps_reason }
 import ./conflicts/request { Request }
 import ./conflicts/terms {
   cannot_be_kept, is_fair, is_first_reason, is_known, is_same_problem, keeps_conflicts,
@@ -13,16 +11,16 @@ import ./core/audit
 import ./core/chains
 import ./core/counting { is_true_of }
 import ./core/method
-import ./core/naming { is_named, naming_keeps_balance, naming_keeps_counts, naming_keeps_groups }
+import ./core/naming { is_named }
 import ./core/necessity { conditions_are_necessary, meets_conditions }
 import ./core/numbering
 import ./core/problem
 import ./core/rules {
-  appearances, are_connected, are_groups, cannot_be_balanced, has_no_repeats, is_balanced,
-  is_design, is_in_any, meetings,
+  are_connected, are_groups, cannot_be_balanced, has_no_repeats, is_balanced, is_in_any, meetings,
 }
 import ./core/shape { Shape }
 import ./core/tally { Tally }
+import ./design/names { named, naming_keeps_design, positions_of }
 import ./design/numbered { Numbered }
 import ./search/greedy
 import ./search/swaps
@@ -123,15 +121,7 @@ pub fn deal<T: Key + Copy + Owned>(
   }
 
   claim if succeeds {
-    result.items == items and is_design(items, panel_size, panel_count, result.panels)
-  }
-
-  claim if succeeds {
-    every a in items {
-      every b in items {
-        appearances(result.panels, a) <= appearances(result.panels, b) + 1
-      }
-    }
+    result.items == items and is_fair(items, panel_size, panel_count, result.panels)
   }
 
   claim if succeeds {
@@ -186,39 +176,16 @@ pub fn deal<T: Key + Copy + Owned>(
     fail problem
   }
 
-  layout = numbered.dealing.layout
-  found = numbered.groups
-  balance = numbered.balance
-  prove every group in found {
-    every at in group { is_in_any(found, at) and at < items.size }
-  }
-
-  prove every panel in layout {
-    every at in panel { at < items.size }
-  }
-
-  connected = named(found, items)
-  panels = named(layout, items)
-  proof naming_keeps_groups(layout, found, items, panels, connected)
-  prove is_in_any(connected, items[0])
-  prove if balance is :impossible(_) { cannot_be_balanced(items, panel_size, panel_count) } by {
-    conditions_are_necessary(items, panel_size, panel_count)
-  }
-
-  proof naming_keeps_bans(bans, layout, items, conflicts, panels)
-  proof naming_keeps_counts(layout, items, panels)
-  prove every count: Int {
-    (balance == :perfect(count)) == is_balanced(items, panels, count)
-  } by {
-    naming_keeps_balance(layout, items, panels, count)
-  }
-
+  panels = named(numbered.dealing.layout, items)
+  groups = named(numbered.groups, items)
+  proof naming_keeps_design(numbered, items, conflicts, panels, groups)
+  (balance, method) = (numbered.balance, numbered.method)
   Design {
     items,
     panels,
     balance,
-    method: numbered.method,
-    groups: connected,
+    method,
+    groups,
     positions,
     numbered,
     conflicts: proof_only(conflicts),
@@ -310,47 +277,12 @@ pub fn Design.withdraw(self, item: T) -> Design<T> fails Problem {
     fail refusal
   }
 
-  layout = numbered.dealing.layout
-  found = numbered.groups
-  balance = numbered.balance
-  prove every group in found {
-    every at in group { is_in_any(found, at) and at < items.size }
-  }
-
-  prove every panel in layout {
-    every at in panel { at < items.size }
-  }
-
   positions = positions_of(items)
-  connected = named(found, items)
-  panels = named(layout, items)
-  proof naming_keeps_groups(layout, found, items, panels, connected)
-  prove is_in_any(connected, items[0])
-  prove numbered.dealing.shape.panel_size == panel_size
-    and numbered.dealing.shape.panel_count == panel_count
-  proof naming_keeps_fairness(numbered.dealing.shape, layout, items, panels)
-  prove if balance is :impossible(_) { cannot_be_balanced(items, panel_size, panel_count) } by {
-    conditions_are_necessary(items, panel_size, panel_count)
-  }
-
-  proof naming_keeps_bans(bans, layout, items, @conflicts, panels)
-  proof naming_keeps_counts(layout, items, panels)
-  prove every count: Int {
-    (balance == :perfect(count)) == is_balanced(items, panels, count)
-  } by {
-    naming_keeps_balance(layout, items, panels, count)
-  }
-
-  Design {
-    items,
-    panels,
-    balance,
-    method: numbered.method,
-    groups: connected,
-    positions,
-    numbered,
-    conflicts: @conflicts,
-  }
+  panels = named(numbered.dealing.layout, items)
+  groups = named(numbered.groups, items)
+  proof naming_keeps_design(numbered, items, @conflicts, panels, groups)
+  (balance, method) = (numbered.balance, numbered.method)
+  Design { items, panels, balance, method, groups, positions, numbered, conflicts: @conflicts }
 }
 
 // How many panels two items share. It's none unless they're two different items of this design.
@@ -469,36 +401,4 @@ pub fn find_obstacle(item_count: Int, panel_size: Int, panel_count: Int) -> Obst
   }
 
   counting.find_obstacle(shape)
-}
-
-fn positions_of<T: Key + Copy + Owned>(items: [T]) -> Map<T, Size> fails Problem {
-  claim succeeds == has_no_repeats(items)
-  claim if fails problem {
-    problem is :repeated_item(at) and at < items.size and items[..at].has(items[at])
-  }
-
-  claim if succeeds {
-    every at, item in items { result.get(item) == at }
-  }
-
-  claim if succeeds {
-    every item, at in result { at < items.size and items[at] == item }
-  }
-
-  var positions = Map<T, Size>()
-  for at, item in items {
-    invariant every key, i in positions { i < at and items[i] == key }
-
-    if positions.has(item) { fail :repeated_item(at) }
-    positions[item] = at
-  }
-
-  positions
-}
-
-// Replaces each position with the item that's there.
-fn named<T: Key + Copy + Owned>(lists: [List<Size>], items: [T]) -> List<List<T>> {
-  claim is_named(lists, items, result)
-
-  lists.map(list => list.map(at => items[at]))
 }

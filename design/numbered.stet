@@ -1,6 +1,7 @@
 // Deals and withdraws items by their positions, so that none of this depends on the items' type.
 // Any call with a `proved require` belongs here and not in generic code, where each importer would
-// have to prove it again for its own type of item.
+// have to prove it again for its own type of item. That's also why `deal` and `withdraw` each build
+// their `Design`, since a shared constructor would need one.
 import ../conflicts/adjust
 import ../conflicts/reasons { is_refusal }
 import ../conflicts/request { Request, check_room }
@@ -8,7 +9,7 @@ import ../core/audit { Balance }
 import ../core/groups
 import ../core/method { Method }
 import ../core/problem { Problem }
-import ../core/rules { are_groups, is_in_any }
+import ../core/rules { are_below, are_groups, is_in_any }
 import ../core/tally { Tally }
 import ../withdrawal/dealing { Dealing }
 import ./choice
@@ -24,6 +25,7 @@ pub type Numbered {
   claim @tally.counts(@dealing.layout)
   claim audit.is_balance_of(@balance, @dealing.shape, @dealing.layout)
   claim are_groups(@dealing.layout, @groups)
+  claim every group in @groups { are_below(group, @dealing.shape.item_count) }
   claim every item: Size {
     is_in_any(@groups, item) == (item < @dealing.shape.item_count)
   }
@@ -54,13 +56,10 @@ pub fn Numbered.deal(take request: Request, seed: Int, effort: u32) -> Numbered 
 pub fn Numbered.without(self, gone: Size) -> Numbered fails Problem {
   require gone < @dealing.shape.item_count
 
-  method: Method = if @method is :after_withdrawal(_) {
-    @method
-  } else {
-    :after_withdrawal(@method)
-  }
-
-  report(@dealing.without(gone), method)
+  report(
+    @dealing.without(gone),
+    if @method is :after_withdrawal(_) { @method } else { :after_withdrawal(@method) },
+  )
 }
 
 // Works out all that's said of a design from its panels alone.
@@ -68,5 +67,9 @@ fn report(take dealing: Dealing, take method: Method) -> Numbered {
   tally = Tally.of(dealing.shape, dealing.layout)
   balance = audit.judge(dealing.shape, dealing.layout, tally)
   found = groups.find(dealing.shape.item_count, dealing.layout)
+  prove every group in found {
+    every at in group { is_in_any(found, at) and at < dealing.shape.item_count }
+  }
+
   Numbered { dealing, balance, method, groups: found, tally }
 }
