@@ -6,9 +6,9 @@ import ../core/groups
 import ../core/rules { has_shape }
 import ../core/shape { Shape }
 import ../core/tally { Layout }
-import ../search/seats { Seat, is_seat }
+import ../search/seats { Scope, Seat, is_seat }
 import ./reasons { is_fair_around }
-import ./relay { Rota, Scope }
+import ./relay { Policy, Rota }
 import ./seating { Seating }
 import ./shares
 import ./spares { Spare }
@@ -17,7 +17,7 @@ pub data Joined { layout: Layout, groups: List<List<Size>> }
 
 // Tries to leave no more groups than the goal. It goes on from any try that adds no group, since it
 // can take many to bring a spare seat where it's needed. But it only keeps those that led to fewer.
-// Only the scope's seats change hands.
+// Only the seats in the policy's scope change hands.
 pub fn join_around_bans(
   shape: Shape,
   take layout: Layout,
@@ -25,13 +25,14 @@ pub fn join_around_bans(
   goal: Int,
   effort: u32,
   edit rng: Rng,
-  scope: Scope = :any_relay,
+  policy: Policy = Policy {},
 ) -> Joined {
   proved require is_fair_around(bans, shape, layout), bans.are_within(shape)
   claim is_fair_around(bans, shape, result.layout)
   claim never panics
   claim terminates
 
+  scope = policy.scope
   tries = patience(shape, bans, effort)
   var best = Joined.of(shape, layout), latest: Layout? = none, failures = 0
   while best.groups.size > goal and failures < tries {
@@ -43,7 +44,7 @@ pub fn join_around_bans(
     current = latest else best.layout
     spare = spares.draw(shape, current, bans, scope, may_pass: is_bold, edit rng) else break
     swapped = if is_bold { none } else { swap_away(shape, current, bans, scope, spare, edit rng) }
-    changed = (swapped else give_away(shape, current, bans, scope, spare, edit rng)) else continue
+    changed = (swapped else give_away(shape, current, bans, policy, spare, edit rng)) else continue
     tried = Joined.of(shape, changed)
     if tried.groups.size < best.groups.size {
       (best, latest, failures) = (tried, none, 0)
@@ -97,7 +98,7 @@ fn give_away(
   shape: Shape,
   layout: Layout,
   bans: Bans,
-  scope: Scope,
+  policy: Policy,
   spare: Spare,
   edit rng: Rng,
 ) -> Layout? {
@@ -108,11 +109,12 @@ fn give_away(
   // A taker needs room for another seat, or one to pass on. Either kind may be very few.
   var seating = Seating(shape, layout), rota = Rota(shape.panel_count, edit rng)
   with_room = rng.choice(spare.takers.filter(item => seating.turns[item] < shape.greatest_share()))
-  with_seat = rng.choice(seats_held_by(spare.takers, layout, scope))
+  with_seat = rng.choice(seats_held_by(spare.takers, layout, policy.scope))
     .map(seat => layout[seat.panel][seat.place])
   taker = try (if rng.below(2) == 0 { with_room else with_seat } else { with_seat else with_room })
   seating.give(spare.seat, taker)
-  shares.even_out_within(edit seating, bans, others_than(spare.seat, scope), edit rota)
+  narrower = Policy { ..policy, scope: others_than(spare.seat, policy.scope) }
+  shares.even_out_within(edit seating, bans, narrower, edit rota)
   if shares.are_even(seating) { seating.layout } else { none }
 }
 

@@ -6,7 +6,7 @@ import ../core/bans { Bans }
 import ../core/numbering { numbers_from }
 import ../core/rules { is_set_of_items }
 import ../core/shape { Count, max_count }
-import ../search/seats { Seat, is_seat }
+import ../search/seats { Scope, Seat, is_seat }
 import ./reasons { are_cut_off }
 import ./seating { Seating }
 
@@ -45,29 +45,23 @@ fn Rota.index_after(self, steps: Size) -> Size {
   if @start + steps < @panels.size { @start + steps } else { @start + steps - @panels.size }
 }
 
-// Which relays may be used.
-pub type Scope =
-  | any_relay
-  | among(Set<Seat>)  // Only these seats change hands.
-  | all_but(Seat)     // Any other seat may change hands.
-  | direct            // Only one seat changes hands.
-
-// Whether the seat may be taken from an item of this depth.
-fn Scope.allows(self, seat: Seat, depth: Size) -> Bool {
-  match self {
-    :any_relay => true
-    :among(seats) => seats.has(seat)
-    :all_but(kept) => seat != kept
-    :direct => depth == 0
-  }
+// Which relays may be used, and how they're looked for.
+pub data Policy {
+  scope: Scope = :all,
+  is_direct: Bool = false,  // Whether each relay has to be of just one seat.
+  may_redraw: Bool = true,  // Whether the rota's order may be drawn again, to save time.
 }
 
-// Whether the seat may change hands at all.
-pub fn Scope.has(self, seat: Seat) -> Bool { @allows(seat, 0) }
+pub spec fn Policy.allows_any(self) -> Bool { @scope is :all and not @is_direct }
+
+// Whether the seat may be taken from an item of this depth.
+fn Policy.allows(self, seat: Seat, depth: Size) -> Bool {
+  @scope.has(seat) and (depth == 0 or not @is_direct)
+}
 
 pub type Outcome =
   | moved
-  // Within the scope, these items can take no seat from the rest. They include all that have fewer
+  // Under the policy, these items can take no seat from the rest. They include all that have fewer
   // than the limit, and none that has more.
   | cut_off(List<Size>)
 
@@ -96,7 +90,7 @@ pub fn move_seat(
   edit seating: Seating,
   limit: Int,
   bans: Bans,
-  scope: Scope,
+  policy: Policy,
   edit rota: Rota,
 ) -> Outcome {
   proved require bans.hold_in(seating.layout), rota.panel_count() == seating.shape.panel_count
@@ -109,16 +103,16 @@ pub fn move_seat(
 
   claim if result is :cut_off(items) {
     identical(seating, old seating)
-      and if scope is :any_relay { is_cut(items, seating, limit, bans) }
+      and if policy.allows_any() { is_cut(items, seating, limit, bans) }
   }
 
   claim never panics
   claim terminates
 
-  // A withdrawal's stand-ins are picked by the rota's first order, however large the design.
-  if scope is not :among(_) { rota.refresh() }
+  if policy.may_redraw { rota.refresh() }
   var reach = Reach(seating, limit)
-  needy = reach.search(seating, limit, bans, scope, edit rota) else return :cut_off(reach.unreached)
+  needy =
+    reach.search(seating, limit, bans, policy, edit rota) else return :cut_off(reach.unreached)
   reach.hand_over(edit seating, needy, proof_only(limit), proof_only(bans))
   :moved
 }
@@ -141,14 +135,14 @@ fn Reach.search(
   seating: Seating,
   limit: Int,
   bans: Bans,
-  scope: Scope,
+  policy: Policy,
   edit rota: Rota,
 ) -> Size? {
   proved require @has_relays(seating, limit, bans), @is_open(seating, limit)
   proved require rota.panels.size == seating.layout.size
   claim @has_relays(seating, limit, bans) and rota.panels == old rota.panels
   claim if result is some(item) { @is_needy(item, seating, limit) }
-  claim if result is none and scope is :any_relay {
+  claim if result is none and policy.allows_any() {
     @is_open(seating, limit) and are_cut_off(@unreached, seating.layout, bans)
   }
 
@@ -164,14 +158,14 @@ fn Reach.search(
     left = @unreached.size
     spec before = @unreached
     for step in 0..rota.panels.size {
-      invariant if @unreached.size == left and scope is :any_relay {
+      invariant if @unreached.size == left and policy.allows_any() {
         @unreached == before and every at, done in rota.panels {
           if rota.steps_to(at) < step { is_closed(before, done, seating, bans) }
         }
       }
 
       panel = rota.panels[rota.index_after(step)]
-      seat = @nearest_seat(seating, panel, scope) else continue
+      seat = @nearest_seat(seating, panel, policy) else continue
       if not offered.add(panel) { continue }
       needy = @offer(seat, seating, limit, bans) else continue
       rota.start = rota.index_after(step + 1)
@@ -185,7 +179,7 @@ fn Reach.search(
 }
 
 // The seat of the panel's item with the least depth. A short relay changes less of the design.
-fn Reach.nearest_seat(self, seating: Seating, panel: Size, scope: Scope) -> Seat? {
+fn Reach.nearest_seat(self, seating: Seating, panel: Size, policy: Policy) -> Seat? {
   proved require panel < seating.layout.size, @depths.size == seating.shape.item_count
   claim if result is some(seat) {
     seat.panel == panel
@@ -193,7 +187,7 @@ fn Reach.nearest_seat(self, seating: Seating, panel: Size, scope: Scope) -> Seat
       and @depths[seating.layout[panel][seat.place]] is not none
   }
 
-  claim if result is none and scope is :any_relay {
+  claim if result is none and policy.allows_any() {
     every item in seating.layout[panel] { @depths[item] is none }
   }
 
@@ -201,14 +195,14 @@ fn Reach.nearest_seat(self, seating: Seating, panel: Size, scope: Scope) -> Seat
 
   var nearest: Seat? = none, least = Int.max_value()
   for place, item in seating.layout[panel] {
-    invariant if nearest is none and scope is :any_relay {
+    invariant if nearest is none and policy.allows_any() {
       least == Int.max_value()
         and every seen in seating.layout[panel][..place] { @depths[seen] is none }
     }
 
     depth = @depths[item] else continue
     seat = Seat { panel, place }
-    if depth < least and scope.allows(seat, depth) { (nearest, least) = (seat, depth) }
+    if depth < least and policy.allows(seat, depth) { (nearest, least) = (seat, depth) }
   }
 
   nearest

@@ -7,7 +7,7 @@ import ./reasons {
   all_have_at_least, all_have_at_most, cut_is_tight, fair_means_shares, is_reason, seat_total,
   shares_balance,
 }
-import ./relay { Rota, Scope, is_cut }
+import ./relay { Policy, Rota, is_cut }
 import ./seating { Seating }
 
 part proofs/shares
@@ -29,7 +29,7 @@ pub fn even_out(edit seating: Seating, bans: Bans, edit rota: Rota) fails Proble
 
   shape = seating.shape
   var over: List<Size>? = none
-  if level(edit seating, shape.greatest_share(), bans, :any_relay, edit rota) is some(cut_off) {
+  if level(edit seating, shape.greatest_share(), bans, Policy {}, edit rota) is some(cut_off) {
     rest = all_but(shape, cut_off)
     proof only_bans_cut_off(seating, bans, cut_off, shape.greatest_share())
     proof rest_are_over(seating, bans, cut_off, rest)
@@ -39,7 +39,7 @@ pub fn even_out(edit seating: Seating, bans: Bans, edit rota: Rota) fails Proble
   proof shares_balance(shape, seating.layout)
 
   // One set is often just the rest of the items, and the smaller says more about what to loosen.
-  if level(edit seating, shape.least_share(), bans, :any_relay, edit rota) is some(under) {
+  if level(edit seating, shape.least_share(), bans, Policy {}, edit rota) is some(under) {
     proof only_bans_cut_off(seating, bans, under, shape.least_share())
     proof cut_off_are_under(seating, bans, under)
     if over is some(items) and items.size < under.size { fail :over_shares(items) }
@@ -50,14 +50,14 @@ pub fn even_out(edit seating: Seating, bans: Bans, edit rota: Rota) fails Proble
   proof shares_balance(shape, seating.layout)
 }
 
-// Brings the items as near to their shares as the scope's relays can.
-pub fn even_out_within(edit seating: Seating, bans: Bans, scope: Scope, edit rota: Rota) {
+// Brings the items as near to their shares as the policy's relays can.
+pub fn even_out_within(edit seating: Seating, bans: Bans, policy: Policy, edit rota: Rota) {
   proved require bans.hold_in(seating.layout), rota.panel_count() == seating.shape.panel_count
   claim bans.hold_in(seating.layout) and seating.shape == old seating.shape
   claim rota.panel_count() == seating.shape.panel_count
 
-  _ = level(edit seating, seating.shape.greatest_share(), bans, scope, edit rota)
-  _ = level(edit seating, seating.shape.least_share(), bans, scope, edit rota)
+  _ = level(edit seating, seating.shape.greatest_share(), bans, policy, edit rota)
+  _ = level(edit seating, seating.shape.least_share(), bans, policy, edit rota)
 }
 
 pub fn are_even(seating: Seating) -> Bool {
@@ -75,7 +75,7 @@ fn level(
   edit seating: Seating,
   limit: Int,
   bans: Bans,
-  scope: Scope,
+  policy: Policy,
   edit rota: Rota,
 ) -> List<Size>? {
   spec shape = old seating.shape
@@ -87,7 +87,7 @@ fn level(
   claim (result is none)
     == (all_have_at_most(shape, seating.layout, limit)
       or all_have_at_least(shape, seating.layout, limit))
-  claim if result is some(items) and scope is :any_relay { is_cut(items, seating, limit, bans) }
+  claim if result is some(items) and policy.allows_any() { is_cut(items, seating, limit, bans) }
   claim every item, count in seating.turns { count <= max(limit, (old seating.turns)[item]) }
   claim never panics
   claim terminates
@@ -95,7 +95,7 @@ fn level(
   while seating.turns.any(turns => turns > limit) and seating.turns.any(turns => turns < limit) {
     decreases relay.surplus(seating.turns, limit)
 
-    if relay.move_seat(edit seating, limit, bans, scope, edit rota) is :cut_off(items) {
+    if relay.move_seat(edit seating, limit, bans, policy, edit rota) is :cut_off(items) {
       return items
     }
   }

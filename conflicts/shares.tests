@@ -66,10 +66,10 @@ test "a relay can run through every panel" (seed: Int) {
   expect seating.layout.flat_map(panel => panel.sorted()) == shape.items()
 }
 
-fn evened_within(scope: Scope, listed: [Ban], layout: Layout, seed: Int) -> Layout {
+fn evened_within(policy: Policy, listed: [Ban], layout: Layout, seed: Int) -> Layout {
   var seating = Seating(Shape(4, 2, layout.size), layout), rng = random.new(seed)
   var rota = Rota(layout.size, edit rng)
-  even_out_within(edit seating, Bans(listed), scope, edit rota)
+  even_out_within(edit seating, Bans(listed), policy, edit rota)
   seating.layout
 }
 
@@ -77,14 +77,15 @@ test "a relay among some seats moves no others" (seed: Int) {
   // Item 0 has a seat too many, and item 3 can only get it by way of item 2.
   layout: Layout = [[0, 3], [2, 1], [0, 1], [0, 2]]
   (first, second) = (Seat { panel: 0, place: 0 }, Seat { panel: 1, place: 0 })
-  expect evened_within(:among(Set.of([first, second])), [], layout, seed)
+  expect evened_within(Policy { scope: :among(Set.of([first, second])) }, [], layout, seed)
     == [[2, 3], [3, 1], [0, 1], [0, 2]]
-  expect evened_within(:among(Set.of([first])), [], layout, seed) == layout
+  expect evened_within(Policy { scope: :among(Set.of([first])) }, [], layout, seed) == layout
 }
 
 test "a direct relay moves one seat or none" (seed: Int) {
   layout: Layout = [[0, 3], [2, 1], [0, 1], [0, 2]]
+  direct = Policy { is_direct: true }
   (third, fourth) = (Ban { panel: 2, item: 3 }, Ban { panel: 3, item: 3 })
-  expect evened_within(:direct, [third], layout, seed) == [[0, 3], [2, 1], [0, 1], [3, 2]]
-  expect evened_within(:direct, [third, fourth], layout, seed) == layout
+  expect evened_within(direct, [third], layout, seed) == [[0, 3], [2, 1], [0, 1], [3, 2]]
+  expect evened_within(direct, [third, fourth], layout, seed) == layout
 }

@@ -6,8 +6,7 @@ import ../core/numbering { numbers_from }
 import ../core/rules { are_below, has_shape }
 import ../core/shape { Shape }
 import ../core/tally { Layout }
-import ../search/seats { Seat, is_seat }
-import ./relay { Scope }
+import ../search/seats { Scope, Seat, is_seat }
 
 // The seat closes a ring of comparisons, so no group splits if its item loses it.
 pub data Spare { seat: Seat, takers: List<Size> }

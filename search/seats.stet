@@ -4,6 +4,17 @@ import ../core/tally { Layout }
 
 pub data Seat { panel: Size, place: Size }
 
+// Which seats may change hands.
+pub type Scope = all | among(Set<Seat>) | all_but(Seat)
+
+pub fn Scope.has(self, seat: Seat) -> Bool {
+  match self {
+    :all => true
+    :among(seats) => seats.has(seat)
+    :all_but(kept) => seat != kept
+  }
+}
+
 // Both seats exist, and neither one's item is in the other's panel already.
 pub spec fn can_swap(layout: [List<Size>], a: Seat, b: Seat) -> Bool {
   is_seat(layout, a)

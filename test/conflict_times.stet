@@ -61,6 +61,12 @@ fn check_answers() {
   apart = confined(108_000, 0)
   check(apart.unconnected() == [0, 1, 2, 3], "just the confined items to be unconnected")
   check(fingerprint(apart.panels) == 901813290, "the same seats as ever, with confined items")
+
+  // The relays among these stand-ins take long enough that a rota could be drawn again.
+  long = Shape(14, 3, 30_000)
+  listed = bans_by_panel(long, panel => if panel < 15_000 { [] } else { [2, 3, 9, 11] })
+  after = quick_deal(long, listed).withdraw(0)
+  check(fingerprint(after.panels) == 252940892, "the same stand-ins as ever")
 }
 
 fn main() {

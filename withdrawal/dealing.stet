@@ -2,7 +2,7 @@
 import random
 import ../conflicts/joins
 import ../conflicts/reasons { is_fair_around, is_refusal }
-import ../conflicts/relay { Rota }
+import ../conflicts/relay { Policy, Rota }
 import ../conflicts/request { check_room }
 import ../conflicts/seating { Seating }
 import ../conflicts/shares
@@ -58,13 +58,17 @@ pub fn Dealing.without(self, gone: Size) -> Dealing fails Problem {
   check_room(shape, bans)
   (layout, seats) = stand_ins.fill(shape, bans, @layout, gone)
 
+  // The rota's first order picks the stand-ins, however large the design. Drawing it again would
+  // be faster for some, but would change their seats.
+  among_stand_ins = Policy { scope: :among(seats), may_redraw: false }
+
   // A stand-in can end up two seats ahead of an item that was already in its panel, or is banned
   // from it. Each of these moves nothing once the shares are even, and the least disruptive is
   // first.
   var rng = random.new(0)
   var seating = Seating(shape, layout), rota = Rota(shape.panel_count, edit rng)
-  shares.even_out_within(edit seating, bans, :among(seats), edit rota)
-  shares.even_out_within(edit seating, bans, :direct, edit rota)
+  shares.even_out_within(edit seating, bans, among_stand_ins, edit rota)
+  shares.even_out_within(edit seating, bans, Policy { is_direct: true }, edit rota)
   shares.even_out(edit seating, bans, edit rota)
 
   // Stand-ins can split a group, and then only they may change to mend it. Without bans, each of
@@ -74,7 +78,7 @@ pub fn Dealing.without(self, gone: Size) -> Dealing fails Problem {
   }
 
   joined =
-    joins.join_around_bans(shape, seating.layout, bans, 1, usual_effort, edit rng, :among(seats))
+    joins.join_around_bans(shape, seating.layout, bans, 1, usual_effort, edit rng, among_stand_ins)
   Dealing {
     shape,
     bans,
