@@ -12,7 +12,7 @@ import ./joins
 import ./lots { Lots }
 import ./order
 import ./reasons { has_room, is_fair_around, is_reason, panels_have_room }
-import ./relay { Rota }
+import ./relay { Mover }
 import ./seating { Seating }
 import ./shares
 
@@ -43,9 +43,9 @@ pub fn keep_bans(
   moved = move_items(shape, lots.hide(plain), lots.hide_bans(bans), effort, edit rng)
 
   // This moves no seat. If the shares aren't even, it names the items in the caller's numbers.
-  var seating = Seating(shape, lots.restore(moved)), rota = Rota(shape.panel_count, edit rng)
-  shares.even_out(edit seating, bans, edit rota)
-  (:adjusted(method), seating.layout)
+  var mover = Mover(Seating(shape, lots.restore(moved)), edit rng)
+  shares.even_out(edit mover, bans)
+  (:adjusted(method), mover.seating.layout)
 }
 
 // Keeps the bans, with shares that are as near to even as they allow.
@@ -55,10 +55,10 @@ fn move_items(shape: Shape, plain: Layout, bans: Bans, effort: u32, edit rng: Rn
   claim has_shape(shape, result) and bans.hold_in(result)
 
   var seating = Seating(shape, order.reordered(shape, plain, bans, edit rng))
-  var rota = Rota(shape.panel_count, edit rng)
   seating.unseat_banned(bans)
-  shares.even_out(edit seating, bans, edit rota) catch _ { return seating.layout }
-  join_and_swap(shape, seating.layout, bans, effort, edit rng)
+  var mover = Mover(seating, edit rng)
+  shares.even_out(edit mover, bans) catch _ { return mover.seating.layout }
+  join_and_swap(shape, mover.seating.layout, bans, effort, edit rng)
 }
 
 // Few groups matter more than even pair counts. Swaps can split a group, and bans can keep it from

@@ -8,7 +8,7 @@ import ../core/shape { Shape }
 import ../core/tally { Layout }
 import ../search/seats { Scope, Seat, is_seat }
 import ./reasons { is_fair_around }
-import ./relay { Policy, Rota }
+import ./relay { Mover, Policy }
 import ./seating { Seating }
 import ./shares
 import ./spares { Spare }
@@ -107,15 +107,16 @@ fn give_away(
   claim never panics
 
   // A taker needs room for another seat, or one to pass on. Either kind may be very few.
-  var seating = Seating(shape, layout), rota = Rota(shape.panel_count, edit rng)
-  with_room = rng.choice(spare.takers.filter(item => seating.turns[item] < shape.greatest_share()))
+  var mover = Mover(Seating(shape, layout), edit rng)
+  with_room =
+    rng.choice(spare.takers.filter(item => mover.seating.turns[item] < shape.greatest_share()))
   with_seat = rng.choice(seats_held_by(spare.takers, layout, policy.scope))
     .map(seat => layout[seat.panel][seat.place])
   taker = try (if rng.below(2) == 0 { with_room else with_seat } else { with_seat else with_room })
-  seating.give(spare.seat, taker)
+  mover.give(spare.seat, taker)
   narrower = Policy { ..policy, scope: others_than(spare.seat, policy.scope) }
-  shares.even_out_within(edit seating, bans, narrower, edit rota)
-  if shares.are_even(seating) { seating.layout } else { none }
+  shares.even_out_within(edit mover, bans, narrower)
+  if shares.are_even(mover.seating) { mover.seating.layout } else { none }
 }
 
 // Otherwise the first relay would often just give the seat back.

@@ -12,16 +12,35 @@ import ./seating { Seating }
 
 part proofs/relay
 
+// A seating whose seats can be moved by relays.
+pub type Mover { pub readonly seating: Seating, rota: Rota }
+  claim @rota.panel_count() == @seating.shape.panel_count
+
+pub fn Mover.new(take seating: Seating, edit rng: Rng) -> Mover {
+  claim identical(result.seating, old seating)
+
+  rota = Rota(seating.shape.panel_count, edit rng)
+  Mover { seating, rota }
+}
+
+// Gives a seat away with no relay, which may leave the shares uneven.
+pub fn Mover.give(edit self, seat: Seat, item: Size) {
+  proved require is_seat(@seating.layout, seat), item < @seating.shape.item_count
+  proved require not @seating.layout[seat.panel].has(item)
+
+  @seating.give(seat, item)
+}
+
 // The order in which panels are looked at. Each search starts where the last one ended, so that it
 // doesn't begin with the panels that have been used up.
-pub type Rota { panels: List<Size>, start: Size, rng: Rng, steps_left: Size }
+type Rota { panels: List<Size>, start: Size, rng: Rng, steps_left: Size }
   claim @start < @panels.size <= max_count
   claim every panel: Size { @panels.has(panel) == (panel < @panels.size) }
 
-pub spec fn Rota.panel_count(self) -> Int { @panels.size }
+spec fn Rota.panel_count(self) -> Int { @panels.size }
 
 // Bans often follow the panels' order, in which the two halves of a relay would be far apart.
-pub fn Rota.new(panel_count: Count, edit rng: Rng) -> Rota {
+fn Rota.new(panel_count: Count, edit rng: Rng) -> Rota {
   claim result.panel_count() == panel_count
 
   var panels = numbers_from(0, panel_count)
@@ -86,34 +105,27 @@ pub spec fn is_cut(items: [Size], seating: Seating, limit: Int, bans: Bans) -> B
     }
 }
 
-pub fn move_seat(
-  edit seating: Seating,
-  limit: Int,
-  bans: Bans,
-  policy: Policy,
-  edit rota: Rota,
-) -> Outcome {
-  proved require bans.hold_in(seating.layout), rota.panel_count() == seating.shape.panel_count
-  claim bans.hold_in(seating.layout) and seating.shape == old seating.shape
-  claim rota.panel_count() == seating.shape.panel_count
-  claim every item, count in seating.turns { count <= max(limit, (old seating.turns)[item]) }
+pub fn Mover.move_seat(edit self, limit: Int, bans: Bans, policy: Policy) -> Outcome {
+  proved require bans.hold_in(@seating.layout)
+  claim bans.hold_in(@seating.layout) and @seating.shape == old @seating.shape
+  claim every item, count in @seating.turns { count <= max(limit, (old @seating.turns)[item]) }
   claim if result is :moved {
-    surplus(seating.turns, limit) < surplus(old seating.turns, limit)
+    surplus(@seating.turns, limit) < surplus(old @seating.turns, limit)
   }
 
   claim if result is :cut_off(items) {
-    identical(seating, old seating)
-      and if policy.allows_any() { is_cut(items, seating, limit, bans) }
+    identical(@seating, old @seating)
+      and if policy.allows_any() { is_cut(items, @seating, limit, bans) }
   }
 
   claim never panics
   claim terminates
 
-  if policy.may_redraw { rota.refresh() }
-  var reach = Reach(seating, limit)
+  if policy.may_redraw { @rota.refresh() }
+  var reach = Reach(@seating, limit)
   needy =
-    reach.search(seating, limit, bans, policy, edit rota) else return :cut_off(reach.unreached)
-  reach.hand_over(edit seating, needy, proof_only(limit), proof_only(bans))
+    reach.search(@seating, limit, bans, policy, edit @rota) else return :cut_off(reach.unreached)
+  reach.hand_over(edit @seating, needy, proof_only(limit), proof_only(bans))
   :moved
 }
 

@@ -7,57 +7,57 @@ import ./reasons {
   all_have_at_least, all_have_at_most, cut_is_tight, fair_means_shares, is_reason, seat_total,
   shares_balance,
 }
-import ./relay { Policy, Rota, is_cut }
+import ./relay { Mover, Policy, is_cut }
 import ./seating { Seating }
 
 part proofs/shares
 
-pub fn even_out(edit seating: Seating, bans: Bans, edit rota: Rota) fails Problem {
-  proved require bans.hold_in(seating.layout), rota.panel_count() == seating.shape.panel_count
-  claim bans.hold_in(seating.layout) and seating.shape == old seating.shape
+pub fn even_out(edit mover: Mover, bans: Bans) fails Problem {
+  proved require bans.hold_in(mover.seating.layout)
+  claim bans.hold_in(mover.seating.layout) and mover.seating.shape == old mover.seating.shape
   claim if succeeds {
-    has_even_appearances(seating.shape.item_count, seating.layout)
+    has_even_appearances(mover.seating.shape.item_count, mover.seating.layout)
   }
 
   claim if fails problem {
-    (problem is :under_shares(_) | :over_shares(_)) and is_reason(problem, seating.shape, bans)
+    (problem is :under_shares(_) | :over_shares(_))
+      and is_reason(problem, mover.seating.shape, bans)
   }
 
   claim succeeds or any panel: Size, item: Size { bans.forbids(panel, item) }
   claim never panics
   claim terminates
 
-  shape = seating.shape
+  shape = mover.seating.shape
   var over: List<Size>? = none
-  if level(edit seating, shape.greatest_share(), bans, Policy {}, edit rota) is some(cut_off) {
+  if level(edit mover, shape.greatest_share(), bans, Policy {}) is some(cut_off) {
     rest = all_but(shape, cut_off)
-    proof only_bans_cut_off(seating, bans, cut_off, shape.greatest_share())
-    proof rest_are_over(seating, bans, cut_off, rest)
+    proof only_bans_cut_off(mover.seating, bans, cut_off, shape.greatest_share())
+    proof rest_are_over(mover.seating, bans, cut_off, rest)
     over = rest
   }
 
-  proof shares_balance(shape, seating.layout)
+  proof shares_balance(shape, mover.seating.layout)
 
   // One set is often just the rest of the items, and the smaller says more about what to loosen.
-  if level(edit seating, shape.least_share(), bans, Policy {}, edit rota) is some(under) {
-    proof only_bans_cut_off(seating, bans, under, shape.least_share())
-    proof cut_off_are_under(seating, bans, under)
+  if level(edit mover, shape.least_share(), bans, Policy {}) is some(under) {
+    proof only_bans_cut_off(mover.seating, bans, under, shape.least_share())
+    proof cut_off_are_under(mover.seating, bans, under)
     if over is some(items) and items.size < under.size { fail :over_shares(items) }
     fail :under_shares(under)
   }
 
   if over is some(items) { fail :over_shares(items) }
-  proof shares_balance(shape, seating.layout)
+  proof shares_balance(shape, mover.seating.layout)
 }
 
 // Brings the items as near to their shares as the policy's relays can.
-pub fn even_out_within(edit seating: Seating, bans: Bans, policy: Policy, edit rota: Rota) {
-  proved require bans.hold_in(seating.layout), rota.panel_count() == seating.shape.panel_count
-  claim bans.hold_in(seating.layout) and seating.shape == old seating.shape
-  claim rota.panel_count() == seating.shape.panel_count
+pub fn even_out_within(edit mover: Mover, bans: Bans, policy: Policy) {
+  proved require bans.hold_in(mover.seating.layout)
+  claim bans.hold_in(mover.seating.layout) and mover.seating.shape == old mover.seating.shape
 
-  _ = level(edit seating, seating.shape.greatest_share(), bans, policy, edit rota)
-  _ = level(edit seating, seating.shape.least_share(), bans, policy, edit rota)
+  _ = level(edit mover, mover.seating.shape.greatest_share(), bans, policy)
+  _ = level(edit mover, mover.seating.shape.least_share(), bans, policy)
 }
 
 pub fn are_even(seating: Seating) -> Bool {
@@ -71,33 +71,30 @@ pub fn are_even(seating: Seating) -> Bool {
 
 // Moves seats for as long as one item has more than the limit and another has fewer. If it gets
 // stuck, it returns the items that are cut off.
-fn level(
-  edit seating: Seating,
-  limit: Int,
-  bans: Bans,
-  policy: Policy,
-  edit rota: Rota,
-) -> List<Size>? {
-  spec shape = old seating.shape
+fn level(edit mover: Mover, limit: Int, bans: Bans, policy: Policy) -> List<Size>? {
+  spec shape = old mover.seating.shape
 
-  proved require bans.hold_in(seating.layout), rota.panel_count() == seating.shape.panel_count
-  claim bans.hold_in(seating.layout)
-    and seating.shape == shape
-    and rota.panel_count() == shape.panel_count
+  proved require bans.hold_in(mover.seating.layout)
+  claim bans.hold_in(mover.seating.layout) and mover.seating.shape == shape
   claim (result is none)
-    == (all_have_at_most(shape, seating.layout, limit)
-      or all_have_at_least(shape, seating.layout, limit))
-  claim if result is some(items) and policy.allows_any() { is_cut(items, seating, limit, bans) }
-  claim every item, count in seating.turns { count <= max(limit, (old seating.turns)[item]) }
+    == (all_have_at_most(shape, mover.seating.layout, limit)
+      or all_have_at_least(shape, mover.seating.layout, limit))
+  claim if result is some(items) and policy.allows_any() {
+    is_cut(items, mover.seating, limit, bans)
+  }
+
+  claim every item, count in mover.seating.turns {
+    count <= max(limit, (old mover.seating.turns)[item])
+  }
+
   claim never panics
   claim terminates
 
-  while seating.turns.any(turns => turns > limit) and seating.turns.any(turns => turns < limit) {
-    decreases relay.surplus(seating.turns, limit)
+  while mover.seating.turns.any(turns => turns > limit)
+      and mover.seating.turns.any(turns => turns < limit) {
+    decreases relay.surplus(mover.seating.turns, limit)
 
-    if relay.move_seat(edit seating, limit, bans, policy, edit rota) is :cut_off(items) {
-      return items
-    }
+    if mover.move_seat(limit, bans, policy) is :cut_off(items) { return items }
   }
 
   none

@@ -12,10 +12,10 @@ import ./request
 fn evened(shape: Shape, bans: Bans, seed: Int) -> Layout {
   var rng = random.new(seed)
   var seating = Seating(shape, greedy.build(shape, edit rng))
-  var rota = Rota(shape.panel_count, edit rng)
   seating.unseat_banned(bans)
-  even_out(edit seating, bans, edit rota)
-  seating.layout
+  var mover = Mover(seating, edit rng)
+  even_out(edit mover, bans)
+  mover.seating.layout
 }
 
 fn expect_fair_or_impossible(shape: Shape, listed: [Ban], seed: Int) {
@@ -60,17 +60,16 @@ test "a relay can run through every panel" (seed: Int) {
   shape = Shape(40, 2, 20)
   panels = numbers_from(0, 20)
   bans = Bans(bans_where(shape, (panel, item) => not (2 * panel <= item <= 2 * panel + 2)))
-  var seating = Seating(shape, panels.map(panel => numbers_from(min(2 * panel + 1, 38), 2)))
-  var rng = random.new(seed), rota = Rota(20, edit rng)
-  even_out(edit seating, bans, edit rota)
-  expect seating.layout.flat_map(panel => panel.sorted()) == shape.items()
+  seating = Seating(shape, panels.map(panel => numbers_from(min(2 * panel + 1, 38), 2)))
+  var rng = random.new(seed), mover = Mover(seating, edit rng)
+  even_out(edit mover, bans)
+  expect mover.seating.layout.flat_map(panel => panel.sorted()) == shape.items()
 }
 
 fn evened_within(policy: Policy, listed: [Ban], layout: Layout, seed: Int) -> Layout {
-  var seating = Seating(Shape(4, 2, layout.size), layout), rng = random.new(seed)
-  var rota = Rota(layout.size, edit rng)
-  even_out_within(edit seating, Bans(listed), policy, edit rota)
-  seating.layout
+  var rng = random.new(seed), mover = Mover(Seating(Shape(4, 2, layout.size), layout), edit rng)
+  even_out_within(edit mover, Bans(listed), policy)
+  mover.seating.layout
 }
 
 test "a relay among some seats moves no others" (seed: Int) {

@@ -2,7 +2,7 @@
 import random
 import ../conflicts/joins
 import ../conflicts/reasons { is_fair_around, is_refusal }
-import ../conflicts/relay { Policy, Rota }
+import ../conflicts/relay { Mover, Policy }
 import ../conflicts/request { check_room }
 import ../conflicts/seating { Seating }
 import ../conflicts/shares
@@ -66,23 +66,30 @@ pub fn Dealing.without(self, gone: Size) -> Dealing fails Problem {
   // from it. Each of these moves nothing once the shares are even, and the least disruptive is
   // first.
   var rng = random.new(0)
-  var seating = Seating(shape, layout), rota = Rota(shape.panel_count, edit rng)
-  shares.even_out_within(edit seating, bans, among_stand_ins, edit rota)
-  shares.even_out_within(edit seating, bans, Policy { is_direct: true }, edit rota)
-  shares.even_out(edit seating, bans, edit rota)
+  var mover = Mover(Seating(shape, layout), edit rng)
+  shares.even_out_within(edit mover, bans, among_stand_ins)
+  shares.even_out_within(edit mover, bans, Policy { is_direct: true })
+  shares.even_out(edit mover, bans)
 
   // Stand-ins can split a group, and then only they may change to mend it. Without bans, each of
   // the new groups has a stand-in that it can spare, so swapping those always does.
-  if is_one_group(shape, seating.layout) or not is_one_group(@shape, @layout) {
-    return Dealing { shape, bans, layout: seating.layout }
+  if is_one_group(shape, mover.seating.layout) or not is_one_group(@shape, @layout) {
+    return Dealing { shape, bans, layout: mover.seating.layout }
   }
 
-  joined =
-    joins.join_around_bans(shape, seating.layout, bans, 1, usual_effort, edit rng, among_stand_ins)
+  joined = joins.join_around_bans(
+    shape,
+    mover.seating.layout,
+    bans,
+    1,
+    usual_effort,
+    edit rng,
+    among_stand_ins,
+  )
   Dealing {
     shape,
     bans,
-    layout: if joined.groups.size == 1 { joined.layout } else { seating.layout },
+    layout: if joined.groups.size == 1 { joined.layout } else { mover.seating.layout },
   }
 }
 
