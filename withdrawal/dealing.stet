@@ -1,7 +1,7 @@
 // Withdraws an item from finished panels, and keeps them fair and in one group if they were.
-import random
+import random { Rng }
 import ../conflicts/joins
-import ../conflicts/reasons { is_fair_around, is_refusal }
+import ../conflicts/reasons { is_fair_around, is_reason, is_refusal }
 import ../conflicts/relay { Mover, Policy }
 import ../conflicts/request { check_room }
 import ../conflicts/seating { Seating }
@@ -13,6 +13,7 @@ import ../core/rules { has_shape }
 import ../core/shape { Shape }
 import ../core/tally { Layout, Tally }
 import ../search/greedy
+import ../search/seats { Seat }
 import ./stand_ins
 
 // `withdraw` takes no effort, so it looks for one group as hard as `deal` does by default.
@@ -56,41 +57,63 @@ pub fn Dealing.without(self, gone: Size) -> Dealing fails Problem {
   shape = Shape(@shape.item_count - 1, @shape.panel_size, @shape.panel_count)
   bans = @bans.without(gone)
   check_room(shape, bans)
-  (layout, seats) = stand_ins.fill(shape, bans, @layout, gone)
-
-  // The rota's first order picks the stand-ins, however large the design. Drawing it again would
-  // be faster for some, but would change their seats.
-  among_stand_ins = Policy { scope: :among(seats), may_redraw: false }
-
-  // A stand-in can end up two seats ahead of an item that was already in its panel, or is banned
-  // from it. Each of these moves nothing once the shares are even, and the least disruptive is
-  // first.
   var rng = random.new(0)
+  (filled, seats) = stand_ins.fill(shape, bans, @layout, gone)
+  var layout = even_shares(shape, bans, filled, seats, edit rng)
+  is_split = not is_one_group(shape, layout) and is_one_group(@shape, @layout)
+  if is_split and mend_split(shape, bans, layout, seats, edit rng) is some(mended) {
+    layout = mended
+  }
+
+  Dealing { shape, bans, layout }
+}
+
+// A stand-in can end up two seats ahead of an item that was already in its panel, or is banned from
+// it. `seats` are the stand-ins' seats.
+fn even_shares(
+  shape: Shape,
+  bans: Bans,
+  take layout: Layout,
+  seats: Set<Seat>,
+  edit rng: Rng,
+) -> Layout fails Problem {
+  proved require has_shape(shape, layout), bans.hold_in(layout)
+  claim if succeeds { is_fair_around(bans, shape, result) }
+  claim if fails problem {
+    (problem is :under_shares(_) | :over_shares(_)) and is_reason(problem, shape, bans)
+  }
+
+  claim succeeds or any panel: Size, item: Size { bans.forbids(panel, item) }
+
+  // Each of these moves nothing once the shares are even, and the least disruptive is first.
   var mover = Mover(Seating(shape, layout), edit rng)
-  shares.even_out_within(edit mover, bans, among_stand_ins)
+  shares.even_out_within(edit mover, bans, among_stand_ins(seats))
   shares.even_out_within(edit mover, bans, Policy { is_direct: true })
   shares.even_out(edit mover, bans)
+  mover.seating.layout
+}
 
-  // Stand-ins can split a group, and then only they may change to mend it. Without bans, each of
-  // the new groups has a stand-in that it can spare, so swapping those always does.
-  if is_one_group(shape, mover.seating.layout) or not is_one_group(@shape, @layout) {
-    return Dealing { shape, bans, layout: mover.seating.layout }
-  }
+// Changes only stand-ins, and is none if it can't make one group that way. Without bans, each of
+// the groups has a stand-in that it can spare, so swapping those always does.
+fn mend_split(
+  shape: Shape,
+  bans: Bans,
+  layout: Layout,
+  take seats: Set<Seat>,
+  edit rng: Rng,
+) -> Layout? {
+  proved require is_fair_around(bans, shape, layout), bans.are_within(shape)
+  claim if result is some(mended) { is_fair_around(bans, shape, mended) }
 
-  joined = joins.join_around_bans(
-    shape,
-    mover.seating.layout,
-    bans,
-    1,
-    usual_effort,
-    edit rng,
-    among_stand_ins,
-  )
-  Dealing {
-    shape,
-    bans,
-    layout: if joined.groups.size == 1 { joined.layout } else { mover.seating.layout },
-  }
+  policy = among_stand_ins(seats)
+  joined = joins.join_around_bans(shape, layout, bans, 1, usual_effort, edit rng, policy)
+  if joined.groups.size == 1 { joined.layout } else { none }
+}
+
+// The rota's first order picks the stand-ins, however large the design. Drawing it again would be
+// faster for some, but would change their seats.
+fn among_stand_ins(take seats: Set<Seat>) -> Policy {
+  Policy { scope: :among(seats), may_redraw: false }
 }
 
 fn is_one_group(shape: Shape, layout: Layout) -> Bool {
