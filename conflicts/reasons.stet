@@ -22,9 +22,7 @@ pub proof fn unbanned_are_allowed(shape: Shape, bans: Bans, panel: Size) {
   require bans.are_within(shape)
   claim allowed_items(shape, bans, panel) == shape.item_count - bans.of_panel(panel).size
 
-  all = shape.items()
-  prove every item: Size { item >= all.size or all[item] == item }
-  count_left_out(all, bans.of_panel(panel), item => not bans.forbids(panel, item))
+  count_left_out(shape.items(), bans.of_panel(panel), item => not bans.forbids(panel, item))
 }
 
 pub spec fn allowed_panels(shape: Shape, bans: Bans, item: Size) -> Int {
@@ -93,7 +91,6 @@ pub proof fn rules_out_fairness(
   claim not has_even_appearances(shape.item_count, layout)
 
   all = shape.items()
-  prove every item: Size { item >= all.size or all[item] == item }
   fair_means_shares(shape, layout)
   match problem {
     :restricted_panel(panel) => overlap_of_subset(all, layout[panel])
@@ -146,7 +143,6 @@ pub proof fn shares_balance(shape: Shape, layout: [List<Size>]) {
 
   all = shape.items()
   (least, greatest) = (shape.least_share(), shape.greatest_share())
-  prove every item: Size { item >= all.size or all[item] == item }
   appearances_add_up(all, shape.panel_size, layout)
   prove least * all.size <= shape.panel_size * layout.size <= greatest * all.size
   prove every a in all {

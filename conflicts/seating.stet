@@ -120,7 +120,5 @@ proof fn someone_can_join(shape: Shape, bans: Bans, panel: Size, held: [Size], p
   require allowed_items(shape, bans, panel) >= shape.panel_size
   claim any item in shape.items() { not bans.forbids(panel, item) and not held.has(item) }
 
-  all = shape.items()
-  prove every item: Size { item >= all.size or all[item] == item }
-  overlap_of_subset(all, held)
+  overlap_of_subset(shape.items(), held)
 }

@@ -31,7 +31,7 @@ pub fn even_out(edit mover: Mover, bans: Bans) fails Problem {
   shape = mover.seating.shape
   var over: List<Size>? = none
   if level(edit mover, shape.greatest_share(), bans, Policy {}) is some(cut_off) {
-    rest = all_but(shape, cut_off)
+    rest = shape.items_except(cut_off)
     proof only_bans_cut_off(mover.seating, bans, cut_off, shape.greatest_share())
     proof rest_are_over(mover.seating, bans, cut_off, rest)
     over = rest
@@ -98,14 +98,4 @@ fn level(edit mover: Mover, limit: Int, bans: Bans, policy: Policy) -> List<Size
   }
 
   none
-}
-
-fn all_but(shape: Shape, items: [Size]) -> List<Size> {
-  claim is_set_of_items(result, shape.item_count)
-  claim every item: Size {
-    result.has(item) == (item < shape.item_count and not items.has(item))
-  }
-
-  (all, members) = (shape.items(), Set.of(items))
-  all.filter(item => not members.has(item))
 }

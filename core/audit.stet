@@ -67,7 +67,6 @@ proof fn even_appearances_are_near_the_mean(shape: Shape, layout: [List<Size>]) 
   } by {
     items = shape.items()
     ours = appearances(layout, Size(a))
-    prove every item: Size { item >= items.size or items[item] == item }
     appearances_add_up(items, shape.panel_size, layout)
 
     // The upper bound isn't reached, since it would still hold if `a` appeared once more.

@@ -1,7 +1,8 @@
 // The three numbers of a request, checked once so that the other modules can rely on them.
 import ./necessity { count_left_out }
+import ./numbering { numbers_from }
 import ./problem { Problem }
-import ./rules { has_no_repeats }
+import ./rules { are_below, has_no_repeats, is_set_of_items }
 
 // The most items, and the most seats (panels times their size). Union-find numbers its members in
 // 32 bits, and a design of this size would already take hundreds of gigabytes.
@@ -38,19 +39,29 @@ fn pairs_among(count: Count) -> Int { Int(i128(count) * i128(count - 1) / 2) }
 pub fn Shape.items(self) -> List<Size> {
   claim result.size == @item_count and every at, item in result { item == at }
 
-  List.filled_by(@item_count, item => Size(item))
+  // This follows from the first claim, but the prover wouldn't think of looking for each item at
+  // its own position. Proofs that count over the items need it.
+  claim every item: Size { result.has(item) == (item < @item_count) }
+
+  numbers_from(0, @item_count)
 }
 
-// The items that aren't in the panel, in order.
-pub fn Shape.items_except(self, panel: [Size]) -> List<Size> {
-  proved require has_no_repeats(panel), every item in panel { item < @item_count }
-  claim result.size == @item_count - panel.size and has_no_repeats(result)
+// The items that aren't in the list, in order.
+pub fn Shape.items_except(self, listed: [Size]) -> List<Size> {
+  proved require has_no_repeats(listed), are_below(listed, @item_count)
+  claim result.size == @item_count - listed.size and is_set_of_items(result, @item_count)
   claim every item: Size {
-    result.has(item) == (item < @item_count and not panel.has(item))
+    result.has(item) == (item < @item_count and not listed.has(item))
+  }
+
+  var is_listed = List.filled(@item_count, false)
+  for at, item in listed {
+    invariant every a, is_marked in is_listed { is_marked == listed[..at].has(a) }
+
+    is_listed[item] = true
   }
 
   all = @items()
-  prove every item: Size { item >= @item_count or all[item] == item }
-  proof count_left_out(all, panel, item => not panel.has(item))
-  all.filter(item => not panel.has(item))
+  proof count_left_out(all, listed, item => not listed.has(item))
+  all.filter(item => not is_listed[item])
 }

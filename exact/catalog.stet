@@ -2,7 +2,7 @@
 import random { Rng }
 import ../core/counting
 import ../core/method { Method }
-import ../core/necessity { appearances_add_up, count_left_out, meets_conditions }
+import ../core/necessity { appearances_add_up, meets_conditions }
 import ../core/rules {
   appearances, are_panels, has_equal_appearances, has_no_repeats, has_shape, is_regular,
 }
@@ -89,21 +89,9 @@ fn complements(shape: Shape, originals: Layout) -> Layout {
   }
 
   var layout = Layout()
-  for panel in originals { layout.push(complement(shape, panel)) }
+  for panel in originals { layout.push(shape.items_except(panel)) }
 
   layout
-}
-
-fn complement(shape: Shape, panel: [Size]) -> List<Size> {
-  proved require has_no_repeats(panel), every item in panel { item < shape.item_count }
-  claim result.size == shape.item_count - panel.size and has_no_repeats(result)
-  claim every a: Size { result.has(a) == (a < shape.item_count and not panel.has(a)) }
-
-  members = Set.of(panel)
-  items = shape.items()
-  prove every item: Size { item >= items.size or items[item] == item }
-  proof count_left_out(items, panel, item => not members.has(item))
-  items.filter(item => not members.has(item))
 }
 
 // Each copy gives the items new roles, so that it seldom repeats another's panels. The order is

@@ -59,13 +59,10 @@ fn candidates(shape: Shape, bans: Bans, panel: Size, others: [Size]) -> List<Siz
   }
 
   prove any item in shape.items() { not bans.forbids(panel, item) and not others.has(item) } by {
-    all = shape.items()
-    prove every item: Size { item >= all.size or all[item] == item }
-    overlap_of_subset(all, others)
+    overlap_of_subset(shape.items(), others)
   }
 
-  seated = Set.of(others)
-  shape.items().filter(item => not seated.has(item) and bans.allows(panel, item))
+  shape.items_except(others).filter(item => bans.allows(panel, item))
 }
 
 // The candidate with the fewest seats, then the fewest meetings with the others, then the earliest.

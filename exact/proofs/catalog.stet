@@ -25,7 +25,6 @@ proof fn copies_fit(shape: Shape, turns: Int, copies: Int, base: [List<Size>]) {
   claim is_base(shape, base)
 
   items = shape.items()
-  prove every item: Size { item >= items.size or items[item] == item }
   appearances_add_up(items, shape.panel_size, base)
   sum_bounds(items, a => appearances(base, a), turns, turns)
 }

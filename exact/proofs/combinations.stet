@@ -33,6 +33,8 @@ proof fn seats_are_limited(n: Size, k: Int, turns: Int, layout: [List<Size>]) {
   claim k * layout.size <= n * turns
 
   items = range_list(0, n).map(item => Size(item))
+
+  // There's no shape here, so this stands in for the claim of `Shape.items` that it has each item.
   prove every item: Size { item >= items.size or items[item] == item }
   appearances_add_up(items, k, layout)
   sum_bounds(items, a => appearances(layout, a), 0, turns)
