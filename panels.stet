@@ -23,7 +23,7 @@ import ./core/tally { Tally }
 import ./design/names { named, naming_keeps_design, positions_of }
 import ./design/numbered { Numbered }
 import ./search/greedy
-import ./search/swaps
+import ./search/swaps { usual_effort }
 
 pub type Problem = problem.Problem
 pub type Obstacle = counting.Obstacle
@@ -68,8 +68,8 @@ pub type Conflict<T: Owned> = terms.Conflict<T>
 // Deals the items, which have to be distinct, into panels. No panel repeats an item, and the items'
 // appearances differ by at most one. The same arguments always give the same design.
 //
-// `effort` is how long to search, as a percentage of the usual. At 0, no swaps are tried for
-// balance.
+// `effort` is how long to search, as a percentage of the usual, so its default is 100. At 0, no
+// swaps are tried for balance.
 //
 // No panel holds an item that it has a conflict with. The design is the one that would be dealt
 // without them if that keeps them, or else its panels in another order if any does, or else it's
@@ -79,7 +79,7 @@ pub fn deal<T: Key + Copy + Owned>(
   panel_size: Int,
   panel_count: Int,
   seed: Int = 0,
-  effort: u32 = 100,
+  effort: u32 = usual_effort,
   conflicts: [Conflict<T>] = [],
 ) -> Design<T> fails Problem {
   spec is_sound = 2 <= panel_size <= items.size <= 1 << 32

@@ -13,6 +13,19 @@ import ./seating { Seating }
 import ./shares
 import ./spares { Spare }
 
+// These set how long joining goes on. They're rules of thumb, and not derived: they're enough to
+// connect the contests in test/api/joins.tests, and keep test/large.stet's hopeless one to seconds.
+// Changing one changes some designs.
+const least_tries = 4           // Even a huge design gets these, at any effort.
+const most_free_tries = 32      // A small one gets up to this many with no effort,
+const free_seats = 1_000_000    // so long as they look at no more than this many seats in all.
+const seats_per_effort = 5_000  // Each unit of effort pays for looking at this many more.
+const effort_per_try = 50       // This much effort adds a try, however large the design.
+
+// A try's cost is counted in seats, by these estimates.
+const setup_cost = 500
+const bans_per_seat = 32
+
 pub data Joined { layout: Layout, groups: List<List<Size>> }
 
 // Tries to leave no more groups than the goal. It goes on from any try that adds no group, since it
@@ -59,8 +72,9 @@ pub fn join_around_bans(
 // How many tries in a row may gain nothing. Each takes a few passes over the seats and the bans, so
 // a large design gets fewer.
 fn patience(shape: Shape, bans: Bans, effort: u32) -> Int {
-  cost = 500 + shape.seat_count() + bans.count() / 32
-  (1_000_000 / shape.seat_count()).clamp(4, 32) + Int(i128(effort) * 5_000 / cost) + effort / 50
+  free_tries = (free_seats / shape.seat_count()).clamp(least_tries, most_free_tries)
+  cost = setup_cost + shape.seat_count() + bans.count() / bans_per_seat
+  free_tries + Int(i128(effort) * seats_per_effort / cost) + effort / effort_per_try
 }
 
 fn Joined.of(shape: Shape, take layout: Layout) -> Joined {

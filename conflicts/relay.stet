@@ -12,6 +12,12 @@ import ./seating { Seating }
 
 part proofs/relay
 
+// Drawing a rota's order costs about as much as one round of it, so an order lasts for a few. It
+// also lasts for a million steps, since a shorter stall is too brief to matter. Both are rules of
+// thumb, and changing either changes some large designs.
+const rounds_per_draw = 4
+const least_steps_per_draw = 1_000_000
+
 // A seating whose seats can be moved by relays.
 pub type Mover { pub readonly seating: Seating, rota: Rota }
   claim @rota.panel_count() == @seating.shape.panel_count
@@ -45,7 +51,7 @@ fn Rota.new(panel_count: Count, edit rng: Rng) -> Rota {
 
   var panels = numbers_from(0, panel_count)
   rng.shuffle(edit panels)
-  Rota { panels, start: 0, rng, steps_left: 4 * panel_count + 1_000_000 }
+  Rota { panels, start: 0, rng, steps_left: rounds_per_draw * panel_count + least_steps_per_draw }
 }
 
 fn Rota.count_steps(edit self, steps: Size) { @steps_left = max(0, @steps_left - steps) }

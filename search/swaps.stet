@@ -6,6 +6,9 @@ import ../core/shape { Shape }
 import ../core/tally { Layout, Tally }
 import ./seats { Seat, can_swap, is_seat }
 
+// Effort is a percentage of this, which is what `deal` spends by default, and `withdraw` always.
+pub const usual_effort = 100
+
 // Work is counted in pairs looked at, and not in time, so that a result can be repeated. Each unit
 // of effort allows this much, and more for each meeting in the design.
 const base_work = 500_000
@@ -80,9 +83,11 @@ pub fn improve(
   best
 }
 
-// At the usual effort, this is enough to look at every seat.
+// A stint has to be long enough to show a gain. Looking at every seat takes at most four units of
+// work for each meeting, with panels of two, so the usual effort allows that. It allows as much for
+// each ban, since bans waste tries. A small design has about ten stints, which is a rule of thumb.
 fn stint_of(shape: Shape, bans: Bans, effort: u32) -> i128 {
-  i128(effort) * (base_work / 10 + (shape.meeting_count() + bans.count()) / 25)
+  i128(effort) * (base_work / 10 + 4 * (shape.meeting_count() + bans.count()) / usual_effort)
 }
 
 // Copies just the panels that differ, since copying them all at each gain would take quadratic

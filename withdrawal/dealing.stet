@@ -14,10 +14,8 @@ import ../core/shape { Shape }
 import ../core/tally { Layout, Tally }
 import ../search/greedy
 import ../search/seats { Seat }
+import ../search/swaps { usual_effort }
 import ./stand_ins
-
-// `withdraw` takes no effort, so it looks for one group as hard as `deal` does by default.
-const usual_effort = 100
 
 // Finished panels, and the bans that they have to go on keeping.
 pub type Dealing { pub readonly shape: Shape, pub readonly bans: Bans, pub readonly layout: Layout }
