@@ -176,8 +176,9 @@ fn Reach.search(
     left = @unreached.size
     spec before = @unreached
     for step in 0..rota.panels.size {
+      invariant @unreached.size < left or @unreached == before
       invariant if @unreached.size == left and policy.allows_any() {
-        @unreached == before and every at, done in rota.panels {
+        every at, done in rota.panels {
           if rota.steps_to(at) < step { is_closed(before, done, seating, bans) }
         }
       }

@@ -64,6 +64,8 @@ pub fn Numbered.without(self, gone: Size) -> Numbered fails Problem {
 
 // Works out all that's said of a design from its panels alone.
 fn report(take dealing: Dealing, take method: Method) -> Numbered {
+  claim identical(result.dealing, old dealing)
+
   tally = Tally.of(dealing.shape, dealing.layout)
   balance = audit.judge(dealing.shape, dealing.layout, tally)
   found = groups.find(dealing.shape.item_count, dealing.layout)
