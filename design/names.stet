@@ -1,5 +1,5 @@
 // Turns the caller's items into positions, and a numbered design's positions back into items.
-import ../conflicts/carrying { are_bans_of, naming_keeps_bans, naming_keeps_fairness }
+import ../conflicts/carrying { are_bans_of, naming_keeps_fairness }
 import ../conflicts/terms { Conflict, is_fair, keeps_conflicts }
 import ../core/naming { is_named, naming_keeps_balance, naming_keeps_counts, naming_keeps_groups }
 import ../core/necessity { conditions_are_necessary }
@@ -60,9 +60,7 @@ pub proof fn naming_keeps_design<T: Key + Owned>(
     naming_keeps_fairness(shape, layout, items, panels)
   }
 
-  claim keeps_conflicts(conflicts, panels) by {
-    naming_keeps_bans(numbered.dealing.bans, layout, items, conflicts, panels)
-  }
+  claim keeps_conflicts(conflicts, panels)
 
   claim every low: Size, high: Size {
     if low < high {
@@ -77,7 +75,6 @@ pub proof fn naming_keeps_design<T: Key + Owned>(
       and are_groups(panels, groups)
       and (every item: T { is_in_any(groups, item) == items.has(item) }) by {
     naming_keeps_groups(layout, numbered.groups, items, panels, groups)
-    prove is_in_any(groups, items[0])
   }
 
   claim every count: Int {

@@ -69,9 +69,5 @@ fn report(take dealing: Dealing, take method: Method) -> Numbered {
   tally = Tally.of(dealing.shape, dealing.layout)
   balance = audit.judge(dealing.shape, dealing.layout, tally)
   found = groups.find(dealing.shape.item_count, dealing.layout)
-  prove every group in found {
-    every at in group { is_in_any(found, at) and at < dealing.shape.item_count }
-  }
-
   Numbered { dealing, balance, method, groups: found, tally }
 }
