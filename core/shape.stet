@@ -61,7 +61,8 @@ pub fn Shape.items_except(self, listed: [Size]) -> List<Size> {
     is_listed[item] = true
   }
 
-  all = @items()
-  proof count_left_out(all, listed, item => not listed.has(item))
-  all.filter(item => not is_listed[item])
+  var rest = @items()
+  proof count_left_out(rest, listed, item => not listed.has(item))
+  rest.retain(item => not is_listed[item])
+  rest
 }
