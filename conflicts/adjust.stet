@@ -6,7 +6,6 @@ import ../core/problem { Problem }
 import ../core/rules { has_even_appearances, has_shape }
 import ../core/shape { Shape }
 import ../core/tally { Layout }
-import ../exact/catalog
 import ../search/swaps
 import ./joins
 import ./lots { Lots }

@@ -2,7 +2,6 @@
 import ../core/bans { Bans }
 import ../core/problem { Problem }
 import ../core/rules { appearances, has_even_appearances, has_shape, is_set_of_items }
-import ../core/shape { Shape }
 import ./reasons {
   all_have_at_least, all_have_at_most, cut_is_tight, fair_means_shares, is_reason, seat_total,
   shares_balance,
