@@ -121,8 +121,8 @@ These are proved of every design that `deal` or `withdraw` returns, at any size:
   no item, and the items' appearances differ by at most one.
 - No panel holds an item that it has a conflict with.
 - The pair counts are true, and `pairs()` lists just the pairs that meet, once each, in the items' order.
-- Two items are in the same group exactly when a chain of shared panels connects them. Larger groups come
-  first, and `unconnected()` lists just the items outside the first.
+- Each item is in one group, and two are in the same group exactly when a chain of shared panels connects
+  them. Larger groups come first, and `unconnected()` lists just the items outside the first.
 - The balance is `:perfect(n)` exactly when every pair shares n panels. It's `:impossible` only if no
   panels of that size and number could be perfect, and `:not_found` only if the counting conditions are
   met. Any obstacle that's named, here or by `find_obstacle`, is a real one.
@@ -132,10 +132,11 @@ It's also proved that every call ends, that just the requests described above ar
 reason given is true. Conflicts that name real panels and items are refused only if no fair dealing keeps
 them, whatever the seed and effort.
 
-The proofs cover items that are numbers, text, and one record, tuple, variant and list, which proved.stet
-names. Other types run the same code, unproved. Panics are ruled out except in nine functions that the
-claim on `deal` lists. Eight of them add up counts and scores, and one looks for a finite field. The
-proofs rely on the claims of Stet's std, graph and random.
+The proofs cover items of the types Int and Text, and of one record, tuple, variant and list, which
+proved.stet names. Other types run the same code, unproved. Panics are ruled out except in nine functions
+that the claim on `deal` lists. Eight of them add up counts and scores, and one looks for a finite field.
+The proofs rely on the claims of Stet's std, graph and random. The first `stet prove` in your own project
+repeats some of them, which can take a minute.
 
 These are only tested, mostly against a slow model:
 - Exact designs are perfect, and are used when they fit or nearly fit. A plain design is at least as even
